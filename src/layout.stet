@@ -1,0 +1,106 @@
+// The hall as its supervisors describe it: junctions, lanes, and the corridors between them.
+import error
+import json { Json }
+import server/store
+
+// Junctions and lanes are both called places, and no two places have the same name.
+pub type Name = Text where is_name(it), "must be 1 to 40 of a-z, 0-9, - and _"
+
+fn is_name(text: Str) -> Bool {
+  1 <= text.size <= 40 and text.bytes.all(byte => byte is 'a'..='z' | '0'..='9' | '-' | '_')
+}
+
+// A sign has one arrow for each group of passengers.
+pub type Group = no_goods | no_goods_step_free | goods | goods_step_free
+
+pub type Direction = ahead | ahead_right | right | back_right | back | back_left | left | ahead_left
+
+pub type Meters = Int where 1 <= it <= 10_000
+pub type ServiceSeconds = Int where 1 <= it <= 3_600
+
+pub data Lane is Json {
+  name: Name,
+  accepts: List<Group> where it.size <= 4,
+  seconds_per_passenger: ServiceSeconds = 20,
+}
+
+// A corridor runs one way, from a junction whose sign points along it with `direction`. One that's
+// walked both ways is listed twice, and may have the same name both times.
+pub data Corridor is Json {
+  name: Name,
+  from: Name,
+  direction: Direction,
+  to: Name,
+  meters: Meters,
+  has_stairs: Bool,  // This has no default, so that stairs can't be left out by accident.
+}
+
+pub data Description is Json {
+  junctions: List<Name> where it.size <= 200,
+  lanes: List<Lane> where it.size <= 200,
+  corridors: List<Corridor> where it.size <= 1_000,
+}
+
+// A description that has been checked, and is arranged for looking things up.
+pub type Layout {
+  pub readonly junctions: Set<Name> = Set(),
+  pub readonly lanes: Map<Text, Lane> = Map(),
+  pub readonly corridors: Map<(Text, Direction), Corridor> = Map(),  // by `from` and `direction`
+}
+
+pub Layout is store.Row
+pub Layout is Equal
+
+pub fn Layout.empty() -> Layout { Layout {} }
+
+// Fails with a 400 that names the first field at fault.
+pub fn Layout.new(description: Description) -> Layout {
+  var layout = Layout {}
+  for index, name in description.junctions {
+    if layout.has_place(name) {
+      fail invalid("junctions[{index}]", "another place has this name")
+    }
+
+    layout.junctions.add(name)
+  }
+
+  for index, lane in description.lanes {
+    if layout.has_place(lane.name) {
+      fail invalid("lanes[{index}].name", "another place has this name")
+    }
+
+    layout.lanes[lane.name] = lane
+  }
+
+  for index, corridor in description.corridors {
+    if not layout.junctions.has(corridor.from) {
+      fail invalid("corridors[{index}].from", "no junction has this name")
+    }
+
+    if not layout.has_place(corridor.to) or corridor.to == corridor.from {
+      fail invalid("corridors[{index}].to", "no other junction or lane has this name")
+    }
+
+    if layout.corridors.has((corridor.from, corridor.direction)) {
+      fail invalid("corridors[{index}].direction", "another corridor leaves that way")
+    }
+
+    layout.corridors[(corridor.from, corridor.direction)] = corridor
+  }
+
+  layout
+}
+
+fn invalid(field: Str, reason: error.Sentence) -> error.Error {
+  error.with_field(error.bad_request(reason), field)
+}
+
+fn Layout.has_place(self, name: Str) -> Bool { @junctions.has(name) or @lanes.has(name) }
+
+pub fn Layout.description(self) -> Description {
+  Description {
+    junctions: @junctions.keys(),
+    lanes: @lanes.values(),
+    corridors: @corridors.values(),
+  }
+}

@@ -1,0 +1,44 @@
+// A service that points a customs hall's signs toward open lanes. NOTES.md lists the rules that
+// must always hold.
+import cores
+import settings
+import system
+import server/config
+import server/http
+import server/saved_state
+import ./access
+import ./hall_routes
+import ./state { database }
+
+fn add_routes(edit router: http.Router<Text>) {
+  hall_routes.add_routes(edit router)
+  router.health("/healthz", () => true)
+}
+
+fn main() {
+  system.private_file_modes()
+  host = settings.host("HOST") else "127.0.0.1"
+  port = settings.port("PORT") else 8080
+  supervisors = config.tokens_from_env("SUPERVISOR_TOKENS")
+  http_config = http.Config {
+    max_body: 4_096,
+    staff_role: access.supervisor_role,
+    logged_params: ["name"],
+  }
+
+  // Opening the data may upgrade it, so the settings are checked first.
+  http_config.validate(host)
+  with saved_state.Store = database.open() {
+    cores.each(config.core_count(port), _ => {
+      http.serve(
+        host,
+        port,
+        http_config,
+        request => access.sign_in(supervisors, request),
+        http.coded_errors,
+        add_routes,
+        store: database.upkeep(),
+      )
+    })
+  }
+}

@@ -1,0 +1,32 @@
+// A small hall that many tests share.
+//
+//             green-1       green-2
+//                |             |
+//   entry ---- west ======== east        `=` is walked both ways.
+//     |                        |
+//     +-- stairs -- red -------+
+import ./layout { Corridor, Description, Direction, Lane }
+
+pub fn corridor(from: Str, direction: Direction, to: Str, meters: Int) -> Corridor {
+  Corridor { name: "{from}-{to}", from, direction, to, meters, has_stairs: false }
+}
+
+pub fn sample_hall() -> Description {
+  Description {
+    junctions: ["entry", "west", "east"],
+    lanes: [
+      Lane { name: "green-1", accepts: [:no_goods, :no_goods_step_free] },
+      Lane { name: "green-2", accepts: [:no_goods, :no_goods_step_free] },
+      Lane { name: "red", accepts: [:goods, :goods_step_free], seconds_per_passenger: 90 },
+    ],
+    corridors: [
+      corridor("entry", :ahead, "west", 20),
+      Corridor { ..corridor("entry", :right, "red", 15), name: "stairs", has_stairs: true },
+      corridor("west", :left, "green-1", 10),
+      Corridor { ..corridor("west", :ahead, "east", 30), name: "concourse" },
+      Corridor { ..corridor("east", :back, "west", 30), name: "concourse" },
+      corridor("east", :left, "green-2", 10),
+      corridor("east", :right, "red", 10),
+    ],
+  }
+}
