@@ -104,3 +104,9 @@ pub fn Layout.description(self) -> Description {
     corridors: @corridors.values(),
   }
 }
+
+pub fn Layout.corridor_names(self) -> Set<Text> {
+  var names = Set<Text>()
+  for _, corridor in @corridors { names.add(corridor.name) }
+  names
+}

@@ -8,10 +8,12 @@ import server/http
 import server/saved_state
 import ./access
 import ./hall_routes
+import ./lane_routes
 import ./state { database }
 
 fn add_routes(edit router: http.Router<Text>) {
   hall_routes.add_routes(edit router)
+  lane_routes.add_routes(edit router)
   router.health("/healthz", () => true)
 }
 

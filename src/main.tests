@@ -20,6 +20,16 @@ fn supervisor() -> TestClient { bearer("sam", supervisor_token) }
 
 fn describe(hall: Description) -> Reply { supervisor().put("/hall", json.encode(hall)) }
 
+// `path` is that of a lane or a corridor.
+fn set_open(path: Str, is_open: Bool) {
+  expect supervisor().put("{path}/open", json.object().put("is_open", is_open).finish()).status()
+    == 204
+}
+
+fn report(client: TestClient, lane: Str, passengers: Int) -> Reply {
+  client.put("/lanes/{lane}/queue", json.object().put("passengers", passengers).finish())
+}
+
 fn restart() {
   kill()
   start([])
@@ -57,5 +67,50 @@ test "a stranger can't read or describe the hall" {
       expect stranger.get("/hall").status() == 401
       expect stranger.put("/hall", json.encode(sample_hall())).status() == 401
     }
+  })
+}
+
+test "lanes start closed and uncounted, and keep what they're told through a crash" {
+  with_server(() => {
+    _ = describe(sample_hall())
+    expect supervisor().get("/lanes").json_at("lanes.2")
+      == `{"name":"red","is_open":false,"passengers":null,"is_count_fresh":false,"wait_seconds":600}`
+
+    set_open("/lanes/red", true)
+    expect report(supervisor(), "red", 2).status() == 204
+    restart()
+    expect supervisor().get("/lanes").json_at("lanes.2")
+      == `{"name":"red","is_open":true,"passengers":2,"is_count_fresh":true,"wait_seconds":180}`
+  })
+}
+
+test "an unknown name and an impossible count are refused" {
+  with_server(() => {
+    _ = describe(sample_hall())
+    expect supervisor().put("/lanes/west/open", `{"is_open":true}`).status() == 404
+    expect supervisor().put("/corridors/red/open", `{"is_open":false}`).status() == 404
+    expect report(supervisor(), "blue", 1).status() == 404
+    expect report(supervisor(), "red", -1).status() == 400
+  })
+}
+
+test "a new description keeps what's known of the names that stay, and forgets the rest" {
+  with_server(() => {
+    _ = describe(sample_hall())
+    set_open("/lanes/red", true)
+    set_open("/corridors/stairs", false)
+    _ = report(supervisor(), "red", 2)
+
+    _ = describe(sample_hall())
+    expect supervisor().get("/lanes").json_at("lanes.2.is_open") == "true"
+    expect supervisor().get("/corridors").json_at("corridors.1")
+      == `{"name":"stairs","is_open":false}`
+
+    _ = describe(Description { junctions: [], lanes: [], corridors: [] })
+    _ = describe(sample_hall())
+    expect supervisor().get("/lanes").json_at("lanes.2.is_open") == "false"
+    expect supervisor().get("/lanes").json_at("lanes.2.passengers") == "null"
+    expect supervisor().get("/corridors").json_at("corridors.1")
+      == `{"name":"stairs","is_open":true}`
   })
 }

@@ -2,12 +2,19 @@
 import server/saved_state { Tx }
 import server/store
 import ./layout { Layout }
+import ./queues { Count }
 
 const layout_key = "hall"
 
 pub type State {
   // This has one row at most. A plain field would be copied by every change.
   layouts: store.Table<Text, Frozen<Layout>> = store.Table(),
+
+  // These are by name. A new lane has no rows, so it's closed, and a new corridor is open. A Moment
+  // is when a supervisor last said so.
+  pub open_lanes: store.Table<Text, Moment> = store.Table(),
+  pub closed_corridors: store.Table<Text, Moment> = store.Table(),
+  pub counts: store.Table<Text, Count> = store.Table(),
 }
 
 pub State is store.Tables
@@ -19,7 +26,18 @@ pub fn State.layout(self) -> Frozen<Layout> {
   @layouts.get(layout_key) else Frozen.of(Layout.empty())
 }
 
+// What's known of a lane or a corridor is kept for as long as the layout has its name.
 pub fn State.replace_layout(edit self, take layout: Layout) {
+  for name, _ in @layout().lanes {
+    if layout.lanes.has(name) { continue }
+    @open_lanes.remove(name)
+    @counts.remove(name)
+  }
+
+  for name in @layout().corridor_names().difference(layout.corridor_names()) {
+    @closed_corridors.remove(name)
+  }
+
   @layouts.put(layout_key, Frozen.of(layout))
 }
 

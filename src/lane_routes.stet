@@ -1,0 +1,101 @@
+// The routes that say how the lanes and corridors are now: which are open, and how long the queues
+// are.
+import error
+import json { Json }
+import server/http { Request, Response, Staff }
+import server/verbs { Verbs }
+import ./queues { Passengers }
+import ./state { database }
+
+pub fn add_routes(edit router: http.Router<Text>) {
+  router.read("GET /lanes", list_lanes)
+  router.write("PUT /lanes/:name/open", set_lane_open)
+  router.write("PUT /lanes/:name/queue", report_queue)
+  router.read("GET /corridors", list_corridors)
+  router.write("PUT /corridors/:name/open", set_corridor_open)
+}
+
+data LaneView {
+  name: Text,
+  is_open: Bool,
+  passengers: Int?,
+  is_count_fresh: Bool,
+  wait_seconds: Int,
+}
+
+LaneView is Json { writes_null = true }
+
+data Lanes is Json { lanes: List<LaneView> }
+
+fn list_lanes(_: Staff<Text>, request: Request) -> Lanes {
+  now = Clock.now()
+  database.read(request, state => {
+    lanes = state.layout().lanes.map((name, lane) => {
+      count = state.counts.get(name)
+      LaneView {
+        name,
+        is_open: state.open_lanes.has(name),
+        passengers: count?.passengers,
+        is_count_fresh: count is some(last) and last.is_fresh(now),
+        wait_seconds: queues.wait_seconds(lane, count, now),
+      }
+    })
+
+    Lanes { lanes }
+  })
+}
+
+data Opening is Json { is_open: Bool }
+
+fn set_lane_open(caller: Staff<Text>, request: Request, name: Str, opening: Opening) -> Response {
+  database.write(request, caller, (state, tx) => {
+    if not state.layout().lanes.has(name) { fail error.not_found() }
+    if opening.is_open { state.open_lanes.put(name, tx.now) } else { state.open_lanes.remove(name) }
+    http.empty(204)
+  })
+}
+
+data Report is Json { passengers: Passengers }
+
+fn report_queue(caller: Staff<Text>, request: Request, name: Str, report: Report) -> Response {
+  database.write(request, caller, (state, tx) => {
+    layout = state.layout()
+    lane = layout.lanes.get(name) else fail error.not_found()
+    state.counts.put(
+      name,
+      queues.next_count(lane, state.counts.get(name), report.passengers, tx.now),
+    )
+    http.empty(204)
+  })
+}
+
+data CorridorView { name: Text, is_open: Bool }
+data Corridors is Json { corridors: List<CorridorView> }
+
+fn list_corridors(_: Staff<Text>, request: Request) -> Corridors {
+  database.read(request, state => {
+    corridors = state.layout().corridor_names().map(name => {
+      CorridorView { name, is_open: not state.closed_corridors.has(name) }
+    })
+
+    Corridors { corridors }
+  })
+}
+
+fn set_corridor_open(
+  caller: Staff<Text>,
+  request: Request,
+  name: Str,
+  opening: Opening,
+) -> Response {
+  database.write(request, caller, (state, tx) => {
+    if not state.layout().corridor_names().has(name) { fail error.not_found() }
+    if opening.is_open {
+      state.closed_corridors.remove(name)
+    } else {
+      state.closed_corridors.put(name, tx.now)
+    }
+
+    http.empty(204)
+  })
+}
