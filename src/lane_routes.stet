@@ -4,6 +4,7 @@ import error
 import json { Json }
 import server/http { Request, Response, Staff }
 import server/verbs { Verbs }
+import ./access { Reporter }
 import ./queues { Passengers }
 import ./state { database }
 
@@ -11,6 +12,7 @@ pub fn add_routes(edit router: http.Router<Text>) {
   router.read("GET /lanes", list_lanes)
   router.write("PUT /lanes/:name/open", set_lane_open)
   router.write("PUT /lanes/:name/queue", report_queue)
+  router.write("POST /lanes/:name/key", issue_counter_key)
   router.read("GET /corridors", list_corridors)
   router.write("PUT /corridors/:name/open", set_corridor_open)
 }
@@ -57,8 +59,9 @@ fn set_lane_open(caller: Staff<Text>, request: Request, name: Str, opening: Open
 
 data Report is Json { passengers: Passengers }
 
-fn report_queue(caller: Staff<Text>, request: Request, name: Str, report: Report) -> Response {
-  database.write(request, caller, (state, tx) => {
+fn report_queue(caller: Reporter, request: Request, report: Report) -> Response {
+  name = caller.lane
+  database.write(request, caller.by, (state, tx) => {
     layout = state.layout()
     lane = layout.lanes.get(name) else fail error.not_found()
     state.counts.put(
@@ -66,6 +69,13 @@ fn report_queue(caller: Staff<Text>, request: Request, name: Str, report: Report
       queues.next_count(lane, state.counts.get(name), report.passengers, tx.now),
     )
     http.empty(204)
+  })
+}
+
+fn issue_counter_key(caller: Staff<Text>, request: Request, name: Str) -> Response {
+  database.write(request, caller, (state, _) => {
+    if not state.layout().lanes.has(name) { fail error.not_found() }
+    state.keys.issue(:counter(name))
   })
 }
 

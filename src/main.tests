@@ -30,6 +30,11 @@ fn report(client: TestClient, lane: Str, passengers: Int) -> Reply {
   client.put("/lanes/{lane}/queue", json.object().put("passengers", passengers).finish())
 }
 
+// `path` is that of a lane or a sign.
+fn issue_key(path: Str) -> TestClient {
+  bearer(path, supervisor().post("{path}/key", "").text_at("key"))
+}
+
 fn restart() {
   kill()
   start([])
@@ -112,5 +117,35 @@ test "a new description keeps what's known of the names that stay, and forgets t
     expect supervisor().get("/lanes").json_at("lanes.2.passengers") == "null"
     expect supervisor().get("/corridors").json_at("corridors.1")
       == `{"name":"stairs","is_open":true}`
+  })
+}
+
+test "a counter can report its own lane's queue, and do nothing else" {
+  with_server(() => {
+    _ = describe(sample_hall())
+    counter = issue_key("/lanes/red")
+    expect report(counter, "red", 4).status() == 204
+    expect supervisor().get("/lanes").int_at("lanes.2.passengers") == 4
+
+    expect report(counter, "green-1", 4).status() == 403
+    expect counter.put("/lanes/red/open", `{"is_open":true}`).status() == 403
+    expect counter.post("/lanes/red/key", "").status() == 403
+    expect counter.put("/hall", json.encode(sample_hall())).status() == 403
+  })
+}
+
+test "a counter's key ends when it's replaced, or when its lane is removed" {
+  with_server(() => {
+    _ = describe(sample_hall())
+    first = issue_key("/lanes/red")
+    second = issue_key("/lanes/red")
+    restart()
+    expect report(first, "red", 1).status() == 401
+    expect report(second, "red", 1).status() == 204
+
+    _ = describe(Description { junctions: [], lanes: [], corridors: [] })
+    expect supervisor().post("/lanes/red/key", "").status() == 404
+    _ = describe(sample_hall())
+    expect report(second, "red", 1).status() == 401
   })
 }

@@ -1,6 +1,8 @@
 // The stored data. Each change is synced to disk before its response is sent.
+import error
 import server/saved_state { Tx }
 import server/store
+import ./devices { DeviceKeys }
 import ./layout { Layout }
 import ./queues { Count }
 
@@ -15,6 +17,8 @@ pub type State {
   pub open_lanes: store.Table<Text, Moment> = store.Table(),
   pub closed_corridors: store.Table<Text, Moment> = store.Table(),
   pub counts: store.Table<Text, Count> = store.Table(),
+
+  pub keys: DeviceKeys = DeviceKeys(),
 }
 
 pub State is store.Tables
@@ -32,6 +36,7 @@ pub fn State.replace_layout(edit self, take layout: Layout) {
     if layout.lanes.has(name) { continue }
     @open_lanes.remove(name)
     @counts.remove(name)
+    @keys.revoke(:counter(name))
   }
 
   for name in @layout().corridor_names().difference(layout.corridor_names()) {
@@ -42,5 +47,11 @@ pub fn State.replace_layout(edit self, take layout: Layout) {
 }
 
 pub State is saved_state.Stored {
+  // A key may be revoked while a request that used it is on its way.
+  fn check_caller(self, user: saved_state.AppUser, _now: Moment) {
+    hash = user.key_hash else return
+    if @keys.device_id(hash) is none { fail error.new(401, code: "key_revoked") }
+  }
+
   fn rules(_before: State, _after: State, edit _tx: Tx) {}
 }
