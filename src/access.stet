@@ -43,3 +43,14 @@ pub Reporter is verbs.Caller<Text> {
     Reporter { by, lane: given.name }
   }
 }
+
+// The sign at the junction in the path. Nobody else can speak for it, not even a supervisor.
+pub check OwnSign { pub readonly by: SignedIn<Text>, pub readonly junction: Text }
+
+pub OwnSign is verbs.Caller<Text> {
+  checks = ["own sign"]
+  fn admit(take by: SignedIn<Text>, given: InPath, edit _tx: NoDatabase) -> OwnSign {
+    if not is_device(by, :sign(given.name)) { fail error.forbidden() }
+    OwnSign { by, junction: given.name }
+  }
+}

@@ -4,12 +4,13 @@ import server/auth
 import server/http { Response }
 import server/store
 
-pub type Device = counter(Text)
+pub type Device = counter(Text) | sign(Text)
 
 // The name that a device signs in as.
 pub fn Device.id(self) -> Text {
   match self {
     :counter(lane) => "counter:{lane}"
+    :sign(junction) => "sign:{junction}"
   }
 }
 

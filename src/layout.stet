@@ -15,6 +15,9 @@ pub type Group = no_goods | no_goods_step_free | goods | goods_step_free
 
 pub type Direction = ahead | ahead_right | right | back_right | back | back_left | left | ahead_left
 
+// What a sign shows to one group, and the place that it leads to.
+pub data Arrow { direction: Direction, to: Text }
+
 pub type Meters = Int where 1 <= it <= 10_000
 pub type ServiceSeconds = Int where 1 <= it <= 3_600
 

@@ -9,11 +9,13 @@ import server/saved_state
 import ./access
 import ./hall_routes
 import ./lane_routes
+import ./sign_routes
 import ./state { database }
 
 fn add_routes(edit router: http.Router<Text>) {
   hall_routes.add_routes(edit router)
   lane_routes.add_routes(edit router)
+  sign_routes.add_routes(edit router)
   router.health("/healthz", () => true)
 }
 

@@ -1,6 +1,6 @@
 // These tests run the real server on a simulated network, disk and clock.
 import json
-import server/scenarios { Reply, TestClient, anonymous, as_user, kill, start }
+import server/scenarios { Reply, TestClient, anonymous, as_user, kill, start, wait }
 import ./layout { Description }
 import ./sample { sample_hall }
 
@@ -33,6 +33,10 @@ fn report(client: TestClient, lane: Str, passengers: Int) -> Reply {
 // `path` is that of a lane or a sign.
 fn issue_key(path: Str) -> TestClient {
   bearer(path, supervisor().post("{path}/key", "").text_at("key"))
+}
+
+fn confirm(client: TestClient, junction: Str, version: Int) -> Reply {
+  client.post("/signs/{junction}/confirm", json.object().put("version", version).finish())
 }
 
 fn restart() {
@@ -147,5 +151,52 @@ test "a counter's key ends when it's replaced, or when its lane is removed" {
     expect supervisor().post("/lanes/red/key", "").status() == 404
     _ = describe(sample_hall())
     expect report(second, "red", 1).status() == 401
+  })
+}
+
+test "a new sign is blank, and is responding for as long as it polls" {
+  with_server(() => {
+    _ = describe(sample_hall())
+    west = issue_key("/signs/west")
+    expect supervisor().get("/signs").json_at("junctions_without_signs") == `["entry","east"]`
+    expect supervisor().get("/signs").json_at("signs.0.is_responding") == "false"
+
+    reply = west.post("/signs/west/poll", "")
+    expect reply.int_at("version") == 0 and reply.json_at("needs_confirming") == "false"
+    expect reply.json_at("arrows")
+      == `{"no_goods":null,"no_goods_step_free":null,"goods":null,"goods_step_free":null}`
+    expect supervisor().get("/signs").json_at("signs.0.is_responding") == "true"
+    expect confirm(west, "west", 0).status() == 204
+    expect confirm(west, "west", 1).text_at("error") == "wrong_version"
+
+    wait(31s)
+    expect supervisor().get("/signs").json_at("signs.0.is_responding") == "false"
+  })
+}
+
+test "only a sign itself can poll and confirm" {
+  with_server(() => {
+    _ = describe(sample_hall())
+    west = issue_key("/signs/west")
+    for other in [supervisor(), issue_key("/signs/east"), issue_key("/lanes/red")] {
+      expect other.post("/signs/west/poll", "").status() == 403
+      expect confirm(other, "west", 0).status() == 403
+    }
+
+    expect west.get("/signs").status() == 403
+    expect west.delete("/signs/west").status() == 403
+    expect west.post("/signs/east/key", "").status() == 403
+    expect report(west, "red", 1).status() == 403
+  })
+}
+
+test "a removed sign's key stops working" {
+  with_server(() => {
+    _ = describe(sample_hall())
+    west = issue_key("/signs/west")
+    expect supervisor().delete("/signs/west").status() == 204
+    expect supervisor().delete("/signs/west").status() == 404
+    expect west.post("/signs/west/poll", "").status() == 401
+    expect supervisor().post("/signs/red/key", "").status() == 404
   })
 }

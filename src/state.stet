@@ -5,6 +5,7 @@ import server/store
 import ./devices { DeviceKeys }
 import ./layout { Layout }
 import ./queues { Count }
+import ./sign { Sign, Signs }
 
 const layout_key = "hall"
 
@@ -17,6 +18,12 @@ pub type State {
   pub open_lanes: store.Table<Text, Moment> = store.Table(),
   pub closed_corridors: store.Table<Text, Moment> = store.Table(),
   pub counts: store.Table<Text, Count> = store.Table(),
+
+  pub signs: Signs = store.Table(),
+
+  // This isn't saved, so most polls write nothing. After a restart, a sign is silent until it
+  // polls.
+  pub polled_at: store.Table<Text, Moment, store.Unsaved> = store.Table(),
 
   pub keys: DeviceKeys = DeviceKeys(),
 }
@@ -44,6 +51,22 @@ pub fn State.replace_layout(edit self, take layout: Layout) {
   }
 
   @layouts.put(layout_key, Frozen.of(layout))
+}
+
+// Returns the sign, whose latest arrows are the ones that it should show.
+pub fn State.poll(edit self, junction: Str, now: Moment) -> Sign {
+  sign = error.found(@signs.get(junction))
+  @polled_at.put(junction, now)
+  sign
+}
+
+pub fn State.confirm(edit self, junction: Str, version: Int) {
+  var sign = error.found(@signs.get(junction))
+  if not sign.confirm(version) {
+    fail error.conflict("that isn't the confirmed or the pending version", code: "wrong_version")
+  }
+
+  @signs.put(junction, sign)
 }
 
 pub State is saved_state.Stored {

@@ -1,0 +1,65 @@
+// What the service knows about one sign.
+import server/store
+import ./layout { Arrow, Group }
+
+// A sign is silent once it has gone this long without polling, or without confirming.
+const patience = 30s
+
+// A group that has no entry is shown no arrow.
+pub type Arrows = Map<Group, Arrow>
+
+pub data Pending { arrows: Arrows, sent_at: Moment }
+
+// The sign may be showing either `confirmed` or `pending`. So pending arrows are never withdrawn or
+// replaced: the sign would then have three things that it might show.
+pub type Sign {
+  pub readonly confirmed: Arrows = Map(),
+  pub readonly confirmed_version: Int = 0,
+  pub readonly pending: Pending? = none,
+}
+
+pub Sign is store.Row
+pub Sign is Equal
+
+// Each sign is kept under the name of its junction.
+pub type Signs = store.Table<Text, Sign>
+
+pub fn Sign.blank() -> Sign { Sign {} }
+
+// The arrows that the sign was last told to show.
+pub fn Sign.latest(self) -> read Arrows {
+  if @pending is some(pending) { pending.arrows } else { @confirmed }
+}
+
+pub fn Sign.latest_version(self) -> Int {
+  if @pending is none { @confirmed_version } else { @confirmed_version + 1 }
+}
+
+// The two things that a group may be seeing, which are often the same.
+pub fn Sign.possible_arrows(self, group: Group) -> [Arrow?; 2] {
+  [@confirmed.get(group), @latest().get(group)]
+}
+
+pub fn Sign.send(edit self, take arrows: Arrows, now: Moment) {
+  require @pending is none
+
+  @pending = Pending { arrows, sent_at: now }
+}
+
+// Returns false if the sign shouldn't be showing that version. A repeat of the last confirmation
+// changes nothing, since it may have been held up while the sign moved on to the pending arrows.
+pub fn Sign.confirm(edit self, version: Int) -> Bool {
+  if version == @confirmed_version { return true }
+  if version != @latest_version() { return false }
+  self = Sign { confirmed: @latest(), confirmed_version: version }
+  true
+}
+
+// A sign that polls but never confirms is as stuck as one that has gone quiet.
+pub fn Sign.is_responding(self, polled_at: Moment?, now: Moment) -> Bool {
+  if @pending is some(pending) and not is_recent(pending.sent_at, now) { return false }
+  polled_at is some(at) and is_recent(at, now)
+}
+
+// A time that's far in the future isn't recent either, since the clock must have been set back.
+fn is_recent(at: Moment, now: Moment) -> Bool { at - patience <= now <= at + patience }

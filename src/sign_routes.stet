@@ -1,0 +1,94 @@
+// The routes by which supervisors put up and take down signs, and signs learn what to show.
+import error
+import json { Json }
+import server/http { Request, Response, Staff }
+import server/verbs { Verbs }
+import ./access { OwnSign }
+import ./layout { Direction, Group }
+import ./sign { Arrows, Sign }
+import ./state { database }
+
+pub fn add_routes(edit router: http.Router<Text>) {
+  router.read("GET /signs", list_signs)
+  router.write("POST /signs/:name/key", issue_sign_key)
+  router.write("DELETE /signs/:name", remove_sign)
+  router.write("POST /signs/:name/poll", poll)
+  router.write("POST /signs/:name/confirm", confirm)
+}
+
+// This has every group's name, with null for one that's shown no arrow.
+type ArrowsView = Map<Text, Direction?>
+
+fn view_of(arrows: Arrows) -> ArrowsView {
+  Map.of(Group.all, group => (copy group.name, arrows.get(group)?.direction))
+}
+
+data SignView { junction: Text, is_responding: Bool, confirmed: ArrowsView, pending: ArrowsView? }
+
+SignView is Json { writes_null = true }
+
+data SignList is Json { signs: List<SignView>, junctions_without_signs: List<Text> }
+
+fn list_signs(_: Staff<Text>, request: Request) -> SignList {
+  now = Clock.now()
+  database.read(request, state => {
+    var list = SignList { signs: [], junctions_without_signs: [] }
+    for junction in state.layout().junctions {
+      sign = state.signs.get(junction) else {
+        list.junctions_without_signs.push(junction)
+        continue
+      }
+
+      list.signs.push(SignView {
+        junction,
+        is_responding: sign.is_responding(state.polled_at.get(junction), now),
+        confirmed: view_of(sign.confirmed),
+        pending: sign.pending.map(pending => view_of(pending.arrows)),
+      })
+    }
+
+    list
+  })
+}
+
+// A junction's first key puts up its sign. A later one leaves the arrows as they are.
+fn issue_sign_key(caller: Staff<Text>, request: Request, name: Str) -> Response {
+  database.write(request, caller, (state, _) => {
+    if not state.layout().junctions.has(name) { fail error.not_found() }
+    if not state.signs.has(name) { state.signs.insert(name, Sign.blank()) }
+    state.keys.issue(:sign(name))
+  })
+}
+
+// By calling this, the supervisor vouches that the sign has been switched off.
+fn remove_sign(caller: Staff<Text>, request: Request, name: Str) -> Response {
+  database.write(request, caller, (state, _) => {
+    if not state.signs.has(name) { fail error.not_found() }
+    state.signs.remove(name)
+    state.polled_at.remove(name)
+    state.keys.revoke(:sign(name))
+    http.empty(204)
+  })
+}
+
+data Instruction is Json { version: Int, arrows: ArrowsView, needs_confirming: Bool }
+
+fn poll(caller: OwnSign, request: Request) -> Response {
+  database.write(request, caller.by, (state, tx) => {
+    sign = state.poll(caller.junction, tx.now)
+    http.json_of(200, Instruction {
+      version: sign.latest_version(),
+      arrows: view_of(sign.latest()),
+      needs_confirming: sign.pending is not none,
+    })
+  })
+}
+
+data Confirmation is Json { version: Int }
+
+fn confirm(caller: OwnSign, request: Request, confirmation: Confirmation) -> Response {
+  database.write(request, caller.by, (state, _) => {
+    state.confirm(caller.junction, confirmation.version)
+    http.empty(204)
+  })
+}
