@@ -11,7 +11,12 @@ fn is_name(text: Str) -> Bool {
 }
 
 // A sign has one arrow for each group of passengers.
-pub type Group = no_goods | no_goods_step_free | goods | goods_step_free
+pub table Group      | is_step_free: Bool {
+  no_goods           | false
+  no_goods_step_free | true
+  goods              | false
+  goods_step_free    | true
+}
 
 pub type Direction = ahead | ahead_right | right | back_right | back | back_left | left | ahead_left
 
@@ -37,6 +42,8 @@ pub data Corridor is Json {
   meters: Meters,
   has_stairs: Bool,  // This has no default, so that stairs can't be left out by accident.
 }
+
+pub fn Corridor.arrow(self) -> Arrow { Arrow { direction: @direction, to: @to } }
 
 pub data Description is Json {
   junctions: List<Name> where it.size <= 200,
@@ -112,4 +119,17 @@ pub fn Layout.corridor_names(self) -> Set<Text> {
   var names = Set<Text>()
   for _, corridor in @corridors { names.add(corridor.name) }
   names
+}
+
+// The corridor that an arrow at this junction points along, if it still leads to the same place.
+pub fn Layout.corridor_for(self, junction: Str, arrow: Arrow) -> read Corridor? {
+  corridor = try @corridors.get((junction, arrow.direction))
+  if corridor.to == arrow.to { corridor } else { none }
+}
+
+// Whether a group may ever be sent along a corridor, whatever is open.
+pub fn Layout.suits(self, corridor: Corridor, group: Group) -> Bool {
+  if corridor.has_stairs and group.is_step_free { return false }
+  lane = @lanes.get(corridor.to) else return true
+  lane.accepts.has(group)
 }

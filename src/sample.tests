@@ -5,7 +5,8 @@
 //   entry ---- west ======== east        `=` is walked both ways.
 //     |                        |
 //     +-- stairs -- red -------+
-import ./layout { Corridor, Description, Direction, Lane }
+import ./layout { Arrow, Corridor, Description, Direction, Group, Lane }
+import ./sign { Arrows, Sign }
 
 pub fn corridor(from: Str, direction: Direction, to: Str, meters: Int) -> Corridor {
   Corridor { name: "{from}-{to}", from, direction, to, meters, has_stairs: false }
@@ -29,4 +30,17 @@ pub fn sample_hall() -> Description {
       corridor("east", :right, "red", 10),
     ],
   }
+}
+
+// A sign that has confirmed one arrow for a group, and been sent another unless they're the same.
+pub fn sign_showing(group: Group, confirmed: Arrow?, pending: Arrow?) -> Sign {
+  var sign = Sign.blank()
+  sign.send(only_for(group, confirmed), Moment.epoch())
+  _ = sign.confirm(1)
+  if pending != confirmed { sign.send(only_for(group, pending), Moment.epoch()) }
+  sign
+}
+
+fn only_for(group: Group, arrow: Arrow?) -> Arrows {
+  if arrow is some(shown) { Map.of_pairs([(group, shown)]) } else { Map() }
 }

@@ -1,0 +1,64 @@
+import ./sample { sample_hall, sign_showing }
+
+fn conditions_with(open_lanes: [(Text, Int)]) -> Conditions {
+  Conditions { open_lanes: Map.of_pairs(open_lanes), responding: Set.of(["entry", "west", "east"]) }
+}
+
+// Returns where the signs at entry, west and east should send a group, with "-" for nowhere.
+fn targets(conditions: Conditions, group: Group, signs: Signs = Signs()) -> Text {
+  arrows = plan(Layout(sample_hall()), signs, conditions, group)
+  ["entry", "west", "east"].map(junction => copy (arrows.get(junction)?.to else "-")).join(" ")
+}
+
+test "passengers walk further when that saves more time than it takes" {
+  expect targets(conditions_with([("green-1", 29), ("green-2", 0)]), :no_goods)
+    == "west green-1 green-2"
+  expect targets(conditions_with([("green-1", 31), ("green-2", 0)]), :no_goods)
+    == "west east green-2"
+  expect targets(conditions_with([("green-1", 0), ("green-2", 31)]), :no_goods)
+    == "west green-1 west"
+}
+
+test "goods go only to a lane that takes them, and step-free routes go around the stairs" {
+  conditions = conditions_with([("green-1", 0), ("green-2", 0), ("red", 9_000)])
+  expect targets(conditions, :goods) == "red east red"
+  expect targets(conditions, :goods_step_free) == "west east red"
+}
+
+test "with no open way, there's no arrow" {
+  expect targets(conditions_with([("green-1", 0)]), :goods) == "- - -"
+
+  var conditions = conditions_with([("red", 0)])
+  conditions.closed_corridors.add("concourse")
+  expect targets(conditions, :goods) == "red - red"
+  expect targets(conditions, :goods_step_free) == "- - red"
+}
+
+// The same for passengers with no goods, when west is silent and may show either of two arrows.
+fn targets_past(confirmed: Arrow?, pending: Arrow?, open_lanes: [(Text, Int)]) -> Text {
+  var conditions = conditions_with(open_lanes), signs = Signs()
+  _ = conditions.responding.swap_remove("west")
+  signs.put("west", sign_showing(:no_goods, confirmed, pending))
+  targets(conditions, :no_goods, signs)
+}
+
+const to_lane = Arrow { direction: :left, to: "green-1" }
+const to_east = Arrow { direction: :ahead, to: "east" }
+
+test "a route passes a silent sign only if both of its arrows lead to an open lane" {
+  expect targets_past(to_lane, to_lane, [("green-1", 0)]) == "west - west"
+  expect targets_past(to_lane, to_east, [("green-1", 0), ("green-2", 0)]) == "west - green-2"
+  expect targets_past(to_lane, to_east, [("green-2", 0)]) == "- - green-2"
+  expect targets_past(none, to_lane, [("green-1", 0)]) == "- - -"
+}
+
+test "no sign points at a silent one that may point back" {
+  expect targets_past(to_lane, to_east, [("green-1", 0), ("green-2", 900)]) == "west - green-2"
+  expect targets_past(to_east, to_lane, [("green-1", 0)]) == "- - -"
+}
+
+test "a junction with no sign is avoided" {
+  var conditions = conditions_with([("green-1", 0), ("green-2", 900)])
+  _ = conditions.responding.swap_remove("west")
+  expect targets(conditions, :no_goods) == "- - green-2"
+}
