@@ -4,7 +4,7 @@
 - **A sign that's silent may still point at a lane that has closed.** Nothing can change it, so the
   other signs lead around it. Should staff be alerted? For now they see it in `GET /signs`.
 - **What if a new description of the hall would make an arrow wrong that may still be showing,** as
-  when a lane stops taking goods? It's refused, with a list of those arrows. The supervisor closes
+  when a lane stops taking goods? It's refused, with a list of those signs. The supervisor closes
   the lane or corridor, lets the signs move off it, and sends it again.
 - **What does a sign show when there's no sure way to an open lane?** No arrow. We take it that a
   blank is better than a guess, and that the sign then says to ask staff.

@@ -200,3 +200,15 @@ test "a removed sign's key stops working" {
     expect supervisor().post("/signs/red/key", "").status() == 404
   })
 }
+
+test "a description that leaves out a sign's junction is refused until the sign is taken down" {
+  with_server(() => {
+    _ = describe(sample_hall())
+    _ = issue_key("/signs/west")
+    nothing = Description { junctions: [], lanes: [], corridors: [] }
+    refusal = describe(nothing)
+    expect refusal.status() == 409 and refusal.json_at("signs") == `["west"]`
+    _ = supervisor().delete("/signs/west")
+    expect describe(nothing).status() == 204
+  })
+}

@@ -1,6 +1,6 @@
 // What the service knows about one sign.
 import server/store
-import ./layout { Arrow, Group }
+import ./layout { Arrow, Group, Layout }
 
 // A sign is silent once it has gone this long without polling, or without confirming.
 const patience = 30s
@@ -38,6 +38,20 @@ pub fn Sign.latest_version(self) -> Int {
 // The two things that a group may be seeing, which are often the same.
 pub fn Sign.possible_arrows(self, group: Group) -> [Arrow?; 2] {
   [@confirmed.get(group), @latest().get(group)]
+}
+
+// Whether all that the sign may be showing would be right at this junction of a layout.
+pub fn Sign.fits(self, layout: Layout, junction: Str) -> Bool {
+  if not layout.junctions.has(junction) { return false }
+  for group in Group.all {
+    for possible in @possible_arrows(group) {
+      arrow = possible else continue
+      corridor = layout.corridor_for(junction, arrow) else return false
+      if not layout.suits(corridor, group) { return false }
+    }
+  }
+
+  true
 }
 
 pub fn Sign.send(edit self, take arrows: Arrows, now: Moment) {

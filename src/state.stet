@@ -37,8 +37,18 @@ pub fn State.layout(self) -> Frozen<Layout> {
   @layouts.get(layout_key) else Frozen.of(Layout.empty())
 }
 
+// The signs that a new layout would leave with a wrong arrow, or with no junction.
+pub data SignsInTheWay { junctions: List<Text> }
+
 // What's known of a lane or a corridor is kept for as long as the layout has its name.
 pub fn State.replace_layout(edit self, take layout: Layout) {
+  var junctions = List<Text>()
+  for (junction, sign) in @signs.all().to_list() {
+    if not sign.fits(layout, junction) { junctions.push(junction) }
+  }
+
+  if not junctions.is_empty() { fail SignsInTheWay { junctions } }
+
   for name, _ in @layout().lanes {
     if layout.lanes.has(name) { continue }
     @open_lanes.remove(name)
