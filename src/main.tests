@@ -1,8 +1,8 @@
 // These tests run the real server on a simulated network, disk and clock.
 import json
-import server/scenarios { Reply, TestClient, anonymous, as_user, kill, start, wait }
+import server/scenarios { Reply, TestClient, anonymous, as_user, kill, power_loss, start, wait }
 import ./layout { Description }
-import ./sample { sample_hall }
+import ./sample { corridor, sample_hall }
 
 with scenarios
 
@@ -210,5 +210,135 @@ test "a description that leaves out a sign's junction is refused until the sign 
     expect refusal.status() == 409 and refusal.json_at("signs") == `["west"]`
     _ = supervisor().delete("/signs/west")
     expect describe(nothing).status() == 204
+  })
+}
+
+// The sample hall with its three signs up, and every lane open with no queue.
+data OpenHall { signs: Map<Text, TestClient> }
+
+fn open_hall() -> OpenHall {
+  _ = describe(sample_hall())
+  for lane in sample_hall().lanes {
+    set_open("/lanes/{lane.name}", true)
+    _ = report(supervisor(), lane.name, 0)
+  }
+
+  OpenHall {
+    signs: Map.of(sample_hall().junctions, name => (copy name, issue_key("/signs/{name}"))),
+  }
+}
+
+fn OpenHall.poll(self, junction: Str) -> Reply {
+  @signs[junction].post("/signs/{junction}/poll", "")
+}
+
+// Has a sign poll and confirm, and returns the arrow that it then shows to a group.
+fn OpenHall.refresh(self, junction: Str, group: Str = "no_goods") -> Text {
+  reply = @poll(junction)
+  expect confirm(@signs[junction], junction, reply.int_at("version")).status() == 204
+  reply.json_at("arrows.{group}").replace(`"`, "")
+}
+
+fn settled_hall() -> OpenHall {
+  hall = open_hall()
+  for _ in 0..3 {
+    for junction, _ in hall.signs { _ = hall.refresh(junction) }
+  }
+
+  hall
+}
+
+test "signs light up from the lanes backward, each with an arrow for every group" {
+  with_server(() => {
+    hall = open_hall()
+    expect hall.refresh("entry") == "null"
+    sent = hall.poll("west")
+    expect sent.text_at("arrows.no_goods") == "left" and sent.json_at("needs_confirming") == "true"
+    expect hall.refresh("entry") == "null"
+    expect hall.refresh("west") == "left"
+    expect hall.refresh("entry") == "ahead"
+
+    for junction in ["east", "west"] { _ = hall.refresh(junction) }
+    expect hall.poll("entry").json_at("arrows")
+      == `{"no_goods":"ahead","no_goods_step_free":"ahead","goods":"right","goods_step_free":"ahead"}`
+  })
+}
+
+test "a corridor's flow is reversed without its two signs ever facing each other" {
+  with_server(() => {
+    hall = settled_hall()
+    _ = report(supervisor(), "green-1", 10)
+    expect hall.refresh("west") == "ahead"
+
+    _ = report(supervisor(), "green-2", 20)
+    expect hall.refresh("east") == "left"
+    expect hall.poll("west").text_at("arrows.no_goods") == "left"
+    expect hall.refresh("east") == "left"
+    expect hall.refresh("west") == "left"
+    expect hall.refresh("east") == "back"
+  })
+}
+
+test "a sign whose lane has closed is blank until the way back is ready" {
+  with_server(() => {
+    hall = settled_hall()
+    _ = report(supervisor(), "green-1", 10)
+    expect hall.refresh("west") == "ahead"
+
+    set_open("/lanes/green-2", false)
+    expect hall.refresh("east") == "null"
+    expect hall.refresh("west") == "left"
+    expect hall.refresh("east") == "back"
+  })
+}
+
+test "a pending arrow stays until it's confirmed, through new plans, a new key and a crash" {
+  with_server(() => {
+    var hall = settled_hall()
+    _ = report(supervisor(), "green-1", 10)
+    sent = hall.poll("west")
+    expect sent.text_at("arrows.no_goods") == "ahead"
+
+    _ = report(supervisor(), "green-1", 0)
+    _ = report(supervisor(), "green-2", 20)
+    hall.signs["west"] = issue_key("/signs/west")
+    power_loss()
+    start([])
+    wait(1m)
+    expect hall.refresh("east") == "left"
+    expect hall.poll("west").body == sent.body
+  })
+}
+
+test "when a sign goes silent, the others use it while it's right and avoid it once it's not" {
+  with_server(() => {
+    hall = settled_hall()
+    var description = sample_hall()
+    description.corridors.push(corridor("entry", :ahead_right, "east", 200))
+    expect describe(description).status() == 204
+
+    wait(1m)
+    expect hall.refresh("east") == "left" and hall.refresh("entry") == "ahead"
+    set_open("/lanes/green-1", false)
+    expect hall.refresh("entry") == "ahead_right"
+
+    expect hall.refresh("west") == "ahead"
+    expect hall.refresh("entry") == "ahead"
+  })
+}
+
+test "a lane can stop taking goods once it has closed and the signs have moved off it" {
+  with_server(() => {
+    hall = settled_hall()
+    var description = sample_hall()
+    description.lanes[2].accepts = [:no_goods]
+    expect describe(description).json_at("signs") == `["east","entry"]`
+
+    set_open("/lanes/red", false)
+    expect hall.refresh("east", "goods") == "null"
+    _ = hall.poll("entry")
+    expect describe(description).json_at("signs") == `["entry"]`
+    expect hall.refresh("entry", "goods") == "null"
+    expect describe(description).status() == 204
   })
 }

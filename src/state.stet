@@ -4,7 +4,9 @@ import server/saved_state { Tx }
 import server/store
 import ./devices { DeviceKeys }
 import ./layout { Layout }
+import ./planner { Conditions }
 import ./queues { Count }
+import ./rollout
 import ./sign { Sign, Signs }
 
 const layout_key = "hall"
@@ -63,10 +65,36 @@ pub fn State.replace_layout(edit self, take layout: Layout) {
   @layouts.put(layout_key, Frozen.of(layout))
 }
 
-// Returns the sign, whose latest arrows are the ones that it should show.
+fn State.conditions(self, now: Moment) -> Conditions {
+  var conditions = Conditions { closed_corridors: Set.of(@closed_corridors.all().keys()) }
+  for name, lane in @layout().lanes {
+    if @open_lanes.has(name) {
+      conditions.open_lanes[name] = queues.wait_seconds(lane, @counts.get(name), now)
+    }
+  }
+
+  for (junction, polled_at) in @polled_at.all().to_list() {
+    if @signs.read(junction, sign => sign.is_responding(polled_at, now)) == true {
+      conditions.responding.add(junction)
+    }
+  }
+
+  conditions
+}
+
+// Returns the sign, whose latest arrows are the ones that it should show. Arrows become pending
+// only as they're sent, so a sign that dies between polls leaves no doubt about what it shows.
 pub fn State.poll(edit self, junction: Str, now: Moment) -> Sign {
-  sign = error.found(@signs.get(junction))
+  var sign = error.found(@signs.get(junction))
   @polled_at.put(junction, now)
+  if sign.pending is not none { return sign }
+
+  arrows = rollout.next_arrows(@layout(), @signs, @conditions(now), junction, sign)
+  if arrows != sign.confirmed {
+    sign.send(arrows, now)
+    @signs.put(junction, sign)
+  }
+
   sign
 }
 
