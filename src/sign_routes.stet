@@ -55,7 +55,7 @@ fn list_signs(_: Staff<Text>, request: Request) -> SignList {
 fn issue_sign_key(caller: Staff<Text>, request: Request, name: Str) -> Response {
   database.write(request, caller, (state, _) => {
     if not state.layout().junctions.has(name) { fail error.not_found() }
-    if not state.signs.has(name) { state.signs.insert(name, Sign.blank()) }
+    state.put_up_sign(name)
     state.keys.issue(:sign(name))
   })
 }
@@ -64,9 +64,7 @@ fn issue_sign_key(caller: Staff<Text>, request: Request, name: Str) -> Response 
 fn remove_sign(caller: Staff<Text>, request: Request, name: Str) -> Response {
   database.write(request, caller, (state, _) => {
     if not state.signs.has(name) { fail error.not_found() }
-    state.signs.remove(name)
-    state.polled_at.remove(name)
-    state.keys.revoke(:sign(name))
+    state.take_down_sign(name)
     http.empty(204)
   })
 }

@@ -34,6 +34,8 @@ pub State is store.Tables
 
 pub const database = saved_state.Database<State>.new()
 
+pub fn State.new() -> State { State {} }
+
 // The hall is empty until a supervisor describes it.
 pub fn State.layout(self) -> Frozen<Layout> {
   @layouts.get(layout_key) else Frozen.of(Layout.empty())
@@ -63,6 +65,17 @@ pub fn State.replace_layout(edit self, take layout: Layout) {
   }
 
   @layouts.put(layout_key, Frozen.of(layout))
+}
+
+// A sign that's already up keeps its arrows.
+pub fn State.put_up_sign(edit self, junction: Str) {
+  if not @signs.has(junction) { @signs.insert(junction, Sign.blank()) }
+}
+
+pub fn State.take_down_sign(edit self, junction: Str) {
+  @signs.remove(junction)
+  @polled_at.remove(junction)
+  @keys.revoke(:sign(junction))
 }
 
 fn State.conditions(self, now: Moment) -> Conditions {

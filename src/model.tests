@@ -1,0 +1,277 @@
+// Runs random days in random halls, beside a plain model of the signs that's written from the rules
+// in NOTES.md. The model sees only directions, as passengers do.
+import random
+import ./layout { Corridor, Description, Direction, Group, Lane, Layout, Name }
+import ./queues
+import ./state { State }
+
+const junctions: List<Name> = ["a", "b", "c", "d", "e", "f"]
+const lanes: List<Text> = ["x", "y", "z"]
+
+data Display { version: Int = 0, arrows: Map<Group, Direction> = Map() }
+
+// A real sign. A reply may reach it late, twice or never, and so may its confirmations.
+data ModelSign {
+  showing: Display = Display {},
+  acknowledged: Int = 0,               // the latest version whose confirmation the service accepted
+  sent: List<Display> = [Display {}],  // by version
+}
+
+type Day {
+  rng: random.Rng,
+  state: State = State(),
+  now: Moment = Moment.epoch(),
+  hall: Description = Description { junctions, lanes: [], corridors: [] },
+  signs: Map<Text, ModelSign> = Map(),
+  closed: Set<Text> = Set(),  // lanes and corridors
+}
+
+fn Day.pick<T: Copy + Owned>(edit self, choices: [T]) -> T { choices[@rng.below(choices.size)] }
+
+fn Day.random_lane(edit self, name: Str) -> Lane {
+  Lane { name, accepts: Group.all.filter(_ => @rng.below(4) > 0) }
+}
+
+fn Day.random_corridor(edit self, from: Str, direction: Direction) -> Corridor {
+  to = if @rng.below(5) == 0 {
+    @pick(lanes)
+  } else {
+    @pick(junctions.filter(other => other != from))
+  }
+
+  Corridor {
+    name: "{from}-{direction}",
+    from,
+    direction,
+    to,
+    meters: 1 + @rng.below(40),
+    has_stairs: @rng.below(6) == 0,
+  }
+}
+
+fn Day.new(seed: u64) -> Day {
+  var day = Day { rng: random.new(seed) }
+  for name in lanes { day.hall.lanes.push(day.random_lane(name)) }
+  for from in junctions {
+    for direction in Direction.all[..4] {
+      day.hall.corridors.push(day.random_corridor(from, direction))
+    }
+
+    day.state.put_up_sign(from)
+    day.signs[from] = ModelSign {}
+  }
+
+  day.state.replace_layout(Layout(day.hall))
+  for name in lanes { day.state.open_lanes.put(name, day.now) }
+  day
+}
+
+fn exit_of(hall: Description, junction: Str, direction: Direction) -> Corridor? {
+  hall.corridors.first_where(
+    corridor => corridor.from == junction and corridor.direction == direction
+  )
+}
+
+fn may_use(hall: Description, group: Group, corridor: Corridor) -> Bool {
+  not (corridor.has_stairs and group is :no_goods_step_free | :goods_step_free)
+    and hall.lanes.all(lane => lane.name != corridor.to or lane.accepts.has(group))
+}
+
+fn Day.is_open(self, corridor: Corridor) -> Bool {
+  not @closed.has(corridor.name) and not @closed.has(corridor.to)
+}
+
+// The corridor for each thing that a sign could be showing, with none for a blank.
+fn Day.possible_exits(self, junction: Str, group: Group) -> List<Corridor?> {
+  sign = @signs.get(junction) else return [none]
+  sign.sent[sign.acknowledged..].map(
+    display => exit_of(@hall, junction, try display.arrows.get(group))
+  )
+}
+
+fn Day.arrows_suit(self, hall: Description) -> Bool {
+  @signs.all((junction, sign) => sign.sent[sign.acknowledged..].all(display => {
+    display.arrows.all((group, direction) => {
+      corridor = exit_of(hall, junction, direction) else return false
+      may_use(hall, group, corridor) and corridor.to == exit_of(@hall, junction, direction)?.to
+    })
+  }))
+}
+
+// Follows every mix of arrows from a place, and returns whether they all end at an open lane. It
+// fails the test if one of them goes in a circle.
+fn Day.surely_arrives(self, place: Str, group: Group, steps: Int = 0) -> Bool {
+  expect steps <= junctions.size
+  if lanes.has(place) { return not @closed.has(place) }
+  dead_ends = @possible_exits(place, group).count(exit => {
+    not (exit is some(corridor)
+      and @surely_arrives(corridor.to, group, steps + 1)
+      and @is_open(corridor))
+  })
+
+  dead_ends == 0
+}
+
+fn Day.poll(edit self, junction: Str) {
+  if not @signs.has(junction) { return }
+  reply = @state.poll(junction, @now)
+  display = Display {
+    version: reply.latest_version(),
+    arrows: Map.of_pairs(reply.latest().map((group, arrow) => (group, arrow.direction))),
+  }
+
+  sent = @signs[junction].sent
+  if display.version != sent.size {
+    expect display == sent[sent.size - 1]
+    return
+  }
+
+  expect @signs[junction].acknowledged == display.version - 1
+  for group, direction in display.arrows {
+    corridor = exit_of(@hall, junction, direction) else panic("an arrow points at a wall")
+    expect @is_open(corridor)
+    if sent[sent.size - 1].arrows.get(group) != direction {
+      expect @surely_arrives(corridor.to, group)
+    }
+  }
+
+  @signs[junction].sent.push(display)
+}
+
+// The sign gets one of the last few replies, and one of its last few confirmations gets through.
+fn Day.deliver(edit self, junction: Str, reply_lag: Int, confirmation_lag: Int) {
+  edit sign = @signs.get(junction) else return
+  display = sign.sent[max(sign.sent.size - 1 - reply_lag, 0)]
+  if display.version > sign.showing.version { sign.showing = display }
+
+  version = sign.showing.version - confirmation_lag
+  @state.confirm(junction, version) catch _ {
+    expect version < sign.acknowledged
+    return
+  }
+
+  sign.acknowledged = version
+}
+
+fn Day.toggle(edit self, name: Str) {
+  was_closed = @closed.swap_remove(name)
+  if not was_closed { @closed.add(name) }
+  match (lanes.has(name), was_closed) {
+    (true, true) => @state.open_lanes.put(name, @now)
+    (true, false) => @state.open_lanes.remove(name)
+    (false, true) => @state.closed_corridors.remove(name)
+    (false, false) => @state.closed_corridors.put(name, @now)
+  }
+}
+
+fn Day.rebuild(edit self) {
+  var hall = copy @hall
+  if @rng.below(3) == 0 {
+    index = @rng.below(lanes.size)
+    hall.lanes[index] = @random_lane(lanes[index])
+  } else {
+    index = @rng.below(hall.corridors.size)
+    hall.corridors[index] =
+      @random_corridor(hall.corridors[index].from, hall.corridors[index].direction)
+  }
+
+  is_safe = @arrows_suit(hall)
+  @state.replace_layout(Layout(hall)) catch _ {
+    expect not is_safe
+    return
+  }
+
+  expect is_safe
+  @hall = hall
+}
+
+fn Day.step(edit self) {
+  junction = @pick(junctions)
+  match @rng.below(100) {
+    0..=39 => @poll(junction)
+    40..=74 => @deliver(junction, @rng.below(3) / 2, @rng.below(3) / 2)
+    75..=82 =>
+      @state.counts.put(@pick(lanes), queues.next_count(@hall.lanes[0], none, @rng.below(12), @now))
+    83..=85 => @toggle(@pick(lanes))
+    86..=87 => @toggle(@pick(@hall.corridors).name)
+    88..=92 => @now += Duration.from_seconds(@rng.below(25))
+    93..=96 => @rebuild()
+    97 => @state.polled_at.clear()  // as a restart does
+    98 => {
+      @state.take_down_sign(junction)
+      _ = @signs.swap_remove(junction)
+    }
+    else => for name in junctions {
+      @state.put_up_sign(name)
+      _ = @signs.get_or_insert(name, ModelSign {})
+    }
+  }
+}
+
+fn Day.check_arrows(self) {
+  expect @arrows_suit(@hall)
+  for group in Group.all {
+    for junction in junctions { _ = @surely_arrives(junction, group) }
+  }
+}
+
+test "no arrow ever loops, suits the wrong passengers or changes too early" (seed: u64) {
+  var day = Day(seed)
+  for _ in 0..200 {
+    day.step()
+    day.check_arrows()
+  }
+}
+
+// The seconds from each place to the front of a queue, if the `free` signs point the best way and
+// each of the others shows the worst thing that it could. A place with no sure way has no entry.
+fn Day.times(self, group: Group, free: [Text]) -> Map<Name, Int> {
+  var times = Map.of(@hall.lanes, lane => {
+    (copy lane.name, queues.wait_seconds(lane, @state.counts.get(lane.name), @now))
+  })
+
+  for _ in junctions {
+    for junction in junctions {
+      is_free = free.has(junction)
+      exits = if is_free {
+        Direction.all.map(direction => exit_of(@hall, junction, direction))
+      } else {
+        @possible_exits(junction, group)
+      }
+
+      ways = exits.filter_map(exit => {
+        corridor = try exit
+        if not @is_open(corridor) or not may_use(@hall, group, corridor) { return none }
+        corridor.meters + try times.get(corridor.to)
+      })
+
+      if not is_free and ways.size < exits.size { continue }
+      times[junction] = (if is_free { ways.min() } else { ways.max() }) else continue
+    }
+  }
+
+  times
+}
+
+test "whichever signs go silent, the rest settle on the quickest sure routes" (seed: u64) {
+  var day = Day(seed)
+  for _ in 0..200 { day.step() }
+
+  working = day.signs.keys().filter(_ => day.rng.below(4) > 0)
+  day.now += 31s
+  for _ in 0..junctions.size + 2 {
+    for junction in working {
+      day.poll(junction)
+      day.deliver(junction, 0, 0)
+      day.check_arrows()
+    }
+  }
+
+  for group in Group.all {
+    best = day.times(group, free: working)
+    expect day.times(group, free: []) == best
+    for junction in working {
+      expect day.signs[junction].showing.arrows.has(group) == best.has(junction)
+    }
+  }
+}
