@@ -55,8 +55,9 @@ pub data Description is Json {
 pub type Layout {
   pub readonly junctions: Set<Name> = Set(),
   pub readonly lanes: Map<Text, Lane> = Map(),
-  pub readonly corridors: Map<(Text, Direction), Corridor> = Map(),  // by `from` and `direction`
+  pub readonly corridors: Map<(Text, Direction), Corridor> = Map(),
 }
+  claim every key, corridor in @corridors { key == (corridor.from, corridor.direction) }
 
 pub Layout is store.Row
 pub Layout is Equal
@@ -65,6 +66,15 @@ pub fn Layout.empty() -> Layout { Layout {} }
 
 // Fails with a 400 that names the first field at fault.
 pub fn Layout.new(description: Description) -> Layout {
+  // The rules are judged by the layout, so it has to say just what the supervisor did.
+  claim if succeeds {
+    (every lane in description.lanes { result.lanes.get(lane.name) == lane })
+      and (every corridor in description.corridors {
+        result.corridors.get((corridor.from, corridor.direction)) == corridor
+      })
+      and (every _, corridor in result.corridors { description.corridors.has(corridor) })
+  }
+
   var layout = Layout {}
   for index, name in description.junctions {
     if layout.has_place(name) {

@@ -1,5 +1,6 @@
 // Works out where the signs should point in the end. rollout.stet decides when each may change.
 import ./layout { Arrow, Corridor, Direction, Group, Layout }
+import ./safety { is_suitable }
 import ./sign { Sign, Signs }
 
 // How things stand in the hall at one moment.
@@ -37,13 +38,9 @@ fn walking_seconds(corridor: Corridor) -> Int { corridor.meters }
 // This is Dijkstra's search, outward from the open lanes. A responding sign takes its quickest
 // corridor. A silent one can't be steered, so it's reached only once all that it may show has been.
 pub fn plan(layout: Layout, signs: Signs, conditions: Conditions, group: Group) -> Plan {
-  var entrances = Map<Str, List<read Corridor>>()
-  for _, corridor in layout.corridors {
-    if layout.suits(corridor, group) and conditions.is_open(layout, corridor) {
-      entrances.get_or_insert(corridor.to, []).push(corridor)
-    }
-  }
+  claim every junction, arrow in result { is_suitable(layout, junction, group, arrow) }
 
+  entrances = usable_entrances(layout, conditions, group)
   var candidates = Heap<Candidate>()
   for lane, seconds in conditions.open_lanes {
     candidates.push(Candidate { seconds, place: lane, corridor: none }, is_before)
@@ -51,11 +48,16 @@ pub fn plan(layout: Layout, signs: Signs, conditions: Conditions, group: Group) 
 
   var reached = Map<Text, Int>(), arrows = Map<Text, Arrow>()
   while candidates.pop(is_before) is some(best) {
+    invariant all_suitable(layout, group, candidates.items())
+    invariant every junction, arrow in arrows { is_suitable(layout, junction, group, arrow) }
+
     if reached.has(best.place) { continue }
     reached[best.place] = best.seconds
     if best.corridor is some(chosen) { arrows[chosen.from] = chosen.arrow() }
 
     for corridor in entrances.get(best.place) else continue {
+      invariant all_suitable(layout, group, candidates.items())
+
       place = corridor.from
       if reached.has(place) { continue }
       if conditions.responding.has(place) {
@@ -69,6 +71,34 @@ pub fn plan(layout: Layout, signs: Signs, conditions: Conditions, group: Group) 
   }
 
   arrows
+}
+
+// The open corridors that a group may use, by the place that they lead to.
+fn usable_entrances(
+  layout: Layout,
+  conditions: Conditions,
+  group: Group,
+) -> Map<Str, List<read Corridor>> {
+  claim every _, corridors in result {
+    every corridor in corridors { is_suitable(layout, corridor.from, group, corridor.arrow()) }
+  }
+
+  var entrances = Map<Str, List<read Corridor>>()
+  for _, corridor in layout.corridors {
+    if layout.suits(corridor, group) and conditions.is_open(layout, corridor) {
+      entrances.get_or_insert(corridor.to, []).push(corridor)
+    }
+  }
+
+  entrances
+}
+
+spec fn all_suitable(layout: Layout, group: Group, candidates: [Candidate]) -> Bool {
+  every candidate in candidates {
+    if candidate.corridor is some(corridor) {
+      is_suitable(layout, corridor.from, group, corridor.arrow())
+    }
+  }
 }
 
 // The time from a silent sign by the slower of its arrows. It's none unless both lead to a place

@@ -1,6 +1,7 @@
 // Decides when a sign may change to its planned arrows: only once the signs after it have.
 import ./layout { Arrow, Group, Layout }
 import ./planner { Conditions, Plan }
+import ./safety { is_suitable }
 import ./sign { Arrows, Sign, Signs }
 
 // Returns what a sign with nothing pending should show next.
@@ -11,6 +12,10 @@ pub fn next_arrows(
   junction: Str,
   sign: Sign,
 ) -> Arrows {
+  claim every group, arrow in result {
+    sign.confirmed.get(group) == arrow or is_suitable(layout, junction, group, arrow)
+  }
+
   var arrows = Map<Group, Arrow>()
   for group in Group.all {
     plan = planner.plan(layout, signs, conditions, group)

@@ -1,6 +1,7 @@
 // What the service knows about one sign.
 import server/store
 import ./layout { Arrow, Group, Layout }
+import ./safety { shows_only_suitable }
 
 // A sign is silent once it has gone this long without polling, or without confirming.
 const patience = 30s
@@ -42,6 +43,8 @@ pub fn Sign.possible_arrows(self, group: Group) -> [Arrow?; 2] {
 
 // Whether all that the sign may be showing would be right at this junction of a layout.
 pub fn Sign.fits(self, layout: Layout, junction: Str) -> Bool {
+  claim if result { shows_only_suitable(layout, junction, self) }
+
   if not layout.junctions.has(junction) { return false }
   for group in Group.all {
     for possible in @possible_arrows(group) {

@@ -7,6 +7,7 @@ import ./layout { Layout }
 import ./planner { Conditions }
 import ./queues { Count }
 import ./rollout
+import ./safety { all_arrows_suitable }
 import ./sign { Sign, Signs }
 
 const layout_key = "hall"
@@ -44,13 +45,17 @@ pub fn State.layout(self) -> Frozen<Layout> {
 // The signs that a new layout would leave with a wrong arrow, or with no junction.
 pub data SignsInTheWay { junctions: List<Text> }
 
+fn State.signs_in_the_way(self, layout: Layout) -> List<Text> {
+  claim if result.is_empty() { all_arrows_suitable(layout, @signs) }
+
+  @signs.all()
+    .keys()
+    .filter(junction => @signs.get(junction) is some(sign) and not sign.fits(layout, junction))
+}
+
 // What's known of a lane or a corridor is kept for as long as the layout has its name.
 pub fn State.replace_layout(edit self, take layout: Layout) {
-  var junctions = List<Text>()
-  for (junction, sign) in @signs.all().to_list() {
-    if not sign.fits(layout, junction) { junctions.push(junction) }
-  }
-
+  junctions = @signs_in_the_way(layout)
   if not junctions.is_empty() { fail SignsInTheWay { junctions } }
 
   for name, _ in @layout().lanes {
@@ -127,5 +132,14 @@ pub State is saved_state.Stored {
     if @keys.device_id(hash) is none { fail error.new(401, code: "key_revoked") }
   }
 
-  fn rules(_before: State, _after: State, edit _tx: Tx) {}
+  fn rules(before: State, after: State, edit tx: Tx) {
+    if not tx.skips_proof {
+      // No change lets a sign point at stairs, or into a lane, that its passengers can't use.
+      proved require if before.has_suitable_arrows() { after.has_suitable_arrows() }
+    }
+  }
 }
+
+pub spec fn State.has_suitable_arrows(self) -> Bool { all_arrows_suitable(@layout(), @signs) }
+
+pub proof fn new_state_is_safe() { claim State {}.has_suitable_arrows() }
