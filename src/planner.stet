@@ -1,6 +1,6 @@
 // Works out where the signs should point in the end. rollout.stet decides when each may change.
 import ./layout { Arrow, Corridor, Direction, Group, Layout }
-import ./safety { is_suitable }
+import ./safety { is_usable }
 import ./sign { Sign, Signs }
 
 // How things stand in the hall at one moment.
@@ -38,7 +38,7 @@ fn walking_seconds(corridor: Corridor) -> Int { corridor.meters }
 // This is Dijkstra's search, outward from the open lanes. A responding sign takes its quickest
 // corridor. A silent one can't be steered, so it's reached only once all that it may show has been.
 pub fn plan(layout: Layout, signs: Signs, conditions: Conditions, group: Group) -> Plan {
-  claim every junction, arrow in result { is_suitable(layout, junction, group, arrow) }
+  claim every junction, arrow in result { is_usable(layout, conditions, group, junction, arrow) }
 
   entrances = usable_entrances(layout, conditions, group)
   var candidates = Heap<Candidate>()
@@ -48,15 +48,17 @@ pub fn plan(layout: Layout, signs: Signs, conditions: Conditions, group: Group) 
 
   var reached = Map<Text, Int>(), arrows = Map<Text, Arrow>()
   while candidates.pop(is_before) is some(best) {
-    invariant all_suitable(layout, group, candidates.items())
-    invariant every junction, arrow in arrows { is_suitable(layout, junction, group, arrow) }
+    invariant all_usable(layout, conditions, group, candidates.items())
+    invariant every junction, arrow in arrows {
+      is_usable(layout, conditions, group, junction, arrow)
+    }
 
     if reached.has(best.place) { continue }
     reached[best.place] = best.seconds
     if best.corridor is some(chosen) { arrows[chosen.from] = chosen.arrow() }
 
     for corridor in entrances.get(best.place) else continue {
-      invariant all_suitable(layout, group, candidates.items())
+      invariant all_usable(layout, conditions, group, candidates.items())
 
       place = corridor.from
       if reached.has(place) { continue }
@@ -80,7 +82,9 @@ fn usable_entrances(
   group: Group,
 ) -> Map<Str, List<read Corridor>> {
   claim every _, corridors in result {
-    every corridor in corridors { is_suitable(layout, corridor.from, group, corridor.arrow()) }
+    every corridor in corridors {
+      is_usable(layout, conditions, group, corridor.from, corridor.arrow())
+    }
   }
 
   var entrances = Map<Str, List<read Corridor>>()
@@ -93,10 +97,15 @@ fn usable_entrances(
   entrances
 }
 
-spec fn all_suitable(layout: Layout, group: Group, candidates: [Candidate]) -> Bool {
+spec fn all_usable(
+  layout: Layout,
+  conditions: Conditions,
+  group: Group,
+  candidates: [Candidate],
+) -> Bool {
   every candidate in candidates {
     if candidate.corridor is some(corridor) {
-      is_suitable(layout, corridor.from, group, corridor.arrow())
+      is_usable(layout, conditions, group, corridor.from, corridor.arrow())
     }
   }
 }

@@ -1,6 +1,7 @@
 // The rules about arrows, as definitions for claims to use. They read the stored fields directly,
 // and share no helper with the code that they judge.
 import ./layout { Arrow, Group, Layout }
+import ./planner { Conditions }
 import ./sign { Sign, Signs }
 
 pub spec fn may_show(sign: Sign, group: Group, arrow: Arrow) -> Bool {
@@ -26,5 +27,83 @@ pub spec fn shows_only_suitable(layout: Layout, junction: Str, sign: Sign) -> Bo
 pub spec fn all_arrows_suitable(layout: Layout, signs: Signs) -> Bool {
   every junction: Text {
     if signs.row(junction) is some(sign) { shows_only_suitable(layout, junction, sign) }
+  }
+}
+
+// The arrow's corridor is open, and so is the lane that it enters, if it enters one.
+pub spec fn is_open_way(
+  layout: Layout,
+  conditions: Conditions,
+  junction: Str,
+  arrow: Arrow,
+) -> Bool {
+  corridor = layout.corridors.get((junction, arrow.direction)) else return false
+  not conditions.closed_corridors.has(corridor.name)
+    and (if layout.lanes.has(arrow.to) { conditions.open_lanes.has(arrow.to) })
+}
+
+pub spec fn is_usable(
+  layout: Layout,
+  conditions: Conditions,
+  group: Group,
+  junction: Str,
+  arrow: Arrow,
+) -> Bool {
+  is_suitable(layout, junction, group, arrow) and is_open_way(layout, conditions, junction, arrow)
+}
+
+// Each of these places is an open lane, or has a sign whose confirmed and pending arrows both point
+// along an open way to another of them. So nobody who enters them leaves, or meets a blank.
+pub spec fn is_ready_route(
+  layout: Layout,
+  signs: Signs,
+  conditions: Conditions,
+  group: Group,
+  route: Set<Text>,
+) -> Bool {
+  every place in route {
+    is_ready(layout, signs, conditions, group, place) and every next: Text {
+      if may_lead(signs, group, place, next) { route.has(next) }
+    }
+  }
+}
+
+pub spec fn is_ready(
+  layout: Layout,
+  signs: Signs,
+  conditions: Conditions,
+  group: Group,
+  place: Str,
+) -> Bool {
+  sign = signs.row(place) else return conditions.open_lanes.has(place)
+  sign.confirmed.get(group) is some(confirmed)
+    and is_open_way(layout, conditions, place, confirmed)
+    and (if sign.pending is some(pending) {
+      pending.arrows.get(group) is some(arrow) and is_open_way(layout, conditions, place, arrow)
+    })
+}
+
+// Whether the sign at `from` may be sending a group straight to `to`.
+pub spec fn may_lead(signs: Signs, group: Group, from: Str, to: Str) -> Bool {
+  sign = signs.row(from) else return false
+  (sign.confirmed.get(group) is some(confirmed) and confirmed.to == to)
+    or (sign.pending is some(pending)
+      and pending.arrows.get(group) is some(arrow)
+      and arrow.to == to)
+}
+
+// A sign may begin to show this arrow: all that comes after it is ready, and doesn't come back.
+pub spec fn may_start_showing(
+  layout: Layout,
+  signs: Signs,
+  conditions: Conditions,
+  junction: Str,
+  group: Group,
+  arrow: Arrow,
+) -> Bool {
+  any route: Set<Text> {
+    route.has(arrow.to)
+      and not route.has(junction)
+      and is_ready_route(layout, signs, conditions, group, route)
   }
 }
