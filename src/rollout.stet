@@ -1,7 +1,7 @@
 // Decides when a sign may change to its planned arrows: only once the signs after it have.
 import ./layout { Arrow, Group, Layout }
 import ./planner { Conditions, Plan }
-import ./safety { is_open_way, is_ready, is_ready_route, is_suitable, may_lead, may_start_showing }
+import ./safety { is_open_way, is_ready, is_ready_route, is_suitable, may_lead, may_start_leading }
 import ./sign { Arrows, Sign, Signs }
 
 // Returns what a sign with nothing pending should show next.
@@ -19,7 +19,7 @@ pub fn next_arrows(
 
   claim every group, arrow in result {
     sign.confirmed.get(group) == arrow
-      or may_start_showing(layout, signs, conditions, junction, group, arrow)
+      or may_start_leading(layout, signs, conditions, junction, group, arrow.to)
   }
 
   var arrows = Map<Group, Arrow>()
@@ -46,7 +46,7 @@ fn GroupView.next_arrow(self, junction: Str, current: Arrow?) -> Arrow? {
     (current == arrow and is_open_way(@layout, @conditions, junction, arrow))
       or (@plan.get(junction) == arrow
         and (current == arrow
-          or may_start_showing(@layout, @signs, @conditions, junction, @group, arrow)))
+          or may_start_leading(@layout, @signs, @conditions, junction, @group, arrow.to)))
   }
 
   planned = try @plan.get(junction)

@@ -92,18 +92,98 @@ pub spec fn may_lead(signs: Signs, group: Group, from: Str, to: Str) -> Bool {
       and arrow.to == to)
 }
 
-// A sign may begin to show this arrow: all that comes after it is ready, and doesn't come back.
-pub spec fn may_start_showing(
+// A sign may begin to point at `to`: all that comes after it is ready, and doesn't come back.
+pub spec fn may_start_leading(
   layout: Layout,
   signs: Signs,
   conditions: Conditions,
   junction: Str,
   group: Group,
-  arrow: Arrow,
+  to: Str,
 ) -> Bool {
   any route: Set<Text> {
-    route.has(arrow.to)
+    route.has(to)
       and not route.has(junction)
       and is_ready_route(layout, signs, conditions, group, route)
+  }
+}
+
+// Each of these signs may point at another of them, so some mix of their arrows forms a loop.
+pub spec fn is_trap(signs: Signs, group: Group, places: [Text]) -> Bool {
+  places.size > 0 and every from in places {
+    any to in places { may_lead(signs, group, from, to) }
+  }
+}
+
+pub spec fn is_loop_free(signs: Signs) -> Bool {
+  every group: Group, places: List<Text> { not is_trap(signs, group, places) }
+}
+
+// The same rule as a passenger would put it: whichever arrow each sign shows, no walk that follows
+// them ends where it began.
+pub proof fn no_walk_returns(signs: Signs, group: Group, walk: List<Text>) {
+  require is_loop_free(signs), walk.size >= 2
+  require every step in 1..walk.size { may_lead(signs, group, walk[step - 1], walk[step]) }
+  claim walk[0] != walk[walk.size - 1]
+
+  prove not is_trap(signs, group, walk)
+}
+
+// Changing one sign makes no loop, if each place that it newly points at is ready.
+pub proof fn stays_loop_free(
+  layout: Layout,
+  conditions: Conditions,
+  before: Signs,
+  after: Signs,
+  junction: Text,
+) {
+  require is_loop_free(before)
+  require only_ready_arrows_added(layout, conditions, before, after, junction)
+  claim is_loop_free(after)
+
+  prove every group: Group, places: List<Text> { not is_trap(after, group, places) } by {
+    no_new_trap(layout, conditions, before, after, junction, group, places)
+  }
+}
+
+pub spec fn only_ready_arrows_added(
+  layout: Layout,
+  conditions: Conditions,
+  before: Signs,
+  after: Signs,
+  junction: Text,
+) -> Bool {
+  every group: Group, from: Text, to: Text {
+    if may_lead(after, group, from, to) {
+      may_lead(before, group, from, to)
+        or (from == junction and may_start_leading(layout, before, conditions, junction, group, to))
+    }
+  }
+}
+
+proof fn no_new_trap(
+  layout: Layout,
+  conditions: Conditions,
+  before: Signs,
+  after: Signs,
+  junction: Text,
+  group: Group,
+  places: List<Text>,
+) {
+  require is_loop_free(before)
+  require only_ready_arrows_added(layout, conditions, before, after, junction)
+  claim not is_trap(after, group, places)
+
+  // A new trap would use a new arrow, and so enter its route. Nothing leaves that route or has
+  // changed in it, so the part of the trap that's inside would have been a trap before.
+  prove not is_trap(before, group, places)
+  prove every route: Set<Text> {
+    if is_trap(after, group, places)
+        and not route.has(junction)
+        and is_ready_route(layout, before, conditions, group, route) {
+      every place in places { not route.has(place) }
+    }
+  } by {
+    prove not is_trap(before, group, places.filter(place => route.has(place)))
   }
 }

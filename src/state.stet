@@ -7,7 +7,7 @@ import ./layout { Layout }
 import ./planner { Conditions }
 import ./queues { Count }
 import ./rollout
-import ./safety { all_arrows_suitable }
+import ./safety { all_arrows_suitable, is_loop_free, stays_loop_free }
 import ./sign { Sign, Signs }
 
 const layout_key = "hall"
@@ -103,14 +103,20 @@ fn State.conditions(self, now: Moment) -> Conditions {
 // Returns the sign, whose latest arrows are the ones that it should show. Arrows become pending
 // only as they're sent, so a sign that dies between polls leaves no doubt about what it shows.
 pub fn State.poll(edit self, junction: Str, now: Moment) -> Sign {
+  claim if is_loop_free(old @signs) { is_loop_free(@signs) }
+
   var sign = error.found(@signs.get(junction))
   @polled_at.put(junction, now)
   if sign.pending is not none { return sign }
 
-  arrows = rollout.next_arrows(@layout(), @signs, @conditions(now), junction, sign)
+  conditions = @conditions(now)
+  arrows = rollout.next_arrows(@layout(), @signs, conditions, junction, sign)
   if arrows != sign.confirmed {
     sign.send(arrows, now)
     @signs.put(junction, sign)
+    prove if is_loop_free(old @signs) { is_loop_free(@signs) } by {
+      stays_loop_free(@layout(), conditions, old @signs, @signs, junction)
+    }
   }
 
   sign
@@ -136,10 +142,15 @@ pub State is saved_state.Stored {
     if not tx.skips_proof {
       // No change lets a sign point at stairs, or into a lane, that its passengers can't use.
       proved require if before.has_suitable_arrows() { after.has_suitable_arrows() }
+
+      // No change lets any mix of confirmed and pending arrows form a loop.
+      proved require if is_loop_free(before.signs) { is_loop_free(after.signs) }
     }
   }
 }
 
 pub spec fn State.has_suitable_arrows(self) -> Bool { all_arrows_suitable(@layout(), @signs) }
 
-pub proof fn new_state_is_safe() { claim State {}.has_suitable_arrows() }
+pub proof fn new_state_is_safe() {
+  claim State {}.has_suitable_arrows() and is_loop_free(State {}.signs)
+}
