@@ -2,7 +2,8 @@
 import error
 import server/saved_state { Tx }
 import server/store
-import ./devices { DeviceKeys }
+import ./access { supervisor_role }
+import ./devices { Device, DeviceKeys }
 import ./layout { Layout }
 import ./planner { Conditions }
 import ./queues { Count }
@@ -139,6 +140,29 @@ pub State is saved_state.Stored {
   }
 
   fn rules(before: State, after: State, edit tx: Tx) {
+    is_supervisor = tx.role == supervisor_role
+    by_supervisor = after.layouts.all_changes(before.layouts, (_, _, _) => is_supervisor)
+      and after.open_lanes.all_changes(before.open_lanes, (_, _, _) => is_supervisor)
+      and after.closed_corridors.all_changes(before.closed_corridors, (_, _, _) => is_supervisor)
+    tx.guard_rule("only a supervisor changes the hall", by_supervisor)
+
+    by_owner = after.signs.all_changes(before.signs, (junction, old_sign, new_sign) => {
+      if old_sign is none or new_sign is none { return is_supervisor }
+      not is_supervisor and tx.user_id == Device.sign(junction).id()
+    })
+
+    tx.guard_rule(
+      "a supervisor puts up or takes down a sign, and only it changes its arrows",
+      by_owner,
+    )
+
+    in_order = after.signs.all_changes(before.signs, (_, old_sign, new_sign) => {
+      if old_sign is some(was) and new_sign is some(sign) { is_next_step(was, sign) } else { true }
+    })
+
+    kept_in_order = tx.keeps_rule("no arrow that may be showing is forgotten", in_order)
+    proved require kept_in_order
+
     if not tx.skips_proof {
       // No change lets a sign point at stairs, or into a lane, that its passengers can't use.
       proved require if before.has_suitable_arrows() { after.has_suitable_arrows() }
@@ -147,6 +171,13 @@ pub State is saved_state.Stored {
       proved require if is_loop_free(before.signs) { is_loop_free(after.signs) }
     }
   }
+}
+
+// A sign's confirmed arrows can only be replaced by its pending ones, and its pending ones can only
+// end that way.
+fn is_next_step(was: Sign, sign: Sign) -> Bool {
+  pending = was.pending else return sign.confirmed == was.confirmed
+  sign == was or (sign.confirmed == pending.arrows and sign.pending is none)
 }
 
 pub spec fn State.has_suitable_arrows(self) -> Bool { all_arrows_suitable(@layout(), @signs) }

@@ -49,3 +49,39 @@ test "a junction can't be removed while it has a sign" {
   var state = state_with(none, none)
   expect state.replace_layout(Layout.empty()) fails signs and signs.junctions == ["east"]
 }
+
+// The routes never break `State.rules`, so these tests do. Returns whether the rules allow an edit
+// while east has confirmed a blank and been sent an arrow.
+fn is_allowed(user_id: Str, make_edit: fn(edit State)) -> Bool {
+  before = state_with(none, to_red)
+  role = if user_id == "sam" { supervisor_role } else { 0 }
+  var after = copy before, tx = saved_state.fake_tx(user_id, Moment.epoch(), role: role)
+  make_edit(edit after)
+  saved_state.run_rules(before, after, edit tx)
+  tx.broken_rule is none
+}
+
+test "only a supervisor changes the hall" {
+  user_id = each("sam", "sign:east", "counter:red", "")
+  layout = edited_hall(hall => hall.corridors[0].meters = 1)
+  expect [
+    is_allowed(user_id, state => state.layouts.put(layout_key, Frozen.of(layout))),
+    is_allowed(user_id, state => state.open_lanes.put("red", Moment.epoch())),
+    is_allowed(user_id, state => state.closed_corridors.put("stairs", Moment.epoch())),
+    is_allowed(user_id, state => state.put_up_sign("west")),
+    is_allowed(user_id, state => state.take_down_sign("east")),
+  ].all(allowed => allowed == (user_id == "sam"))
+}
+
+test "only a sign confirms its own arrows" {
+  user_id = each("sam", "sign:east", "sign:west", "")
+  confirmed = sign_showing(:goods_step_free, to_red, to_red)
+  expect is_allowed(user_id, state => state.signs.put("east", confirmed))
+    == (user_id == "sign:east")
+}
+
+test "a pending arrow can't be withdrawn or replaced" {
+  pending = each<Arrow?>(none, Arrow { direction: :back, to: "west" })
+  changed = sign_showing(:goods_step_free, none, pending)
+  expect not is_allowed("sign:east", state => state.signs.put("east", changed))
+}
