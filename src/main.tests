@@ -1,5 +1,8 @@
 // These tests run the real server on a simulated network, disk and clock.
 import json
+import tasks
+import server/access_test { Customer }
+import server/request_search
 import server/scenarios { Reply, TestClient, anonymous, as_user, kill, power_loss, start, wait }
 import ./layout { Description }
 import ./sample { corridor, sample_hall }
@@ -341,4 +344,77 @@ test "a lane can stop taking goods once it has closed and the signs have moved o
     expect hall.refresh("entry", "goods") == "null"
     expect describe(description).status() == 204
   })
+}
+
+test "a poll that reuses an idempotency key never gets old arrows" {
+  with_server(() => {
+    var hall = settled_hall()
+    hall.signs["west"] = hall.signs["west"].with_header("idempotency-key", "1")
+    expect hall.refresh("west") == "left"
+    set_open("/lanes/green-1", false)
+    expect hall.refresh("west") == "ahead"
+  })
+}
+
+// Whether a reply told a sign to point passengers with no goods this way.
+fn points(reply: Reply, direction: Str) -> Bool {
+  reply.end is :status(200) and reply.json_at("arrows.no_goods") == json.quote(direction)
+}
+
+test "two signs that poll while the queues swing are never told to face each other" {
+  with_server(() => {
+    hall = settled_hall()
+    _ = report(supervisor(), "green-1", 10)
+    replies = simulate(only: [], () => tasks.map_index(4, caller => match caller {
+      0 => report(supervisor(), "green-2", 20)
+      1 => hall.poll("west")
+      else => hall.poll("east")
+    }))
+
+    expect replies.map(reply => reply.status()) == [204, 200, 200, 200]
+    expect points(replies[1], "ahead") != points(hall.poll("east"), "back")
+  })
+}
+
+test "an arrow and a description that contradict each other are never both accepted" {
+  with_server(() => {
+    hall = open_hall()
+    var description = sample_hall()
+    description.corridors[2].has_stairs = true
+    (sent, described) =
+      simulate(only: [], () => tasks.all(() => hall.poll("west"), () => describe(description)))
+    is_sent_that_way = sent.json_at("arrows.no_goods_step_free") == `"left"`
+    expect described.status() == if is_sent_that_way { 409 } else { 204 }
+  })
+}
+
+test "whatever fails, an arrow that reached a sign is remembered" {
+  with_server(() => {
+    hall = settled_hall()
+    _ = report(supervisor(), "green-1", 10)
+    sent = simulate(() => hall.poll("west"))
+
+    _ = report(supervisor(), "green-1", 0)
+    set_open("/lanes/green-2", false)
+    if points(sent, "ahead") {
+      expect hall.refresh("east") == "null"
+      expect hall.poll("west").body == sent.body
+    }
+
+    for junction in ["west", "east", "west", "east"] { _ = hall.refresh(junction) }
+    expect hall.refresh("west") == "left" and hall.refresh("east") == "back"
+  })
+}
+
+// There's one hall, which all of its supervisors and devices share.
+fn set_up_people(_name: Str) -> Customer {
+  hall = settled_hall()
+  set_open("/corridors/stairs", true)
+  counter = issue_key("/lanes/red")
+  _ = report(counter, "red", 1)
+  Customer { people: [supervisor(), hall.signs["west"], hall.signs["east"], counter] }
+}
+
+test "no sequence of requests breaks a rule, panics or gets a 500" (seed: request_search.Seed) {
+  request_search.run(with_server, seed, set_up_people)
 }

@@ -71,22 +71,19 @@ fn remove_sign(caller: Staff<Text>, request: Request, name: Str) -> Response {
 
 data Instruction is Json { version: Int, arrows: ArrowsView, needs_confirming: Bool }
 
-fn poll(caller: OwnSign, request: Request) -> Response {
-  database.write(request, caller.by, (state, tx) => {
-    sign = state.poll(caller.junction, tx.now)
-    http.json_of(200, Instruction {
-      version: sign.latest_version(),
-      arrows: view_of(sign.latest()),
-      needs_confirming: sign.pending is not none,
-    })
-  })
+// Polling and confirming are safe to repeat, so they don't use `database.write`. That would answer
+// a reused idempotency key with a stored reply, whose arrows may since have become unsafe.
+fn poll(caller: OwnSign) -> Instruction {
+  sign = database.change(caller.by, (state, tx) => state.poll(caller.junction, tx.now))
+  Instruction {
+    version: sign.latest_version(),
+    arrows: view_of(sign.latest()),
+    needs_confirming: sign.pending is not none,
+  }
 }
 
 data Confirmation is Json { version: Int }
 
-fn confirm(caller: OwnSign, request: Request, confirmation: Confirmation) -> Response {
-  database.write(request, caller.by, (state, _) => {
-    state.confirm(caller.junction, confirmation.version)
-    http.empty(204)
-  })
+fn confirm(caller: OwnSign, confirmation: Confirmation) {
+  database.change(caller.by, (state, _) => state.confirm(caller.junction, confirmation.version))
 }
