@@ -1,0 +1,139 @@
+// Runs the largest hall that's allowed through the built server: a grid of 200 junctions whose
+// edges wrap around, with a lane at each. All lanes but one then close, the server is killed
+// partway through the change, and every sign has to end up leading to the lane that's left.
+import exec
+import json { Json }
+import settings
+import web
+import ../src/layout { Corridor, Description, Direction, Group, Lane, Layout }
+
+const columns = 20
+const rows = 10
+const token = "a-token-for-the-supervisor"
+
+data Issued is Json { key: Text }
+data Instruction is Json { version: Int, arrows: Map<Text, Direction?>, needs_confirming: Bool }
+
+fn longest_name(kind: Str, index: Int) -> Text { "{kind}-{index}".pad_end(40, '_') }
+
+fn largest_hall() -> Description {
+  var hall = Description { junctions: [], lanes: [], corridors: [] }
+  for index in 0..columns * rows {
+    from = longest_name("junction", index)
+    lane = longest_name("lane", index)
+    hall.junctions.push(from)
+    hall.lanes.push(Lane { name: lane, accepts: copy Group.all[..] })
+    for (direction, to) in [
+      (Direction.ahead_left, lane),
+      (Direction.ahead, neighbor(index, 0, 1)),
+      (Direction.back, neighbor(index, 0, -1)),
+      (Direction.right, neighbor(index, 1, 0)),
+      (Direction.left, neighbor(index, -1, 0)),
+    ] {
+      name = longest_name("corridor", hall.corridors.size)
+      hall.corridors.push(Corridor { name, from, direction, to, meters: 10, has_stairs: false })
+    }
+  }
+
+  hall
+}
+
+fn neighbor(index: Int, across: Int, up: Int) -> Text {
+  column = (index % columns + across).floor_mod(columns)
+  longest_name("junction", (index / columns + up).floor_mod(rows) * columns + column)
+}
+
+fn start_server() -> exec.Child {
+  program = settings.program("PROGRAM") else panic("PROGRAM isn't set")
+  options = exec.Start {
+    output: :pipe,
+    env: [exec.Variable { name: "SUPERVISOR_TOKENS", value: "sam:{token}" }],
+    overrides: exec.any_environment(),
+  }
+
+  :started(server) = exec.start(program, options) else panic("the server didn't start")
+  if Exec.stream(server, :output)?.next() is none { panic("the server didn't start") }
+  server
+}
+
+fn client_with(key: Str) -> web.Client {
+  url = settings.url("URL") else panic("URL isn't set")
+  web.Client { site: web.site(url), auth: web.bearer_from_secret(key, url) }
+}
+
+fn put(client: web.Client, path: Url, body: Str) {
+  _ = client.request(path, web.Request { method: "PUT", body: :json(body) })
+}
+
+type RealSign { junction: Text, client: web.Client, arrows: Map<Text, Direction?> = Map() }
+
+// Has every sign poll and confirm, and returns how many changed.
+fn refresh_all(edit signs: [RealSign]) -> Int {
+  var changed = 0
+  for edit sign in signs {
+    reply = sign.client.post_json<Instruction>("/signs/{sign.junction}/poll", `{}`)
+    sign.arrows = reply.arrows
+    if not reply.needs_confirming { continue }
+    confirmation = json.object().put("version", reply.version).finish()
+    _ = sign.client.post("/signs/{sign.junction}/confirm", :json(confirmation))
+    changed += 1
+  }
+
+  changed
+}
+
+// Follows a group's arrows from a junction, and returns where they end.
+fn walk(layout: Layout, signs: [RealSign], start: Str, group: Group) -> Text {
+  var place = copy start
+  for _ in 0..=signs.size {
+    sign = signs.first_where(sign => sign.junction == place) else return place
+    direction = sign.arrows[group.name] else return place
+    place = layout.corridors[(place, direction)].to
+  }
+
+  panic("the arrows form a loop")
+}
+
+fn main() {
+  hall = largest_hall()
+  layout = Layout(hall)
+  supervisor = client_with(token)
+  var server = start_server(), signs = List<RealSign>()
+  put(supervisor, "/hall", json.encode(hall))
+  for lane in hall.lanes {
+    put(supervisor, "/lanes/{lane.name}/open", `{"is_open":true}`)
+  }
+
+  for junction in hall.junctions {
+    key = supervisor.post_json<Issued>("/signs/{junction}/key", `{}`).key
+    signs.push(RealSign { junction, client: client_with(key) })
+  }
+
+  if refresh_all(edit signs) != signs.size { panic("a sign beside an open lane stayed blank") }
+  for lane in hall.lanes[1..] {
+    put(supervisor, "/lanes/{lane.name}/open", `{"is_open":false}`)
+  }
+
+  _ = refresh_all(edit signs)
+  _ = exec.stop(server, :kill, 0s)
+  server = start_server()
+
+  var rounds = 0
+  while refresh_all(edit signs) > 0 {
+    rounds += 1
+    if rounds > columns + rows { panic("the signs haven't settled") }
+  }
+
+  for junction in hall.junctions {
+    for group in Group.all {
+      if walk(layout, signs, junction, group) != hall.lanes[0].name { panic("a route is wrong") }
+    }
+  }
+
+  put(supervisor, "/hall", json.encode(hall))
+  if supervisor.get_json<Description>("/hall") != hall { panic("the description has changed") }
+  _ = supervisor.get("/signs")
+  _ = supervisor.get("/lanes")
+  _ = supervisor.get("/corridors")
+  if exec.stop(server, :term, 10s) is not :exited(0) { panic("the server didn't stop cleanly") }
+}
