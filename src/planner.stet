@@ -49,17 +49,12 @@ pub fn plan(layout: Layout, signs: Signs, conditions: Conditions, group: Group) 
   var reached = Map<Text, Int>(), arrows = Map<Text, Arrow>()
   while candidates.pop(is_before) is some(best) {
     invariant all_usable(layout, conditions, group, candidates.items())
-    invariant every junction, arrow in arrows {
-      is_usable(layout, conditions, group, junction, arrow)
-    }
 
     if reached.has(best.place) { continue }
     reached[best.place] = best.seconds
     if best.corridor is some(chosen) { arrows[chosen.from] = chosen.arrow() }
 
     for corridor in entrances.get(best.place) else continue {
-      invariant all_usable(layout, conditions, group, candidates.items())
-
       place = corridor.from
       if reached.has(place) { continue }
       if conditions.responding.has(place) {

@@ -126,6 +126,7 @@ pub proof fn no_walk_returns(signs: Signs, group: Group, walk: List<Text>) {
   require every step in 1..walk.size { may_lead(signs, group, walk[step - 1], walk[step]) }
   claim walk[0] != walk[walk.size - 1]
 
+  // A walk that did end where it began would be a trap.
   prove not is_trap(signs, group, walk)
 }
 
