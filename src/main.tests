@@ -418,3 +418,19 @@ fn set_up_people(_name: Str) -> Customer {
 test "no sequence of requests breaks a rule, panics or gets a 500" (seed: request_search.Seed) {
   request_search.run(with_server, seed, set_up_people)
 }
+
+test "a crowd that follows the arrows is shared between the lanes" {
+  with_server(() => {
+    hall = settled_hall()
+    var near = 0, far = 0
+    for _ in 0..40 {
+      if hall.refresh("west") == "left" { near += 1 } else { far += 1 }
+      _ = report(supervisor(), "green-1", near)
+      _ = report(supervisor(), "green-2", far)
+      expect hall.refresh("east") == "left"
+
+      // The far lane is a 30 s walk away, and counts are followed in steps of three passengers.
+      expect 0 <= near - far <= 3
+    }
+  })
+}
