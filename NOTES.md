@@ -23,3 +23,23 @@
 6. A silent sign doesn't hold up the rest. Once the others have caught up, everyone who has a sure
    way to an open lane is shown the quickest one, counting both the walk and the queue.
 7. Only a supervisor changes the hall, and only a sign itself says what it shows.
+
+## Other rules
+- A sign is silent after 30 s without a poll, or 30 s without confirming what it was sent. After a
+  restart, every sign is silent until it polls.
+- A route may pass a silent sign if both of its possible arrows lead to an open lane, and is timed
+  by the slower. No route passes a junction that has no sign.
+- A sign gets no further change until it has confirmed the last.
+- While a sign waits for the signs after it, it keeps its old arrow, unless that points straight
+  into a closed lane or corridor. Then it shows none.
+- A route's time is a second for each meter, plus the lane's queue times its seconds per passenger.
+  Ties go to the first direction clockwise from `ahead`.
+- Routes ignore a change in a queue until it amounts to a minute's wait, so arrows don't flicker.
+- A lane with no count from the last two minutes is taken to have a wait of ten minutes, or that of
+  its last count if that's longer.
+- The groups are separate: a lane that accepts `goods` takes `goods_step_free` only if it lists it.
+- A new lane is closed, and a new corridor is open. Both are known by name, so renaming one makes it
+  new, and a lane then loses its count and its counter's key.
+- A junction can't be removed while its sign is up. A new key for a sign leaves its arrows alone.
+- A name is 1 to 40 of a-z, 0-9, `-` and `_`, and junctions and lanes can't share one. A corridor is
+  1 to 10,000 meters, a passenger takes 1 to 3,600 seconds, and a queue is at most 100,000.
