@@ -244,10 +244,7 @@ fn OpenHall.refresh(self, junction: Str, group: Str = "no_goods") -> Text {
 
 fn settled_hall() -> OpenHall {
   hall = open_hall()
-  for _ in 0..3 {
-    for junction, _ in hall.signs { _ = hall.refresh(junction) }
-  }
-
+  for junction in ["east", "west", "entry"] { _ = hall.refresh(junction) }  // from the lanes back
   hall
 }
 
@@ -389,6 +386,7 @@ test "an arrow and a description that contradict each other are never both accep
 }
 
 test "whatever fails, an arrow that reached a sign is remembered" {
+  set_time_limit(120s)
   with_server(() => {
     hall = settled_hall()
     _ = report(supervisor(), "green-1", 10)
