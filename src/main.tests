@@ -5,7 +5,7 @@ import server/access_test { Customer }
 import server/request_search
 import server/scenarios { Reply, TestClient, anonymous, as_user, kill, power_loss, start, wait }
 import ./layout { Description }
-import ./sample { corridor, sample_hall }
+import ./sample { corridor, hall_of, sample_hall, two_wings }
 
 with scenarios
 
@@ -216,19 +216,17 @@ test "a description that leaves out a sign's junction is refused until the sign 
   })
 }
 
-// The sample hall with its three signs up, and every lane open with no queue.
+// A hall with all of its signs up, and every lane open with no queue.
 data OpenHall { signs: Map<Text, TestClient> }
 
-fn open_hall() -> OpenHall {
-  _ = describe(sample_hall())
-  for lane in sample_hall().lanes {
+fn open_hall(description: Description = sample_hall()) -> OpenHall {
+  _ = describe(description)
+  for lane in description.lanes {
     set_open("/lanes/{lane.name}", true)
     _ = report(supervisor(), lane.name, 0)
   }
 
-  OpenHall {
-    signs: Map.of(sample_hall().junctions, name => (copy name, issue_key("/signs/{name}"))),
-  }
+  OpenHall { signs: Map.of(description.junctions, name => (copy name, issue_key("/signs/{name}"))) }
 }
 
 fn OpenHall.poll(self, junction: Str) -> Reply {
@@ -430,5 +428,115 @@ test "a crowd that follows the arrows is shared between the lanes" {
       // The far lane is a 30 s walk away, and counts are followed in steps of three passengers.
       expect 0 <= near - far <= 3
     }
+  })
+}
+
+// Lets time pass, while every sign polls and confirms often enough not to fall silent.
+fn OpenHall.run_until(self, end: Moment) {
+  while Clock.now() < end {
+    for junction, _ in @signs { _ = @refresh(junction) }
+    wait(min(10s, end - Clock.now()))
+  }
+}
+
+// A hall whose signs have had two minutes to settle on these queues.
+fn hall_with_queues(description: Description, counts: [(Text, Int)]) -> OpenHall {
+  hall = open_hall(description)
+  for _ in 0..3 {
+    for (lane, passengers) in counts { _ = report(supervisor(), lane, passengers) }
+    hall.run_until(Clock.now() + 40s)
+  }
+
+  hall
+}
+
+// Fills lane one, so that split stops sending people west. Returns when split confirmed that.
+fn OpenHall.turn_split_east(self) -> Moment {
+  expect ["split", "west", "east"].map(junction => @refresh(junction)) == ["left", "ahead", "ahead"]
+  _ = report(supervisor(), "one", 10)
+  expect @refresh("split") == "right"
+  Clock.now()
+}
+
+// Expects a sign to keep its arrow until a second before `end`, and to change a second after.
+fn OpenHall.expect_wait(self, junction: Str, kept: Str, end: Moment, next: Str) {
+  @run_until(end - 1s)
+  reply = @poll(junction)
+  expect points(reply, kept) and reply.json_at("needs_confirming") == "false"
+  wait(2s)
+  expect @refresh(junction) == next
+}
+
+test "a sign doesn't send people back while they're still walking toward it" {
+  with_server(() => {
+    hall = hall_with_queues(two_wings(), [("one", 0), ("two", 3)])
+    dropped_at = hall.turn_split_east()
+    hall.expect_wait("west", "ahead", dropped_at + 60s, "back")
+  })
+}
+
+test "a sign whose lane closes sends people back at once" {
+  with_server(() => {
+    hall = hall_with_queues(two_wings(), [("one", 0), ("two", 3)])
+    hall.run_until(hall.turn_split_east() + 10s)
+    set_open("/lanes/one", false)
+    expect hall.refresh("west") == "back"
+  })
+}
+
+test "the wait for people who are still walking outlasts a crash" {
+  with_server(() => {
+    hall = hall_with_queues(two_wings(), [("one", 0), ("two", 3)])
+    dropped_at = hall.turn_split_east()
+    hall.run_until(dropped_at + 10s)
+    restart()
+    hall.expect_wait("west", "ahead", dropped_at + 60s, "back")
+  })
+}
+
+test "an arrow that closes no loop doesn't wait" {
+  with_server(() => {
+    shortcut = corridor("west", :right, "east", 20)
+    hall = hall_with_queues(two_wings([shortcut]), [("one", 0), ("two", 3)])
+    _ = hall.turn_split_east()
+    expect hall.refresh("west") == "right"
+  })
+}
+
+// The two wings, and a side room with an empty lane of its own and a one-way corridor to west.
+fn hall_with_side_room() -> OpenHall {
+  description =
+    two_wings([corridor("side", :ahead, "three", 10), corridor("side", :left, "west", 10)])
+  hall_with_queues(description, [("one", 0), ("two", 3), ("three", 0)])
+}
+
+test "a sign whose lane closes isn't held up by a later sign that's waiting" {
+  with_server(() => {
+    hall = hall_with_side_room()
+    dropped_at = hall.turn_split_east()
+    hall.run_until(dropped_at + 10s)
+    expect hall.refresh("side") == "ahead"
+    set_open("/lanes/three", false)
+    expect hall.refresh("side") == "left"
+    hall.expect_wait("west", "ahead", dropped_at + 60s, "back")
+  })
+}
+
+test "a sign doesn't send people on around a ring" {
+  with_server(() => {
+    ring = hall_of([
+      corridor("a", :right, "b", 10),
+      corridor("b", :right, "c", 10),
+      corridor("c", :right, "a", 10),
+      corridor("c", :ahead, "one", 10),
+      corridor("a", :ahead, "two", 10),
+    ])
+
+    hall = hall_with_queues(ring, [("one", 0), ("two", 10)])
+    expect ["a", "b", "c"].map(junction => hall.refresh(junction)) == ["right", "right", "ahead"]
+    _ = report(supervisor(), "one", 10)
+    _ = report(supervisor(), "two", 0)
+    expect hall.refresh("a") == "ahead"
+    hall.expect_wait("c", "ahead", Clock.now() + 40s, "right")
   })
 }

@@ -32,6 +32,33 @@ pub fn sample_hall() -> Description {
   }
 }
 
+// A hall of these corridors, whose lanes take everyone. A place that no corridor leaves is a lane.
+pub fn hall_of(corridors: [Corridor]) -> Description {
+  junctions = Set.of(corridors.map(each_one => each_one.from))
+  lanes = Set.of(corridors.map(each_one => each_one.to)).difference(junctions)
+  Description {
+    junctions: junctions.keys(),
+    lanes: lanes.map(name => Lane { name, accepts: copy Group.all[..] }),
+    corridors,
+  }
+}
+
+//   one                   two
+//    |                     |
+//   west ==== split ==== east
+pub fn two_wings(more: [Corridor] = []) -> Description {
+  wings: List<Corridor> = [
+    corridor("split", :left, "west", 30),
+    corridor("split", :right, "east", 30),
+    corridor("west", :back, "split", 30),
+    corridor("east", :back, "split", 30),
+    corridor("west", :ahead, "one", 10),
+    corridor("east", :ahead, "two", 10),
+  ]
+
+  hall_of(wings + more)
+}
+
 // A sign that has confirmed one arrow for a group, and been sent another unless they're the same.
 pub fn sign_showing(group: Group, confirmed: Arrow?, pending: Arrow?) -> Sign {
   var sign = Sign.blank()
