@@ -17,6 +17,9 @@ data ModelSign {
   sent: List<Display> = [Display {}],  // by version
 }
 
+// People are still following an arrow along this corridor, though its sign has dropped it.
+data Walkers { group: Group, corridor: Corridor, until: Moment }
+
 type Day {
   rng: random.Rng,
   state: State = State(),
@@ -24,6 +27,7 @@ type Day {
   hall: Description = Description { junctions, lanes: [], corridors: [] },
   signs: Map<Text, ModelSign> = Map(),
   closed: Set<Text> = Set(),  // lanes and corridors
+  walkers: List<Walkers> = [],
 }
 
 fn Day.pick<T: Copy + Owned>(edit self, choices: [T]) -> T { choices[@rng.below(choices.size)] }
@@ -112,6 +116,26 @@ fn Day.surely_arrives(self, place: Str, group: Group, steps: Int = 0) -> Bool {
   dead_ends == 0
 }
 
+// Whether people who go along this corridor could come back to its start, by arrows that may be
+// showing or are still followed.
+fn Day.closes_loop(self, corridor: Corridor, group: Group) -> Bool {
+  var ways = @walkers
+    .filter(walkers => walkers.group == group and @now <= walkers.until)
+    .map(walkers => walkers.corridor)
+  for junction in junctions {
+    ways.append(@possible_exits(junction, group).filter_map(exit => exit))
+  }
+
+  var reached = Set.of([corridor.to])
+  for _ in junctions {
+    for way in ways {
+      if reached.has(way.from) { reached.add(way.to) }
+    }
+  }
+
+  reached.has(corridor.from)
+}
+
 fn Day.poll(edit self, junction: Str) {
   if not @signs.has(junction) { return }
   reply = @state.poll(junction, @now)
@@ -132,6 +156,7 @@ fn Day.poll(edit self, junction: Str) {
     expect @is_open(corridor)
     if sent[sent.size - 1].arrows.get(group) != direction {
       expect @surely_arrives(corridor.to, group)
+      if @surely_arrives(junction, group) { expect not @closes_loop(corridor, group) }
     }
   }
 
@@ -150,7 +175,18 @@ fn Day.deliver(edit self, junction: Str, reply_lag: Int, confirmation_lag: Int) 
     return
   }
 
+  for group, direction in sign.sent[sign.acknowledged].arrows {
+    if sign.sent[version].arrows.get(group) == direction { continue }
+    corridor = exit_of(@hall, junction, direction) else panic("an arrow points at a wall")
+    until = @now + Duration.from_seconds(corridor.meters + 30)
+    @walkers.push(Walkers { group, corridor, until })
+  }
+
   sign.acknowledged = version
+}
+
+fn Day.count_queue(edit self) {
+  @state.counts.put(@pick(lanes), queues.next_count(@hall.lanes[0], none, @rng.below(12), @now))
 }
 
 fn Day.toggle(edit self, name: Str) {
@@ -190,8 +226,7 @@ fn Day.step(edit self) {
   match @rng.below(100) {
     0..=39 => @poll(junction)
     40..=74 => @deliver(junction, @rng.below(3) / 2, @rng.below(3) / 2)
-    75..=82 =>
-      @state.counts.put(@pick(lanes), queues.next_count(@hall.lanes[0], none, @rng.below(12), @now))
+    75..=82 => @count_queue()
     83..=85 => @toggle(@pick(lanes))
     86..=87 => @toggle(@pick(@hall.corridors).name)
     88..=92 => @now += Duration.from_seconds(@rng.below(25))
@@ -220,6 +255,19 @@ test "no arrow ever loops, suits the wrong passengers or changes too early" (see
   for _ in 0..200 {
     day.step()
     day.check_arrows()
+  }
+}
+
+test "while only the queues change, no arrow turns back people who are on their way" (seed: u64) {
+  var day = Day(seed)
+  for _ in 0..40 {
+    day.count_queue()
+    day.now += Duration.from_seconds(day.rng.below(15))
+    for _ in junctions {
+      junction = day.pick(junctions)
+      day.poll(junction)
+      day.deliver(junction, 0, 0)
+    }
   }
 }
 
