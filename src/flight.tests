@@ -33,7 +33,7 @@ test "nobody on a flight passes a junction twice" (seed: u64) {
     }
 
     junction = layout.junctions.keys()[second % layout.junctions.size]
-    state.confirm(junction, state.poll(junction, now).latest_version())
+    state.confirm(junction, state.poll(junction, now).latest_version(), now)
 
     for edit passenger in walking {
       if passenger.arrives_at != second { continue }

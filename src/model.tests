@@ -170,7 +170,7 @@ fn Day.deliver(edit self, junction: Str, reply_lag: Int, confirmation_lag: Int) 
   if display.version > sign.showing.version { sign.showing = display }
 
   version = sign.showing.version - confirmation_lag
-  @state.confirm(junction, version) catch _ {
+  @state.confirm(junction, version, @now) catch _ {
     expect version < sign.acknowledged
     return
   }

@@ -33,7 +33,7 @@ fn is_before(a: Candidate, b: Candidate) -> Bool {
 }
 
 // Passengers are taken to walk a meter a second.
-fn walking_seconds(corridor: Corridor) -> Int { corridor.meters }
+pub fn walking_seconds(corridor: Corridor) -> Int { corridor.meters }
 
 // This is Dijkstra's search, outward from the open lanes. A responding sign takes its quickest
 // corridor. A silent one can't be steered, so it's reached only once all that it may show has been.

@@ -85,5 +85,7 @@ fn poll(caller: OwnSign) -> Instruction {
 data Confirmation is Json { version: Int }
 
 fn confirm(caller: OwnSign, confirmation: Confirmation) {
-  database.change(caller.by, (state, _) => state.confirm(caller.junction, confirmation.version))
+  database.change(caller.by, (state, tx) => {
+    state.confirm(caller.junction, confirmation.version, tx.now)
+  })
 }

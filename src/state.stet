@@ -10,6 +10,7 @@ import ./queues { Count }
 import ./rollout
 import ./safety { all_arrows_suitable, is_loop_free, stays_loop_free }
 import ./sign { Sign, Signs }
+import ./trails { Trail, Trails }
 
 const layout_key = "hall"
 
@@ -24,6 +25,7 @@ pub type State {
   pub counts: store.Table<Text, Count> = store.Table(),
 
   pub signs: Signs = store.Table(),
+  trails: Trails = store.Table(),
 
   // This isn't saved, so most polls write nothing. After a restart, a sign is silent until it
   // polls.
@@ -123,10 +125,19 @@ pub fn State.poll(edit self, junction: Str, now: Moment) -> Sign {
   sign
 }
 
-pub fn State.confirm(edit self, junction: Str, version: Int) {
+pub fn State.confirm(edit self, junction: Str, version: Int, now: Moment) {
   var sign = error.found(@signs.get(junction))
+  shown = sign.confirmed
   if not sign.confirm(version) {
     fail error.conflict("that isn't the confirmed or the pending version", code: "wrong_version")
+  }
+
+  trails.forget_ended(edit @trails, now)
+  layout = @layout()
+  for group, arrow in shown {
+    if sign.confirmed.get(group) == arrow { continue }
+    corridor = layout.corridor_for(junction, arrow) else panic("a sign's arrow has no corridor")
+    trails.add(edit @trails, junction, Trail(group, corridor, now))
   }
 
   @signs.put(junction, sign)

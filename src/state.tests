@@ -50,6 +50,19 @@ test "a junction can't be removed while it has a sign" {
   expect state.replace_layout(Layout.empty()) fails signs and signs.junctions == ["east"]
 }
 
+test "a dropped arrow leaves a trail from when that's confirmed, which outlasts the sign" {
+  var state = state_with(to_red, each<Arrow?>(none, Arrow { direction: :back, to: "west" }))
+  start = Moment.epoch()
+  state.confirm("east", 1, start)
+  expect not state.trails.has("east")
+
+  state.confirm("east", 2, start + 5s)
+  state.confirm("east", 2, start + 9s)
+  state.take_down_sign("east")
+  expect state.trails.get("east")
+    == [Trail { group: :goods_step_free, to: "red", dropped_at: start + 5s, lasts: 40s }]
+}
+
 // The routes never break `State.rules`, so these tests do. Returns whether the rules allow an edit
 // while east has confirmed a blank and been sent an arrow.
 fn is_allowed(user_id: Str, make_edit: fn(edit State)) -> Bool {
