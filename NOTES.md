@@ -1,18 +1,12 @@
 # Notes
 
 ## Open questions
-- **A sign that's silent may still point at a lane that has closed.** Nothing can change it, so the
-  other signs lead around it. Should staff be alerted? For now they see it in `GET /signs`.
-- **What if a new description of the hall would make an arrow wrong that may still be showing,** as
-  when a lane stops taking goods? It's refused, with a list of those signs. The supervisor closes
-  the lane or corridor, lets the signs move off it, and sends it again.
-- **What does a sign show when there's no sure way to an open lane?** No arrow. We take it that a
-  blank is better than a guess, and that the sign then says to ask staff.
-- **"No loop" is taken to be about the arrows at any one moment.** Someone who is on their way when
-  their lane closes may still be turned back past a junction that they've seen.
+- **Should a queue change wait when a sign further on is waiting?** It doesn't, since only an arrow
+  that closes a loop is to be delayed. So until that wait ends, the new arrow may lead to a longer
+  queue than the old one did.
 
 ## Rules that must always hold
-1. Nobody is sent in a circle, whichever of its confirmed and pending arrows each sign shows.
+1. The arrows never form a loop, whichever of its confirmed and pending arrows each sign shows.
 2. A passenger who needs a step-free route is never pointed at stairs.
 3. A passenger is never pointed into a lane that doesn't accept them, so goods to declare only go
    to lanes that take them.
@@ -20,16 +14,31 @@
    description of the hall. Only the sign's confirmation, or its removal, ends it.
 5. Signs change from the destination backward. A sign gets a new arrow only when the signs after it
    already lead to an open lane.
-6. A silent sign doesn't hold up the rest. Once the others have caught up, everyone who has a sure
-   way to an open lane is shown the quickest one, counting both the walk and the queue.
+6. A silent sign doesn't hold up the rest. Once the others have caught up and any waiting is over,
+   everyone who has a sure way to an open lane is shown the quickest one, counting both the walk and
+   the queue.
 7. Only a supervisor changes the hall, and only a sign itself says what it shows.
+8. A change in the queues never gives a sign an arrow that closes a loop, of any length, with its
+   group's confirmed, pending and still-followed arrows. The sign keeps its arrow meanwhile.
+9. That waiting never holds up a sign that has no arrow, or whose arrow no longer surely leads to an
+   open lane. It gets its new one as soon as that surely does, even if it turns people back.
 
 ## Other rules
 - A sign is silent after 30 s without a poll, or 30 s without confirming what it was sent. After a
   restart, every sign is silent until it polls.
 - A route may pass a silent sign if both of its possible arrows lead to an open lane, and is timed
   by the slower. No route passes a junction that has no sign.
+- A silent sign may still point at a lane that has closed. Nobody is alerted, but staff see it in
+  `GET /signs`.
+- A sign with no sure way to an open lane shows no arrow.
+- A description that would make a possibly shown arrow wrong is refused. The supervisor closes the
+  lane or corridor, lets the signs move off it, and sends it again.
 - A sign gets no further change until it has confirmed the last.
+- A sign that already has a sure way also waits for the responding signs on its new route to take
+  their best arrows, apart from any whose best arrow would close a loop.
+- An arrow that's dropped for a blank is still followed too. Its time is fixed when the drop is
+  confirmed, and outlasts a new description or the sign's removal. It ends early only if the clock
+  is set back to more than that time before the drop. Removing a sign starts no such time.
 - While a sign waits for the signs after it, it keeps its old arrow, unless that points straight
   into a closed lane or corridor. Then it shows none.
 - A route's time is a second for each meter, plus the lane's queue times its seconds per passenger.

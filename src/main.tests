@@ -273,7 +273,7 @@ test "a corridor's flow is reversed without its two signs ever facing each other
     expect hall.poll("west").text_at("arrows.no_goods") == "left"
     expect hall.refresh("east") == "left"
     expect hall.refresh("west") == "left"
-    expect hall.refresh("east") == "back"
+    hall.expect_wait("east", "left", Clock.now() + 60s, "back")
   })
 }
 
@@ -519,6 +519,48 @@ test "a sign whose lane closes isn't held up by a later sign that's waiting" {
     set_open("/lanes/three", false)
     expect hall.refresh("side") == "left"
     hall.expect_wait("west", "ahead", dropped_at + 60s, "back")
+  })
+}
+
+test "a sign whose lane closes isn't held up by a later sign whose wait has just ended" {
+  with_server(() => {
+    hall = hall_with_side_room()
+    hall.run_until(hall.turn_split_east() + 59s)
+    wait(2s)
+    if each(false, true) { expect points(hall.poll("west"), "back") }
+    set_open("/lanes/three", false)
+    expect hall.refresh("side") == "left"
+  })
+}
+
+test "a queue change waits for later signs to change, but not for one that's waiting" {
+  with_server(() => {
+    hall = hall_with_side_room()
+    _ = report(supervisor(), "one", 10)
+    _ = report(supervisor(), "three", 20)
+    expect hall.refresh("side") == "ahead"
+    expect hall.refresh("split") == "right"
+    expect hall.refresh("west") == "ahead"
+    expect hall.refresh("side") == "left"
+  })
+}
+
+test "a sign that polls while another confirms is never told to send its people back" {
+  with_server(() => {
+    hall = open_hall(two_wings())
+    _ = report(supervisor(), "two", 3)
+    for junction in ["west", "east", "split"] { _ = hall.refresh(junction) }
+    _ = report(supervisor(), "one", 10)
+    version = hall.poll("split").int_at("version")
+    (confirmed, sent) = simulate(
+      only: [],
+      () => tasks.all(
+        () => confirm(hall.signs["split"], "split", version),
+        () => hall.poll("west"),
+      ),
+    )
+
+    expect confirmed.status() == 204 and points(sent, "ahead")
   })
 }
 

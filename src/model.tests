@@ -136,6 +136,48 @@ fn Day.closes_loop(self, corridor: Corridor, group: Group) -> Bool {
   reached.has(corridor.from)
 }
 
+// Each responding sign's quickest exit, if it has a sure one.
+fn Day.best_exits(self, group: Group) -> Map<Text, Corridor> {
+  responding = @signs.keys().filter(junction => {
+    @state.signs.get(junction)?.is_responding(@state.polled_at.get(junction), @now) == true
+  })
+
+  times = @times(group, free: responding)
+  Map.of_pairs(responding.filter_map(junction => {
+    seconds = try times.get(junction)
+    exits = Direction.all.filter_map(direction => exit_of(@hall, junction, direction))
+    best = try exits.first_where(exit => {
+      @is_open(exit) and may_use(@hall, group, exit) and times.get(exit.to) == seconds - exit.meters
+    })
+
+    (copy junction, copy best)
+  }))
+}
+
+// Whether each responding sign from here on shows its best exit, or waits since that closes a loop.
+fn Day.has_caught_up(self, place: Str, group: Group, best_exits: Map<Text, Corridor>) -> Bool {
+  shown = @possible_exits(place, group)
+  best = best_exits.get(place) else return shown
+    .filter_map(exit => exit)
+    .all(exit => @has_caught_up(exit.to, group, best_exits))
+
+  (shown.all(exit => exit == best) or @closes_loop(best, group))
+    and @has_caught_up(best.to, group, best_exits)
+}
+
+// What a sign with nothing pending has to be given when it polls, so that no change comes late.
+fn Day.due_exit(self, junction: Str, group: Group) -> Corridor? {
+  best_exits = @best_exits(group)
+  best = try best_exits.get(junction)
+  is_due = @surely_arrives(best.to, group)
+    and (not @surely_arrives(junction, group)
+      or (not @closes_loop(best, group) and @has_caught_up(best.to, group, best_exits)))
+  if is_due { return best }
+
+  present = try @possible_exits(junction, group)[0]
+  if @is_open(present) { present } else { none }
+}
+
 fn Day.poll(edit self, junction: Str) {
   if not @signs.has(junction) { return }
   reply = @state.poll(junction, @now)
@@ -145,6 +187,12 @@ fn Day.poll(edit self, junction: Str) {
   }
 
   sent = @signs[junction].sent
+  if @signs[junction].acknowledged == sent.size - 1 {
+    for group in Group.all {
+      expect display.arrows.get(group) == @due_exit(junction, group)?.direction
+    }
+  }
+
   if display.version != sent.size {
     expect display == sent[sent.size - 1]
     return
@@ -301,6 +349,17 @@ fn Day.times(self, group: Group, free: [Text]) -> Map<Name, Int> {
   times
 }
 
+// The counters that are working repeat their counts meanwhile.
+fn Day.wait_with_same_queues(edit self, pause: Duration) {
+  for lane in lanes {
+    _ = @state.counts.update(lane, count => {
+      if count.is_fresh(@now) { count.at = @now + pause }
+    })
+  }
+
+  @now += pause
+}
+
 test "whichever signs go silent, the rest settle on the quickest sure routes" (seed: u64) {
   var day = Day(seed)
   for _ in 0..200 { day.step() }
@@ -308,10 +367,14 @@ test "whichever signs go silent, the rest settle on the quickest sure routes" (s
   working = day.signs.keys().filter(_ => day.rng.below(4) > 0)
   day.now += 31s
   for _ in 0..junctions.size + 2 {
-    for junction in working {
-      day.poll(junction)
-      day.deliver(junction, 0, 0)
-      day.check_arrows()
+    // Each sign in turn may have to wait for walkers, who take 70 s at most.
+    for pause in [0s, 24s, 24s, 24s] {
+      day.wait_with_same_queues(pause)
+      for junction in working {
+        day.poll(junction)
+        day.deliver(junction, 0, 0)
+        day.check_arrows()
+      }
     }
   }
 

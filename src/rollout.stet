@@ -1,14 +1,18 @@
-// Decides when a sign may change to its planned arrows: only once the signs after it have.
+// Decides when a sign may change to its planned arrows: only once the signs after it have, and
+// nobody who is on their way would be turned back.
 import ./layout { Arrow, Group, Layout }
 import ./planner { Conditions, Plan }
 import ./safety { is_open_way, is_ready, is_ready_route, is_suitable, may_lead, may_start_leading }
 import ./sign { Arrows, Sign, Signs }
+import ./trails { Trails, followed_exits }
 
 // Returns what a sign with nothing pending should show next.
 pub fn next_arrows(
   layout: Layout,
   signs: Signs,
+  trails: Trails,
   conditions: Conditions,
+  now: Moment,
   junction: Str,
   sign: Sign,
 ) -> Arrows {
@@ -25,7 +29,7 @@ pub fn next_arrows(
   var arrows = Map<Group, Arrow>()
   for group in Group.all {
     plan = planner.plan(layout, signs, conditions, group)
-    view = GroupView { layout, signs, conditions, group, plan }
+    view = GroupView { layout, signs, trails, conditions, now, group, plan }
     if view.next_arrow(junction, sign.confirmed.get(group)) is some(arrow) { arrows[group] = arrow }
   }
 
@@ -36,7 +40,9 @@ pub fn next_arrows(
 data GroupView {
   layout: read Layout,
   signs: read Signs,
+  trails: read Trails,
   conditions: read Conditions,
+  now: Moment,
   group: Group,
   plan: Plan,
 }
@@ -50,28 +56,37 @@ fn GroupView.next_arrow(self, junction: Str, current: Arrow?) -> Arrow? {
   }
 
   planned = try @plan.get(junction)
-  if current == planned or @settled_route(planned.to, junction) is not none { return planned }
+  if current == planned or @may_turn(junction, planned.to) { return planned }
 
-  // While it waits for the signs after it, the sign mustn't go on pointing at something closed.
+  // While it waits, the sign mustn't go on pointing at something closed.
   if current is some(arrow) and @is_open(junction, arrow) { arrow } else { none }
+}
+
+// Whether the sign at a junction may begin to point at `to`.
+fn GroupView.may_turn(self, junction: Str, to: Str) -> Bool {
+  route = @sure_route(to) else return false
+  if route.has(junction) { return false }
+
+  // A sign with no sure way takes the new one at once, even if that turns people back. It doesn't
+  // wait for later signs to follow the plan either, since trails may have made them late.
+  if @sure_route(junction) is none { return true }
+
+  not @closes_loop(junction, to) and @have_caught_up(to)
 }
 
 fn GroupView.is_open(self, junction: Str, arrow: Arrow) -> Bool {
   @layout.corridor_for(junction, arrow) is some(corridor) and @conditions.is_open(@layout, corridor)
 }
 
-// Returns every place that passengers may reach from `start`, if all of them are settled and none
-// is the junction that's about to change.
-fn GroupView.settled_route(self, start: Str, changing: Str) -> Set<Text>? {
+// Returns every place that passengers may reach from `start`, if it surely leads to an open lane.
+fn GroupView.sure_route(self, start: Str) -> Set<Text>? {
   claim if result is some(route) {
-    route.has(start)
-      and not route.has(changing)
-      and is_ready_route(@layout, @signs, @conditions, @group, route)
+    route.has(start) and is_ready_route(@layout, @signs, @conditions, @group, route)
   }
 
   var route = Set<Text>(), unvisited: List<Text> = [start]
   while unvisited.pop() is some(place) {
-    invariant not route.has(changing) and (route.has(start) or unvisited.has(start))
+    invariant route.has(start) or unvisited.has(start)
     invariant every visited in route { is_ready(@layout, @signs, @conditions, @group, visited) }
     invariant every visited in route {
       every next: Text {
@@ -79,18 +94,17 @@ fn GroupView.settled_route(self, start: Str, changing: Str) -> Set<Text>? {
       }
     }
 
-    if place == changing { return none }
     if route.has(place) { continue }
-    unvisited.append(try @settled_exits(place))
+    unvisited.append(try @open_exits(place))
     route.add(place)
   }
 
   route
 }
 
-// Returns the places that a settled place leads to. An open lane is settled, and leads nowhere. So
-// is a sign that surely shows an open way, unless it's responding and has yet to follow the plan.
-fn GroupView.settled_exits(self, place: Str) -> List<Text>? {
+// Returns the places that a sign leads to, if it surely shows an open way. An open lane leads
+// nowhere.
+fn GroupView.open_exits(self, place: Str) -> List<Text>? {
   claim if result is some(exits) {
     is_ready(@layout, @signs, @conditions, @group, place) and every next: Text {
       if may_lead(@signs, @group, place, next) { exits.has(next) }
@@ -105,9 +119,51 @@ fn GroupView.settled_exits(self, place: Str) -> List<Text>? {
   for possible in sign.possible_arrows(@group) {
     arrow = try possible
     if not @is_open(place, arrow) { return none }
-    if @conditions.responding.has(place) and @plan.get(place) != arrow { return none }
     exits.push(arrow.to)
   }
 
   exits
+}
+
+// Whether people who were sent from a junction to `to` could come back to it, by arrows that may be
+// showing or are still followed.
+fn GroupView.closes_loop(self, junction: Str, to: Str) -> Bool {
+  var reached = Set<Text>(), unvisited: List<Text> = [to]
+  while unvisited.pop() is some(place) {
+    if place == junction { return true }
+    if reached.has(place) { continue }
+    unvisited.append(@shown_exits(place))
+    unvisited.append(followed_exits(@trails, place, @group, @now))
+    reached.add(place)
+  }
+
+  false
+}
+
+// The places that a sign may be pointing at, open or not.
+fn GroupView.shown_exits(self, place: Str) -> List<Text> {
+  arrows = @signs.read(place, sign => sign.possible_arrows(@group)) else return []
+  arrows.filter_map(possible => possible?.to)
+}
+
+// Whether every responding sign on the planned route from `start` shows its planned arrow, apart
+// from any that has to wait because that would close a loop.
+fn GroupView.have_caught_up(self, start: Str) -> Bool {
+  var reached = Set<Text>(), unvisited: List<Text> = [start], behind = List<(Text, Text)>()
+  while unvisited.pop() is some(place) {
+    if not reached.add(place) { continue }
+    planned = @plan.get(place) else {
+      unvisited.append(@shown_exits(place))  // It's a lane, or its sign is silent.
+      continue
+    }
+
+    sign = @signs.get(place) else panic("a planned junction has no sign")
+    if sign.possible_arrows(@group).any(possible => possible != planned) {
+      behind.push((place, planned.to))
+    }
+
+    unvisited.push(planned.to)
+  }
+
+  behind.all(((junction, to)) => @closes_loop(junction, to))
 }

@@ -113,7 +113,7 @@ pub fn State.poll(edit self, junction: Str, now: Moment) -> Sign {
   if sign.pending is not none { return sign }
 
   conditions = @conditions(now)
-  arrows = rollout.next_arrows(@layout(), @signs, conditions, junction, sign)
+  arrows = rollout.next_arrows(@layout(), @signs, @trails, conditions, now, junction, sign)
   if arrows != sign.confirmed {
     sign.send(arrows, now)
     @signs.put(junction, sign)

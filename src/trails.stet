@@ -28,6 +28,13 @@ fn Trail.outlasts(self, other: Trail) -> Bool {
     and @dropped_at + @lasts >= other.dropped_at + other.lasts
 }
 
+// The places that a group is still walking to from a junction, by arrows that it has dropped.
+pub fn followed_exits(trails: Trails, junction: Str, group: Group, now: Moment) -> List<Text> {
+  trails.read(junction, row => {
+    row.filter(trail => trail.group == group and trail.is_followed(now)).map(trail => trail.to)
+  }) else []
+}
+
 // Earlier trails that this one makes needless are removed, so a sign that keeps changing its mind
 // doesn't pile them up.
 pub fn add(edit trails: Trails, junction: Str, take trail: Trail) {
