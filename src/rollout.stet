@@ -2,7 +2,10 @@
 // nobody who is on their way would be turned back.
 import ./layout { Arrow, Group, Layout }
 import ./planner { Conditions, Plan }
-import ./safety { is_open_way, is_ready, is_ready_route, is_suitable, may_lead, may_start_leading }
+import ./safety {
+  closes_no_loop, has_sure_way, is_enclosed, is_still_followed, is_open_way, is_ready,
+  is_ready_route, is_suitable, may_lead, may_start_leading,
+}
 import ./sign { Arrows, Sign, Signs }
 import ./trails { Trails, followed_exits }
 
@@ -26,6 +29,13 @@ pub fn next_arrows(
       or may_start_leading(layout, signs, conditions, junction, group, arrow.to)
   }
 
+  // Only a sign that has no sure way is ever given an arrow that turns people back.
+  claim every group, arrow in result {
+    sign.confirmed.get(group) == arrow
+      or not has_sure_way(layout, signs, conditions, group, junction)
+      or closes_no_loop(signs, trails, now, junction, group, arrow.to)
+  }
+
   var arrows = Map<Group, Arrow>()
   for group in Group.all {
     plan = planner.plan(layout, signs, conditions, group)
@@ -47,12 +57,34 @@ data GroupView {
   plan: Plan,
 }
 
+spec fn GroupView.has_sure_way(self, place: Str) -> Bool {
+  has_sure_way(@layout, @signs, @conditions, @group, place)
+}
+
 fn GroupView.next_arrow(self, junction: Str, current: Arrow?) -> Arrow? {
   claim if result is some(arrow) {
     (current == arrow and is_open_way(@layout, @conditions, junction, arrow))
       or (@plan.get(junction) == arrow
         and (current == arrow
           or may_start_leading(@layout, @signs, @conditions, junction, @group, arrow.to)))
+  }
+
+  claim if result is some(arrow) and current != arrow and @has_sure_way(junction) {
+    closes_no_loop(@signs, @trails, @now, junction, @group, arrow.to)
+  }
+
+  // Nothing holds up a sign that has no sure way, once its planned one is sure.
+  claim if @plan.get(junction) is some(arrow)
+      and @has_sure_way(arrow.to)
+      and not @has_sure_way(junction) {
+    result == arrow
+  }
+
+  // Waiting never blanks a sign whose arrow is open.
+  claim if @plan.has(junction)
+      and current is some(arrow)
+      and is_open_way(@layout, @conditions, junction, arrow) {
+    result is not none
   }
 
   planned = try @plan.get(junction)
@@ -84,8 +116,16 @@ fn GroupView.sure_route(self, start: Str) -> Set<Text>? {
     route.has(start) and is_ready_route(@layout, @signs, @conditions, @group, route)
   }
 
+  claim if result is none { not @has_sure_way(start) }
+
   var route = Set<Text>(), unvisited: List<Text> = [start]
   while unvisited.pop() is some(place) {
+    invariant every ready: Set<Text> {
+      if ready.has(start) and is_ready_route(@layout, @signs, @conditions, @group, ready) {
+        every next in unvisited { ready.has(next) }
+      }
+    }
+
     invariant route.has(start) or unvisited.has(start)
     invariant every visited in route { is_ready(@layout, @signs, @conditions, @group, visited) }
     invariant every visited in route {
@@ -105,10 +145,9 @@ fn GroupView.sure_route(self, start: Str) -> Set<Text>? {
 // Returns the places that a sign leads to, if it surely shows an open way. An open lane leads
 // nowhere.
 fn GroupView.open_exits(self, place: Str) -> List<Text>? {
+  claim (result is not none) == is_ready(@layout, @signs, @conditions, @group, place)
   claim if result is some(exits) {
-    is_ready(@layout, @signs, @conditions, @group, place) and every next: Text {
-      if may_lead(@signs, @group, place, next) { exits.has(next) }
-    }
+    every next: Text { exits.has(next) == may_lead(@signs, @group, place, next) }
   }
 
   sign = @signs.get(place) else {
@@ -128,8 +167,20 @@ fn GroupView.open_exits(self, place: Str) -> List<Text>? {
 // Whether people who were sent from a junction to `to` could come back to it, by arrows that may be
 // showing or are still followed.
 fn GroupView.closes_loop(self, junction: Str, to: Str) -> Bool {
+  claim result or closes_no_loop(@signs, @trails, @now, junction, @group, to)
+
   var reached = Set<Text>(), unvisited: List<Text> = [to]
   while unvisited.pop() is some(place) {
+    invariant not reached.has(junction) and (reached.has(to) or unvisited.has(to))
+    invariant every from in reached {
+      every next: Text {
+        if may_lead(@signs, @group, from, next)
+            or is_still_followed(@trails, @now, @group, from, next) {
+          reached.has(next) or unvisited.has(next)
+        }
+      }
+    }
+
     if place == junction { return true }
     if reached.has(place) { continue }
     unvisited.append(@shown_exits(place))
@@ -137,11 +188,16 @@ fn GroupView.closes_loop(self, junction: Str, to: Str) -> Bool {
     reached.add(place)
   }
 
+  prove is_enclosed(@signs, @trails, @now, @group, reached)
   false
 }
 
 // The places that a sign may be pointing at, open or not.
 fn GroupView.shown_exits(self, place: Str) -> List<Text> {
+  claim every next: Text {
+    if may_lead(@signs, @group, place, next) { result.has(next) }
+  }
+
   arrows = @signs.read(place, sign => sign.possible_arrows(@group)) else return []
   arrows.filter_map(possible => possible?.to)
 }

@@ -3,6 +3,7 @@
 import ./layout { Arrow, Group, Layout }
 import ./planner { Conditions }
 import ./sign { Sign, Signs }
+import ./trails { Trails }
 
 pub spec fn may_show(sign: Sign, group: Group, arrow: Arrow) -> Bool {
   sign.confirmed.get(group) == arrow
@@ -38,7 +39,8 @@ pub spec fn is_open_way(
   arrow: Arrow,
 ) -> Bool {
   corridor = layout.corridors.get((junction, arrow.direction)) else return false
-  not conditions.closed_corridors.has(corridor.name)
+  corridor.to == arrow.to
+    and not conditions.closed_corridors.has(corridor.name)
     and (if layout.lanes.has(arrow.to) { conditions.open_lanes.has(arrow.to) })
 }
 
@@ -105,6 +107,64 @@ pub spec fn may_start_leading(
     route.has(to)
       and not route.has(junction)
       and is_ready_route(layout, signs, conditions, group, route)
+  }
+}
+
+// Whichever arrows the signs show, people who start here meet no blank and nothing that's closed.
+pub spec fn has_sure_way(
+  layout: Layout,
+  signs: Signs,
+  conditions: Conditions,
+  group: Group,
+  place: Str,
+) -> Bool {
+  any route: Set<Text> {
+    route.has(place) and is_ready_route(layout, signs, conditions, group, route)
+  }
+}
+
+// Whether a group is still following an arrow from `from` to `to` that has been dropped.
+pub spec fn is_still_followed(
+  trails: Trails,
+  now: Moment,
+  group: Group,
+  from: Str,
+  to: Str,
+) -> Bool {
+  row = trails.row(from) else return false
+  any trail in row {
+    trail.group == group and trail.to == to and 0s <= now - trail.dropped_at <= trail.lasts
+  }
+}
+
+// No confirmed, pending or still-followed arrow leads out of these places.
+pub spec fn is_enclosed(
+  signs: Signs,
+  trails: Trails,
+  now: Moment,
+  group: Group,
+  places: Set<Text>,
+) -> Bool {
+  every from in places {
+    every to: Text {
+      if may_lead(signs, group, from, to) or is_still_followed(trails, now, group, from, to) {
+        places.has(to)
+      }
+    }
+  }
+}
+
+// Nobody who is sent from the junction to `to` can come back, by any number of those arrows.
+pub spec fn closes_no_loop(
+  signs: Signs,
+  trails: Trails,
+  now: Moment,
+  junction: Str,
+  group: Group,
+  to: Str,
+) -> Bool {
+  any places: Set<Text> {
+    places.has(to) and not places.has(junction) and is_enclosed(signs, trails, now, group, places)
   }
 }
 

@@ -2,6 +2,7 @@
 import server/store
 import ./layout { Corridor, Group }
 import ./planner { walking_seconds }
+import ./safety { is_still_followed }
 
 // This allows for people who are slower than the walking time.
 const margin = 30s
@@ -30,6 +31,10 @@ fn Trail.outlasts(self, other: Trail) -> Bool {
 
 // The places that a group is still walking to from a junction, by arrows that it has dropped.
 pub fn followed_exits(trails: Trails, junction: Str, group: Group, now: Moment) -> List<Text> {
+  claim every to: Text {
+    if is_still_followed(trails, now, group, junction, to) { result.has(to) }
+  }
+
   trails.read(junction, row => {
     row.filter(trail => trail.group == group and trail.is_followed(now)).map(trail => trail.to)
   }) else []
