@@ -6,6 +6,12 @@ group is sent the quickest way, counting the walk and the queue. Signs change fr
 backward, and routes work around a sign that has stopped responding. NOTES.md has the finer rules
 and the open questions.
 
+When a sign drops an arrow, people are taken to be still following it for its corridor's walking
+time plus 30 seconds. Meanwhile, a sign whose new arrow would bring them back to a junction keeps
+the one that it has. That's all the service knows of where people are, so **closures, failed signs,
+slow walkers and long loops can still turn someone back.** A sign that has no arrow, or whose arrow
+no longer surely leads to an open lane, doesn't wait.
+
 ## Running it
 
     stet build
@@ -54,7 +60,8 @@ The poll's reply has no arrow for `goods_step_free`, because of the steps:
 A corridor runs one way, so list it twice if it's walked both ways. Its `direction` is the arrow
 that points along it: `ahead`, `back`, `left`, `right`, `ahead_left`, `ahead_right`, `back_left` or
 `back_right`. A lane may have `seconds_per_passenger`, which is 20 by default. A hall can have 200
-junctions, 200 lanes and 1,000 corridors, and a poll then takes about 3 ms.
+junctions, 200 lanes and 1,000 corridors, and a poll then takes about 3 ms. One that has to look
+past a ring of 199 waiting signs takes about 0.1 s.
 
 ## What a sign has to do
 
@@ -75,18 +82,26 @@ These hold for the stored arrows after any sequence of requests. They trust the 
 - While a sign is up, its confirmed arrows are only replaced by its pending ones, and its pending
   ones are never withdrawn or replaced.
 
-It's also proved of the arrows that are chosen for a sign, given which lanes and corridors are open:
+It's also proved of the arrows that are chosen for a sign, given which lanes and corridors are open
+and which dropped arrows are stored:
 - None points into a closed lane or corridor.
 - A new one points only where every later sign, by both its confirmed and its pending arrow, leads
   on by an open way, and never back to this sign.
+- If the sign surely leads to an open lane, its new arrow closes no loop of any length with its
+  group's confirmed, pending and still-followed arrows.
+- If it doesn't, it gets its planned arrow as soon as that one surely does.
+- A sign that has a planned arrow is never blanked while its present one points along an open way.
 
 ## What's only tested or checked
 
 - Checked on every change, and tested: only a supervisor changes the hall, and only a sign itself
   changes its arrows.
 - Tested against a plain model, in random halls with lost and late messages: the signs do settle,
-  on the quickest sure routes, whichever of them are silent. The proofs alone would allow signs that
-  stayed blank.
+  on the quickest sure routes, whichever of them are silent. Each dropped arrow is stored for its
+  full time, and no sign waits longer than it has to. The proofs alone would allow a plan that left
+  signs blank, or a wait that never ended.
+- Tested with flights of 300 in a hall with two wings: nobody passes a junction twice.
 - Tested: keys and tokens, queue estimates, working out what's open and which signs are silent,
   matching a confirmation to its version, waiting for later signs to take their best arrows, the
-  JSON that's read and sent, and that arrows outlast races, crashes and disk faults.
+  JSON that's read and sent, that arrows outlast races, crashes and disk faults, and that a wait
+  outlasts a crash.
