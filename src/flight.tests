@@ -2,7 +2,6 @@
 // knows where each passenger is, so it judges the signs by what happens to people.
 import random
 import ./layout { Layout }
-import ./queues
 import ./sample { two_wings }
 import ./state { State }
 
@@ -29,7 +28,7 @@ test "nobody on a flight passes a junction twice" (seed: u64) {
     now = Moment.epoch() + Duration.from_seconds(second)
     for name, lane in layout.lanes {
       if second % lane.seconds_per_passenger == 0 and queued[name] > 0 { queued[name] -= 1 }
-      state.counts.put(name, queues.next_count(lane, state.counts.get(name), queued[name], now))
+      state.report_queue(name, queued[name], now)
     }
 
     junction = layout.junctions.keys()[second % layout.junctions.size]

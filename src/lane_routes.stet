@@ -60,14 +60,8 @@ fn set_lane_open(caller: Staff<Text>, request: Request, name: Str, opening: Open
 data Report is Json { passengers: Passengers }
 
 fn report_queue(caller: Reporter, request: Request, report: Report) -> Response {
-  name = caller.lane
   database.write(request, caller.by, (state, tx) => {
-    layout = state.layout()
-    lane = layout.lanes.get(name) else fail error.not_found()
-    state.counts.put(
-      name,
-      queues.next_count(lane, state.counts.get(name), report.passengers, tx.now),
-    )
+    state.report_queue(caller.lane, report.passengers, tx.now)
     http.empty(204)
   })
 }

@@ -1,8 +1,8 @@
 // Runs random days in random halls, beside a plain model of the signs that's written from the rules
-// in NOTES.md. The model sees only directions, as passengers do.
+// in NOTES.md. The model sees only directions, as passengers do. It keeps its own record of the
+// counts and the polls, and reads nothing from the service but its replies.
 import random
 import ./layout { Corridor, Description, Direction, Group, Lane, Layout, Name }
-import ./queues
 import ./state { State }
 
 const junctions: List<Name> = ["a", "b", "c", "d", "e", "f"]
@@ -15,7 +15,12 @@ data ModelSign {
   showing: Display = Display {},
   acknowledged: Int = 0,               // the latest version whose confirmation the service accepted
   sent: List<Display> = [Display {}],  // by version
+  sent_at: Moment = Moment.epoch(),    // when the last of those was first sent
+  polled_at: Moment? = none,           // since the service last started
 }
+
+// A lane's last report, and the length that routes are going by.
+data ModelQueue { reported: Int, at: Moment, routed: Int }
 
 // People are still following an arrow along this corridor, though its sign has dropped it.
 data Walkers { group: Group, corridor: Corridor, until: Moment }
@@ -28,12 +33,14 @@ type Day {
   signs: Map<Text, ModelSign> = Map(),
   closed: Set<Text> = Set(),  // lanes and corridors
   walkers: List<Walkers> = [],
+  queues: Map<Text, ModelQueue> = Map(),
 }
 
 fn Day.pick<T: Copy + Owned>(edit self, choices: [T]) -> T { choices[@rng.below(choices.size)] }
 
 fn Day.random_lane(edit self, name: Str) -> Lane {
-  Lane { name, accepts: Group.all.filter(_ => @rng.below(4) > 0) }
+  accepts = Group.all.filter(_ => @rng.below(4) > 0)
+  Lane { name, accepts, seconds_per_passenger: @pick([5, 20, 20, 30, 90]) }
 }
 
 fn Day.random_corridor(edit self, from: Str, direction: Direction) -> Corridor {
@@ -83,6 +90,23 @@ fn may_use(hall: Description, group: Group, corridor: Corridor) -> Bool {
 
 fn Day.is_open(self, corridor: Corridor) -> Bool {
   not @closed.has(corridor.name) and not @closed.has(corridor.to)
+}
+
+fn Day.is_silent(self, junction: Str) -> Bool {
+  sign = @signs[junction]
+  polled_at = sign.polled_at else return true
+  owes_confirmation = sign.acknowledged < sign.sent.size - 1
+  @now - polled_at > 30s or (owes_confirmation and @now - sign.sent_at > 30s)
+}
+
+fn Day.fresh_queue(self, lane: Str) -> ModelQueue? {
+  queue = try @queues.get(lane)
+  if @now - queue.at <= 2m { queue } else { none }
+}
+
+fn Day.wait_at(self, lane: Lane) -> Int {
+  seconds = (@queues.get(lane.name)?.routed else 0) * lane.seconds_per_passenger
+  if @fresh_queue(lane.name) is none { max(seconds, 600) } else { seconds }
 }
 
 // The corridor for each thing that a sign could be showing, with none for a blank.
@@ -138,10 +162,7 @@ fn Day.closes_loop(self, corridor: Corridor, group: Group) -> Bool {
 
 // Each responding sign's quickest exit, if it has a sure one.
 fn Day.best_exits(self, group: Group) -> Map<Text, Corridor> {
-  responding = @signs.keys().filter(junction => {
-    @state.signs.get(junction)?.is_responding(@state.polled_at.get(junction), @now) == true
-  })
-
+  responding = @signs.keys().filter(junction => not @is_silent(junction))
   times = @times(group, free: responding)
   Map.of_pairs(responding.filter_map(junction => {
     seconds = try times.get(junction)
@@ -180,6 +201,7 @@ fn Day.due_exit(self, junction: Str, group: Group) -> Corridor? {
 
 fn Day.poll(edit self, junction: Str) {
   if not @signs.has(junction) { return }
+  @signs[junction].polled_at = @now
   reply = @state.poll(junction, @now)
   display = Display {
     version: reply.latest_version(),
@@ -209,6 +231,7 @@ fn Day.poll(edit self, junction: Str) {
   }
 
   @signs[junction].sent.push(display)
+  @signs[junction].sent_at = @now
 }
 
 // The sign gets one of the last few replies, and one of its last few confirmations gets through.
@@ -233,8 +256,22 @@ fn Day.deliver(edit self, junction: Str, reply_lag: Int, confirmation_lag: Int) 
   sign.acknowledged = version
 }
 
-fn Day.count_queue(edit self) {
-  @state.counts.put(@pick(lanes), queues.next_count(@hall.lanes[0], none, @rng.below(12), @now))
+fn Day.report(edit self, lane: Lane, passengers: Int) {
+  @state.report_queue(lane.name, passengers, @now)
+  last = @fresh_queue(lane.name)?.routed else passengers
+  is_ignored = (passengers - last).abs() * lane.seconds_per_passenger < 60
+  @queues[lane.name] = ModelQueue {
+    reported: passengers,
+    at: @now,
+    routed: if is_ignored { last } else { passengers },
+  }
+}
+
+fn Day.count_queue(edit self) { @report(@pick(@hall.lanes), @rng.below(12)) }
+
+fn Day.restart(edit self) {
+  @state.polled_at.clear()
+  for junction in @signs.keys() { @signs[junction].polled_at = none }
 }
 
 fn Day.toggle(edit self, name: Str) {
@@ -279,7 +316,7 @@ fn Day.step(edit self) {
     86..=87 => @toggle(@pick(@hall.corridors).name)
     88..=92 => @now += Duration.from_seconds(@rng.below(25))
     93..=96 => @rebuild()
-    97 => @state.polled_at.clear()  // as a restart does
+    97 => @restart()
     98 => {
       @state.take_down_sign(junction)
       _ = @signs.swap_remove(junction)
@@ -319,13 +356,23 @@ test "while only the queues change, no arrow turns back people who are on their 
   }
 }
 
+// Time passes in round steps here, so a poll often falls on the very second that something ends.
+test "signs fall silent, and counts go stale, neither early nor late" (seed: u64) {
+  var day = Day(seed)
+  for _ in 0..60 {
+    day.now += day.pick([1s, 10s, 10s, 30s])
+    if day.rng.below(4) == 0 { day.count_queue() }
+    for junction in junctions {
+      if day.rng.below(3) > 0 { day.poll(junction) }
+      if day.rng.below(2) > 0 { day.deliver(junction, 0, 0) }
+    }
+  }
+}
+
 // The seconds from each place to the front of a queue, if the `free` signs point the best way and
 // each of the others shows the worst thing that it could. A place with no sure way has no entry.
 fn Day.times(self, group: Group, free: [Text]) -> Map<Name, Int> {
-  var times = Map.of(@hall.lanes, lane => {
-    (copy lane.name, queues.wait_seconds(lane, @state.counts.get(lane.name), @now))
-  })
-
+  var times = Map.of(@hall.lanes, lane => (copy lane.name, @wait_at(lane)))
   for _ in junctions {
     for junction in junctions {
       is_free = free.has(junction)
@@ -351,10 +398,8 @@ fn Day.times(self, group: Group, free: [Text]) -> Map<Name, Int> {
 
 // The counters that are working repeat their counts meanwhile.
 fn Day.wait_with_same_queues(edit self, pause: Duration) {
-  for lane in lanes {
-    _ = @state.counts.update(lane, count => {
-      if count.is_fresh(@now) { count.at = @now + pause }
-    })
+  for lane in copy @hall.lanes {
+    if @fresh_queue(lane.name) is some(queue) { @report(lane, queue.reported) }
   }
 
   @now += pause

@@ -6,7 +6,7 @@ import ./access { supervisor_role }
 import ./devices { Device, DeviceKeys }
 import ./layout { Layout }
 import ./planner { Conditions }
-import ./queues { Count }
+import ./queues { Count, Passengers }
 import ./rollout
 import ./safety { all_arrows_suitable, is_loop_free, stays_loop_free }
 import ./sign { Sign, Signs }
@@ -73,6 +73,12 @@ pub fn State.replace_layout(edit self, take layout: Layout) {
   }
 
   @layouts.put(layout_key, Frozen.of(layout))
+}
+
+pub fn State.report_queue(edit self, name: Str, passengers: Passengers, now: Moment) {
+  layout = @layout()
+  lane = layout.lanes.get(name) else fail error.not_found()
+  @counts.put(name, queues.next_count(lane, @counts.get(name), passengers, now))
 }
 
 // A sign that's already up keeps its arrows.
