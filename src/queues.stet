@@ -1,5 +1,6 @@
 // How long a passenger can expect to wait at a lane, going by its counter's reports.
 import ./layout { Lane }
+import ./safety { expected_wait, is_within }
 
 pub type Passengers = Int where 0 <= it <= 100_000
 
@@ -22,6 +23,20 @@ pub fn Count.is_fresh(self, now: Moment) -> Bool {
 }
 
 pub fn next_count(lane: Lane, last: Count?, passengers: Passengers, now: Moment) -> Count {
+  claim result.passengers == passengers and result.at == now
+
+  // Routes never go by a length that's a minute's wait or more from the report.
+  claim (result.steady_passengers - passengers).abs() * lane.seconds_per_passenger < 60
+
+  // They ignore a smaller change to a fresh count, and follow any other.
+  claim if last is some(earlier)
+      and is_within(2m, earlier.at, now)
+      and (passengers - earlier.steady_passengers).abs() * lane.seconds_per_passenger < 60 {
+    result.steady_passengers == earlier.steady_passengers
+  } else {
+    result.steady_passengers == passengers
+  }
+
   var count = Count { passengers, at: now, steady_passengers: passengers }
   if last is some(earlier) and earlier.is_fresh(now) {
     change_seconds = (passengers - earlier.steady_passengers).abs() * lane.seconds_per_passenger
@@ -34,6 +49,8 @@ pub fn next_count(lane: Lane, last: Count?, passengers: Passengers, now: Moment)
 // A lane with no fresh count is taken to be busy, or a counter that broke while its queue was short
 // would draw everyone there.
 pub fn wait_seconds(lane: Lane, last: Count?, now: Moment) -> Int {
+  claim result == expected_wait(lane, last, now)
+
   count = last else return uncounted_wait_seconds
   seconds = count.steady_passengers * lane.seconds_per_passenger
   if count.is_fresh(now) { seconds } else { max(seconds, uncounted_wait_seconds) }

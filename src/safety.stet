@@ -1,9 +1,28 @@
-// The rules about arrows, as definitions for claims to use. They read the stored fields directly,
-// and share no helper with the code that they judge.
-import ./layout { Arrow, Group, Layout }
+// The rules in NOTES.md, as definitions for claims to use. They read the stored fields directly,
+// and share no helper or constant with the code that they judge.
+import ./layout { Arrow, Group, Lane, Layout }
 import ./planner { Conditions }
+import ./queues { Count }
 import ./sign { Sign, Signs }
 import ./trails { Trails }
+
+// A time counts as recent in both directions, since the clock may have been set back a little.
+pub spec fn is_within(limit: Duration, at: Moment, now: Moment) -> Bool {
+  now - at <= limit and at - now <= limit
+}
+
+pub spec fn is_silent(sign: Sign, polled_at: Moment?, now: Moment) -> Bool {
+  at = polled_at else return true
+  not is_within(30s, at, now)
+    or (sign.pending is some(pending) and not is_within(30s, pending.sent_at, now))
+}
+
+// In seconds.
+pub spec fn expected_wait(lane: Lane, last: Count?, now: Moment) -> Int {
+  count = last else return 600
+  least = if is_within(2m, count.at, now) { 0 } else { 600 }
+  max(least, count.steady_passengers * lane.seconds_per_passenger)
+}
 
 pub spec fn may_show(sign: Sign, group: Group, arrow: Arrow) -> Bool {
   sign.confirmed.get(group) == arrow

@@ -1,7 +1,7 @@
 // What the service knows about one sign.
 import server/store
 import ./layout { Arrow, Group, Layout }
-import ./safety { shows_only_suitable }
+import ./safety { is_silent, shows_only_suitable }
 
 // A sign is silent once it has gone this long without polling, or without confirming.
 const patience = 30s
@@ -74,6 +74,8 @@ pub fn Sign.confirm(edit self, version: Int) -> Bool {
 
 // A sign that polls but never confirms is as stuck as one that has gone quiet.
 pub fn Sign.is_responding(self, polled_at: Moment?, now: Moment) -> Bool {
+  claim result == not is_silent(self, polled_at, now)
+
   if @pending is some(pending) and not is_recent(pending.sent_at, now) { return false }
   polled_at is some(at) and is_recent(at, now)
 }

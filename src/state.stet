@@ -8,7 +8,7 @@ import ./layout { Layout }
 import ./planner { Conditions }
 import ./queues { Count, Passengers }
 import ./rollout
-import ./safety { all_arrows_suitable, is_loop_free, stays_loop_free }
+import ./safety { all_arrows_suitable, expected_wait, is_loop_free, is_silent, stays_loop_free }
 import ./sign { Sign, Signs }
 import ./trails { Trail, Trails }
 
@@ -92,7 +92,32 @@ pub fn State.take_down_sign(edit self, junction: Str) {
   @keys.revoke(:sign(junction))
 }
 
+// The conditions have just the open lanes and closed corridors that are stored.
+spec fn State.has_openings(self, conditions: Conditions) -> Bool {
+  every name: Text {
+    conditions.open_lanes.has(name)
+        == (@layout().lanes.has(name) and @open_lanes.row(name) is not none)
+      and conditions.closed_corridors.has(name) == (@closed_corridors.row(name) is not none)
+  }
+}
+
+// The same, and the waits and responding signs that follow from the stored counts and polls.
+spec fn State.has_conditions(self, conditions: Conditions, now: Moment) -> Bool {
+  @has_openings(conditions)
+    and (every name, seconds in conditions.open_lanes {
+      @layout().lanes.get(name) is some(lane)
+        and seconds == expected_wait(lane, @counts.row(name), now)
+    })
+    and (every name: Text { conditions.responding.has(name) == @is_responding(name, now) })
+}
+
+spec fn State.is_responding(self, junction: Str, now: Moment) -> Bool {
+  @signs.row(junction) is some(sign) and not is_silent(sign, @polled_at.row(junction), now)
+}
+
 fn State.conditions(self, now: Moment) -> Conditions {
+  claim @has_conditions(result, now)
+
   var conditions = Conditions { closed_corridors: Set.of(@closed_corridors.all().keys()) }
   for name, lane in @layout().lanes {
     if @open_lanes.has(name) {
@@ -100,12 +125,24 @@ fn State.conditions(self, now: Moment) -> Conditions {
     }
   }
 
-  for (junction, polled_at) in @polled_at.all().to_list() {
+  polls = @polled_at.all().to_list()
+  for done, (junction, polled_at) in polls {
+    invariant every name in conditions.responding { @is_responding(name, now) }
+    invariant every i in 0..done {
+      if @is_responding(polls[i].0, now) { conditions.responding.has(polls[i].0) }
+    }
+
+    prove @polled_at.row(junction) == polled_at
     if @signs.read(junction, sign => sign.is_responding(polled_at, now)) == true {
       conditions.responding.add(junction)
     }
   }
 
+  prove every name: Text {
+    if @polled_at.row(name) is some(at) { polls.has((name, at)) }
+  }
+
+  prove every name: Text { conditions.responding.has(name) == @is_responding(name, now) }
   conditions
 }
 
