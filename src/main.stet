@@ -9,8 +9,13 @@ import server/saved_state
 import ./access
 import ./hall_routes
 import ./lane_routes
+import ./sign { Sign }
 import ./sign_routes
-import ./state { database }
+import ./state { State, database }
+
+// Pending arrows are only confirmed by way of the route whose claim ties that to the sign's word.
+claim never uses Sign.confirm except [State.confirm]
+claim never uses State.confirm except [sign_routes.confirm]
 
 fn add_routes(edit router: http.Router<Text>) {
   hall_routes.add_routes(edit router)

@@ -29,6 +29,20 @@ pub spec fn may_show(sign: Sign, group: Group, arrow: Arrow) -> Bool {
     or (sign.pending is some(pending) and pending.arrows.get(group) == arrow)
 }
 
+// The sign has pending arrows, and this is the version that they were sent with.
+pub spec fn is_pending_version(sign: Sign, version: Int) -> Bool {
+  sign.pending is not none and version == sign.confirmed_version + 1
+}
+
+// A confirmation ends the pending arrows if it names their version, and otherwise changes nothing.
+pub spec fn follows_confirmation(was: Sign, version: Int, sign: Sign) -> Bool {
+  if was.pending is some(pending) and is_pending_version(was, version) {
+    sign.confirmed == pending.arrows and sign.confirmed_version == version and sign.pending is none
+  } else {
+    identical(sign, was)
+  }
+}
+
 // The arrow points along a real corridor, with no stairs for those who need none, and not into a
 // lane that would turn the group away.
 pub spec fn is_suitable(layout: Layout, junction: Str, group: Group, arrow: Arrow) -> Bool {

@@ -1,7 +1,7 @@
 // What the service knows about one sign.
 import server/store
 import ./layout { Arrow, Group, Layout }
-import ./safety { is_silent, shows_only_suitable }
+import ./safety { follows_confirmation, is_pending_version, is_silent, shows_only_suitable }
 
 // A sign is silent once it has gone this long without polling, or without confirming.
 const patience = 30s
@@ -66,6 +66,9 @@ pub fn Sign.send(edit self, take arrows: Arrows, now: Moment) {
 // Returns false if the sign shouldn't be showing that version. A repeat of the last confirmation
 // changes nothing, since it may have been held up while the sign moved on to the pending arrows.
 pub fn Sign.confirm(edit self, version: Int) -> Bool {
+  claim result == (version == old @confirmed_version or is_pending_version(old self, version))
+  claim follows_confirmation(old self, version, self)
+
   if version == @confirmed_version { return true }
   if version != @latest_version() { return false }
   self = Sign { confirmed: @latest(), confirmed_version: version }

@@ -6,7 +6,7 @@ import server/verbs { Verbs }
 import ./access { OwnSign }
 import ./layout { Direction, Group }
 import ./sign { Arrows, Sign }
-import ./state { database }
+import ./state { State, database }
 
 pub fn add_routes(edit router: http.Router<Text>) {
   router.read("GET /signs", list_signs)
@@ -85,6 +85,10 @@ fn poll(caller: OwnSign) -> Instruction {
 data Confirmation is Json { version: Int }
 
 fn confirm(caller: OwnSign, confirmation: Confirmation) {
+  claim before State.confirm(_, junction, version, _) {
+    junction == caller.junction and version == confirmation.version
+  }
+
   database.change(caller.by, (state, tx) => {
     state.confirm(caller.junction, confirmation.version, tx.now)
   })

@@ -8,7 +8,10 @@ import ./layout { Layout }
 import ./planner { Conditions }
 import ./queues { Count, Passengers }
 import ./rollout
-import ./safety { all_arrows_suitable, expected_wait, is_loop_free, is_silent, stays_loop_free }
+import ./safety {
+  all_arrows_suitable, expected_wait, follows_confirmation, is_loop_free, is_pending_version,
+  is_silent, stays_loop_free,
+}
 import ./sign { Sign, Signs }
 import ./trails { Trail, Trails }
 
@@ -169,6 +172,19 @@ pub fn State.poll(edit self, junction: Str, now: Moment) -> Sign {
 }
 
 pub fn State.confirm(edit self, junction: Str, version: Int, now: Moment) {
+  // It's accepted if it names the sign's confirmed or pending version, and only then.
+  claim succeeds
+    == ((old @signs).row(junction) is some(was)
+      and (version == was.confirmed_version or is_pending_version(was, version)))
+
+  claim if (old @signs).row(junction) is some(was) {
+    @signs.row(junction) is some(sign) and follows_confirmation(was, version, sign)
+  }
+
+  claim every other: Text {
+    other == junction or identical(@signs.row(other), (old @signs).row(other))
+  }
+
   var sign = error.found(@signs.get(junction))
   shown = sign.confirmed
   if not sign.confirm(version) {
@@ -228,10 +244,11 @@ pub State is saved_state.Stored {
 }
 
 // A sign's confirmed arrows can only be replaced by its pending ones, and its pending ones can only
-// end that way.
+// end that way. The version goes up just then, so no version is used for two sets of arrows.
 fn is_next_step(was: Sign, sign: Sign) -> Bool {
-  pending = was.pending else return sign.confirmed == was.confirmed
-  sign == was or (sign.confirmed == pending.arrows and sign.pending is none)
+  steps = i128(sign.confirmed_version) - i128(was.confirmed_version)
+  pending = was.pending else return sign.confirmed == was.confirmed and steps == 0
+  sign == was or (sign.confirmed == pending.arrows and sign.pending is none and steps == 1)
 }
 
 pub spec fn State.has_suitable_arrows(self) -> Bool { all_arrows_suitable(@layout(), @signs) }

@@ -88,9 +88,13 @@ test "only a supervisor changes the hall" {
 
 test "only a sign confirms its own arrows" {
   user_id = each("sam", "sign:east", "sign:west", "")
-  confirmed = sign_showing(:goods_step_free, to_red, to_red)
-  expect is_allowed(user_id, state => state.signs.put("east", confirmed))
+  expect is_allowed(user_id, state => state.confirm("east", 2, Moment.epoch()))
     == (user_id == "sign:east")
+}
+
+test "pending arrows can't be confirmed under the old version" {
+  same_version = sign_showing(:goods_step_free, to_red, to_red)
+  expect not is_allowed("sign:east", state => state.signs.put("east", same_version))
 }
 
 test "a pending arrow can't be withdrawn or replaced" {
