@@ -166,7 +166,7 @@ pub spec fn is_still_followed(
 ) -> Bool {
   row = trails.row(from) else return false
   any trail in row {
-    trail.group == group and trail.to == to and 0s <= now - trail.dropped_at <= trail.lasts
+    trail.group == group and trail.to == to and is_within(trail.lasts, trail.dropped_at, now)
   }
 }
 

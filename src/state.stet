@@ -3,6 +3,7 @@ import error
 import server/saved_state { Tx }
 import server/store
 import ./access { supervisor_role }
+import ./changes { due_trail, invents_no_trail, is_next_step, keeps_trails, leaves_trails }
 import ./devices { Device, DeviceKeys }
 import ./layout { Layout }
 import ./planner { Conditions }
@@ -185,6 +186,12 @@ pub fn State.confirm(edit self, junction: Str, version: Int, now: Moment) {
     other == junction or identical(@signs.row(other), (old @signs).row(other))
   }
 
+  claim if succeeds
+      and (old @signs).row(junction) is some(was)
+      and @signs.row(junction) is some(sign) {
+    leaves_trails(@layout(), junction, was, sign, @trails.row(junction) else [], now)
+  }
+
   var sign = error.found(@signs.get(junction))
   shown = sign.confirmed
   if not sign.confirm(version) {
@@ -194,6 +201,14 @@ pub fn State.confirm(edit self, junction: Str, version: Int, now: Moment) {
   trails.forget_ended(edit @trails, now)
   layout = @layout()
   for group, arrow in shown {
+    invariant every done, dropped in shown {
+      _rest.has(done)
+        or sign.confirmed.get(done) == dropped
+        or (due_trail(layout, junction, done, dropped, now) is some(trail)
+          and @trails.row(junction) is some(row)
+          and row.has(trail))
+    }
+
     if sign.confirmed.get(group) == arrow { continue }
     corridor = layout.corridor_for(junction, arrow) else panic("a sign's arrow has no corridor")
     trails.add(edit @trails, junction, Trail(group, corridor, now))
@@ -233,6 +248,36 @@ pub State is saved_state.Stored {
     kept_in_order = tx.keeps_rule("no arrow that may be showing is forgotten", in_order)
     proved require kept_in_order
 
+    are_left = after.signs.all_changes(before.signs, (junction, old_sign, new_sign) => {
+      (some(was), some(sign)) = (old_sign, new_sign) else return true
+      leaves_trails(
+        before.layout(),
+        junction,
+        was,
+        sign,
+        after.trails.get(junction) else [],
+        tx.now,
+      )
+    })
+
+    kept_left = tx.keeps_rule("each arrow that's dropped leaves a trail", are_left)
+    proved require kept_left
+
+    are_real = after.trails.all_changes(before.trails, (junction, old_row, row) => {
+      (was, sign) = (before.signs.get(junction), after.signs.get(junction))
+      invents_no_trail(before.layout(), junction, was, sign, old_row else [], row else [], tx.now)
+    })
+
+    kept_real = tx.keeps_rule("only an arrow that's dropped leaves a trail", are_real)
+    proved require kept_real
+
+    are_whole = after.trails.all_changes(before.trails, (_, old_row, row) => {
+      keeps_trails(old_row else [], row else [], tx.now)
+    })
+
+    kept_whole = tx.keeps_rule("no trail is removed or shortened before its time", are_whole)
+    proved require kept_whole
+
     if not tx.skips_proof {
       // No change lets a sign point at stairs, or into a lane, that its passengers can't use.
       proved require if before.has_suitable_arrows() { after.has_suitable_arrows() }
@@ -241,14 +286,6 @@ pub State is saved_state.Stored {
       proved require if is_loop_free(before.signs) { is_loop_free(after.signs) }
     }
   }
-}
-
-// A sign's confirmed arrows can only be replaced by its pending ones, and its pending ones can only
-// end that way. The version goes up just then, so no version is used for two sets of arrows.
-fn is_next_step(was: Sign, sign: Sign) -> Bool {
-  steps = i128(sign.confirmed_version) - i128(was.confirmed_version)
-  pending = was.pending else return sign.confirmed == was.confirmed and steps == 0
-  sign == was or (sign.confirmed == pending.arrows and sign.pending is none and steps == 1)
 }
 
 pub spec fn State.has_suitable_arrows(self) -> Bool { all_arrows_suitable(@layout(), @signs) }

@@ -63,15 +63,18 @@ test "a dropped arrow leaves a trail from when that's confirmed, which outlasts 
     == [Trail { group: :goods_step_free, to: "red", dropped_at: start + 5s, lasts: 40s }]
 }
 
-// The routes never break `State.rules`, so these tests do. Returns whether the rules allow an edit
-// while east has confirmed a blank and been sent an arrow.
-fn is_allowed(user_id: Str, make_edit: fn(edit State)) -> Bool {
-  before = state_with(none, to_red)
+// The routes never break `State.rules`, so these tests do. Returns the rule that an edit breaks.
+fn broken_rule(before: State, user_id: Str, now: Moment, make_edit: fn(edit State)) -> Text? {
   role = if user_id == "sam" { supervisor_role } else { 0 }
-  var after = copy before, tx = saved_state.fake_tx(user_id, Moment.epoch(), role: role)
+  var after = copy before, tx = saved_state.fake_tx(user_id, now, role: role)
   make_edit(edit after)
   saved_state.run_rules(before, after, edit tx)
-  tx.broken_rule is none
+  (tx.broken_rule?.text()).map(line => copy Str(line))
+}
+
+// Whether the rules allow an edit while east has confirmed a blank and been sent an arrow.
+fn is_allowed(user_id: Str, make_edit: fn(edit State)) -> Bool {
+  broken_rule(state_with(none, to_red), user_id, Moment.epoch(), make_edit) is none
 }
 
 test "only a supervisor changes the hall" {
@@ -101,4 +104,56 @@ test "a pending arrow can't be withdrawn or replaced" {
   pending = each<Arrow?>(none, Arrow { direction: :back, to: "west" })
   changed = sign_showing(:goods_step_free, none, pending)
   expect not is_allowed("sign:east", state => state.signs.put("east", changed))
+}
+
+const dropped_at = Moment.epoch() + 1h
+const trail_to_red = Trail { group: :goods_step_free, to: "red", dropped_at, lasts: 40s }
+
+// The rule that's broken if east drops its arrow to red, and these trails are stored for it.
+fn rule_broken_by_drop(row: List<Trail>) -> Text? {
+  broken_rule(state_with(to_red, none), "sign:east", dropped_at, state => {
+    state.confirm("east", 2, dropped_at)
+    state.trails.put("east", row)
+  })
+}
+
+test "a dropped arrow has to leave its own trail, and no other" {
+  expect rule_broken_by_drop([trail_to_red]) is none
+  expect rule_broken_by_drop([]) == "each arrow that's dropped leaves a trail"
+  for wrong in [
+    Trail { ..trail_to_red, group: :goods },
+    Trail { ..trail_to_red, to: "west" },
+    Trail { ..trail_to_red, dropped_at: dropped_at - 1s },
+    Trail { ..trail_to_red, lasts: 39s },
+  ] {
+    expect rule_broken_by_drop([wrong]) == "each arrow that's dropped leaves a trail"
+    expect rule_broken_by_drop([trail_to_red, wrong])
+      == "only an arrow that's dropped leaves a trail"
+  }
+}
+
+test "a trail can be removed only once its time is up, or the clock is set far back" {
+  var before = state_with(none, none)
+  before.trails.put("east", [trail_to_red])
+  for (elapsed, is_over) in [(-41s, true), (-40s, false), (0s, false), (40s, false), (41s, true)] {
+    rule = broken_rule(before, "sam", dropped_at + elapsed, state => state.trails.remove("east"))
+    expect if is_over {
+      rule is none
+    } else {
+      rule == "no trail is removed or shortened before its time"
+    }
+  }
+}
+
+test "a new trail can take an earlier one's place only if it ends no sooner" {
+  for (lasts, is_covered) in [(45s, true), (46s, false)] {
+    var before = state_with(to_red, none)
+    before.trails.put("east", [Trail { ..trail_to_red, dropped_at: dropped_at - 5s, lasts }])
+    rule = broken_rule(before, "sign:east", dropped_at, state => {
+      state.confirm("east", 2, dropped_at)
+      state.trails.put("east", [trail_to_red])
+    })
+
+    expect (rule is none) == is_covered
+  }
 }

@@ -32,7 +32,7 @@ fn Trail.outlasts(self, other: Trail) -> Bool {
 // The places that a group is still walking to from a junction, by arrows that it has dropped.
 pub fn followed_exits(trails: Trails, junction: Str, group: Group, now: Moment) -> List<Text> {
   claim every to: Text {
-    if is_still_followed(trails, now, group, junction, to) { result.has(to) }
+    result.has(to) == is_still_followed(trails, now, group, junction, to)
   }
 
   trails.read(junction, row => {
@@ -43,6 +43,13 @@ pub fn followed_exits(trails: Trails, junction: Str, group: Group, now: Moment) 
 // Earlier trails that this one makes needless are removed, so a sign that keeps changing its mind
 // doesn't pile them up.
 pub fn add(edit trails: Trails, junction: Str, take trail: Trail) {
+  claim trails.row(junction) is some(row) and row.has(trail)
+  claim if (old trails).row(junction) is some(old_row) and trails.row(junction) is some(row) {
+    every earlier in old_row {
+      if earlier.group != trail.group and earlier.is_followed(trail.dropped_at) { row.has(earlier) }
+    }
+  }
+
   var kept = trails.get(junction) else []
   kept.retain(earlier => earlier.is_followed(trail.dropped_at) and not trail.outlasts(earlier))
   kept.push(trail)
