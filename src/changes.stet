@@ -4,6 +4,10 @@ import ./layout { Arrow, Group, Layout }
 import ./sign { Sign }
 import ./trails { Trail }
 
+pub fn is_blank(sign: Sign) -> Bool {
+  sign.confirmed.is_empty() and sign.confirmed_version == 0 and sign.pending is none
+}
+
 // A sign's confirmed arrows can only be replaced by its pending ones, and its pending ones can only
 // end that way. The version goes up just then, so no version is used for two sets of arrows.
 pub fn is_next_step(was: Sign, sign: Sign) -> Bool {

@@ -201,6 +201,25 @@ pub spec fn closes_no_loop(
   }
 }
 
+// The arrow points along an open way. If it's new, the signs after it are ready, and it turns
+// nobody back unless its sign has no sure way.
+pub spec fn is_safe_to_send(
+  layout: Layout,
+  signs: Signs,
+  trails: Trails,
+  conditions: Conditions,
+  now: Moment,
+  junction: Str,
+  group: Group,
+  arrow: Arrow,
+) -> Bool {
+  is_open_way(layout, conditions, junction, arrow)
+    and ((signs.row(junction) is some(sign) and sign.confirmed.get(group) == arrow)
+      or (may_start_leading(layout, signs, conditions, junction, group, arrow.to)
+        and (not has_sure_way(layout, signs, conditions, group, junction)
+          or closes_no_loop(signs, trails, now, junction, group, arrow.to))))
+}
+
 // Each of these signs may point at another of them, so some mix of their arrows forms a loop.
 pub spec fn is_trap(signs: Signs, group: Group, places: [Text]) -> Bool {
   places.size > 0 and every from in places {

@@ -3,7 +3,9 @@ import error
 import server/saved_state { Tx }
 import server/store
 import ./access { supervisor_role }
-import ./changes { due_trail, invents_no_trail, is_next_step, keeps_trails, leaves_trails }
+import ./changes {
+  due_trail, invents_no_trail, is_blank, is_next_step, keeps_trails, leaves_trails,
+}
 import ./devices { Device, DeviceKeys }
 import ./layout { Layout }
 import ./planner { Conditions }
@@ -11,9 +13,9 @@ import ./queues { Count, Passengers }
 import ./rollout
 import ./safety {
   all_arrows_suitable, expected_wait, follows_confirmation, is_loop_free, is_pending_version,
-  is_silent, stays_loop_free,
+  is_safe_to_send, is_silent, stays_loop_free,
 }
-import ./sign { Sign, Signs }
+import ./sign { Arrows, Sign, Signs }
 import ./trails { Trail, Trails }
 
 const layout_key = "hall"
@@ -154,6 +156,7 @@ fn State.conditions(self, now: Moment) -> Conditions {
 // only as they're sent, so a sign that dies between polls leaves no doubt about what it shows.
 pub fn State.poll(edit self, junction: Str, now: Moment) -> Sign {
   claim if is_loop_free(old @signs) { is_loop_free(@signs) }
+  claim sends_safely(old self, self, now)
 
   var sign = error.found(@signs.get(junction))
   @polled_at.put(junction, now)
@@ -167,6 +170,8 @@ pub fn State.poll(edit self, junction: Str, now: Moment) -> Sign {
     prove if is_loop_free(old @signs) { is_loop_free(@signs) } by {
       stays_loop_free(@layout(), conditions, old @signs, @signs, junction)
     }
+
+    prove are_safe_to_send(old self, self, conditions, now, junction, sign.latest())
   }
 
   sign
@@ -242,7 +247,8 @@ pub State is saved_state.Stored {
     )
 
     in_order = after.signs.all_changes(before.signs, (_, old_sign, new_sign) => {
-      if old_sign is some(was) and new_sign is some(sign) { is_next_step(was, sign) } else { true }
+      sign = new_sign else return true
+      if old_sign is some(was) { is_next_step(was, sign) } else { is_blank(sign) }
     })
 
     kept_in_order = tx.keeps_rule("no arrow that may be showing is forgotten", in_order)
@@ -284,8 +290,55 @@ pub State is saved_state.Stored {
 
       // No change lets any mix of confirmed and pending arrows form a loop.
       proved require if is_loop_free(before.signs) { is_loop_free(after.signs) }
+
+      // No change sends a sign an arrow that points at something closed, comes before the signs
+      // after it are ready, or turns people back while it has a sure way.
+      proved require sends_safely(before, after, tx.now)
     }
   }
+}
+
+// A sign is blank when it's put up, so every arrow begins as a pending one, and is judged here.
+spec fn sends_safely(before: State, after: State, now: Moment) -> Bool {
+  every junction: Text {
+    if before.signs.row(junction) is some(was)
+        and was.pending is none
+        and after.signs.row(junction) is some(sign)
+        and sign.pending is some(sent) {
+      any conditions: Conditions {
+        are_safe_to_send(before, after, conditions, now, junction, sent.arrows)
+      }
+    }
+  }
+}
+
+// They're judged by what was stored, and the same change leaves the rest of that as it was.
+spec fn are_safe_to_send(
+  before: State,
+  after: State,
+  conditions: Conditions,
+  now: Moment,
+  junction: Text,
+  arrows: Arrows,
+) -> Bool {
+  before.has_openings(conditions)
+    and after.has_openings(conditions)
+    and identical(after.layout(), before.layout())
+    and (every other: Text {
+      other == junction or identical(after.signs.row(other), before.signs.row(other))
+    })
+    and every group, arrow in arrows {
+      is_safe_to_send(
+        before.layout(),
+        before.signs,
+        before.trails,
+        conditions,
+        now,
+        junction,
+        group,
+        arrow,
+      )
+    }
 }
 
 pub spec fn State.has_suitable_arrows(self) -> Bool { all_arrows_suitable(@layout(), @signs) }

@@ -100,6 +100,12 @@ test "pending arrows can't be confirmed under the old version" {
   expect not is_allowed("sign:east", state => state.signs.put("east", same_version))
 }
 
+test "a sign can't be put up with an arrow already on it" {
+  (confirmed, pending) = each<(Arrow?, Arrow?)>((to_red, to_red), (none, to_red))
+  lit = sign_showing(:goods, confirmed, pending)
+  expect not is_allowed("sam", state => state.signs.put("entry", lit))
+}
+
 test "a pending arrow can't be withdrawn or replaced" {
   pending = each<Arrow?>(none, Arrow { direction: :back, to: "west" })
   changed = sign_showing(:goods_step_free, none, pending)
