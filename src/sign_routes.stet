@@ -2,6 +2,7 @@
 import error
 import json { Json }
 import server/http { Request, Response, Staff }
+import server/saved_state
 import server/verbs { Verbs }
 import ./access { OwnSign }
 import ./layout { Direction, Group }
@@ -19,7 +20,15 @@ pub fn add_routes(edit router: http.Router<Text>) {
 // This has every group's name, with null for one that's shown no arrow.
 type ArrowsView = Map<Text, Direction?>
 
+spec fn shows(view: ArrowsView, arrows: Arrows) -> Bool {
+  every group: Group {
+    view.get(group.name) is some(direction) and direction == arrows.get(group)?.direction
+  }
+}
+
 fn view_of(arrows: Arrows) -> ArrowsView {
+  claim shows(result, arrows)
+
   Map.of(Group.all, group => (copy group.name, arrows.get(group)?.direction))
 }
 
@@ -71,9 +80,28 @@ fn remove_sign(caller: Staff<Text>, request: Request, name: Str) -> Response {
 
 data Instruction is Json { version: Int, arrows: ArrowsView, needs_confirming: Bool }
 
+// It has the sign's pending arrows and their version, or else its confirmed ones and theirs.
+spec fn Instruction.is_for(self, sign: Sign) -> Bool {
+  if sign.pending is some(pending) {
+    @needs_confirming and @version == sign.confirmed_version + 1 and shows(@arrows, pending.arrows)
+  } else {
+    not @needs_confirming and @version == sign.confirmed_version and shows(@arrows, sign.confirmed)
+  }
+}
+
 // Polling and confirming are safe to repeat, so they don't use `database.write`. That would answer
 // a reused idempotency key with a stored reply, whose arrows may since have become unsafe.
 fn poll(caller: OwnSign) -> Instruction {
+  // The reply is for the caller's own sign, as a change that has been saved left it.
+  claim if succeeds {
+    any saved_state.Database<State>.change<Sign>(_, _) returned saved {
+      result.is_for(saved)
+        and any State.poll(_, junction, _) returned polled {
+          junction == caller.junction and identical(polled, saved)
+        }
+    }
+  }
+
   sign = database.change(caller.by, (state, tx) => state.poll(caller.junction, tx.now))
   Instruction {
     version: sign.latest_version(),

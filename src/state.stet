@@ -158,6 +158,12 @@ pub fn State.poll(edit self, junction: Str, now: Moment) -> Sign {
   claim if is_loop_free(old @signs) { is_loop_free(@signs) }
   claim sends_safely(old self, self, now)
 
+  // A sign that's up is always answered, with what's now stored for it.
+  claim succeeds == ((old @signs).row(junction) is not none)
+  claim if succeeds {
+    @signs.row(junction) is some(stored) and identical(stored, result)
+  }
+
   var sign = error.found(@signs.get(junction))
   @polled_at.put(junction, now)
   if sign.pending is not none { return sign }
