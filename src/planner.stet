@@ -1,5 +1,8 @@
 // Works out where the signs should point in the end. rollout.stet decides when each may change.
+part planner_proof
+
 import ./layout { Arrow, Corridor, Direction, Group, Layout }
+import ./quickest { Terrain, Times, is_no_better, rank }
 import ./safety { is_usable }
 import ./sign { Sign, Signs }
 
@@ -27,9 +30,9 @@ data Candidate { seconds: Int, place: Text, corridor: read Corridor? }
 fn is_before(a: Candidate, b: Candidate) -> Bool {
   if a.seconds != b.seconds { return a.seconds < b.seconds }
   if a.place != b.place { return a.place < b.place }
-  a.corridor is some(first)
-    and b.corridor is some(second)
-    and Int(first.direction) < Int(second.direction)
+  second = b.corridor else return false
+  first = a.corridor else return true
+  Int(first.direction) < Int(second.direction)
 }
 
 // Passengers are taken to walk a meter a second.
@@ -39,35 +42,107 @@ pub fn walking_seconds(corridor: Corridor) -> Int { corridor.meters }
 // corridor. A silent one can't be steered, so it's reached only once all that it may show has been.
 pub fn plan(layout: Layout, signs: Signs, conditions: Conditions, group: Group) -> Plan {
   claim every junction, arrow in result { is_usable(layout, conditions, group, junction, arrow) }
+  claim Terrain { layout, signs, conditions, group }.is_quickest(result)
 
+  terrain = Terrain { layout, signs, conditions, group }
   entrances = usable_entrances(layout, conditions, group)
-  var candidates = Heap<Candidate>()
-  for lane, seconds in conditions.open_lanes {
-    candidates.push(Candidate { seconds, place: lane, corridor: none }, is_before)
-  }
-
+  var candidates = lane_candidates(conditions)
   var reached = Map<Text, Int>(), arrows = Map<Text, Arrow>()
-  while candidates.pop(is_before) is some(best) {
-    invariant all_usable(layout, conditions, group, candidates.items())
+  loop {
+    invariant is_heap(candidates.items(), is_before)
+    invariant is_underway(terrain, reached, arrows, candidates.items())
 
+    spec before = Progress { reached, arrows, candidates: candidates.items() }
+    proof is_ordering(candidates.items())
+    best = candidates.pop(is_before) else break
+    spec rest = candidates.items()
+    prove is_popped(before.candidates, best, rest)
     if reached.has(best.place) { continue }
+
     reached[best.place] = best.seconds
     if best.corridor is some(chosen) { arrows[chosen.from] = chosen.arrow() }
-
-    for corridor in entrances.get(best.place) else continue {
-      place = corridor.from
-      if reached.has(place) { continue }
-      if conditions.responding.has(place) {
-        seconds = best.seconds + walking_seconds(corridor)
-        candidates.push(Candidate { seconds, place, corridor }, is_before)
-      } else if signs.get(place) is some(silent) {
-        seconds = worst_seconds(layout, conditions, reached, place, silent, group) else continue
-        candidates.push(Candidate { seconds, place, corridor: none }, is_before)
-      }
+    if entrances.get(best.place) is some(corridors) {
+      add_candidates(edit candidates, terrain, reached, corridors, best)
     }
+
+    prove is_extended(terrain, reached, best.place, rest, candidates.items())
+    spec after = Progress { reached, arrows, candidates: candidates.items() }
+    proof reaching_keeps_underway(terrain, before, best, rest, after)
   }
 
+  prove terrain.has_best_times(reached, arrows)
   arrows
+}
+
+fn lane_candidates(conditions: Conditions) -> Heap<Candidate> {
+  claim is_heap(result.items(), is_before)
+  claim every candidate in result.items() {
+    candidate.corridor is none and conditions.open_lanes.get(candidate.place) == candidate.seconds
+  }
+
+  claim every lane, seconds in conditions.open_lanes {
+    has_candidate(result.items(), lane, none, seconds)
+  }
+
+  var candidates = Heap<Candidate>()
+  for lane, seconds in conditions.open_lanes {
+    invariant is_heap(candidates.items(), is_before)
+    invariant every name, wait in conditions.open_lanes {
+      _rest.has(name) or has_candidate(candidates.items(), name, none, wait)
+    }
+
+    push(edit candidates, Candidate { seconds, place: lane, corridor: none })
+  }
+
+  candidates
+}
+
+fn push(edit candidates: Heap<Candidate>, take candidate: Candidate) {
+  claim if is_heap((old candidates).items(), is_before) { is_heap(candidates.items(), is_before) }
+  claim every each in (old candidates).items() { holds(candidates.items(), each) }
+  claim holds(candidates.items(), candidate)
+  claim every each in candidates.items() {
+    identical(each, candidate) or holds((old candidates).items(), each)
+  }
+
+  proof is_ordering(candidates.items() + [candidate])
+  candidates.push(candidate, is_before)
+}
+
+// Adds the junctions that get a time by these corridors, which lead into the place just reached.
+fn add_candidates(
+  edit candidates: Heap<Candidate>,
+  terrain: Terrain,
+  reached: Times,
+  corridors: [read Corridor],
+  best: Candidate,
+) {
+  from corridors
+
+  proved require is_heap(candidates.items(), is_before)
+  proved require reached.get(best.place) == best.seconds
+  proved require are_entrances(
+    terrain.layout, terrain.conditions, terrain.group, best.place, corridors,
+  )
+  claim is_heap(candidates.items(), is_before)
+  claim is_extended(terrain, reached, best.place, (old candidates).items(), candidates.items())
+
+  for done, corridor in corridors {
+    invariant is_heap(candidates.items(), is_before)
+    invariant only_adds_real(terrain, reached, (old candidates).items(), candidates.items())
+    invariant every i in 0..done {
+      is_offered(terrain, reached, corridors[i], candidates.items())
+    }
+
+    place = corridor.from
+    if reached.has(place) { continue }
+    if terrain.conditions.responding.has(place) {
+      seconds = best.seconds + walking_seconds(corridor)
+      push(edit candidates, Candidate { seconds, place, corridor })
+    } else if worst_seconds(terrain, reached, place) is some(seconds) {
+      push(edit candidates, Candidate { seconds, place, corridor: none })
+    }
+  }
 }
 
 // The open corridors that a group may use, by the place that they lead to.
@@ -82,6 +157,16 @@ fn usable_entrances(
     }
   }
 
+  claim every place, corridors in result {
+    every corridor in corridors { is_entrance(layout, conditions, group, place, corridor) }
+  }
+
+  claim every _, corridor in layout.corridors {
+    if is_entrance(layout, conditions, group, corridor.to, corridor) {
+      result.get(corridor.to) is some(corridors) and corridors.has(corridor)
+    }
+  }
+
   var entrances = Map<Str, List<read Corridor>>()
   for _, corridor in layout.corridors {
     if layout.suits(corridor, group) and conditions.is_open(layout, corridor) {
@@ -92,35 +177,28 @@ fn usable_entrances(
   entrances
 }
 
-spec fn all_usable(
-  layout: Layout,
-  conditions: Conditions,
-  group: Group,
-  candidates: [Candidate],
-) -> Bool {
-  every candidate in candidates {
-    if candidate.corridor is some(corridor) {
-      is_usable(layout, conditions, group, corridor.from, corridor.arrow())
-    }
-  }
-}
-
 // The time from a silent sign by the slower of its arrows. It's none unless both lead to a place
 // that has been reached.
-fn worst_seconds(
-  layout: Layout,
-  conditions: Conditions,
-  reached: Map<Text, Int>,
-  junction: Str,
-  silent: Sign,
-  group: Group,
-) -> Int? {
-  var worst = 0
-  for possible in silent.possible_arrows(group) {
-    corridor = try layout.corridor_for(junction, try possible)
-    if not conditions.is_open(layout, corridor) { return none }
-    worst = max(worst, walking_seconds(corridor) + try reached.get(corridor.to))
+fn worst_seconds(terrain: Terrain, reached: Times, junction: Str) -> Int? {
+  claim result == terrain.seconds_past_silent(reached, junction)
+
+  [confirmed, latest] =
+    try terrain.signs.read(junction, sign => sign.possible_arrows(terrain.group))
+  max(
+    try seconds_by(terrain, reached, junction, try confirmed),
+    try seconds_by(terrain, reached, junction, try latest),
+  )
+}
+
+fn seconds_by(terrain: Terrain, reached: Times, junction: Str, arrow: Arrow) -> Int? {
+  claim result == terrain.seconds_along(reached, junction, arrow)
+
+  onward = try reached.get(arrow.to)
+  layout = terrain.layout
+  corridor = try layout.corridor_for(junction, arrow)
+  if not layout.suits(corridor, terrain.group) or not terrain.conditions.is_open(layout, corridor) {
+    return none
   }
 
-  worst
+  walking_seconds(corridor) + onward
 }
