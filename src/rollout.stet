@@ -2,9 +2,11 @@
 // nobody who is on their way would be turned back.
 import ./layout { Arrow, Group, Layout }
 import ./planner { Conditions, Plan }
+import ./progress { Rollout, is_due_arrow }
+import ./quickest { Terrain }
 import ./safety {
-  closes_no_loop, has_sure_way, is_enclosed, is_still_followed, is_open_way, is_ready,
-  is_ready_route, is_suitable, may_lead, may_start_leading,
+  closes_no_loop, has_sure_way, leads_only_to, is_enclosed, is_still_followed, is_open_way,
+  is_ready, is_ready_route, is_suitable, may_lead, may_start_leading,
 }
 import ./sign { Arrows, Sign, Signs }
 import ./trails { Trails, followed_exits }
@@ -36,6 +38,18 @@ pub fn next_arrows(
       or closes_no_loop(signs, trails, now, junction, group, arrow.to)
   }
 
+  // No arrow comes early, late or by a slower route.
+  claim every group: Group {
+    is_due_arrow(
+      Terrain { layout, signs, conditions, group },
+      trails,
+      now,
+      junction,
+      sign.confirmed.get(group),
+      result.get(group),
+    )
+  }
+
   var arrows = Map<Group, Arrow>()
   for group in Group.all {
     plan = planner.plan(layout, signs, conditions, group)
@@ -57,11 +71,17 @@ data GroupView {
   plan: Plan,
 }
 
+spec fn GroupView.rollout(self) -> Rollout {
+  terrain = Terrain { layout: @layout, signs: @signs, conditions: @conditions, group: @group }
+  Rollout { terrain, plan: @plan, trails: @trails, now: @now }
+}
+
 spec fn GroupView.has_sure_way(self, place: Str) -> Bool {
   has_sure_way(@layout, @signs, @conditions, @group, place)
 }
 
 fn GroupView.next_arrow(self, junction: Str, current: Arrow?) -> Arrow? {
+  claim result == @rollout().due_arrow(junction, current)
   claim if result is some(arrow) {
     (current == arrow and is_open_way(@layout, @conditions, junction, arrow))
       or (@plan.get(junction) == arrow
@@ -96,6 +116,11 @@ fn GroupView.next_arrow(self, junction: Str, current: Arrow?) -> Arrow? {
 
 // Whether the sign at a junction may begin to point at `to`.
 fn GroupView.may_turn(self, junction: Str, to: Str) -> Bool {
+  claim result == @rollout().is_due(junction, to)
+  claim if result {
+    may_start_leading(@layout, @signs, @conditions, junction, @group, to)
+  }
+
   route = @sure_route(to) else return false
   if route.has(junction) { return false }
 
@@ -118,11 +143,27 @@ fn GroupView.sure_route(self, start: Str) -> Set<Text>? {
 
   claim if result is none { not @has_sure_way(start) }
 
+  // It has no other places.
+  claim if result is some(route) {
+    every places: Set<Text> {
+      if places.has(start) and leads_only_to(@signs, @group, places) {
+        every place in route { places.has(place) }
+      }
+    }
+  }
+
   var route = Set<Text>(), unvisited: List<Text> = [start]
   while unvisited.pop() is some(place) {
     invariant every ready: Set<Text> {
       if ready.has(start) and is_ready_route(@layout, @signs, @conditions, @group, ready) {
         every next in unvisited { ready.has(next) }
+      }
+    }
+
+    invariant every places: Set<Text> {
+      if places.has(start) and leads_only_to(@signs, @group, places) {
+        (every visited in route { places.has(visited) })
+          and every next in unvisited { places.has(next) }
       }
     }
 
@@ -167,10 +208,16 @@ fn GroupView.open_exits(self, place: Str) -> List<Text>? {
 // Whether people who were sent from a junction to `to` could come back to it, by arrows that may be
 // showing or are still followed.
 fn GroupView.closes_loop(self, junction: Str, to: Str) -> Bool {
-  claim result or closes_no_loop(@signs, @trails, @now, junction, @group, to)
+  claim result == not closes_no_loop(@signs, @trails, @now, junction, @group, to)
 
   var reached = Set<Text>(), unvisited: List<Text> = [to]
   while unvisited.pop() is some(place) {
+    invariant every places: Set<Text> {
+      if places.has(to) and is_enclosed(@signs, @trails, @now, @group, places) {
+        every next in unvisited { places.has(next) }
+      }
+    }
+
     invariant not reached.has(junction) and (reached.has(to) or unvisited.has(to))
     invariant every from in reached {
       every next: Text {
@@ -194,9 +241,7 @@ fn GroupView.closes_loop(self, junction: Str, to: Str) -> Bool {
 
 // The places that a sign may be pointing at, open or not.
 fn GroupView.shown_exits(self, place: Str) -> List<Text> {
-  claim every next: Text {
-    if may_lead(@signs, @group, place, next) { result.has(next) }
-  }
+  claim every next: Text { result.has(next) == may_lead(@signs, @group, place, next) }
 
   arrows = @signs.read(place, sign => sign.possible_arrows(@group)) else return []
   arrows.filter_map(possible => possible?.to)
@@ -205,8 +250,38 @@ fn GroupView.shown_exits(self, place: Str) -> List<Text> {
 // Whether every responding sign on the planned route from `start` shows its planned arrow, apart
 // from any that has to wait because that would close a loop.
 fn GroupView.have_caught_up(self, start: Str) -> Bool {
+  claim result == @rollout().has_caught_up(start)
+
+  spec rollout = @rollout()
   var reached = Set<Text>(), unvisited: List<Text> = [start], behind = List<(Text, Text)>()
   while unvisited.pop() is some(place) {
+    invariant reached.has(start) or unvisited.has(start)
+    invariant every from in reached {
+      every next: Text {
+        if rollout.goes(from, next) { reached.has(next) or unvisited.has(next) }
+      }
+    }
+
+    invariant every places: Set<Text> {
+      if places.has(start) and rollout.stays_in(places) {
+        (every visited in reached { places.has(visited) })
+          and every next in unvisited { places.has(next) }
+      }
+    }
+
+    invariant every (junction, to) in behind {
+      reached.has(junction)
+        and @plan.get(junction) is some(arrow)
+        and arrow.to == to
+        and not rollout.shows_only(junction, arrow)
+    }
+
+    invariant every junction in reached {
+      if @plan.get(junction) is some(arrow) and not rollout.shows_only(junction, arrow) {
+        behind.has((junction, arrow.to))
+      }
+    }
+
     if not reached.add(place) { continue }
     planned = @plan.get(place) else {
       unvisited.append(@shown_exits(place))  // It's a lane, or its sign is silent.
@@ -221,5 +296,6 @@ fn GroupView.have_caught_up(self, start: Str) -> Bool {
     unvisited.push(planned.to)
   }
 
+  prove rollout.stays_in(reached)
   behind.all(((junction, to)) => @closes_loop(junction, to))
 }

@@ -127,6 +127,15 @@ pub spec fn may_lead(signs: Signs, group: Group, from: Str, to: Str) -> Bool {
       and arrow.to == to)
 }
 
+// No confirmed or pending arrow leads out of these places.
+pub spec fn leads_only_to(signs: Signs, group: Group, places: Set<Text>) -> Bool {
+  every from in places {
+    every to: Text {
+      if may_lead(signs, group, from, to) { places.has(to) }
+    }
+  }
+}
+
 // A sign may begin to point at `to`: all that comes after it is ready, and doesn't come back.
 pub spec fn may_start_leading(
   layout: Layout,

@@ -7,9 +7,11 @@ import ./changes {
   due_trail, invents_no_trail, is_blank, is_next_step, keeps_trails, leaves_trails,
 }
 import ./devices { Device, DeviceKeys }
-import ./layout { Layout }
+import ./layout { Group, Layout }
 import ./planner { Conditions }
+import ./progress { is_due_arrow }
 import ./queues { Count, Passengers }
+import ./quickest { Terrain }
 import ./rollout
 import ./safety {
   all_arrows_suitable, expected_wait, follows_confirmation, is_loop_free, is_pending_version,
@@ -164,12 +166,22 @@ pub fn State.poll(edit self, junction: Str, now: Moment) -> Sign {
     @signs.row(junction) is some(stored) and identical(stored, result)
   }
 
+  claim if succeeds { @polled_at.row(junction) == now }
+
+  // One with nothing pending is told the arrows that are due, by what's stored.
+  claim if succeeds and (old @signs).row(junction) is some(was) and was.pending is none {
+    any conditions: Conditions {
+      @has_conditions(conditions, now) and are_due(old self, conditions, now, junction, was, result)
+    }
+  }
+
   var sign = error.found(@signs.get(junction))
   @polled_at.put(junction, now)
   if sign.pending is not none { return sign }
 
   conditions = @conditions(now)
   arrows = rollout.next_arrows(@layout(), @signs, @trails, conditions, now, junction, sign)
+  spec was = sign
   if arrows != sign.confirmed {
     sign.send(arrows, now)
     @signs.put(junction, sign)
@@ -180,7 +192,29 @@ pub fn State.poll(edit self, junction: Str, now: Moment) -> Sign {
     prove are_safe_to_send(old self, self, conditions, now, junction, sign.latest())
   }
 
+  prove @has_conditions(conditions, now) and are_due(old self, conditions, now, junction, was, sign)
   sign
+}
+
+spec fn are_due(
+  state: State,
+  conditions: Conditions,
+  now: Moment,
+  junction: Str,
+  was: Sign,
+  sign: Sign,
+) -> Bool {
+  told = if sign.pending is some(pending) { pending.arrows } else { sign.confirmed }
+  every group: Group {
+    is_due_arrow(
+      Terrain { layout: state.layout(), signs: state.signs, conditions, group },
+      state.trails,
+      now,
+      junction,
+      was.confirmed.get(group),
+      told.get(group),
+    )
+  }
 }
 
 pub fn State.confirm(edit self, junction: Str, version: Int, now: Moment) {
