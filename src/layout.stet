@@ -58,6 +58,7 @@ pub type Layout {
   pub readonly corridors: Map<(Text, Direction), Corridor> = Map(),
 }
   claim every key, corridor in @corridors { key == (corridor.from, corridor.direction) }
+  claim every name in @junctions { not @lanes.has(name) }
 
 pub Layout is store.Row
 pub Layout is Equal

@@ -1,8 +1,11 @@
 // When a sign has to change, as definitions for claims to use. safety.stet says when it mustn't.
 import ./layout { Arrow }
 import ./planner { Plan }
-import ./quickest { Terrain }
-import ./safety { closes_no_loop, has_sure_way, is_open_way, may_lead }
+import ./quickest { Terrain, Times }
+import ./safety {
+  closes_no_loop, has_sure_way, is_enclosed, is_open_way, is_ready, is_ready_route,
+  is_still_followed, may_lead,
+}
 import ./trails { Trails }
 
 // One group's plan, and all that can hold it up.
@@ -80,4 +83,120 @@ pub spec fn is_due_arrow(
     terrain.is_quickest(plan)
       and told == Rollout { terrain, plan, trails, now }.due_arrow(junction, present)
   }
+}
+
+// Nobody in the group is still following an arrow that has been dropped.
+pub spec fn Rollout.is_quiet(self) -> Bool {
+  every from: Text, to: Text {
+    not is_still_followed(@trails, @now, @terrain.group, from, to)
+  }
+}
+
+// State.rules keeps signs at junctions, so this is true of what's stored.
+pub spec fn Rollout.has_no_sign_at_lane(self) -> Bool {
+  every lane, _ in @terrain.conditions.open_lanes { @terrain.signs.row(lane) is none }
+}
+
+// The signs never all wait for each other. Once the trails have ended, if any sign has yet to take
+// its planned arrow, then one that hasn't is due to.
+pub proof fn some_sign_is_due(rollout: Rollout, late: Text) {
+  require rollout.terrain.is_quickest(rollout.plan),
+    rollout.is_quiet(),
+    rollout.has_no_sign_at_lane()
+  require rollout.plan.get(late) is some(planned) and not rollout.shows_only(late, planned)
+  claim rollout.has_due_change()
+
+  prove every times: Times {
+    if rollout.terrain.has_times(times, rollout.plan) { rollout.has_due_change() }
+  } by {
+    finds_nearest(rollout, times, late)
+  }
+}
+
+pub spec fn Rollout.has_due_change(self) -> Bool {
+  any junction, arrow in @plan {
+    not @shows_only(junction, arrow) and @is_due(junction, arrow.to)
+  }
+}
+
+// It's the one that's nearest to the front of a queue.
+proof fn finds_nearest(rollout: Rollout, times: Times, late: Text) {
+  require rollout.terrain.has_times(times, rollout.plan),
+    rollout.is_quiet(),
+    rollout.has_no_sign_at_lane()
+  require rollout.plan.get(late) is some(planned) and not rollout.shows_only(late, planned)
+  claim rollout.has_due_change()
+
+  behind = rollout.plan.entry_list().filter(entry => not rollout.shows_only(entry.key, entry.value))
+  prove behind.size > 0
+  if behind.min_by(entry => times.get(entry.key) else 0) is some(nearest) {
+    limit = times.get(nearest.key) else 0
+    prove every place, arrow in rollout.plan {
+      if times.get(place) is some(seconds) and seconds < limit { rollout.shows_only(place, arrow) }
+    }
+
+    names = times.entry_list().filter(entry => entry.value < limit).map(entry => entry.key)
+    prove names.size <= times.size <= (1 << 32) - 1
+    prove every place: Text {
+      names.has(place) == (times.get(place) is some(seconds) and seconds < limit)
+    }
+
+    nearest_is_due(rollout, times, nearest.key, nearest.value, limit, set_of(names))
+  }
+}
+
+// Unlike `Set.of`, this is known to return.
+spec fn set_of(names: [Text]) -> Set<Text> {
+  require names.size < 1 << 32
+  claim result.size <= names.size
+  claim every name: Text { result.has(name) == names.has(name) }
+
+  last = names.last() else return Set()
+  var set = set_of(names[..names.size - 1])
+  set.add(last)
+  set
+}
+
+spec fn are_nearer(times: Times, limit: Int, places: Set<Text>) -> Bool {
+  every place: Text {
+    places.has(place) == (times.get(place) is some(seconds) and seconds < limit)
+  }
+}
+
+// The places that are nearer than it are all ready, and no arrow leads out of them.
+proof fn nearest_is_due(
+  rollout: Rollout,
+  times: Times,
+  junction: Text,
+  planned: Arrow,
+  limit: Int,
+  nearer: Set<Text>,
+) {
+  require rollout.terrain.has_times(times, rollout.plan),
+    rollout.is_quiet(),
+    rollout.has_no_sign_at_lane()
+  require rollout.plan.get(junction) == planned, times.get(junction) == limit
+  require are_nearer(times, limit, nearer)
+
+  require every place, arrow in rollout.plan {
+    if nearer.has(place) { rollout.shows_only(place, arrow) }
+  }
+
+  claim rollout.is_due(junction, planned.to)
+
+  terrain = rollout.terrain
+  prove nearer.has(planned.to) and not nearer.has(junction)
+  prove every place in nearer {
+    is_ready(terrain.layout, terrain.signs, terrain.conditions, terrain.group, place)
+  }
+
+  prove every from in nearer {
+    every to: Text {
+      if may_lead(terrain.signs, terrain.group, from, to) { nearer.has(to) }
+    }
+  }
+
+  prove is_ready_route(terrain.layout, terrain.signs, terrain.conditions, terrain.group, nearer)
+  prove is_enclosed(terrain.signs, rollout.trails, rollout.now, terrain.group, nearer)
+  prove rollout.stays_in(nearer)
 }

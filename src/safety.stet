@@ -64,6 +64,12 @@ pub spec fn all_arrows_suitable(layout: Layout, signs: Signs) -> Bool {
   }
 }
 
+pub spec fn all_at_junctions(layout: Layout, signs: Signs) -> Bool {
+  every place: Text {
+    if signs.row(place) is not none { layout.junctions.has(place) and not layout.lanes.has(place) }
+  }
+}
+
 // The arrow's corridor is open, and so is the lane that it enters, if it enters one.
 pub spec fn is_open_way(
   layout: Layout,

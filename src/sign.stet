@@ -44,6 +44,7 @@ pub fn Sign.possible_arrows(self, group: Group) -> [Arrow?; 2] {
 // Whether all that the sign may be showing would be right at this junction of a layout.
 pub fn Sign.fits(self, layout: Layout, junction: Str) -> Bool {
   claim if result { shows_only_suitable(layout, junction, self) }
+  claim if result { layout.junctions.has(junction) }
 
   if not layout.junctions.has(junction) { return false }
   for group in Group.all {

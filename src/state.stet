@@ -14,8 +14,8 @@ import ./queues { Count, Passengers }
 import ./quickest { Terrain }
 import ./rollout
 import ./safety {
-  all_arrows_suitable, expected_wait, follows_confirmation, is_loop_free, is_pending_version,
-  is_safe_to_send, is_silent, stays_loop_free,
+  all_arrows_suitable, all_at_junctions, expected_wait, follows_confirmation, is_loop_free,
+  is_pending_version, is_safe_to_send, is_silent, stays_loop_free,
 }
 import ./sign { Arrows, Sign, Signs }
 import ./trails { Trail, Trails }
@@ -58,6 +58,7 @@ pub data SignsInTheWay { junctions: List<Text> }
 
 fn State.signs_in_the_way(self, layout: Layout) -> List<Text> {
   claim if result.is_empty() { all_arrows_suitable(layout, @signs) }
+  claim if result.is_empty() { all_at_junctions(layout, @signs) }
 
   @signs.all()
     .keys()
@@ -328,6 +329,9 @@ pub State is saved_state.Stored {
       // No change lets a sign point at stairs, or into a lane, that its passengers can't use.
       proved require if before.has_suitable_arrows() { after.has_suitable_arrows() }
 
+      // No change leaves a sign at a lane, or at a junction that has gone.
+      proved require if before.has_signs_at_junctions() { after.has_signs_at_junctions() }
+
       // No change lets any mix of confirmed and pending arrows form a loop.
       proved require if is_loop_free(before.signs) { is_loop_free(after.signs) }
 
@@ -383,6 +387,9 @@ spec fn are_safe_to_send(
 
 pub spec fn State.has_suitable_arrows(self) -> Bool { all_arrows_suitable(@layout(), @signs) }
 
+pub spec fn State.has_signs_at_junctions(self) -> Bool { all_at_junctions(@layout(), @signs) }
+
 pub proof fn new_state_is_safe() {
   claim State {}.has_suitable_arrows() and is_loop_free(State {}.signs)
+  claim State {}.has_signs_at_junctions()
 }
