@@ -40,4 +40,9 @@ pub fn DeviceKeys.issue(edit self, device: Device) -> Response {
   http.json(201, `{}`).with_token("key", token)
 }
 
+// `before` is the keys as they were earlier in the same change.
+pub fn DeviceKeys.is_unchanged(self, before: DeviceKeys) -> Bool {
+  @hashes.all_changes(before.hashes, (_, _, _) => false)
+}
+
 pub fn DeviceKeys.revoke(edit self, device: Device) { @hashes.remove(device.id()) }

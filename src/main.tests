@@ -4,7 +4,7 @@ import tasks
 import server/access_test { Customer }
 import server/request_search
 import server/scenarios { Reply, TestClient, anonymous, as_user, kill, power_loss, start, wait }
-import ./layout { Description }
+import ./layout { Description, Direction, Group }
 import ./sample { corridor, hall_of, sample_hall, two_wings }
 
 with scenarios
@@ -413,6 +413,58 @@ fn set_up_people(_name: Str) -> Customer {
 
 test "no sequence of requests breaks a rule, panics or gets a 500" (seed: request_search.Seed) {
   request_search.run(with_server, seed, set_up_people)
+}
+
+// The sample hall, and a junction that has a lane in every direction.
+fn hall_with_star() -> Description {
+  var star = hall_of(Direction.all.map(direction => corridor("hub", direction, direction.name, 10)))
+  for index, group in Group.all { star.lanes[index].accepts = [group] }
+  hall = sample_hall()
+  Description {
+    junctions: hall.junctions + star.junctions,
+    lanes: hall.lanes + star.lanes,
+    corridors: hall.corridors + star.corridors,
+  }
+}
+
+test "a device is refused by every route but its own" {
+  set_time_limit(5m)
+  access_test.run(
+    with_server,
+    name => {
+      var customer = set_up_people(name)
+      _ = describe(hall_with_star())  // so that the test has a sample of each direction and group
+      (sign, counter) = (copy customer.people[1], copy customer.people[3])
+      customer.refused = [
+        (sign, "/* except /signs/:name/poll /signs/:name/confirm"),
+        (counter, "/* except /lanes/:name/queue"),
+      ]
+
+      customer
+    },
+    [:shared("/*")],
+  )
+}
+
+test "a confirmation that races its key's replacement is refused, unless it's saved first" {
+  with_server(() => {
+    hall = open_hall()
+    version = hall.poll("west").int_at("version")
+    (confirmed, seen) = simulate(
+      only: [],
+      () => tasks.all(
+        () => confirm(hall.signs["west"], "west", version),
+        () => {
+          _ = issue_key("/signs/west")
+          supervisor().get("/signs")
+        },
+      ),
+    )
+
+    is_pending = seen.json_at("signs.1.pending") != "null"
+    expect confirmed.status() == if is_pending { 401 } else { 204 }
+    expect supervisor().get("/signs").json_at("signs.1.pending") == seen.json_at("signs.1.pending")
+  })
 }
 
 test "a crowd that follows the arrows is shared between the lanes" {

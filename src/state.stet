@@ -277,6 +277,24 @@ pub State is saved_state.Stored {
       and after.closed_corridors.all_changes(before.closed_corridors, (_, _, _) => is_supervisor)
     tx.guard_rule("only a supervisor changes the hall", by_supervisor)
 
+    tx.guard_rule(
+      "only a supervisor issues or revokes a key",
+      is_supervisor or after.keys.is_unchanged(before.keys),
+    )
+
+    by_counter = after.counts.all_changes(before.counts, (lane, _, _) => {
+      is_supervisor or tx.user_id == Device.counter(lane).id()
+    })
+
+    tx.guard_rule("only its counter or a supervisor changes a lane's count", by_counter)
+
+    by_poll = after.polled_at.all_changes(before.polled_at, (junction, _, polled_at) => {
+      if polled_at is none { return is_supervisor }
+      not is_supervisor and tx.user_id == Device.sign(junction).id()
+    })
+
+    tx.guard_rule("only a sign itself shows that it's responding", by_poll)
+
     by_owner = after.signs.all_changes(before.signs, (junction, old_sign, new_sign) => {
       if old_sign is none or new_sign is none { return is_supervisor }
       not is_supervisor and tx.user_id == Device.sign(junction).id()
@@ -286,6 +304,24 @@ pub State is saved_state.Stored {
       "a supervisor puts up or takes down a sign, and only it changes its arrows",
       by_owner,
     )
+
+    // Silence and stale counts are timed from these.
+    on_time = after.polled_at.all_changes(
+      before.polled_at,
+      (_, _, at) => at is none or at == tx.now,
+    )
+      and after.counts.all_changes(
+        before.counts,
+        (_, _, count) => count is none or count?.at == tx.now,
+      )
+      and after.signs.all_changes(before.signs, (_, was, sign) => {
+        sent = sign?.pending else return true
+        was == sign or sent.sent_at == tx.now
+      })
+
+    kept_on_time =
+      tx.keeps_rule("a poll, a count or a new arrow has the time of its change", on_time)
+    proved require kept_on_time
 
     in_order = after.signs.all_changes(before.signs, (_, old_sign, new_sign) => {
       sign = new_sign else return true

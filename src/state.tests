@@ -89,6 +89,35 @@ test "only a supervisor changes the hall" {
   ].all(allowed => allowed == (user_id == "sam"))
 }
 
+test "only a supervisor issues a key" {
+  user_id = each("sam", "sign:east", "counter:red", "")
+  expect is_allowed(user_id, state => { _ = state.keys.issue(:sign("east")) }) == (user_id == "sam")
+}
+
+test "only its counter or a supervisor reports a lane's queue" {
+  user_id = each("sam", "counter:red", "counter:green-1", "sign:east", "")
+  expect is_allowed(user_id, state => state.report_queue("red", 1, Moment.epoch()))
+    == (user_id is "sam" | "counter:red")
+}
+
+test "only a sign says that it's responding" {
+  user_id = each("sam", "sign:east", "sign:west", "")
+  expect is_allowed(user_id, state => { _ = state.poll("east", Moment.epoch()) })
+    == (user_id == "sign:east")
+}
+
+test "a poll, a count or a new arrow can't be given another time" {
+  later = Moment.epoch() + 1s
+  expect not is_allowed("sign:east", state => { _ = state.poll("east", later) })
+  expect not is_allowed("sam", state => state.report_queue("red", 1, later))
+
+  rule = broken_rule(state_with(none, none), "sign:east", later, state => {
+    state.signs.put("east", sign_showing(:goods_step_free, none, to_red))
+  })
+
+  expect rule == "a poll, a count or a new arrow has the time of its change"
+}
+
 test "only a sign confirms its own arrows" {
   user_id = each("sam", "sign:east", "sign:west", "")
   expect is_allowed(user_id, state => state.confirm("east", 2, Moment.epoch()))
