@@ -7,6 +7,7 @@ import server/config
 import server/http
 import server/saved_state
 import ./access
+import ./devices { DeviceKeys }
 import ./hall_routes
 import ./lane_routes
 import ./sign { Sign }
@@ -16,6 +17,9 @@ import ./state { State, database }
 // Pending arrows are only confirmed by way of the route whose claim ties that to the sign's word.
 claim never uses Sign.confirm except [State.confirm]
 claim never uses State.confirm except [sign_routes.confirm]
+
+// A key's hash is only looked up to tell who's calling.
+claim never uses DeviceKeys.device_id except [access.sign_in, State.check_caller]
 
 fn add_routes(edit router: http.Router<Text>) {
   hall_routes.add_routes(edit router)

@@ -3,7 +3,11 @@ import json
 import tasks
 import server/access_test { Customer }
 import server/request_search
-import server/scenarios { Reply, TestClient, anonymous, as_user, kill, power_loss, start, wait }
+import server/scenarios {
+  Reply, TestClient, anonymous, as_user, checkpoint, count_writes_containing, kill, power_loss,
+  start, wait,
+}
+import server/two_worlds
 import ./layout { Description, Direction, Group }
 import ./sample { corridor, hall_of, sample_hall, two_wings }
 
@@ -464,6 +468,45 @@ test "a confirmation that races its key's replacement is refused, unless it's sa
     is_pending = seen.json_at("signs.1.pending") != "null"
     expect confirmed.status() == if is_pending { 401 } else { 204 }
     expect supervisor().get("/signs").json_at("signs.1.pending") == seen.json_at("signs.1.pending")
+  })
+}
+
+test "a key is shown once, and neither it nor a supervisor's token is stored or logged" {
+  with_server(() => {
+    since = checkpoint()
+    _ = describe(sample_hall())
+    repeating = supervisor().with_header("idempotency-key", "1")
+    key = repeating.post("/signs/west/key", "").text_at("key")
+    west = bearer("west", key)
+    expect west.post("/signs/west/poll", "").status() == 200
+    expect west.post("/signs/east/poll", "").status() == 403
+
+    repeat = repeating.post("/signs/west/key", "")
+    expect repeat.status() == 409 and not repeat.contains(key)
+    for secret in [key, supervisor_token] {
+      expect count_writes_containing(secret) == 0 and not since.was_logged(secret)
+    }
+  })
+}
+
+test "no reply to another device or a stranger depends on a counter's key" {
+  set_time_limit(5m)
+  two_worlds.run(with_server, worlds => {
+    hall = settled_hall()
+    counter = issue_key("/lanes/green-1")
+    outsiders = [hall.signs["west"], issue_key("/lanes/red"), anonymous()]
+    _ = worlds.secretly(
+      owner: counter,
+      outsiders: outsiders,
+      () => supervisor().post("/lanes/green-1/key", ""),
+    )
+
+    // Only the counter can tell, since its old key has stopped working.
+    _ = report(counter, "red", 1)
+    for outsider in outsiders {
+      _ = report(outsider, "green-1", 1)
+      _ = outsider.delete("/signs/east")
+    }
   })
 }
 
