@@ -100,6 +100,16 @@ test "lanes start closed and uncounted, and keep what they're told through a cra
   })
 }
 
+test "staff see when a lane's count has gone stale" {
+  with_server(() => {
+    _ = describe(sample_hall())
+    _ = report(supervisor(), "red", 2)
+    wait(121s)
+    expect supervisor().get("/lanes").json_at("lanes.2")
+      == `{"name":"red","is_open":false,"passengers":2,"is_count_fresh":false,"wait_seconds":600}`
+  })
+}
+
 test "an unknown name and an impossible count are refused" {
   with_server(() => {
     _ = describe(sample_hall())
@@ -291,6 +301,52 @@ test "a sign whose lane has closed is blank until the way back is ready" {
     expect hall.refresh("east") == "null"
     expect hall.refresh("west") == "left"
     expect hall.refresh("east") == "back"
+  })
+}
+
+test "a corridor closes both ways, and is used again once it reopens" {
+  with_server(() => {
+    hall = settled_hall()
+    for (closed_lane, junction, direction) in [
+      ("green-1", "west", "ahead"),
+      ("green-2", "east", "back"),
+    ] {
+      set_open("/corridors/concourse", false)
+      set_open("/lanes/{closed_lane}", false)
+      expect hall.refresh(junction) == "null"
+      set_open("/corridors/concourse", true)
+      expect hall.refresh(junction) == direction
+
+      set_open("/lanes/{closed_lane}", true)
+      expect hall.refresh(junction) == "left"
+    }
+  })
+}
+
+test "staff see both arrows of a silent sign that may still point at a closed lane" {
+  with_server(() => {
+    hall = settled_hall()
+    set_open("/lanes/green-1", false)
+    _ = hall.poll("west")
+    wait(31s)
+    listed = supervisor().get("/signs")
+    expect listed.text_at("signs.1.junction") == "west"
+    expect listed.json_at("signs.1.is_responding") == "false"
+    expect listed.text_at("signs.1.confirmed.no_goods") == "left"
+    expect listed.text_at("signs.1.pending.no_goods") == "ahead"
+    expect listed.json_at("signs.2.pending") == "null"
+  })
+}
+
+test "a sign that's put up again starts blank and silent" {
+  with_server(() => {
+    _ = settled_hall()
+    _ = supervisor().delete("/signs/west")
+    west = issue_key("/signs/west")
+    listed = supervisor().get("/signs")
+    expect listed.json_at("signs.1.is_responding") == "false"
+    expect listed.json_at("signs.1.confirmed.no_goods") == "null"
+    expect west.post("/signs/west/poll", "").int_at("version") == 1
   })
 }
 
