@@ -50,6 +50,8 @@ pub fn State.new() -> State { State {} }
 
 // The hall is empty until a supervisor describes it.
 pub fn State.layout(self) -> Frozen<Layout> {
+  claim if @layouts.row(layout_key) is some(stored) { identical(result, stored) }
+
   @layouts.get(layout_key) else Frozen.of(Layout.empty())
 }
 
@@ -67,6 +69,10 @@ fn State.signs_in_the_way(self, layout: Layout) -> List<Text> {
 
 // What's known of a lane or a corridor is kept for as long as the layout has its name.
 pub fn State.replace_layout(edit self, take layout: Layout) {
+  claim if succeeds {
+    identical(@layouts.row(layout_key), some(Frozen.of(old layout)))
+  }
+
   junctions = @signs_in_the_way(layout)
   if not junctions.is_empty() { fail SignsInTheWay { junctions } }
 
@@ -428,4 +434,10 @@ pub spec fn State.has_signs_at_junctions(self) -> Bool { all_at_junctions(@layou
 pub proof fn new_state_is_safe() {
   claim State {}.has_suitable_arrows() and is_loop_free(State {}.signs)
   claim State {}.has_signs_at_junctions()
+}
+
+// So `progress.some_sign_is_due` applies to what's stored.
+pub proof fn no_sign_is_at_a_lane(state: State, conditions: Conditions) {
+  require state.has_signs_at_junctions(), state.has_openings(conditions)
+  claim every lane, _ in conditions.open_lanes { state.signs.row(lane) is none }
 }
