@@ -1,0 +1,180 @@
+// What every change to the stored data has to obey, whichever route makes it.
+part of state
+
+pub State is saved_state.Stored {
+  // A key may be revoked while a request that used it is on its way.
+  fn check_caller(self, user: saved_state.AppUser, _now: Moment) {
+    hash = user.key_hash else return
+    if @keys.device_id(hash) is none { fail error.new(401, code: "key_revoked") }
+  }
+
+  fn rules(before: State, after: State, edit tx: Tx) {
+    guard_callers(before, after, edit tx)
+    keep_times(before, after, edit tx)
+    keep_arrows(before, after, edit tx)
+    keep_trails(before, after, edit tx)
+
+    if not tx.skips_proof {
+      // No change lets a sign point at stairs, or into a lane, that its passengers can't use.
+      proved require if before.has_suitable_arrows() { after.has_suitable_arrows() }
+
+      // No change leaves a sign at a lane, or at a junction that has gone.
+      proved require if before.has_signs_at_junctions() { after.has_signs_at_junctions() }
+
+      // No change lets any mix of confirmed and pending arrows form a loop.
+      proved require if is_loop_free(before.signs) { is_loop_free(after.signs) }
+
+      // No change sends a sign an arrow that points at something closed, comes before the signs
+      // after it are ready, or turns people back while it has a sure way.
+      proved require sends_safely(before, after, tx.now)
+    }
+  }
+}
+
+// These are only checked as the server runs.
+fn guard_callers(before: State, after: State, edit tx: Tx) {
+  is_supervisor = tx.role == supervisor_role
+  by_supervisor = after.layouts.all_changes(before.layouts, (_, _, _) => is_supervisor)
+    and after.open_lanes.all_changes(before.open_lanes, (_, _, _) => is_supervisor)
+    and after.closed_corridors.all_changes(before.closed_corridors, (_, _, _) => is_supervisor)
+  tx.guard_rule("only a supervisor changes the hall", by_supervisor)
+
+  tx.guard_rule(
+    "only a supervisor issues or revokes a key",
+    is_supervisor or after.keys.is_unchanged(before.keys),
+  )
+
+  by_counter = after.counts.all_changes(before.counts, (lane, _, _) => {
+    is_supervisor or tx.user_id == Device.counter(lane).id()
+  })
+
+  tx.guard_rule("only its counter or a supervisor changes a lane's count", by_counter)
+
+  by_poll = after.polled_at.all_changes(before.polled_at, (junction, _, polled_at) => {
+    if polled_at is none { return is_supervisor }
+    not is_supervisor and tx.user_id == Device.sign(junction).id()
+  })
+
+  tx.guard_rule("only a sign itself shows that it's responding", by_poll)
+
+  by_owner = after.signs.all_changes(before.signs, (junction, old_sign, new_sign) => {
+    if old_sign is none or new_sign is none { return is_supervisor }
+    not is_supervisor and tx.user_id == Device.sign(junction).id()
+  })
+
+  tx.guard_rule(
+    "a supervisor puts up or takes down a sign, and only it changes its arrows",
+    by_owner,
+  )
+}
+
+// Silence and stale counts are timed from these.
+fn keep_times(before: State, after: State, edit tx: Tx) {
+  polls = after.polled_at.all_changes(before.polled_at, (_, _, at) => at is none or at == tx.now)
+  counts = after.counts.all_changes(before.counts, (_, _, count) => {
+    count is none or count?.at == tx.now
+  })
+
+  arrows = after.signs.all_changes(before.signs, (_, was, sign) => {
+    sent = sign?.pending else return true
+    was == sign or sent.sent_at == tx.now
+  })
+
+  on_time = polls and counts and arrows
+  kept_on_time = tx.keeps_rule("a poll, a count or a new arrow has the time of its change", on_time)
+  proved require kept_on_time
+}
+
+fn keep_arrows(before: State, after: State, edit tx: Tx) {
+  in_order = after.signs.all_changes(before.signs, (_, old_sign, new_sign) => {
+    sign = new_sign else return true
+    if old_sign is some(was) { is_next_step(was, sign) } else { is_blank(sign) }
+  })
+
+  kept_in_order = tx.keeps_rule("no arrow that may be showing is forgotten", in_order)
+  proved require kept_in_order
+}
+
+fn keep_trails(before: State, after: State, edit tx: Tx) {
+  are_left = after.signs.all_changes(before.signs, (junction, old_sign, new_sign) => {
+    (some(was), some(sign)) = (old_sign, new_sign) else return true
+    row = after.trails.get(junction) else []
+    leaves_trails(before.layout(), junction, was, sign, row, tx.now)
+  })
+
+  kept_left = tx.keeps_rule("each arrow that's dropped leaves a trail", are_left)
+  proved require kept_left
+
+  are_real = after.trails.all_changes(before.trails, (junction, old_row, row) => {
+    (was, sign) = (before.signs.get(junction), after.signs.get(junction))
+    invents_no_trail(before.layout(), junction, was, sign, old_row else [], row else [], tx.now)
+  })
+
+  kept_real = tx.keeps_rule("only an arrow that's dropped leaves a trail", are_real)
+  proved require kept_real
+
+  are_whole = after.trails.all_changes(before.trails, (_, old_row, row) => {
+    keeps_trails(old_row else [], row else [], tx.now)
+  })
+
+  kept_whole = tx.keeps_rule("no trail is removed or shortened before its time", are_whole)
+  proved require kept_whole
+}
+
+// A sign is blank when it's put up, so every arrow begins as a pending one, and is judged here.
+spec fn sends_safely(before: State, after: State, now: Moment) -> Bool {
+  every junction: Text {
+    if before.signs.row(junction) is some(was)
+        and was.pending is none
+        and after.signs.row(junction) is some(sign)
+        and sign.pending is some(sent) {
+      any conditions: Conditions {
+        are_safe_to_send(before, after, conditions, now, junction, sent.arrows)
+      }
+    }
+  }
+}
+
+// They're judged by what was stored, and the same change leaves the rest of that as it was.
+spec fn are_safe_to_send(
+  before: State,
+  after: State,
+  conditions: Conditions,
+  now: Moment,
+  junction: Text,
+  arrows: Arrows,
+) -> Bool {
+  before.has_openings(conditions)
+    and after.has_openings(conditions)
+    and identical(after.layout(), before.layout())
+    and (every other: Text {
+      other == junction or identical(after.signs.row(other), before.signs.row(other))
+    })
+    and every group, arrow in arrows {
+      is_safe_to_send(
+        before.layout(),
+        before.signs,
+        before.trails,
+        conditions,
+        now,
+        junction,
+        group,
+        arrow,
+      )
+    }
+}
+
+pub spec fn State.has_suitable_arrows(self) -> Bool { all_arrows_suitable(@layout(), @signs) }
+
+pub spec fn State.has_signs_at_junctions(self) -> Bool { all_at_junctions(@layout(), @signs) }
+
+pub proof fn new_state_is_safe() {
+  claim State {}.has_suitable_arrows() and is_loop_free(State {}.signs)
+  claim State {}.has_signs_at_junctions()
+}
+
+// So `progress.some_sign_is_due` applies to what's stored.
+pub proof fn no_sign_is_at_a_lane(state: State, conditions: Conditions) {
+  require state.has_signs_at_junctions(), state.has_openings(conditions)
+  claim every lane, _ in conditions.open_lanes { state.signs.row(lane) is none }
+}
