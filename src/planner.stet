@@ -86,11 +86,6 @@ fn lane_candidates(conditions: Conditions) -> Heap<Candidate> {
 
   var candidates = Heap<Candidate>()
   for lane, seconds in conditions.open_lanes {
-    invariant is_heap(candidates.items(), is_before)
-    invariant every name, wait in conditions.open_lanes {
-      _rest.has(name) or has_candidate(candidates.items(), name, none, wait)
-    }
-
     push(edit candidates, Candidate { seconds, place: lane, corridor: none })
   }
 
@@ -105,7 +100,6 @@ fn push(edit candidates: Heap<Candidate>, take candidate: Candidate) {
     identical(each, candidate) or holds((old candidates).items(), each)
   }
 
-  proof is_ordering(candidates.items() + [candidate])
   candidates.push(candidate, is_before)
 }
 

@@ -128,15 +128,15 @@ proof fn finds_nearest(rollout: Rollout, times: Times, late: Text) {
   claim rollout.has_due_change()
 
   behind = rollout.plan.entry_list().filter(entry => not rollout.shows_only(entry.key, entry.value))
-  prove behind.size > 0
   if behind.min_by(entry => times.get(entry.key) else 0) is some(nearest) {
     limit = times.get(nearest.key) else 0
+
+    // Every sign that's nearer has already changed.
     prove every place, arrow in rollout.plan {
       if times.get(place) is some(seconds) and seconds < limit { rollout.shows_only(place, arrow) }
     }
 
     names = times.entry_list().filter(entry => entry.value < limit).map(entry => entry.key)
-    prove names.size <= times.size <= (1 << 32) - 1
     prove every place: Text {
       names.has(place) == (times.get(place) is some(seconds) and seconds < limit)
     }

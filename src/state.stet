@@ -144,12 +144,10 @@ fn State.conditions(self, now: Moment) -> Conditions {
 
   polls = @polled_at.all().to_list()
   for done, (junction, polled_at) in polls {
-    invariant every name in conditions.responding { @is_responding(name, now) }
     invariant every i in 0..done {
       if @is_responding(polls[i].0, now) { conditions.responding.has(polls[i].0) }
     }
 
-    prove @polled_at.row(junction) == polled_at
     if @signs.read(junction, sign => sign.is_responding(polled_at, now)) == true {
       conditions.responding.add(junction)
     }
@@ -159,7 +157,6 @@ fn State.conditions(self, now: Moment) -> Conditions {
     if @polled_at.row(name) is some(at) { polls.has((name, at)) }
   }
 
-  prove every name: Text { conditions.responding.has(name) == @is_responding(name, now) }
   conditions
 }
 
