@@ -38,7 +38,8 @@
   their best arrows, apart from any whose best arrow would close a loop.
 - An arrow that's dropped for a blank is still followed too. Its time is fixed when the drop is
   confirmed, and outlasts a new description or the sign's removal. It ends early only if the clock
-  is set back to more than that time before the drop. Removing a sign starts no such time.
+  is set back to more than that time before the drop. If the arrow is dropped again, and the new
+  time ends no sooner, that takes its place. Removing a sign starts no such time.
 - While a sign waits for the signs after it, it keeps its old arrow, unless that points straight
   into a closed lane or corridor. Then it shows none.
 - A route's time is a second for each meter, plus the lane's queue times its seconds per passenger.

@@ -75,33 +75,60 @@ the signs may be showing arrows that the backup doesn't know of.
 
 ## What's proved
 
-These hold for the stored arrows after any sequence of requests. They trust the store library.
+The proofs trust the store library and the clock. They're about the stored arrows, so they reach the
+real ones only if the signs behave as above. They don't rule out a request that panics or runs out
+of time or memory.
+
+**Of every change to the stored data,** whichever route makes it (src/state_rules.stet):
 - No mix of confirmed and pending arrows forms a loop for any group.
 - No confirmed or pending arrow points a step-free group at stairs, or any group into a lane that
-  doesn't accept it, going by the description that was last accepted.
-- While a sign is up, its confirmed arrows are only replaced by its pending ones, and its pending
-  ones are never withdrawn or replaced.
-
-It's also proved of the arrows that are chosen for a sign, given which lanes and corridors are open
-and which dropped arrows are stored:
-- None points into a closed lane or corridor.
-- A new one points only where every later sign, by both its confirmed and its pending arrow, leads
+  doesn't accept it, going by the description that was last accepted. Signs stand only at junctions.
+- A sign starts blank. While it's up, its confirmed arrows are only replaced by its pending ones,
+  which is just when its version goes up. Its pending ones are never withdrawn or replaced.
+- When arrows become pending, none points into a closed lane or corridor. One may close afterward,
+  and the sign is still sent those arrows until it confirms them.
+- A new arrow points only where every later sign, by both its confirmed and its pending arrow, leads
   on by an open way, and never back to this sign.
 - If the sign surely leads to an open lane, its new arrow closes no loop of any length with its
   group's confirmed, pending and still-followed arrows.
-- If it doesn't, it gets its planned arrow as soon as that one surely does.
-- A sign that has a planned arrow is never blanked while its present one points along an open way.
+- Each arrow that a sign drops is stored as still followed, for its walking time plus 30 seconds,
+  and no other is. That time is never removed or shortened before it's up, unless the clock is set
+  far back.
+- A poll, a count and a pending arrow are stored with the time of their change.
+
+**Of a poll:**
+- A successful reply has the caller's own stored arrows and their version, and says whether they
+  need confirming.
+- It goes by the stored openings, counts and polls, with the times for silence and stale counts that
+  NOTES.md gives.
+- The plan gives every responding sign that could have a sure way its quickest one, counting the
+  walk and the queue, and timing a silent sign by its slower arrow. Ties go clockwise from `ahead`.
+- A sign with nothing pending gets its planned arrow exactly when that's due. If the sign has no
+  sure way, that's as soon as the planned one is sure. If it has one, the new arrow must also close
+  no loop, and the later signs must have taken theirs, apart from any whose own would close a loop.
+  Until then it keeps its arrow, if that's open. A sign with no planned arrow is blanked.
+- The signs never all wait for each other. Once nobody in a group is following a dropped arrow, if
+  any sign has yet to take its planned one, then one such sign is due to. That's a single step, and
+  that the steps end in a settled hall is only tested.
+
+**Of a confirmation:** it's accepted only for the sign's confirmed or pending version, and ends the
+pending arrows just if it names theirs. No other route confirms anything.
+
+**Of a count:** routes ignore a change to a fresh one of under a minute's wait, and follow any
+other. That's proved of the function that the route stores its count by.
 
 ## What's only tested or checked
 
-- Checked on every change, and tested: only a supervisor changes the hall, and only a sign itself
-  changes its arrows.
-- Tested against a plain model, in random halls with lost and late messages: the signs do settle,
-  on the quickest sure routes, whichever of them are silent. Each dropped arrow is stored for its
-  full time, and no sign waits longer than it has to. The proofs alone would allow a plan that left
-  signs blank, or a wait that never ended.
+- Checked on every change, and tested: only a supervisor changes the hall or a key, only its counter
+  or a supervisor changes a lane's count, and only a sign itself polls or changes its arrows. A test
+  also tries every other route as a sign and as a counter.
+- Tested against a plain model, in random halls with lost and late messages: the signs do settle on
+  the quickest sure routes, whichever of them are silent, and a description is refused only if it
+  would make an arrow wrong. The model keeps its own record of counts, polls and walkers.
 - Tested with flights of 300 in a hall with two wings: nobody passes a junction twice.
-- Tested: keys and tokens, queue estimates, working out what's open and which signs are silent,
-  matching a confirmation to its version, waiting for later signs to take their best arrows, the
-  JSON that's read and sent, that arrows outlast races, crashes and disk faults, and that a wait
-  outlasts a crash.
+- Tested: a key is shown once, and no key or token is stored or logged. No reply to another device
+  or a stranger depends on a counter's key. The compiler checks that keys are only looked up to tell
+  who's calling.
+- Tested: signing in, that the supervisor's routes store what they're told, what the `GET` routes
+  show, the JSON that's read and sent, that arrows outlast races, crashes and disk faults, and that
+  a wait outlasts a crash.
