@@ -582,6 +582,21 @@ test "a crowd that follows the arrows is shared between the lanes" {
   })
 }
 
+test "a queue that was too short to matter is avoided once its lane is said to be slow" {
+  with_server(() => {
+    var description = sample_hall()
+    description.lanes[0].seconds_per_passenger = 5
+    hall = open_hall(description)
+    _ = report(supervisor(), "green-1", 11)
+    expect hall.refresh("east") == "left" and hall.refresh("west") == "left"
+
+    description.lanes[0].seconds_per_passenger = 90
+    expect describe(description).status() == 204
+    expect supervisor().get("/lanes").int_at("lanes.0.wait_seconds") == 990
+    expect hall.refresh("west") == "ahead"
+  })
+}
+
 // Lets time pass, while every sign polls and confirms often enough not to fall silent.
 fn OpenHall.run_until(self, end: Moment) {
   while Clock.now() < end {

@@ -22,6 +22,11 @@ test "a lane with no fresh count is taken to have a wait of at least ten minutes
   expect wait_after([50], 1h) == 1_000
 }
 
+test "a stale count is timed by its last report, even one that routes ignored" {
+  expect wait_after([40, 42], 1h) == 840
+  expect wait_after([40, 38], 1h) == 760
+}
+
 test "the first report after a gap is used as it is" {
   stale = next_count(lane, none, 5, Moment.epoch())
   expect next_count(lane, stale, 6, Moment.epoch() + 1h).steady_passengers == 6
