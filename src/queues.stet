@@ -51,6 +51,17 @@ pub fn next_count(lane: Lane, last: Count?, passengers: Passengers, now: Moment)
 pub fn wait_seconds(lane: Lane, last: Count?, now: Moment) -> Int {
   claim result == expected_wait(lane, last, now)
 
+  // Whatever the lane was like when it was counted, its queue is never a minute longer than it's
+  // taken to be. Nor is it a minute shorter, unless the count is stale.
+  claim if last is some(count) {
+    reported = count.passengers * lane.seconds_per_passenger
+    if is_within(2m, count.at, now) {
+      (result - reported).abs() < 60
+    } else {
+      result == max(reported, 600)
+    }
+  }
+
   count = last else return uncounted_wait_seconds
   seconds = count.steady_passengers * lane.seconds_per_passenger
   if count.is_fresh(now) { seconds } else { max(seconds, uncounted_wait_seconds) }
