@@ -115,7 +115,8 @@ of time or memory.
 pending arrows just if it names theirs. No other route confirms anything.
 
 **Of a count:** routes ignore a change to a fresh one of under a minute's wait, and follow any
-other. That's proved of the function that the route stores its count by.
+other. That's proved of the function that the route stores its count by. The wait that they go by
+is less than a minute from a fresh count's, even if the lane's pace has since been changed.
 
 ## What's only tested or checked
 

@@ -104,9 +104,17 @@ fn Day.fresh_queue(self, lane: Str) -> ModelQueue? {
   if @now - queue.at <= 2m { queue } else { none }
 }
 
+// Whether two lengths are less than a minute's wait apart, at the lane's present pace.
+fn are_alike(lane: Lane, a: Int, b: Int) -> Bool { (a - b).abs() * lane.seconds_per_passenger < 60 }
+
+fn Day.routed_length(self, lane: Lane) -> Int? {
+  queue = try @fresh_queue(lane.name)
+  if are_alike(lane, queue.routed, queue.reported) { queue.routed } else { queue.reported }
+}
+
 fn Day.wait_at(self, lane: Lane) -> Int {
-  seconds = (@queues.get(lane.name)?.routed else 0) * lane.seconds_per_passenger
-  if @fresh_queue(lane.name) is none { max(seconds, 600) } else { seconds }
+  if @routed_length(lane) is some(length) { return length * lane.seconds_per_passenger }
+  max((@queues.get(lane.name)?.reported else 0) * lane.seconds_per_passenger, 600)
 }
 
 // The corridor for each thing that a sign could be showing, with none for a blank.
@@ -258,12 +266,11 @@ fn Day.deliver(edit self, junction: Str, reply_lag: Int, confirmation_lag: Int) 
 
 fn Day.report(edit self, lane: Lane, passengers: Int) {
   @state.report_queue(lane.name, passengers, @now)
-  last = @fresh_queue(lane.name)?.routed else passengers
-  is_ignored = (passengers - last).abs() * lane.seconds_per_passenger < 60
+  last = @routed_length(lane) else passengers
   @queues[lane.name] = ModelQueue {
     reported: passengers,
     at: @now,
-    routed: if is_ignored { last } else { passengers },
+    routed: if are_alike(lane, last, passengers) { last } else { passengers },
   }
 }
 

@@ -1,6 +1,6 @@
 // How long a passenger can expect to wait at a lane, going by its counter's reports.
 import ./layout { Lane }
-import ./safety { expected_wait, is_within }
+import ./safety { expected_wait, is_within, routed_length }
 
 pub type Passengers = Int where 0 <= it <= 100_000
 
@@ -12,14 +12,25 @@ pub data Count {
   passengers: Passengers,
   at: Moment,
 
-  // The length that routes are planned with. It follows `passengers` only in steps of a minute's
-  // wait or more, so that arrows don't flip each time that someone joins or leaves a queue.
+  // This follows `passengers` only in steps of a minute's wait or more, so that arrows don't flip
+  // each time that someone joins or leaves a queue.
   steady_passengers: Passengers,
 }
 
 // A count from far in the future isn't fresh either, since the clock must have been set back.
 pub fn Count.is_fresh(self, now: Moment) -> Bool {
   @at - count_lifetime <= now <= @at + count_lifetime
+}
+
+// The length that routes go by, given the one that they've been going by and the one reported.
+fn steadied(lane: Lane, steady: Passengers, reported: Passengers) -> Passengers {
+  change_seconds = (reported - steady).abs() * lane.seconds_per_passenger
+  if change_seconds < min_change_seconds { steady } else { reported }
+}
+
+// A new description may have slowed the lane, so that a change that was ignored now matters.
+fn Count.routed_passengers(self, lane: Lane) -> Passengers {
+  steadied(lane, @steady_passengers, @passengers)
 }
 
 pub fn next_count(lane: Lane, last: Count?, passengers: Passengers, now: Moment) -> Count {
@@ -31,16 +42,15 @@ pub fn next_count(lane: Lane, last: Count?, passengers: Passengers, now: Moment)
   // They ignore a smaller change to a fresh count, and follow any other.
   claim if last is some(earlier)
       and is_within(2m, earlier.at, now)
-      and (passengers - earlier.steady_passengers).abs() * lane.seconds_per_passenger < 60 {
-    result.steady_passengers == earlier.steady_passengers
+      and (passengers - routed_length(lane, earlier)).abs() * lane.seconds_per_passenger < 60 {
+    result.steady_passengers == routed_length(lane, earlier)
   } else {
     result.steady_passengers == passengers
   }
 
   var count = Count { passengers, at: now, steady_passengers: passengers }
   if last is some(earlier) and earlier.is_fresh(now) {
-    change_seconds = (passengers - earlier.steady_passengers).abs() * lane.seconds_per_passenger
-    if change_seconds < min_change_seconds { count.steady_passengers = earlier.steady_passengers }
+    count.steady_passengers = steadied(lane, earlier.routed_passengers(lane), passengers)
   }
 
   count
@@ -63,6 +73,9 @@ pub fn wait_seconds(lane: Lane, last: Count?, now: Moment) -> Int {
   }
 
   count = last else return uncounted_wait_seconds
-  seconds = count.steady_passengers * lane.seconds_per_passenger
-  if count.is_fresh(now) { seconds } else { max(seconds, uncounted_wait_seconds) }
+  if count.is_fresh(now) {
+    return count.routed_passengers(lane) * lane.seconds_per_passenger
+  }
+
+  max(count.passengers * lane.seconds_per_passenger, uncounted_wait_seconds)
 }

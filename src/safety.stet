@@ -17,11 +17,20 @@ pub spec fn is_silent(sign: Sign, polled_at: Moment?, now: Moment) -> Bool {
     or (sign.pending is some(pending) and not is_within(30s, pending.sent_at, now))
 }
 
+// The length that routes go by while a count is fresh.
+pub spec fn routed_length(lane: Lane, count: Count) -> Int {
+  is_near = (count.passengers - count.steady_passengers).abs() * lane.seconds_per_passenger < 60
+  if is_near { count.steady_passengers } else { count.passengers }
+}
+
 // In seconds.
 pub spec fn expected_wait(lane: Lane, last: Count?, now: Moment) -> Int {
   count = last else return 600
-  least = if is_within(2m, count.at, now) { 0 } else { 600 }
-  max(least, count.steady_passengers * lane.seconds_per_passenger)
+  if is_within(2m, count.at, now) {
+    routed_length(lane, count) * lane.seconds_per_passenger
+  } else {
+    max(600, count.passengers * lane.seconds_per_passenger)
+  }
 }
 
 pub spec fn may_show(sign: Sign, group: Group, arrow: Arrow) -> Bool {
