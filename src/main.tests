@@ -462,6 +462,32 @@ test "whatever fails, an arrow that reached a sign is remembered" {
   })
 }
 
+// Leaves only the store's reserve, which has room for a supervisor to close something.
+fn fill_disk() {
+  wait(5s)  // The store sets its reserve aside after it starts.
+  scenarios.main_host().edit_disk(disk => { disk.free_bytes = 0 })
+}
+
+test "a closure that's accepted on a full disk reaches the signs" {
+  with_server(() => {
+    hall = settled_hall()
+    fill_disk()
+    set_open(each("/lanes/green-2", "/corridors/east-green-2"), false)
+    expect hall.refresh("east") == "back"
+    expect supervisor().get("/signs").json_at("signs.2.pending") == "null"
+  })
+}
+
+// Otherwise signs that confirm after every poll would use up the reserve.
+test "a poll or a confirmation that changes no arrow writes nothing" {
+  with_server(() => {
+    hall = settled_hall()
+    for junction in ["west", "entry"] { _ = hall.refresh(junction) }
+    scenarios.set_disk_fault(:full, optional: true)
+    expect hall.refresh("west") == "left"
+  })
+}
+
 // There's one hall, which all of its supervisors and devices share.
 fn set_up_people(_name: Str) -> Customer {
   hall = settled_hall()
