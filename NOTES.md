@@ -51,5 +51,8 @@
 - A new lane is closed, and a new corridor is open. Both are known by name, so renaming one makes it
   new, and a lane then loses its count and its counter's key.
 - A junction can't be removed while its sign is up. A new key for a sign leaves its arrows alone.
+- When the disk is full, counters get 507, so their counts go stale. Supervisors' small changes and
+  the signs' arrows are still saved, in the store's reserve. The signs' share of it runs out first,
+  after roughly a thousand changes, and they then get 507 too.
 - A name is 1 to 40 of a-z, 0-9, `-` and `_`, and junctions and lanes can't share one. A corridor is
   1 to 10,000 meters, a passenger takes 1 to 3,600 seconds, and a queue is at most 100,000.

@@ -91,6 +91,8 @@ spec fn Instruction.is_for(self, sign: Sign) -> Bool {
 
 // Polling and confirming are safe to repeat, so they don't use `database.write`. That would answer
 // a reused idempotency key with a stored reply, whose arrows may since have become unsafe.
+//
+// Both may use the store's reserve, since a supervisor can still close a lane when it's full.
 fn poll(caller: OwnSign) -> Instruction {
   // The reply is for the caller's own sign, as a change that has been saved left it.
   claim if succeeds {
@@ -102,7 +104,11 @@ fn poll(caller: OwnSign) -> Instruction {
     }
   }
 
-  sign = database.change(caller.by, (state, tx) => state.poll(caller.junction, tx.now))
+  sign = database.change(caller.by, (state, tx) => {
+    tx.allow_when_full()
+    state.poll(caller.junction, tx.now)
+  })
+
   Instruction {
     version: sign.latest_version(),
     arrows: view_of(sign.latest()),
@@ -118,6 +124,7 @@ fn confirm(caller: OwnSign, confirmation: Confirmation) {
   }
 
   database.change(caller.by, (state, tx) => {
+    tx.allow_when_full()
     state.confirm(caller.junction, confirmation.version, tx.now)
   })
 }

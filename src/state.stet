@@ -244,6 +244,8 @@ pub fn State.confirm(edit self, junction: Str, version: Int, now: Moment) {
   }
 
   var sign = error.found(@signs.get(junction))
+  if version == sign.confirmed_version { return }  // A repeat has nothing to save.
+
   shown = sign.confirmed
   if not sign.confirm(version) {
     fail error.conflict("that isn't the confirmed or the pending version", code: "wrong_version")
