@@ -171,6 +171,20 @@ test "a counter's key ends when it's replaced, or when its lane is removed" {
   })
 }
 
+test "a count is stored even if it reuses an idempotency key, as a replaced counter's may" {
+  with_server(() => {
+    _ = describe(sample_hall())
+    first = issue_key("/lanes/red")
+    _ = report(first.with_header("idempotency-key", "1"), "red", 0)
+    _ = report(first.with_header("idempotency-key", "2"), "red", 40)
+
+    second = issue_key("/lanes/red").with_header("idempotency-key", "1")
+    passengers = each(0, 7)
+    expect report(second, "red", passengers).status() == 204
+    expect supervisor().get("/lanes").int_at("lanes.2.passengers") == passengers
+  })
+}
+
 test "a new sign is blank, and is responding for as long as it polls" {
   with_server(() => {
     _ = describe(sample_hall())
