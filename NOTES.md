@@ -51,6 +51,7 @@
 - A new lane is closed, and a new corridor is open. Both are known by name, so renaming one makes it
   new, and a lane then loses its count and its counter's key.
 - A junction can't be removed while its sign is up. A new key for a sign leaves its arrows alone.
+- Counts, polls and confirmations ignore an `idempotency-key` header. The last count to arrive wins.
 - When the disk is full, counters get 507, so their counts go stale. Supervisors' small changes and
   the signs' arrows are still saved, in the store's reserve. The signs' share of it runs out first,
   after roughly a thousand changes, and they then get 507 too.

@@ -59,10 +59,11 @@ fn set_lane_open(caller: Staff<Text>, request: Request, name: Str, opening: Open
 
 data Report is Json { passengers: Passengers }
 
-fn report_queue(caller: Reporter, request: Request, report: Report) -> Response {
-  database.write(request, caller.by, (state, tx) => {
+// This doesn't use `database.write`, which would drop a count that reuses an idempotency key, as a
+// replaced or restarted counter's may.
+fn report_queue(caller: Reporter, report: Report) {
+  database.change(caller.by, (state, tx) => {
     state.report_queue(caller.lane, report.passengers, tx.now)
-    http.empty(204)
   })
 }
 
