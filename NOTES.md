@@ -4,6 +4,19 @@
 - **Should a queue change wait when a sign further on is waiting?** It doesn't, since only an arrow
   that closes a loop is to be delayed. So until that wait ends, the new arrow may lead to a longer
   queue than the old one did.
+- **Should a sign that's still polling be refused removal?** It isn't. If it was left on, a new
+  description can put stairs under an arrow that it still shows. Refusing would mean a wait of 30 s
+  after switching a sign off.
+- **Should a removed sign's arrows count as still followed?** They don't. So if it's put up again
+  at once, a queue change can turn back the people that it had just sent on.
+- **Should a closed corridor stay closed when it's renamed?** It opens, so people can be sent to a
+  broken lift. It could stay closed when its junction, direction and end are the same.
+- **Should a corridor's two listings have to agree about stairs?** They needn't, so a slip in one
+  sends step-free passengers along it that way. Refusing would rule out stairs up and a ramp down
+  under one name.
+- **Should a sign be sent pending arrows whose lane has closed since?** It is, even if it never got
+  them the first time, and shows them until its next poll after confirming. Replacing them would
+  leave three things that it might be showing, where the spec has two.
 
 ## Rules that must always hold
 1. The arrows never form a loop, whichever of its confirmed and pending arrows each sign shows.

@@ -55,7 +55,7 @@ The poll's reply has no arrow for `goods_step_free`, because of the steps:
 | `PUT /lanes/NAME/queue` | its counter, or a supervisor | Reports `{"passengers": 12}`. Send it at least once a minute |
 | `POST /signs/JUNCTION/poll` | that sign | Returns the arrows to show |
 | `POST /signs/JUNCTION/confirm` | that sign | Says which version it shows. An outdated or unknown one gets 409 |
-| `GET /healthz` | anyone | Says whether the service is ready |
+| `GET /healthz` | anyone | Says whether the service is up. It says so even while the disk is full or failing |
 
 A corridor runs one way, so list it twice if it's walked both ways. Its `direction` is the arrow
 that points along it: `ahead`, `back`, `left`, `right`, `ahead_left`, `ahead_right`, `back_left` or
@@ -84,7 +84,8 @@ of time or memory.
 - No confirmed or pending arrow points a step-free group at stairs, or any group into a lane that
   doesn't accept it, going by the description that was last accepted. Signs stand only at junctions.
 - A sign starts blank. While it's up, its confirmed arrows are only replaced by its pending ones,
-  which is just when its version goes up. Its pending ones are never withdrawn or replaced.
+  which is just when its version goes up. Its pending ones are never withdrawn or replaced. It isn't
+  proved that only `DELETE` takes a sign down, which forgets them all.
 - When arrows become pending, none points into a closed lane or corridor. One may close afterward,
   and the sign is still sent those arrows until it confirms them.
 - A new arrow points only where every later sign, by both its confirmed and its pending arrow, leads
@@ -131,5 +132,5 @@ is less than a minute from a fresh count's, even if the lane's pace has since be
   or a stranger depends on a counter's key. The compiler checks that keys are only looked up to tell
   who's calling.
 - Tested: signing in, that the supervisor's routes store what they're told, what the `GET` routes
-  show, the JSON that's read and sent, that arrows outlast races, crashes and disk faults, and that
-  a wait outlasts a crash.
+  show, the JSON that's read and sent, that arrows outlast races, crashes and disk faults, that a
+  wait outlasts a crash, and that signs follow a closure on a full disk.
