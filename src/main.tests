@@ -9,7 +9,7 @@ import server/scenarios {
 }
 import server/two_worlds
 import ./layout { Description, Direction, Group }
-import ./sample { corridor, hall_of, sample_hall, two_wings }
+import ./sample { corridor, hall_of, lift_hall, sample_hall, two_wings }
 
 with scenarios
 
@@ -786,5 +786,75 @@ test "a sign doesn't send people on around a ring" {
     _ = report(supervisor(), "two", 0)
     expect hall.refresh("a") == "ahead"
     hall.expect_wait("c", "ahead", Clock.now() + 40s, "right")
+  })
+}
+
+fn settled_lift_hall() -> OpenHall {
+  hall = hall_with_queues(lift_hall(), [("one", 0)])
+  expect hall.refresh("entry") == "left"
+  hall
+}
+
+fn expect_sign_is_on(junction: Str) {
+  refusal = supervisor().delete("/signs/{junction}")
+  expect refusal.status() == 409 and refusal.text_at("error") == "sign_is_on"
+  expect refusal.text_at("message").contains("Switch it off")
+}
+
+test "a sign can't be taken down until 30 seconds after its last poll" {
+  with_server(() => {
+    hall = settled_lift_hall()
+    var with_stairs = lift_hall()
+    for edit listing in with_stairs.corridors[..2] { listing.has_stairs = true }
+
+    listed = supervisor().get("/signs").json_at("signs.0")
+    for pause in [0s, 29s] {
+      wait(pause)
+      expect_sign_is_on("entry")
+      expect supervisor().get("/signs").json_at("signs.0") == listed
+      expect describe(with_stairs).json_at("signs") == `["entry"]`
+      expect confirm(hall.signs["entry"], "entry", 1).status() == 204  // Its key still works.
+    }
+
+    wait(2s)
+    expect supervisor().delete("/signs/entry").status() == 204
+    expect describe(with_stairs).status() == 204
+  })
+}
+
+test "a sign that polls without confirming is still on, unless its key is refused" {
+  with_server(() => {
+    hall = settled_lift_hall()
+    set_open("/lanes/one", false)
+    for _ in 0..20 {
+      wait(3s)
+      expect hall.poll("upper").json_at("arrows.no_goods") == "null"
+    }
+
+    expect supervisor().get("/signs").json_at("signs.1.is_responding") == "false"
+    expect_sign_is_on("upper")
+
+    _ = issue_key("/signs/upper")
+    for _ in 0..10 {
+      expect_sign_is_on("upper")
+      wait(3s)
+      expect hall.poll("upper").status() == 401
+    }
+
+    wait(1s)
+    expect supervisor().delete("/signs/upper").status() == 204
+  })
+}
+
+test "a sign that polls as it's taken down is either refused its arrows or left up" {
+  with_server(() => {
+    hall = settled_lift_hall()
+    wait(31s)
+    (polled, removed) = simulate(
+      only: [],
+      () => tasks.all(() => hall.poll("entry"), () => supervisor().delete("/signs/entry")),
+    )
+
+    expect (polled.status(), removed.status()) is (200, 409) | (401, 204)
   })
 }

@@ -59,6 +59,18 @@ pub fn two_wings(more: [Corridor] = []) -> Description {
   hall_of(wings + more)
 }
 
+//   entry ==== lift ==== upper ---- one
+//     |                    |
+//     +------- ramp -------+
+pub fn lift_hall() -> Description {
+  hall_of([
+    Corridor { ..corridor("entry", :left, "upper", 10), name: "lift" },
+    Corridor { ..corridor("upper", :back, "entry", 10), name: "lift" },
+    Corridor { ..corridor("entry", :right, "upper", 80), name: "ramp" },
+    Corridor { ..corridor("upper", :ahead, "one", 10), name: "exit" },
+  ])
+}
+
 // A sign that has confirmed one arrow for a group, and been sent another unless they're the same.
 pub fn sign_showing(group: Group, confirmed: Arrow?, pending: Arrow?) -> Sign {
   var sign = Sign.blank()
