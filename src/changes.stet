@@ -16,6 +16,11 @@ pub fn is_next_step(was: Sign, sign: Sign) -> Bool {
   sign == was or (sign.confirmed == pending.arrows and sign.pending is none and steps == 1)
 }
 
+// A sign is taken to be on for 30 seconds after a poll, or if the clock has been set back by less.
+pub fn shows_sign_is_on(polled_at: Moment?, now: Moment) -> Bool {
+  polled_at is some(at) and now - at <= 30s and at - now <= 30s
+}
+
 // The trail that an arrow has to leave if it's dropped now.
 pub fn due_trail(layout: Layout, junction: Str, group: Group, arrow: Arrow, now: Moment) -> Trail? {
   corridor = try layout.corridors.get((junction, arrow.direction))

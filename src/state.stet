@@ -7,6 +7,7 @@ import server/store
 import ./access { supervisor_role }
 import ./changes {
   due_trail, invents_no_trail, is_blank, is_next_step, keeps_trails, leaves_trails,
+  shows_sign_is_on,
 }
 import ./devices { Device, DeviceKeys }
 import ./layout { Group, Layout }

@@ -141,6 +141,24 @@ test "a pending arrow can't be withdrawn or replaced" {
   expect not is_allowed("sign:east", state => state.signs.put("east", changed))
 }
 
+test "a sign or its poll can be forgotten only once that's over 30 seconds old" {
+  polled_at = Moment.epoch() + 1h
+  var before = state_with(none, to_red)
+  _ = before.poll("east", polled_at)
+  forgets_sign = each(true, false)
+  for (elapsed, is_off) in [(-31s, true), (-30s, false), (0s, false), (30s, false), (31s, true)] {
+    rule = broken_rule(before, "sam", polled_at + elapsed, state => {
+      if forgets_sign { state.signs.remove("east") } else { state.polled_at.remove("east") }
+    })
+
+    expect if is_off {
+      rule is none
+    } else {
+      rule == "a sign that's on is never forgotten, nor is its poll"
+    }
+  }
+}
+
 const dropped_at = Moment.epoch() + 1h
 const trail_to_red = Trail { group: :goods_step_free, to: "red", dropped_at, lasts: 40s }
 

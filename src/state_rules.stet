@@ -12,6 +12,7 @@ pub State is saved_state.Stored {
     guard_callers(before, after, edit tx)
     keep_times(before, after, edit tx)
     keep_arrows(before, after, edit tx)
+    keep_signs_that_are_on(before, after, edit tx)
     keep_trails(before, after, edit tx)
 
     if not tx.skips_proof {
@@ -93,6 +94,20 @@ fn keep_arrows(before: State, after: State, edit tx: Tx) {
 
   kept_in_order = tx.keeps_rule("no arrow that may be showing is forgotten", in_order)
   proved require kept_in_order
+}
+
+// Taking a sign down forgets its arrows, which it would go on showing.
+fn keep_signs_that_are_on(before: State, after: State, edit tx: Tx) {
+  signs = after.signs.all_changes(before.signs, (junction, _, sign) => {
+    sign is not none or not shows_sign_is_on(before.polled_at.get(junction), tx.now)
+  })
+
+  polls = after.polled_at.all_changes(before.polled_at, (_, last, at) => {
+    at is not none or not shows_sign_is_on(last, tx.now)
+  })
+
+  kept_up = tx.keeps_rule("a sign that's on is never forgotten, nor is its poll", signs and polls)
+  proved require kept_up
 }
 
 fn keep_trails(before: State, after: State, edit tx: Tx) {
