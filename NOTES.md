@@ -4,9 +4,6 @@
 - **Should a queue change wait when a sign further on is waiting?** It doesn't, since only an arrow
   that closes a loop is to be delayed. So until that wait ends, the new arrow may lead to a longer
   queue than the old one did.
-- **Should a sign that's still polling be refused removal?** It isn't. If it was left on, a new
-  description can put stairs under an arrow that it still shows. Refusing would mean a wait of 30 s
-  after switching a sign off.
 - **Should a removed sign's arrows count as still followed?** They don't. So if it's put up again
   at once, a queue change can turn back the people that it had just sent on.
 - **Should a closed corridor stay closed when it's renamed?** It opens, so people can be sent to a
@@ -35,6 +32,8 @@
    group's confirmed, pending and still-followed arrows. The sign keeps its arrow meanwhile.
 9. That waiting never holds up a sign that has no arrow, or whose arrow no longer surely leads to an
    open lane. It gets its new one as soon as that surely does, even if it turns people back.
+10. No request takes down a sign that has polled in the last 30 seconds, whether or not it confirms.
+    Only polls since the last restart are known.
 
 ## Other rules
 - A sign is silent after 30 s without a poll, or 30 s without confirming what it was sent. After a
@@ -64,6 +63,8 @@
 - A new lane is closed, and a new corridor is open. Both are known by name, so renaming one makes it
   new, and a lane then loses its count and its counter's key.
 - A junction can't be removed while its sign is up. A new key for a sign leaves its arrows alone.
+- A poll that's refused for its key doesn't keep a sign from being taken down. Nor does one that's
+  over 30 s in the future, since the clock has been set back.
 - Counts, polls and confirmations ignore an `idempotency-key` header. The last count to arrive wins.
 - When the disk is full, counters get 507, so their counts go stale. Supervisors' small changes and
   the signs' arrows are still saved, in the store's reserve. The signs' share of it runs out first,

@@ -50,7 +50,7 @@ The poll's reply has no arrow for `goods_step_free`, because of the steps:
 | `PUT /corridors/NAME/open` | supervisor | The same for every corridor of that name, as when a lift breaks |
 | `POST /lanes/NAME/key` | supervisor | Issues a key for the lane's counter, in place of its last |
 | `POST /signs/JUNCTION/key` | supervisor | The same for a sign. The first key puts the sign up |
-| `DELETE /signs/JUNCTION` | supervisor | Takes a sign down. **Switch it off first,** since its arrows are forgotten |
+| `DELETE /signs/JUNCTION` | supervisor | Takes a sign down, and forgets its arrows. **Switch it off first.** It gets 409 `sign_is_on` if the sign has polled in the last 30 seconds |
 | `GET /lanes`, `/corridors`, `/signs` | supervisor | Shows what's open, the queues, and each sign's arrows and whether it's responding |
 | `PUT /lanes/NAME/queue` | its counter, or a supervisor | Reports `{"passengers": 12}`. Send it at least once a minute |
 | `POST /signs/JUNCTION/poll` | that sign | Returns the arrows to show |
@@ -70,6 +70,10 @@ The rules hold for the real arrows only if every sign does this:
 - It shows a reply's arrows, unless it's already showing a higher version. A null is no arrow.
 - If the reply has `needs_confirming`, it confirms that version once it's showing it.
 
+**A sign that has lost its connection, or hasn't polled since a restart, can't be told from one
+that's off.** Nor can one that's polling with an old key. So see that a sign is off before taking
+it down, even though the service would let you.
+
 After restoring the data from a backup, switch every sign off before starting the service, since
 the signs may be showing arrows that the backup doesn't know of.
 
@@ -86,6 +90,8 @@ of time or memory.
 - A sign starts blank. While it's up, its confirmed arrows are only replaced by its pending ones,
   which is just when its version goes up. Its pending ones are never withdrawn or replaced. It isn't
   proved that only `DELETE` takes a sign down, which forgets them all.
+- A sign isn't taken down within 30 seconds of its last stored poll, and that poll isn't forgotten
+  sooner, except by a restart.
 - When arrows become pending, none points into a closed lane or corridor. One may close afterward,
   and the sign is still sent those arrows until it confirms them.
 - A new arrow points only where every later sign, by both its confirmed and its pending arrow, leads

@@ -355,7 +355,8 @@ test "staff see both arrows of a silent sign that may still point at a closed la
 test "a sign that's put up again starts blank and silent" {
   with_server(() => {
     _ = settled_hall()
-    _ = supervisor().delete("/signs/west")
+    wait(31s)
+    expect supervisor().delete("/signs/west").status() == 204
     west = issue_key("/signs/west")
     listed = supervisor().get("/signs")
     expect listed.json_at("signs.1.is_responding") == "false"
@@ -505,6 +506,7 @@ test "a poll or a confirmation that changes no arrow writes nothing" {
 // There's one hall, which all of its supervisors and devices share.
 fn set_up_people(_name: Str) -> Customer {
   hall = settled_hall()
+  wait(31s)  // so that a sign can be taken down
   set_open("/corridors/stairs", true)
   counter = issue_key("/lanes/red")
   _ = report(counter, "red", 1)

@@ -313,6 +313,17 @@ fn Day.rebuild(edit self) {
   @hall = hall
 }
 
+fn Day.take_down(edit self, junction: Str) {
+  is_on = @signs.get(junction)?.polled_at is some(at) and @now - at <= 30s
+  @state.take_down_sign(junction, @now) catch _ {
+    expect is_on
+    return
+  }
+
+  expect not is_on
+  _ = @signs.swap_remove(junction)
+}
+
 fn Day.step(edit self) {
   junction = @pick(junctions)
   match @rng.below(100) {
@@ -324,10 +335,7 @@ fn Day.step(edit self) {
     88..=92 => @now += Duration.from_seconds(@rng.below(25))
     93..=96 => @rebuild()
     97 => @restart()
-    98 => {
-      @state.take_down_sign(junction)
-      _ = @signs.swap_remove(junction)
-    }
+    98 => @take_down(junction)
     else => for name in junctions {
       @state.put_up_sign(name)
       _ = @signs.get_or_insert(name, ModelSign {})

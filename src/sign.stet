@@ -85,4 +85,4 @@ pub fn Sign.is_responding(self, polled_at: Moment?, now: Moment) -> Bool {
 }
 
 // A time that's far in the future isn't recent either, since the clock must have been set back.
-fn is_recent(at: Moment, now: Moment) -> Bool { at - patience <= now <= at + patience }
+pub fn is_recent(at: Moment, now: Moment) -> Bool { at - patience <= now <= at + patience }

@@ -69,11 +69,11 @@ fn issue_sign_key(caller: Staff<Text>, request: Request, name: Str) -> Response 
   })
 }
 
-// By calling this, the supervisor vouches that the sign has been switched off.
+// A sign that has lost its connection looks as if it's off, so the supervisor vouches that it is.
 fn remove_sign(caller: Staff<Text>, request: Request, name: Str) -> Response {
-  database.write(request, caller, (state, _) => {
+  database.write(request, caller, (state, tx) => {
     if not state.signs.has(name) { fail error.not_found() }
-    state.take_down_sign(name)
+    state.take_down_sign(name, tx.now)
     http.empty(204)
   })
 }

@@ -20,7 +20,7 @@ import ./safety {
   all_arrows_suitable, all_at_junctions, expected_wait, follows_confirmation, is_loop_free,
   is_pending_version, is_safe_to_send, is_silent, stays_loop_free,
 }
-import ./sign { Arrows, Sign, Signs }
+import ./sign { Arrows, Sign, Signs, is_recent }
 import ./trails { Trail, Trails }
 
 const layout_key = "hall"
@@ -104,7 +104,17 @@ pub fn State.put_up_sign(edit self, junction: Str) {
   if not @signs.has(junction) { @signs.insert(junction, Sign.blank()) }
 }
 
-pub fn State.take_down_sign(edit self, junction: Str) {
+// This forgets the sign's arrows, so it has to have been switched off.
+pub fn State.take_down_sign(edit self, junction: Str, now: Moment) {
+  claim fails == shows_sign_is_on((old @polled_at).row(junction), now)
+
+  if @polled_at.get(junction) is some(at) and is_recent(at, now) {
+    fail error.conflict(
+      "This sign is still polling. Switch it off, wait 30 seconds and try again.",
+      code: "sign_is_on",
+    )
+  }
+
   @signs.remove(junction)
   @polled_at.remove(junction)
   @keys.revoke(:sign(junction))
