@@ -860,3 +860,19 @@ test "a sign that polls as it's taken down is either refused its arrows or left 
     expect (polled.status(), removed.status()) is (200, 409) | (401, 204)
   })
 }
+
+test "a sign whose polls fail for a full disk is still on" {
+  with_server(() => {
+    hall = settled_lift_hall()
+    set_open("/corridors/lift", false)
+    scenarios.set_disk_fault(:full)
+    for _ in 0..20 {
+      wait(3s)
+      expect hall.poll("entry").status() == 507
+    }
+
+    scenarios.set_disk_fault(:ok)
+    expect supervisor().get("/signs").json_at("signs.0.is_responding") == "false"
+    expect_sign_is_on("entry")
+  })
+}
