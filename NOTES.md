@@ -64,7 +64,8 @@
   new, and a lane then loses its count and its counter's key.
 - A junction can't be removed while its sign is up. A new key for a sign leaves its arrows alone.
 - A poll that's refused for its key doesn't keep a sign from being taken down. Nor does one that's
-  over 30 s in the future, since the clock has been set back.
+  over 30 s in the future, since the clock has been set back. One that fails, as on a full disk,
+  does, though it doesn't make the sign count as responding.
 - Counts, polls and confirmations ignore an `idempotency-key` header. The last count to arrive wins.
 - When the disk is full, counters get 507, so their counts go stale. Supervisors' small changes and
   the signs' arrows are still saved, in the store's reserve. The signs' share of it runs out first,

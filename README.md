@@ -139,4 +139,5 @@ is less than a minute from a fresh count's, even if the lane's pace has since be
   who's calling.
 - Tested: signing in, that the supervisor's routes store what they're told, what the `GET` routes
   show, the JSON that's read and sent, that arrows outlast races, crashes and disk faults, that a
-  wait outlasts a crash, and that signs follow a closure on a full disk.
+  wait outlasts a crash, that signs follow a closure on a full disk, and that a poll that can't be
+  stored still keeps its sign from being taken down.

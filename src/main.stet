@@ -7,6 +7,7 @@ import server/config
 import server/http
 import server/saved_state
 import ./access
+import ./arrivals { Arrivals, LastArrivals }
 import ./devices { DeviceKeys }
 import ./hall_routes
 import ./lane_routes
@@ -41,7 +42,7 @@ fn main() {
 
   // Opening the data may upgrade it, so the settings are checked first.
   http_config.validate(host)
-  with saved_state.Store = database.open() {
+  with saved_state.Store = database.open(), Arrivals = LastArrivals() {
     cores.each(config.core_count(port), _ => {
       http.serve(
         host,

@@ -861,18 +861,21 @@ test "a sign that polls as it's taken down is either refused its arrows or left 
   })
 }
 
-test "a sign whose polls fail for a full disk is still on" {
+test "a sign whose polls fail for a full or failing disk is still on" {
   with_server(() => {
     hall = settled_lift_hall()
     set_open("/corridors/lift", false)
-    scenarios.set_disk_fault(:full)
+    (fault, status) = each<(scenarios.DiskFault, Int)>((:full, 507), (:error, 503))
+    scenarios.set_disk_fault(fault)
     for _ in 0..20 {
       wait(3s)
-      expect hall.poll("entry").status() == 507
+      expect hall.poll("entry").status() == status
     }
 
     scenarios.set_disk_fault(:ok)
     expect supervisor().get("/signs").json_at("signs.0.is_responding") == "false"
     expect_sign_is_on("entry")
+    wait(31s)
+    expect supervisor().delete("/signs/entry").status() == 204
   })
 }

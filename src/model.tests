@@ -315,7 +315,7 @@ fn Day.rebuild(edit self) {
 
 fn Day.take_down(edit self, junction: Str) {
   is_on = @signs.get(junction)?.polled_at is some(at) and @now - at <= 30s
-  @state.take_down_sign(junction, @now) catch _ {
+  @state.take_down_sign(junction, none, @now) catch _ {
     expect is_on
     return
   }

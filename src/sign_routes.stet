@@ -5,6 +5,7 @@ import server/http { Request, Response, Staff }
 import server/saved_state
 import server/verbs { Verbs }
 import ./access { OwnSign }
+import ./arrivals { Arrivals }
 import ./layout { Direction, Group }
 import ./sign { Arrows, Sign }
 import ./state { State, database }
@@ -71,9 +72,10 @@ fn issue_sign_key(caller: Staff<Text>, request: Request, name: Str) -> Response 
 
 // A sign that has lost its connection looks as if it's off, so the supervisor vouches that it is.
 fn remove_sign(caller: Staff<Text>, request: Request, name: Str) -> Response {
+  arrived_at = Arrivals.last(name)
   database.write(request, caller, (state, tx) => {
     if not state.signs.has(name) { fail error.not_found() }
-    state.take_down_sign(name, tx.now)
+    state.take_down_sign(name, arrived_at, tx.now)
     http.empty(204)
   })
 }
@@ -104,6 +106,7 @@ fn poll(caller: OwnSign) -> Instruction {
     }
   }
 
+  Arrivals.record(caller.junction, Clock.now())
   sign = database.change(caller.by, (state, tx) => {
     tx.allow_when_full()
     state.poll(caller.junction, tx.now)

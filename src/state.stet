@@ -104,11 +104,13 @@ pub fn State.put_up_sign(edit self, junction: Str) {
   if not @signs.has(junction) { @signs.insert(junction, Sign.blank()) }
 }
 
-// This forgets the sign's arrows, so it has to have been switched off.
-pub fn State.take_down_sign(edit self, junction: Str, now: Moment) {
-  claim fails == shows_sign_is_on((old @polled_at).row(junction), now)
+// This forgets the sign's arrows, so it has to have been switched off. `arrived_at` is when it
+// last tried to poll, which was read before this change, so a stored poll may be later.
+pub fn State.take_down_sign(edit self, junction: Str, arrived_at: Moment?, now: Moment) {
+  claim fails
+    == (shows_sign_is_on(arrived_at, now) or shows_sign_is_on((old @polled_at).row(junction), now))
 
-  if @polled_at.get(junction) is some(at) and is_recent(at, now) {
+  if [arrived_at, @polled_at.get(junction)].any(poll => poll is some(at) and is_recent(at, now)) {
     fail error.conflict(
       "This sign is still polling. Switch it off, wait 30 seconds and try again.",
       code: "sign_is_on",
