@@ -879,3 +879,57 @@ test "a sign whose polls fail for a full or failing disk is still on" {
     expect supervisor().delete("/signs/entry").status() == 204
   })
 }
+
+fn closed_corridors() -> List<Text> {
+  listed = json.parse(supervisor().get("/corridors").body)
+  var names = List<Text>()
+  for item in listed.at("corridors").items() {
+    if not item.at("is_open").bool() { names.push(item.at("name").text()) }
+  }
+
+  names
+}
+
+// The lift hall, with these names for its first listings.
+fn renamed_lift_hall(names: [Text]) -> Description {
+  var description = lift_hall()
+  for index, name in names { description.corridors[index].name = name }
+  description
+}
+
+test "a closed corridor that's renamed stays closed until a supervisor opens it" {
+  with_server(() => {
+    hall = settled_lift_hall()
+    set_open("/corridors/lift", false)
+    expect hall.refresh("entry") == "right"
+    expect describe(renamed_lift_hall(["lift-a", "lift-a"])).status() == 204
+    expect hall.refresh("entry") == "right" and closed_corridors() == ["lift-a"]
+
+    restart()
+    expect hall.refresh("entry") == "right" and closed_corridors() == ["lift-a"]
+    set_open("/corridors/lift-a", true)
+    expect hall.refresh("entry") == "left"
+  })
+}
+
+test "a closed listing closes the whole of its new name, unless it's turned or leads elsewhere" {
+  var turned = renamed_lift_hall(["lift-a"]), rerouted = renamed_lift_hall(["lift-a"])
+  turned.corridors[0].direction = :ahead
+  rerouted.corridors[0].to = "one"
+  (description, closed) = each<(Description, List<Text>)>(
+    (renamed_lift_hall(["lift-a"]), ["lift-a", "lift"]),
+    (renamed_lift_hall(["ramp"]), ["ramp", "lift"]),
+    (renamed_lift_hall(["ramp", "ramp", "slope"]), ["ramp"]),
+    (renamed_lift_hall(["ramp", "ramp", "lift"]), ["ramp", "lift"]),
+    (turned, ["lift"]),
+    (rerouted, ["lift"]),
+  )
+
+  with_server(() => {
+    hall = settled_lift_hall()
+    set_open("/corridors/lift", false)
+    expect hall.refresh("entry") == "right"
+    expect describe(description).status() == 204
+    expect closed_corridors() == closed
+  })
+}
