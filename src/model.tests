@@ -292,6 +292,19 @@ fn Day.toggle(edit self, name: Str) {
   }
 }
 
+// What would be closed once this description had been accepted.
+fn Day.closed_in(self, hall: Description) -> Set<Text> {
+  var closed = Set.of(lanes.filter(name => @closed.has(name)))
+  for corridor in hall.corridors {
+    is_closed_way = exit_of(@hall, corridor.from, corridor.direction) is some(was)
+      and was.to == corridor.to
+      and @closed.has(was.name)
+    if is_closed_way or @closed.has(corridor.name) { closed.add(corridor.name) }
+  }
+
+  closed
+}
+
 fn Day.rebuild(edit self) {
   var hall = copy @hall
   if @rng.below(3) == 0 {
@@ -303,6 +316,21 @@ fn Day.rebuild(edit self) {
       @random_corridor(hall.corridors[index].from, hall.corridors[index].direction)
   }
 
+  @describe(hall)
+}
+
+// Gives a few listings new names, or names that others have or had.
+fn Day.rename(edit self) {
+  var hall = copy @hall
+  for _ in 0..=@rng.below(4) {
+    name = if @rng.below(2) == 0 { @pick(@hall.corridors).name } else { "way-{@rng.below(9)}" }
+    hall.corridors[@rng.below(hall.corridors.size)].name = name
+  }
+
+  @describe(hall)
+}
+
+fn Day.describe(edit self, hall: Description) {
   is_safe = @arrows_suit(hall)
   @state.replace_layout(Layout(hall)) catch _ {
     expect not is_safe
@@ -310,6 +338,7 @@ fn Day.rebuild(edit self) {
   }
 
   expect is_safe
+  @closed = @closed_in(hall)
   @hall = hall
 }
 
@@ -333,7 +362,7 @@ fn Day.step(edit self) {
     83..=85 => @toggle(@pick(lanes))
     86..=87 => @toggle(@pick(@hall.corridors).name)
     88..=92 => @now += Duration.from_seconds(@rng.below(25))
-    93..=96 => @rebuild()
+    93..=96 => if @rng.below(4) == 0 { @rename() } else { @rebuild() }
     97 => @restart()
     98 => @take_down(junction)
     else => for name in junctions {
@@ -365,6 +394,20 @@ test "while only the queues change, no arrow turns back people who are on their 
     day.now += Duration.from_seconds(day.rng.below(15))
     for _ in junctions {
       junction = day.pick(junctions)
+      day.poll(junction)
+      day.deliver(junction, 0, 0)
+    }
+  }
+}
+
+test "however corridors are renamed, signs avoid just those that are closed" (seed: u64) {
+  var day = Day(seed)
+  for _ in 0..20 {
+    if day.rng.below(3) == 0 { day.toggle(day.pick(day.hall.corridors).name) }
+    day.rename()
+    day.rebuild()
+    day.now += 10s
+    for junction in junctions {
       day.poll(junction)
       day.deliver(junction, 0, 0)
     }

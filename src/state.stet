@@ -10,7 +10,7 @@ import ./changes {
   shows_sign_is_on,
 }
 import ./devices { Device, DeviceKeys }
-import ./layout { Group, Layout }
+import ./layout { Corridor, Group, Layout }
 import ./planner { Conditions }
 import ./progress { is_due_arrow }
 import ./queues { Count, Passengers }

@@ -22,6 +22,9 @@ pub State is saved_state.Stored {
       // No change leaves a sign at a lane, or at a junction that has gone.
       proved require if before.has_signs_at_junctions() { after.has_signs_at_junctions() }
 
+      // No change of the description opens a closed corridor, whatever it's now called.
+      proved require identical(after.layout(), before.layout()) or keeps_closures(before, after)
+
       // No change lets any mix of confirmed and pending arrows form a loop.
       proved require if is_loop_free(before.signs) { is_loop_free(after.signs) }
 
@@ -134,6 +137,19 @@ fn keep_trails(before: State, after: State, edit tx: Tx) {
 
   kept_whole = tx.keeps_rule("no trail is removed or shortened before its time", are_whole)
   proved require kept_whole
+}
+
+// Whether there's a closed listing with this one's junction, direction and end, under any name.
+spec fn State.has_closed_way(self, corridor: Corridor) -> Bool {
+  @layout().corridors.get((corridor.from, corridor.direction)) is some(listed)
+    and listed.to == corridor.to
+    and @closed_corridors.row(listed.name) is not none
+}
+
+spec fn keeps_closures(before: State, after: State) -> Bool {
+  every _, corridor in after.layout().corridors {
+    if before.has_closed_way(corridor) { after.closed_corridors.row(corridor.name) is not none }
+  }
 }
 
 // A sign is blank when it's put up, so every arrow begins as a pending one, and is judged here.
