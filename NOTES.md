@@ -6,8 +6,6 @@
   queue than the old one did.
 - **Should a removed sign's arrows count as still followed?** They don't. So if it's put up again
   at once, a queue change can turn back the people that it had just sent on.
-- **Should a closed corridor stay closed when it's renamed?** It opens, so people can be sent to a
-  broken lift. It could stay closed when its junction, direction and end are the same.
 - **Should a corridor's two listings have to agree about stairs?** They needn't, so a slip in one
   sends step-free passengers along it that way. Refusing would rule out stairs up and a ramp down
   under one name.
@@ -34,6 +32,7 @@
    open lane. It gets its new one as soon as that surely does, even if it turns people back.
 10. No request takes down a sign that has polled in the last 30 seconds, whether or not it confirms.
     Only polls since the last restart are known.
+11. No description opens a closed corridor that still has the same junction, direction and end.
 
 ## Other rules
 - A sign is silent after 30 s without a poll, or 30 s without confirming what it was sent. After a
@@ -60,8 +59,11 @@
 - A lane with no count from the last two minutes is taken to have a wait of ten minutes, or that of
   its last count if that's longer.
 - The groups are separate: a lane that accepts `goods` takes `goods_step_free` only if it lists it.
-- A new lane is closed, and a new corridor is open. Both are known by name, so renaming one makes it
-  new, and a lane then loses its count and its counter's key.
+- A new lane is closed. A lane is known by name, so renaming one makes it new, and it loses its
+  count and its counter's key.
+- After a description, a corridor's name is closed if it was closed before, or if any of its
+  listings has the junction, direction and end of one that was. Any other name is open. Only the
+  last description counts, so a closed corridor that's left out of one comes back open.
 - A junction can't be removed while its sign is up. A new key for a sign leaves its arrows alone.
 - A poll that's refused for its key doesn't keep a sign from being taken down. Nor does one that's
   over 30 s in the future, since the clock has been set back. One that fails, as on a full disk,

@@ -92,6 +92,8 @@ of time or memory.
   proved that only `DELETE` takes a sign down, which forgets them all.
 - A sign isn't taken down within 30 seconds of its last stored poll, and that poll isn't forgotten
   sooner, except by a restart.
+- A new description leaves closed each listing that has the junction, direction and end of a closed
+  one, whatever it's now called.
 - When arrows become pending, none points into a closed lane or corridor. One may close afterward,
   and the sign is still sent those arrows until it confirms them.
 - A new arrow points only where every later sign, by both its confirmed and its pending arrow, leads
@@ -120,6 +122,9 @@ of time or memory.
 
 **Of a confirmation:** it's accepted only for the sign's confirmed or pending version, and ends the
 pending arrows just if it names theirs. No other route confirms anything.
+
+**Of a description:** once it's accepted, a corridor is closed just if its name or one of its
+listings was closed before. That's proved of the function that the route stores it by.
 
 **Of a count:** routes ignore a change to a fresh one of under a minute's wait, and follow any
 other. That's proved of the function that the route stores its count by. The wait that they go by

@@ -29,8 +29,8 @@ pub type State {
   // This has one row at most. A plain field would be copied by every change.
   layouts: store.Table<Text, Frozen<Layout>> = store.Table(),
 
-  // These are by name. A new lane has no rows, so it's closed, and a new corridor is open. A Moment
-  // is when a supervisor last said so.
+  // These are by name. A lane with no row is closed, and a corridor with none is open. A Moment is
+  // when a supervisor said so.
   pub open_lanes: store.Table<Text, Moment> = store.Table(),
   pub closed_corridors: store.Table<Text, Moment> = store.Table(),
   pub counts: store.Table<Text, Count> = store.Table(),
@@ -70,10 +70,41 @@ fn State.signs_in_the_way(self, layout: Layout) -> List<Text> {
     .filter(junction => @signs.get(junction) is some(sign) and not sign.fits(layout, junction))
 }
 
-// What's known of a lane or a corridor is kept for as long as the layout has its name.
+// The corridors of a new layout that are closed, and since when. One listing closes its whole name.
+fn State.closures_in(self, layout: Layout) -> Map<Text, Moment> {
+  claim every name: Text { result.has(name) == @stays_closed(layout, name) }
+
+  present = @layout()
+  var closures = Map<Text, Moment>()
+  for _, corridor in layout.corridors {
+    if @closed_corridors.get(corridor.name) is some(closed_at) {
+      closures[corridor.name] = closed_at
+    } else if present.corridor_for(corridor.from, corridor.arrow()) is some(former)
+        and @closed_corridors.get(former.name) is some(closed_at) {
+      closures[corridor.name] = closed_at
+    }
+  }
+
+  closures
+}
+
+// The layout lists this name, and either it's closed now, or one of its listings is.
+spec fn State.stays_closed(self, layout: Layout, name: Text) -> Bool {
+  any _, corridor in layout.corridors {
+    corridor.name == name and (@closed_corridors.row(name) is not none or @has_closed_way(corridor))
+  }
+}
+
+// What's known of a lane is kept for as long as the layout has its name.
 pub fn State.replace_layout(edit self, take layout: Layout) {
   claim if succeeds {
     identical(@layouts.row(layout_key), some(Frozen.of(old layout)))
+  }
+
+  claim if succeeds {
+    every name: Text {
+      (@closed_corridors.row(name) is not none) == (old self).stays_closed(old layout, name)
+    }
   }
 
   junctions = @signs_in_the_way(layout)
@@ -86,9 +117,9 @@ pub fn State.replace_layout(edit self, take layout: Layout) {
     @keys.revoke(:counter(name))
   }
 
-  for name in @layout().corridor_names().difference(layout.corridor_names()) {
-    @closed_corridors.remove(name)
-  }
+  closures = @closures_in(layout)
+  @closed_corridors.clear()
+  for name, closed_at in closures { @closed_corridors.put(name, closed_at) }
 
   @layouts.put(layout_key, Frozen.of(layout))
 }
