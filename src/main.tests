@@ -933,3 +933,17 @@ test "a closed listing closes the whole of its new name, unless it's turned or l
     expect closed_corridors() == closed
   })
 }
+
+test "a corridor can't have stairs one way and none on the way back, under one name" {
+  with_server(() => {
+    _ = settled_lift_hall()
+    var description = lift_hall()
+    description.corridors[1].has_stairs = true
+    refusal = describe(description)
+    expect refusal.status() == 400 and refusal.text_at("field") == "corridors[1].has_stairs"
+    expect json.decode<Description>(supervisor().get("/hall").body) == lift_hall()
+
+    description.corridors[1].name = "steps"
+    expect describe(description).status() == 204
+  })
+}
