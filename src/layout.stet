@@ -76,6 +76,17 @@ pub fn Layout.new(description: Description) -> Layout {
       and (every _, corridor in result.corridors { description.corridors.has(corridor) })
   }
 
+  // This isn't claimed of every Layout, since one that was stored without it still has to open.
+  claim if succeeds {
+    every there in description.corridors {
+      every back in description.corridors {
+        if there.name == back.name and there.from == back.to and there.to == back.from {
+          there.has_stairs == back.has_stairs
+        }
+      }
+    }
+  }
+
   var layout = Layout {}
   for index, name in description.junctions {
     if layout.has_place(name) {

@@ -1,3 +1,4 @@
+import random
 import ./sample { corridor, sample_hall }
 
 // Returns the field that's refused once the sample hall has been edited.
@@ -31,4 +32,31 @@ test "a corridor leads from a junction to another place" {
 test "an arrow can mean only one corridor" {
   expect refused_field(hall => hall.corridors.push(corridor("west", :left, "red", 5)))
     == "corridors[7].direction"
+}
+
+test "the first listing that disagrees with its way back about stairs is refused, and no other" (
+  seed: u64,
+) {
+  var rng = random.new(seed), added = List<Corridor>()
+  for direction in [Direction.ahead_left, :ahead_right, :back_left, :back_right] {
+    for from in ["entry", "west", "east"] {
+      if rng.below(3) == 0 { continue }
+      to = ["entry", "west", "east", "red"].filter(place => place != from)[rng.below(3)]
+      name = ["lift", "ramp"][rng.below(2)]
+      added.push(Corridor { name, from, direction, to, meters: 5, has_stairs: rng.below(3) == 0 })
+    }
+  }
+
+  listings = sample_hall().corridors + added
+  var field: Text? = none
+  for index, later in reverse listings {
+    for earlier in listings[..index] {
+      is_way_back = (earlier.name, earlier.to, earlier.from) == (later.name, later.from, later.to)
+      if is_way_back and earlier.has_stairs != later.has_stairs {
+        field = "corridors[{index}].has_stairs"
+      }
+    }
+  }
+
+  expect refused_field(hall => hall.corridors = listings) == field
 }
