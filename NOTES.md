@@ -6,9 +6,6 @@
   queue than the old one did.
 - **Should a removed sign's arrows count as still followed?** They don't. So if it's put up again
   at once, a queue change can turn back the people that it had just sent on.
-- **Should a corridor's two listings have to agree about stairs?** They needn't, so a slip in one
-  sends step-free passengers along it that way. Refusing would rule out stairs up and a ramp down
-  under one name.
 - **Should a sign be sent pending arrows whose lane has closed since?** It is, even if it never got
   them the first time, and shows them until its next poll after confirming. Replacing them would
   leave three things that it might be showing, where the spec has two.
@@ -64,6 +61,8 @@
 - After a description, a corridor's name is closed if it was closed before, or if any of its
   listings has the junction, direction and end of one that was. Any other name is open. Only the
   last description counts, so a closed corridor that's left out of one comes back open.
+- A hall that was stored with a corridor that disagrees about stairs goes by each listing as it
+  stands, until it's next described.
 - A junction can't be removed while its sign is up. A new key for a sign leaves its arrows alone.
 - A poll that's refused for its key doesn't keep a sign from being taken down. Nor does one that's
   over 30 s in the future, since the clock has been set back. One that fails, as on a full disk,

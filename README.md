@@ -57,7 +57,9 @@ The poll's reply has no arrow for `goods_step_free`, because of the steps:
 | `POST /signs/JUNCTION/confirm` | that sign | Says which version it shows. An outdated or unknown one gets 409 |
 | `GET /healthz` | anyone | Says whether the service is up. It says so even while the disk is full or failing |
 
-A corridor runs one way, so list it twice if it's walked both ways. Its `direction` is the arrow
+A corridor runs one way, so list it twice if it's walked both ways. If the two listings have one
+name, they have to agree about stairs, or the later one's `has_stairs` gets 400. So stairs up and a
+ramp down take two names. A corridor's `direction` is the arrow
 that points along it: `ahead`, `back`, `left`, `right`, `ahead_left`, `ahead_right`, `back_left` or
 `back_right`. A lane may have `seconds_per_passenger`, which is 20 by default. A hall can have 200
 junctions, 200 lanes and 1,000 corridors, and a poll then takes about 3 ms. One that has to look
@@ -123,8 +125,10 @@ of time or memory.
 **Of a confirmation:** it's accepted only for the sign's confirmed or pending version, and ends the
 pending arrows just if it names theirs. No other route confirms anything.
 
-**Of a description:** once it's accepted, a corridor is closed just if its name or one of its
-listings was closed before. That's proved of the function that the route stores it by.
+**Of a description,** by way of the functions that the route reads and stores it by:
+- It isn't accepted if two listings of one name join two junctions in opposite directions, and
+  disagree about stairs. Which field is named, and that nothing else is refused for it, are tested.
+- Once it's accepted, a corridor is closed just if its name or one of its listings was before.
 
 **Of a count:** routes ignore a change to a fresh one of under a minute's wait, and follow any
 other. That's proved of the function that the route stores its count by. The wait that they go by
@@ -137,7 +141,7 @@ is less than a minute from a fresh count's, even if the lane's pace has since be
   also tries every other route as a sign and as a counter.
 - Tested against a plain model, in random halls with lost and late messages: the signs do settle on
   the quickest sure routes, whichever of them are silent, and a description is refused only if it
-  would make an arrow wrong. The model keeps its own record of counts, polls and walkers.
+  would make an arrow wrong or disagrees about stairs. The model keeps its own record of counts, polls and walkers.
 - Tested with flights of 300 in a hall with two wings: nobody passes a junction twice.
 - Tested: a key is shown once, and no key or token is stored or logged. No reply to another device
   or a stranger depends on a counter's key. The compiler checks that keys are only looked up to tell

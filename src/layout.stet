@@ -33,7 +33,8 @@ pub data Lane is Json {
 }
 
 // A corridor runs one way, from a junction whose sign points along it with `direction`. One that's
-// walked both ways is listed twice, and may have the same name both times.
+// walked both ways is listed twice, and may have the same name both times if they agree about
+// stairs.
 pub data Corridor is Json {
   name: Name,
   from: Name,
@@ -104,6 +105,7 @@ pub fn Layout.new(description: Description) -> Layout {
     layout.lanes[lane.name] = lane
   }
 
+  var listed = Set<(Name, Name, Name, Bool)>()  // by name, junction, end and stairs
   for index, corridor in description.corridors {
     if not layout.junctions.has(corridor.from) {
       fail invalid("corridors[{index}].from", "no junction has this name")
@@ -117,6 +119,14 @@ pub fn Layout.new(description: Description) -> Layout {
       fail invalid("corridors[{index}].direction", "another corridor leaves that way")
     }
 
+    if listed.has((corridor.name, corridor.to, corridor.from, not corridor.has_stairs)) {
+      fail invalid(
+        "corridors[{index}].has_stairs",
+        "the way back has this name, and disagrees about stairs",
+      )
+    }
+
+    _ = listed.add((corridor.name, corridor.from, corridor.to, corridor.has_stairs))
     layout.corridors[(corridor.from, corridor.direction)] = corridor
   }
 

@@ -1,5 +1,6 @@
 import random
-import ./sample { corridor, sample_hall }
+import ./sample { corridor, lift_hall, sample_hall }
+import ./state { State }
 
 // Returns the field that's refused once the sample hall has been edited.
 fn refused_field(make_edit: fn(edit Description)) -> Text? {
@@ -59,4 +60,19 @@ test "the first listing that disagrees with its way back about stairs is refused
   }
 
   expect refused_field(hall => hall.corridors = listings) == field
+}
+
+test "a hall that was stored with stairs only one way is used as it stands, until it's described" {
+  var stored = Layout(lift_hall()), state = State()
+  stored.corridors[("upper", :back)].has_stairs = true
+  state.replace_layout(stored)
+  now = Moment.epoch()
+  state.open_lanes.put("one", now)
+  for junction in ["upper", "entry"] {
+    state.put_up_sign(junction)
+    state.confirm(junction, state.poll(junction, now).latest_version(), now)
+  }
+
+  expect state.poll("entry", now).confirmed[:goods_step_free].direction == :left
+  expect refused_field(hall => hall = state.layout().description()) == "corridors[1].has_stairs"
 }

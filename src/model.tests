@@ -88,6 +88,13 @@ fn may_use(hall: Description, group: Group, corridor: Corridor) -> Bool {
     and hall.lanes.all(lane => lane.name != corridor.to or lane.accepts.has(group))
 }
 
+fn agrees_about_stairs(hall: Description) -> Bool {
+  hall.corridors.all(there => hall.corridors.all(back => {
+    (there.name, there.from, there.to) != (back.name, back.to, back.from)
+      or there.has_stairs == back.has_stairs
+  }))
+}
+
 fn Day.is_open(self, corridor: Corridor) -> Bool {
   not @closed.has(corridor.name) and not @closed.has(corridor.to)
 }
@@ -331,7 +338,7 @@ fn Day.rename(edit self) {
 }
 
 fn Day.describe(edit self, hall: Description) {
-  is_safe = @arrows_suit(hall)
+  is_safe = @arrows_suit(hall) and agrees_about_stairs(hall)
   @state.replace_layout(Layout(hall)) catch _ {
     expect not is_safe
     return
