@@ -8,7 +8,7 @@ import server/scenarios {
   start, wait,
 }
 import server/two_worlds
-import ./layout { Description, Direction, Group }
+import ./layout { Corridor, Description, Direction, Group }
 import ./sample { corridor, hall_of, lift_hall, sample_hall, two_wings }
 
 with scenarios
@@ -669,8 +669,7 @@ fn OpenHall.turn_split_east(self) -> Moment {
 // Expects a sign to keep its arrow until a second before `end`, and to change a second after.
 fn OpenHall.expect_wait(self, junction: Str, kept: Str, end: Moment, next: Str) {
   @run_until(end - 1s)
-  reply = @poll(junction)
-  expect points(reply, kept) and reply.json_at("needs_confirming") == "false"
+  @expect_no_change(junction, kept)
   wait(2s)
   expect @refresh(junction) == next
 }
@@ -712,10 +711,12 @@ test "an arrow that closes no loop doesn't wait" {
 }
 
 // The two wings, and a side room with an empty lane of its own and a one-way corridor to west.
+fn side_room() -> List<Corridor> {
+  [corridor("side", :ahead, "three", 10), corridor("side", :left, "west", 10)]
+}
+
 fn hall_with_side_room() -> OpenHall {
-  description =
-    two_wings([corridor("side", :ahead, "three", 10), corridor("side", :left, "west", 10)])
-  hall_with_queues(description, [("one", 0), ("two", 3), ("three", 0)])
+  hall_with_queues(two_wings(side_room()), [("one", 0), ("two", 3), ("three", 0)])
 }
 
 test "a sign whose lane closes isn't held up by a later sign that's waiting" {
@@ -750,6 +751,76 @@ test "a queue change waits for later signs to change, but not for one that's wai
     expect hall.refresh("split") == "right"
     expect hall.refresh("west") == "ahead"
     expect hall.refresh("side") == "left"
+  })
+}
+
+// Gives lane one a wait of 600 s, and lane three this queue. Returns when split confirmed its turn
+// to the east, for which west has to wait.
+fn OpenHall.crowd_the_west(self, at_three: Int) -> Moment {
+  expect ["split", "west", "side"].map(junction => @refresh(junction)) == ["left", "ahead", "ahead"]
+  for (lane, passengers) in [("one", 30), ("two", 3), ("three", at_three)] {
+    _ = report(supervisor(), lane, passengers)
+  }
+
+  expect @refresh("split") == "right"
+  Clock.now()
+}
+
+fn OpenHall.expect_no_change(self, junction: Str, kept: Str) {
+  reply = @poll(junction)
+  expect points(reply, kept) and reply.json_at("needs_confirming") == "false"
+}
+
+test "a sign keeps its way for as long as a later sign's wait makes the new one slower" {
+  with_server(() => {
+    hall = hall_with_side_room()
+    dropped_at = hall.crowd_the_west(each(8, 30))
+    hall.expect_no_change("side", "ahead")
+    hall.run_until(dropped_at + 59s)
+    for junction in ["side", "west"] { hall.expect_no_change(junction, "ahead") }
+
+    wait(2s)
+    expect points(hall.poll("west"), "back")
+    hall.expect_no_change("side", "ahead")
+    expect hall.refresh("west") == "back"
+    expect hall.refresh("side") == "left"
+  })
+}
+
+test "a new way that's quicker or the same isn't held up by a later sign's wait" {
+  with_server(() => {
+    // By way of west takes 620 s, and lane three takes 630 s or 620 s.
+    (meters, at_three) = each((10, 31), (20, 30))
+    var corridors = side_room()
+    corridors[0].meters = meters
+    hall = hall_with_queues(two_wings(corridors), [("one", 0), ("two", 3), ("three", 0)])
+    _ = hall.crowd_the_west(at_three)
+    expect hall.refresh("side") == "left"
+  })
+}
+
+test "a sign that's waiting for a quicker way takes the slower one at once if its lane closes" {
+  with_server(() => {
+    hall = hall_with_side_room()
+    dropped_at = hall.crowd_the_west(8)
+    hall.run_until(dropped_at + 10s)
+    hall.expect_no_change("side", "ahead")
+    set_open("/lanes/three", false)
+    expect hall.refresh("side") == "left"
+    hall.expect_wait("west", "ahead", dropped_at + 60s, "back")
+  })
+}
+
+test "a sign that's waiting for a quicker way doesn't hold up those before it" {
+  with_server(() => {
+    porch = [corridor("porch", :ahead, "four", 10), corridor("porch", :left, "side", 10)]
+    description = two_wings(side_room() + porch)
+    hall = hall_with_queues(description, [("one", 0), ("two", 3), ("three", 0), ("four", 0)])
+    expect hall.refresh("porch") == "ahead"
+    _ = report(supervisor(), "four", 15)  // That takes 310 s, and by way of side 180 s.
+    _ = hall.crowd_the_west(8)
+    hall.expect_no_change("side", "ahead")
+    expect hall.refresh("porch") == "left"
   })
 }
 
