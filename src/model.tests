@@ -241,7 +241,11 @@ fn Day.poll(edit self, junction: Str) {
     expect @is_open(corridor)
     if sent[sent.size - 1].arrows.get(group) != direction {
       expect @surely_arrives(corridor.to, group)
-      if @surely_arrives(junction, group) { expect not @closes_loop(corridor, group) }
+      if @surely_arrives(junction, group) {
+        expect not @closes_loop(corridor, group)
+        shown = @times(group, free: [])
+        expect corridor.meters + shown[corridor.to] <= shown[junction]
+      }
     }
   }
 
@@ -394,7 +398,9 @@ test "no arrow ever loops, suits the wrong passengers or changes too early" (see
   }
 }
 
-test "while only the queues change, no arrow turns back people who are on their way" (seed: u64) {
+test "while only the queues change, no arrow turns people back or sends them a slower way" (
+  seed: u64,
+) {
   var day = Day(seed)
   for _ in 0..40 {
     day.count_queue()

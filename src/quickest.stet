@@ -77,3 +77,19 @@ pub spec fn Terrain.has_best_times(self, times: Times, plan: Plan) -> Bool {
 pub spec fn Terrain.is_quickest(self, plan: Plan) -> Bool {
   any times: Times { @has_best_times(times, plan) }
 }
+
+// These are the times by what the signs may really be showing, as if every one of them were silent.
+pub spec fn Terrain.has_shown_times(self, times: Times) -> Bool {
+  conditions = Conditions { ..@conditions, responding: Set() }
+  Terrain { ..self, conditions }.has_best_times(times, Map())
+}
+
+// By those times, this arrow would take longer than the junction now does.
+pub spec fn Terrain.is_slower(self, junction: Str, arrow: Arrow) -> Bool {
+  any times: Times {
+    @has_shown_times(times)
+      and times.get(junction) is some(present)
+      and @seconds_along(times, junction, arrow) is some(seconds)
+      and seconds > present
+  }
+}

@@ -3,6 +3,7 @@
 import ./layout { Arrow, Group, Lane, Layout }
 import ./planner { Conditions }
 import ./queues { Count }
+import ./quickest { Terrain }
 import ./sign { Sign, Signs }
 import ./trails { Trails }
 
@@ -225,8 +226,8 @@ pub spec fn closes_no_loop(
   }
 }
 
-// The arrow points along an open way. If it's new, the signs after it are ready, and it turns
-// nobody back unless its sign has no sure way.
+// The arrow points along an open way. If it's new, the signs after it are ready. And unless its sign
+// has no sure way, it turns nobody back and is no slower.
 pub spec fn is_safe_to_send(
   layout: Layout,
   signs: Signs,
@@ -241,7 +242,8 @@ pub spec fn is_safe_to_send(
     and ((signs.row(junction) is some(sign) and sign.confirmed.get(group) == arrow)
       or (may_start_leading(layout, signs, conditions, junction, group, arrow.to)
         and (not has_sure_way(layout, signs, conditions, group, junction)
-          or closes_no_loop(signs, trails, now, junction, group, arrow.to))))
+          or (closes_no_loop(signs, trails, now, junction, group, arrow.to)
+            and not Terrain { layout, signs, conditions, group }.is_slower(junction, arrow)))))
 }
 
 // Each of these signs may point at another of them, so some mix of their arrows forms a loop.

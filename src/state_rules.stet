@@ -29,7 +29,7 @@ pub State is saved_state.Stored {
       proved require if is_loop_free(before.signs) { is_loop_free(after.signs) }
 
       // No change sends a sign an arrow that points at something closed, comes before the signs
-      // after it are ready, or turns people back while it has a sure way.
+      // after it are ready, or turns people back or slows them while it has a sure way.
       proved require sends_safely(before, after, tx.now)
     }
   }
@@ -176,7 +176,7 @@ spec fn are_safe_to_send(
   arrows: Arrows,
 ) -> Bool {
   before.has_openings(conditions)
-    and after.has_openings(conditions)
+    and after.has_conditions(conditions, now)
     and identical(after.layout(), before.layout())
     and (every other: Text {
       other == junction or identical(after.signs.row(other), before.signs.row(other))
