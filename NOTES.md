@@ -1,9 +1,9 @@
 # Notes
 
 ## Open questions
-- **Should a queue change wait when a sign further on is waiting?** It doesn't, since only an arrow
-  that closes a loop is to be delayed. So until that wait ends, the new arrow may lead to a longer
-  queue than the old one did.
+- **Should a sign wait for a later one that's keeping a quicker way (rule 12)?** It doesn't, since
+  no other change is to be delayed. It turns toward that sign as soon as that's no slower and closes
+  no loop, as it does toward one that's waiting out a loop.
 - **Should a removed sign's arrows count as still followed?** They don't. So if it's put up again
   at once, a queue change can turn back the people that it had just sent on.
 - **Should a sign be sent pending arrows whose lane has closed since?** It is, even if it never got
@@ -30,6 +30,9 @@
 10. No request takes down a sign that has polled in the last 30 seconds, whether or not it confirms.
     Only polls since the last restart are known.
 11. No description opens a closed corridor that still has the same junction, direction and end.
+12. A sign that has a sure way is never given a slower one than it has. Both are timed as routes
+    are, but by the slower of each later sign's confirmed and pending arrows. It keeps its arrow
+    meanwhile. Equal times don't hold it up, and a sign with no sure way doesn't wait.
 
 ## Other rules
 - A sign is silent after 30 s without a poll, or 30 s without confirming what it was sent. After a
@@ -43,7 +46,7 @@
   lane or corridor, lets the signs move off it, and sends it again.
 - A sign gets no further change until it has confirmed the last.
 - A sign that already has a sure way also waits for the responding signs on its new route to take
-  their best arrows, apart from any whose best arrow would close a loop.
+  their best arrows, apart from any whose best arrow would close a loop or be slower for now.
 - An arrow that's dropped for a blank is still followed too. Its time is fixed when the drop is
   confirmed, and outlasts a new description or the sign's removal. It ends early only if the clock
   is set back to more than that time before the drop. If the arrow is dropped again, and the new

@@ -12,6 +12,9 @@ the one that it has. That's all the service knows of where people are, so **clos
 slow walkers and long loops can still turn someone back.** A sign that has no arrow, or whose arrow
 no longer surely leads to an open lane, doesn't wait.
 
+A sign that has a sure way also keeps it for as long as the new one is slower, going by what the
+later signs may really be showing.
+
 ## Running it
 
     stet build
@@ -101,7 +104,8 @@ of time or memory.
 - A new arrow points only where every later sign, by both its confirmed and its pending arrow, leads
   on by an open way, and never back to this sign.
 - If the sign surely leads to an open lane, its new arrow closes no loop of any length with its
-  group's confirmed, pending and still-followed arrows.
+  group's confirmed, pending and still-followed arrows. Nor is it slower than the present one, going
+  by the stored counts and the slower of each later sign's confirmed and pending arrows.
 - Each arrow that a sign drops is stored as still followed, for its walking time plus 30 seconds,
   and no other is. That time is never removed or shortened before it's up, unless the clock is set
   far back.
@@ -116,8 +120,9 @@ of time or memory.
   walk and the queue, and timing a silent sign by its slower arrow. Ties go clockwise from `ahead`.
 - A sign with nothing pending gets its planned arrow exactly when that's due. If the sign has no
   sure way, that's as soon as the planned one is sure. If it has one, the new arrow must also close
-  no loop, and the later signs must have taken theirs, apart from any whose own would close a loop.
-  Until then it keeps its arrow, if that's open. A sign with no planned arrow is blanked.
+  no loop and be no slower, and the later signs must have taken theirs, apart from any whose own
+  would close a loop or be slower. Until then it keeps its arrow, if that's open. A sign with no
+  planned arrow is blanked.
 - The signs never all wait for each other. Once nobody in a group is following a dropped arrow, if
   any sign has yet to take its planned one, then one such sign is due to. That's a single step, and
   that the steps end in a settled hall is only tested.

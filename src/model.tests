@@ -190,14 +190,21 @@ fn Day.best_exits(self, group: Group) -> Map<Text, Corridor> {
   }))
 }
 
-// Whether each responding sign from here on shows its best exit, or waits since that closes a loop.
+// Whether this exit closes a loop, or is slower than its junction's present way by what's showing.
+fn Day.has_to_wait(self, exit: Corridor, group: Group) -> Bool {
+  if @closes_loop(exit, group) { return true }
+  shown = @times(group, free: [])
+  shown.has(exit.from) and shown.has(exit.to) and exit.meters + shown[exit.to] > shown[exit.from]
+}
+
+// Whether each responding sign from here on shows its best exit, or has to wait for it.
 fn Day.has_caught_up(self, place: Str, group: Group, best_exits: Map<Text, Corridor>) -> Bool {
   shown = @possible_exits(place, group)
   best = best_exits.get(place) else return shown
     .filter_map(exit => exit)
     .all(exit => @has_caught_up(exit.to, group, best_exits))
 
-  (shown.all(exit => exit == best) or @closes_loop(best, group))
+  (shown.all(exit => exit == best) or @has_to_wait(best, group))
     and @has_caught_up(best.to, group, best_exits)
 }
 
@@ -207,7 +214,7 @@ fn Day.due_exit(self, junction: Str, group: Group) -> Corridor? {
   best = try best_exits.get(junction)
   is_due = @surely_arrives(best.to, group)
     and (not @surely_arrives(junction, group)
-      or (not @closes_loop(best, group) and @has_caught_up(best.to, group, best_exits)))
+      or (not @has_to_wait(best, group) and @has_caught_up(best.to, group, best_exits)))
   if is_due { return best }
 
   present = try @possible_exits(junction, group)[0]

@@ -38,11 +38,28 @@ fn is_before(a: Candidate, b: Candidate) -> Bool {
 // Passengers are taken to walk a meter a second.
 pub fn walking_seconds(corridor: Corridor) -> Int { corridor.meters }
 
-// This is Dijkstra's search, outward from the open lanes. A responding sign takes its quickest
-// corridor. A silent one can't be steered, so it's reached only once all that it may show has been.
 pub fn plan(layout: Layout, signs: Signs, conditions: Conditions, group: Group) -> Plan {
   claim every junction, arrow in result { is_usable(layout, conditions, group, junction, arrow) }
   claim Terrain { layout, signs, conditions, group }.is_quickest(result)
+
+  (_, arrows) = search(layout, signs, conditions, group)
+  arrows
+}
+
+// The time from each place while no sign changes, going by the slower of each one's arrows.
+pub fn shown_times(terrain: Terrain) -> Times {
+  claim terrain.has_shown_times(result)
+
+  all_silent = Conditions { ..terrain.conditions, responding: Set() }
+  (times, _) = search(terrain.layout, terrain.signs, all_silent, terrain.group)
+  times
+}
+
+// This is Dijkstra's search, outward from the open lanes. A responding sign takes its quickest
+// corridor. A silent one can't be steered, so it's reached only once all that it may show has been.
+fn search(layout: Layout, signs: Signs, conditions: Conditions, group: Group) -> (Times, Plan) {
+  claim every junction, arrow in result.1 { is_usable(layout, conditions, group, junction, arrow) }
+  claim Terrain { layout, signs, conditions, group }.has_best_times(result.0, result.1)
 
   terrain = Terrain { layout, signs, conditions, group }
   entrances = usable_entrances(layout, conditions, group)
@@ -70,8 +87,7 @@ pub fn plan(layout: Layout, signs: Signs, conditions: Conditions, group: Group) 
     proof reaching_keeps_underway(terrain, before, best, rest, after)
   }
 
-  prove terrain.has_best_times(reached, arrows)
-  arrows
+  (reached, arrows)
 }
 
 fn lane_candidates(conditions: Conditions) -> Heap<Candidate> {
@@ -184,7 +200,8 @@ fn worst_seconds(terrain: Terrain, reached: Times, junction: Str) -> Int? {
   )
 }
 
-fn seconds_by(terrain: Terrain, reached: Times, junction: Str, arrow: Arrow) -> Int? {
+// The time from a junction by one arrow, if that's usable and leads to a place that has a time.
+pub fn seconds_by(terrain: Terrain, reached: Times, junction: Str, arrow: Arrow) -> Int? {
   claim result == terrain.seconds_along(reached, junction, arrow)
 
   onward = try reached.get(arrow.to)

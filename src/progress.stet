@@ -1,7 +1,7 @@
 // When a sign has to change, as definitions for claims to use. safety.stet says when it mustn't.
 import ./layout { Arrow }
 import ./planner { Plan }
-import ./quickest { Terrain, Times }
+import ./quickest { Terrain, Times, is_at_most }
 import ./safety {
   closes_no_loop, has_sure_way, is_enclosed, is_open_way, is_ready, is_ready_route,
   is_still_followed, may_lead,
@@ -15,8 +15,10 @@ pub spec fn Rollout.is_sure(self, place: Str) -> Bool {
   has_sure_way(@terrain.layout, @terrain.signs, @terrain.conditions, @terrain.group, place)
 }
 
-pub spec fn Rollout.turns_nobody_back(self, junction: Str, to: Str) -> Bool {
-  closes_no_loop(@terrain.signs, @trails, @now, junction, @terrain.group, to)
+// The arrow would turn people back, or be slower than the way that they have.
+pub spec fn Rollout.has_to_wait(self, junction: Str, arrow: Arrow) -> Bool {
+  not closes_no_loop(@terrain.signs, @trails, @now, junction, @terrain.group, arrow.to)
+    or @terrain.is_slower(junction, arrow)
 }
 
 // The sign has confirmed this arrow, and has been sent no other.
@@ -33,10 +35,10 @@ pub spec fn Rollout.goes(self, from: Str, to: Str) -> Bool {
   planned.to == to
 }
 
-// The sign has yet to take its planned arrow, though that would close no loop.
+// The sign has yet to take its planned arrow, though that would close no loop and be no slower.
 pub spec fn Rollout.is_behind(self, place: Str) -> Bool {
   planned = @plan.get(place) else return false
-  not @shows_only(place, planned) and @turns_nobody_back(place, planned.to)
+  not @shows_only(place, planned) and not @has_to_wait(place, planned)
 }
 
 // No planned route leads out of these places.
@@ -55,17 +57,17 @@ pub spec fn Rollout.has_caught_up(self, start: Str) -> Bool {
   }
 }
 
-// Nothing holds up an arrow to `to`. A sign with no sure way waits only for the new one to be sure.
-pub spec fn Rollout.is_due(self, junction: Str, to: Str) -> Bool {
-  @is_sure(to)
-    and (not @is_sure(junction) or (@turns_nobody_back(junction, to) and @has_caught_up(to)))
+// Nothing holds up this arrow. A sign with no sure way waits only for the new one to be sure.
+pub spec fn Rollout.is_due(self, junction: Str, arrow: Arrow) -> Bool {
+  @is_sure(arrow.to)
+    and (not @is_sure(junction) or (not @has_to_wait(junction, arrow) and @has_caught_up(arrow.to)))
 }
 
 // What a sign with nothing pending has to be told. Until its planned arrow is due, it keeps its
 // present one if that's open.
 pub spec fn Rollout.due_arrow(self, junction: Str, present: Arrow?) -> Arrow? {
   planned = try @plan.get(junction)
-  if present == planned or @is_due(junction, planned.to) { return planned }
+  if present == planned or @is_due(junction, planned) { return planned }
   kept = try present
   if is_open_way(@terrain.layout, @terrain.conditions, junction, kept) { kept } else { none }
 }
@@ -107,7 +109,7 @@ pub proof fn some_sign_is_due(rollout: Rollout, late: Text) {
   claim rollout.has_due_change()
 
   prove every times: Times {
-    if rollout.terrain.has_times(times, rollout.plan) { rollout.has_due_change() }
+    if rollout.terrain.has_best_times(times, rollout.plan) { rollout.has_due_change() }
   } by {
     finds_nearest(rollout, times, late)
   }
@@ -115,13 +117,13 @@ pub proof fn some_sign_is_due(rollout: Rollout, late: Text) {
 
 pub spec fn Rollout.has_due_change(self) -> Bool {
   any junction, arrow in @plan {
-    not @shows_only(junction, arrow) and @is_due(junction, arrow.to)
+    not @shows_only(junction, arrow) and @is_due(junction, arrow)
   }
 }
 
 // It's the one that's nearest to the front of a queue.
 proof fn finds_nearest(rollout: Rollout, times: Times, late: Text) {
-  require rollout.terrain.has_times(times, rollout.plan),
+  require rollout.terrain.has_best_times(times, rollout.plan),
     rollout.is_quiet(),
     rollout.has_no_sign_at_lane()
   require rollout.plan.get(late) is some(planned) and not rollout.shows_only(late, planned)
@@ -172,7 +174,7 @@ proof fn nearest_is_due(
   limit: Int,
   nearer: Set<Text>,
 ) {
-  require rollout.terrain.has_times(times, rollout.plan),
+  require rollout.terrain.has_best_times(times, rollout.plan),
     rollout.is_quiet(),
     rollout.has_no_sign_at_lane()
   require rollout.plan.get(junction) == planned, times.get(junction) == limit
@@ -182,7 +184,7 @@ proof fn nearest_is_due(
     if nearer.has(place) { rollout.shows_only(place, arrow) }
   }
 
-  claim rollout.is_due(junction, planned.to)
+  claim rollout.is_due(junction, planned)
 
   terrain = rollout.terrain
   prove nearer.has(planned.to) and not nearer.has(junction)
@@ -199,4 +201,45 @@ proof fn nearest_is_due(
   prove is_ready_route(terrain.layout, terrain.signs, terrain.conditions, terrain.group, nearer)
   prove is_enclosed(terrain.signs, rollout.trails, rollout.now, terrain.group, nearer)
   prove rollout.stays_in(nearer)
+
+  // Its planned way really takes as long as the plan says, and no way is quicker than that.
+  prove every shown: Times {
+    if terrain.has_shown_times(shown) { not terrain.is_slower_by(shown, junction, planned) }
+  } by {
+    quickest.no_shown_time_is_better(terrain, times, rollout.plan, shown)
+    nearer_times_are_shown(rollout, times, limit, shown)
+  }
+}
+
+// Where the signs already show the plan, they take no longer than it says.
+proof fn nearer_times_are_shown(rollout: Rollout, times: Times, limit: Int, shown: Times) {
+  require rollout.terrain.has_times(times, rollout.plan), rollout.terrain.has_shown_times(shown)
+  require every place, arrow in rollout.plan {
+    if times.get(place) is some(seconds) and seconds < limit { rollout.shows_only(place, arrow) }
+  }
+
+  claim every place, seconds in times {
+    if seconds < limit { is_at_most(shown, place, seconds) }
+  }
+
+  slower = times.entry_list()
+    .filter(entry => entry.value < limit and not is_at_most(shown, entry.key, entry.value))
+  if slower.min_by(entry => entry.value) is some(nearest) {
+    prove every place, seconds in times {
+      if seconds < nearest.value { is_at_most(shown, place, seconds) }
+    }
+
+    (terrain, place) = (rollout.terrain, nearest.key)
+    if terrain.conditions.open_lanes.get(place) == nearest.value {
+      prove terrain.all_silent().takes(shown, place, none, nearest.value)
+    } else {
+      prove terrain.seconds_past_silent(times, place) == nearest.value
+      quickest.quicker_onward(terrain, times, shown, place, nearest.value)
+      if terrain.seconds_past_silent(shown, place) is some(seconds) {
+        prove terrain.all_silent().takes(shown, place, none, seconds)
+      }
+    }
+
+    prove is_at_most(shown, nearest.key, nearest.value)
+  }
 }

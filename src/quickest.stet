@@ -78,18 +78,103 @@ pub spec fn Terrain.is_quickest(self, plan: Plan) -> Bool {
   any times: Times { @has_best_times(times, plan) }
 }
 
+pub spec fn Terrain.all_silent(self) -> Terrain {
+  Terrain { ..self, conditions: Conditions { ..@conditions, responding: Set() } }
+}
+
 // These are the times by what the signs may really be showing, as if every one of them were silent.
 pub spec fn Terrain.has_shown_times(self, times: Times) -> Bool {
-  conditions = Conditions { ..@conditions, responding: Set() }
-  Terrain { ..self, conditions }.has_best_times(times, Map())
+  @all_silent().has_best_times(times, Map())
 }
 
 // By those times, this arrow would take longer than the junction now does.
 pub spec fn Terrain.is_slower(self, junction: Str, arrow: Arrow) -> Bool {
   any times: Times {
-    @has_shown_times(times)
-      and times.get(junction) is some(present)
-      and @seconds_along(times, junction, arrow) is some(seconds)
-      and seconds > present
+    @has_shown_times(times) and @is_slower_by(times, junction, arrow)
+  }
+}
+
+pub spec fn Terrain.is_slower_by(self, times: Times, junction: Str, arrow: Arrow) -> Bool {
+  times.get(junction) is some(present)
+    and @seconds_along(times, junction, arrow) is some(seconds)
+    and seconds > present
+}
+
+pub spec fn is_at_most(times: Times, place: Str, limit: Int) -> Bool {
+  times.get(place) is some(seconds) and seconds <= limit
+}
+
+// What the signs show is never quicker than the best that they could.
+pub proof fn no_shown_time_is_better(terrain: Terrain, best: Times, plan: Plan, shown: Times) {
+  require terrain.has_best_times(best, plan), terrain.has_shown_times(shown)
+  claim every place, seconds in shown { is_at_most(best, place, seconds) }
+
+  // The nearest place that was quicker would lead only to places that aren't.
+  quicker = shown.entry_list().filter(entry => not is_at_most(best, entry.key, entry.value))
+  if quicker.min_by(entry => entry.value) is some(nearest) {
+    prove every place, seconds in shown {
+      if seconds < nearest.value { is_at_most(best, place, seconds) }
+    }
+
+    next_time_is_no_better(terrain, best, plan, shown, nearest.key, nearest.value)
+  }
+}
+
+proof fn next_time_is_no_better(
+  terrain: Terrain,
+  best: Times,
+  plan: Plan,
+  shown: Times,
+  place: Text,
+  limit: Int,
+) {
+  require terrain.has_best_times(best, plan),
+    terrain.has_shown_times(shown),
+    shown.get(place) == limit
+  require every nearer, seconds in shown {
+    if seconds < limit { is_at_most(best, nearer, seconds) }
+  }
+
+  claim is_at_most(best, place, limit)
+
+  if terrain.conditions.open_lanes.get(place) == limit {
+    prove terrain.takes(best, place, none, limit)
+    return
+  }
+
+  prove terrain.seconds_past_silent(shown, place) == limit
+  quicker_onward(terrain, shown, best, place, limit)
+  confirmed = terrain.signs.row(place)?.confirmed.get(terrain.group)
+  if terrain.conditions.responding.has(place) {
+    if terrain.seconds_along(best, place, confirmed) is some(seconds) {
+      prove seconds <= limit and terrain.takes(best, place, confirmed, seconds)
+    }
+  } else if terrain.seconds_past_silent(best, place) is some(seconds) {
+    prove terrain.takes(best, place, none, seconds)
+  }
+}
+
+// If the places after a sign take no longer by other times, then neither does the sign.
+pub proof fn quicker_onward(terrain: Terrain, times: Times, other: Times, place: Text, limit: Int) {
+  require terrain.seconds_past_silent(times, place) == limit
+  require every nearer, seconds in times {
+    if seconds < limit { is_at_most(other, nearer, seconds) }
+  }
+
+  claim terrain.seconds_past_silent(other, place) is some(seconds) and seconds <= limit
+}
+
+// A place has just one shown time, so any list of them settles whether an arrow is slower.
+pub proof fn shown_times_decide(terrain: Terrain, shown: Times, junction: Str, arrow: Arrow) {
+  require terrain.has_shown_times(shown)
+  claim terrain.is_slower(junction, arrow) == terrain.is_slower_by(shown, junction, arrow)
+
+  prove every other: Times {
+    if terrain.has_shown_times(other) {
+      other.get(junction) == shown.get(junction) and other.get(arrow.to) == shown.get(arrow.to)
+    }
+  } by {
+    no_shown_time_is_better(terrain.all_silent(), shown, Map(), other)
+    no_shown_time_is_better(terrain.all_silent(), other, Map(), shown)
   }
 }

@@ -1,9 +1,9 @@
-// Decides when a sign may change to its planned arrows: only once the signs after it have, and
-// nobody who is on their way would be turned back.
+// Decides when a sign may change to its planned arrows: only once the signs after it have, nobody
+// who is on their way would be turned back, and the new way is no slower.
 import ./layout { Arrow, Group, Layout }
 import ./planner { Conditions, Plan }
 import ./progress { Rollout, is_due_arrow }
-import ./quickest { Terrain }
+import ./quickest { Terrain, Times }
 import ./safety {
   closes_no_loop, has_sure_way, leads_only_to, is_enclosed, is_still_followed, is_open_way,
   is_ready, is_ready_route, is_suitable, may_lead, may_start_leading,
@@ -31,11 +31,12 @@ pub fn next_arrows(
       or may_start_leading(layout, signs, conditions, junction, group, arrow.to)
   }
 
-  // Only a sign that has no sure way is ever given an arrow that turns people back.
+  // Only a sign that has no sure way is ever given an arrow that turns people back, or is slower.
   claim every group, arrow in result {
     sign.confirmed.get(group) == arrow
       or not has_sure_way(layout, signs, conditions, group, junction)
-      or closes_no_loop(signs, trails, now, junction, group, arrow.to)
+      or (closes_no_loop(signs, trails, now, junction, group, arrow.to)
+        and not Terrain { layout, signs, conditions, group }.is_slower(junction, arrow))
   }
 
   // No arrow comes early, late or by a slower route.
@@ -71,9 +72,12 @@ data GroupView {
   plan: Plan,
 }
 
+fn GroupView.terrain(self) -> Terrain {
+  Terrain { layout: @layout, signs: @signs, conditions: @conditions, group: @group }
+}
+
 spec fn GroupView.rollout(self) -> Rollout {
-  terrain = Terrain { layout: @layout, signs: @signs, conditions: @conditions, group: @group }
-  Rollout { terrain, plan: @plan, trails: @trails, now: @now }
+  Rollout { terrain: @terrain(), plan: @plan, trails: @trails, now: @now }
 }
 
 spec fn GroupView.has_sure_way(self, place: Str) -> Bool {
@@ -91,6 +95,7 @@ fn GroupView.next_arrow(self, junction: Str, current: Arrow?) -> Arrow? {
 
   claim if result is some(arrow) and current != arrow and @has_sure_way(junction) {
     closes_no_loop(@signs, @trails, @now, junction, @group, arrow.to)
+      and not @terrain().is_slower(junction, arrow)
   }
 
   // Nothing holds up a sign that has no sure way, once its planned one is sure.
@@ -108,27 +113,40 @@ fn GroupView.next_arrow(self, junction: Str, current: Arrow?) -> Arrow? {
   }
 
   planned = try @plan.get(junction)
-  if current == planned or @may_turn(junction, planned.to) { return planned }
+  if current == planned or @may_turn(junction, planned) { return planned }
 
   // While it waits, the sign mustn't go on pointing at something closed.
   if current is some(arrow) and @is_open(junction, arrow) { arrow } else { none }
 }
 
-// Whether the sign at a junction may begin to point at `to`.
-fn GroupView.may_turn(self, junction: Str, to: Str) -> Bool {
-  claim result == @rollout().is_due(junction, to)
+// Whether the sign at a junction may begin to show an arrow.
+fn GroupView.may_turn(self, junction: Str, arrow: Arrow) -> Bool {
+  claim result == @rollout().is_due(junction, arrow)
   claim if result {
-    may_start_leading(@layout, @signs, @conditions, junction, @group, to)
+    may_start_leading(@layout, @signs, @conditions, junction, @group, arrow.to)
   }
 
-  route = @sure_route(to) else return false
+  route = @sure_route(arrow.to) else return false
   if route.has(junction) { return false }
 
   // A sign with no sure way takes the new one at once, even if that turns people back. It doesn't
   // wait for later signs to follow the plan either, since trails may have made them late.
   if @sure_route(junction) is none { return true }
 
-  not @closes_loop(junction, to) and @have_caught_up(to)
+  shown = planner.shown_times(@terrain())
+  not @has_to_wait(shown, junction, arrow) and @have_caught_up(shown, arrow.to)
+}
+
+// Whether an arrow would be slower than what the junction's sign now shows, or would close a loop.
+fn GroupView.has_to_wait(self, shown: Times, junction: Str, arrow: Arrow) -> Bool {
+  proved require @terrain().has_shown_times(shown)
+  claim result == @rollout().has_to_wait(junction, arrow)
+
+  proof quickest.shown_times_decide(@terrain(), shown, junction, arrow)
+  is_slower = shown.get(junction) is some(present)
+    and planner.seconds_by(@terrain(), shown, junction, arrow) is some(seconds)
+    and seconds > present
+  is_slower or @closes_loop(junction, arrow.to)
 }
 
 fn GroupView.is_open(self, junction: Str, arrow: Arrow) -> Bool {
@@ -248,12 +266,13 @@ fn GroupView.shown_exits(self, place: Str) -> List<Text> {
 }
 
 // Whether every responding sign on the planned route from `start` shows its planned arrow, apart
-// from any that has to wait because that would close a loop.
-fn GroupView.have_caught_up(self, start: Str) -> Bool {
+// from any that has to wait.
+fn GroupView.have_caught_up(self, shown: Times, start: Str) -> Bool {
+  proved require @terrain().has_shown_times(shown)
   claim result == @rollout().has_caught_up(start)
 
   spec rollout = @rollout()
-  var reached = Set<Text>(), unvisited: List<Text> = [start], behind = List<(Text, Text)>()
+  var reached = Set<Text>(), unvisited: List<Text> = [start], behind = List<(Text, Arrow)>()
   while unvisited.pop() is some(place) {
     invariant reached.has(start) or unvisited.has(start)
     invariant every from in reached {
@@ -269,16 +288,15 @@ fn GroupView.have_caught_up(self, start: Str) -> Bool {
       }
     }
 
-    invariant every (junction, to) in behind {
+    invariant every (junction, arrow) in behind {
       reached.has(junction)
-        and @plan.get(junction) is some(arrow)
-        and arrow.to == to
+        and @plan.get(junction) == arrow
         and not rollout.shows_only(junction, arrow)
     }
 
     invariant every junction in reached {
       if @plan.get(junction) is some(arrow) and not rollout.shows_only(junction, arrow) {
-        behind.has((junction, arrow.to))
+        behind.has((junction, arrow))
       }
     }
 
@@ -290,12 +308,12 @@ fn GroupView.have_caught_up(self, start: Str) -> Bool {
 
     sign = @signs.get(place) else panic("a planned junction has no sign")
     if sign.possible_arrows(@group).any(possible => possible != planned) {
-      behind.push((place, planned.to))
+      behind.push((place, planned))
     }
 
     unvisited.push(planned.to)
   }
 
   prove rollout.stays_in(reached)
-  behind.all(((junction, to)) => @closes_loop(junction, to))
+  behind.all(((junction, arrow)) => @has_to_wait(shown, junction, arrow))
 }

@@ -226,8 +226,8 @@ pub spec fn closes_no_loop(
   }
 }
 
-// The arrow points along an open way. If it's new, the signs after it are ready. And unless its sign
-// has no sure way, it turns nobody back and is no slower.
+// The arrow points along an open way. If it's new, the signs after it are ready. And unless its
+// sign has no sure way, it turns nobody back and is no slower.
 pub spec fn is_safe_to_send(
   layout: Layout,
   signs: Signs,
