@@ -2,7 +2,10 @@
 // they share no helper with the code that they judge.
 import ./layout { Arrow, Group, Layout }
 import ./planner { Conditions, Plan }
-import ./safety { is_usable }
+import ./safety {
+  all_arrows_suitable, is_loop_free, is_ready, is_ready_route, is_trap, is_usable, may_lead,
+  may_show,
+}
 import ./sign { Signs }
 
 // All that one group's plan depends on.
@@ -176,5 +179,63 @@ pub proof fn shown_times_decide(terrain: Terrain, shown: Times, junction: Str, a
   } by {
     no_shown_time_is_better(terrain.all_silent(), shown, Map(), other)
     no_shown_time_is_better(terrain.all_silent(), other, Map(), shown)
+  }
+}
+
+// Every place on a sure way has a shown time, so `is_slower` lets no arrow off for want of one. The
+// bound only says that the times are far from overflowing.
+pub proof fn sure_ways_are_timed(terrain: Terrain, shown: Times, route: Set<Text>) {
+  require is_loop_free(terrain.signs), all_arrows_suitable(terrain.layout, terrain.signs)
+  require is_ready_route(terrain.layout, terrain.signs, terrain.conditions, terrain.group, route)
+  require terrain.has_shown_times(shown), every _, seconds in shown { seconds < 1 << 62 }
+  claim every place in route { shown.has(place) }
+
+  // Each place that had none would lead to another, and they'd form a loop.
+  untimed = route.keys().filter(place => not shown.has(place))
+  prove every place: Text {
+    untimed.has(place) == (route.has(place) and not shown.has(place))
+  }
+
+  prove not is_trap(terrain.signs, terrain.group, untimed)
+  prove every place in untimed {
+    any next in untimed { may_lead(terrain.signs, terrain.group, place, next) }
+  } by {
+    untimed_leads_to_untimed(terrain, shown, place)
+    prove every next: Text {
+      if not shown.has(next) and may_lead(terrain.signs, terrain.group, place, next) {
+        untimed.has(next)
+      }
+    }
+  }
+}
+
+proof fn untimed_leads_to_untimed(terrain: Terrain, shown: Times, place: Text) {
+  require all_arrows_suitable(terrain.layout, terrain.signs)
+  require is_ready(terrain.layout, terrain.signs, terrain.conditions, terrain.group, place)
+  require terrain.has_shown_times(shown), every _, seconds in shown { seconds < 1 << 62 }
+  require not shown.has(place)
+  claim any next: Text {
+    not shown.has(next) and may_lead(terrain.signs, terrain.group, place, next)
+  }
+
+  if terrain.conditions.open_lanes.get(place) is some(seconds) {
+    prove terrain.all_silent().takes(shown, place, none, seconds)
+  }
+
+  if terrain.seconds_past_silent(shown, place) is some(seconds) {
+    prove terrain.all_silent().takes(shown, place, none, seconds)
+  }
+
+  sign = terrain.signs.row(place) else return
+  if sign.confirmed.get(terrain.group) is some(arrow) {
+    prove may_show(sign, terrain.group, arrow)
+    prove is_usable(terrain.layout, terrain.conditions, terrain.group, place, arrow)
+    prove may_lead(terrain.signs, terrain.group, place, arrow.to)
+  }
+
+  if sign.pending is some(pending) and pending.arrows.get(terrain.group) is some(arrow) {
+    prove may_show(sign, terrain.group, arrow)
+    prove is_usable(terrain.layout, terrain.conditions, terrain.group, place, arrow)
+    prove may_lead(terrain.signs, terrain.group, place, arrow.to)
   }
 }
