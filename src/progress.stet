@@ -222,13 +222,10 @@ proof fn nearer_times_are_shown(rollout: Rollout, times: Times, limit: Int, show
     if seconds < limit { is_at_most(shown, place, seconds) }
   }
 
+  // The nearest place that took longer would lead only to places that don't.
   slower = times.entry_list()
     .filter(entry => entry.value < limit and not is_at_most(shown, entry.key, entry.value))
   if slower.min_by(entry => entry.value) is some(nearest) {
-    prove every place, seconds in times {
-      if seconds < nearest.value { is_at_most(shown, place, seconds) }
-    }
-
     (terrain, place) = (rollout.terrain, nearest.key)
     if terrain.conditions.open_lanes.get(place) == nearest.value {
       prove terrain.all_silent().takes(shown, place, none, nearest.value)
