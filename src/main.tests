@@ -871,7 +871,7 @@ fn settled_lift_hall() -> OpenHall {
 fn expect_sign_is_on(junction: Str) {
   refusal = supervisor().delete("/signs/{junction}")
   expect refusal.status() == 409 and refusal.text_at("error") == "sign_is_on"
-  expect refusal.text_at("message").contains("Switch it off")
+  expect refusal.text_at("message").contains("switch it off and wait")
 }
 
 test "a sign can't be taken down until 30 seconds after its last poll" {

@@ -143,7 +143,7 @@ pub fn State.take_down_sign(edit self, junction: Str, arrived_at: Moment?, now: 
 
   if [arrived_at, @polled_at.get(junction)].any(poll => poll is some(at) and is_recent(at, now)) {
     fail error.conflict(
-      "This sign is still polling. Switch it off, wait 30 seconds and try again.",
+      "this sign is still polling, so switch it off and wait 30 seconds",
       code: "sign_is_on",
     )
   }
