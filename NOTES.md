@@ -4,11 +4,6 @@
 - **Should a sign wait for a later one that's keeping a quicker way (rule 12)?** It doesn't, since
   no other change is to be delayed. It turns toward that sign as soon as that's no slower and closes
   no loop, as it does toward one that's waiting out a loop.
-- **Should a removed sign's arrows count as still followed?** They don't. So if it's put up again
-  at once, a queue change can turn back the people that it had just sent on.
-- **Should a sign be sent pending arrows whose lane has closed since?** It is, even if it never got
-  them the first time, and shows them until its next poll after confirming. Replacing them would
-  leave three things that it might be showing, where the spec has two.
 
 ## Rules that must always hold
 1. The arrows never form a loop, whichever of its confirmed and pending arrows each sign shows.
@@ -44,7 +39,8 @@
 - A sign with no sure way to an open lane shows no arrow.
 - A description that would make a possibly shown arrow wrong is refused. The supervisor closes the
   lane or corridor, lets the signs move off it, and sends it again.
-- A sign gets no further change until it has confirmed the last.
+- A sign gets no further change until it has confirmed the last. It's sent those pending arrows
+  until then, even if their lane has closed.
 - A sign that already has a sure way also waits for the responding signs on its new route to take
   their best arrows, apart from any whose best arrow would close a loop or be slower for now.
 - An arrow that's dropped for a blank is still followed too. Its time is fixed when the drop is

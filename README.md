@@ -62,11 +62,12 @@ The poll's reply has no arrow for `goods_step_free`, because of the steps:
 
 A corridor runs one way, so list it twice if it's walked both ways. If the two listings have one
 name, they have to agree about stairs, or the later one's `has_stairs` gets 400. So stairs up and a
-ramp down take two names. A corridor's `direction` is the arrow
-that points along it: `ahead`, `back`, `left`, `right`, `ahead_left`, `ahead_right`, `back_left` or
-`back_right`. A lane may have `seconds_per_passenger`, which is 20 by default. A hall can have 200
-junctions, 200 lanes and 1,000 corridors, and a poll then takes about 3 ms. One that has to look
-past a ring of 199 waiting signs takes about 0.1 s.
+ramp down take two names. A closed corridor stays closed when it's renamed.
+
+A corridor's `direction` is the arrow that points along it: `ahead`, `back`, `left`, `right`,
+`ahead_left`, `ahead_right`, `back_left` or `back_right`. A lane may have `seconds_per_passenger`,
+which is 20 by default. A hall can have 200 junctions, 200 lanes and 1,000 corridors, and a poll
+then takes 2 to 5 ms. One that has to look past a ring of 199 waiting signs takes about 0.1 s.
 
 ## What a sign has to do
 
@@ -146,7 +147,8 @@ is less than a minute from a fresh count's, even if the lane's pace has since be
   also tries every other route as a sign and as a counter.
 - Tested against a plain model, in random halls with lost and late messages: the signs do settle on
   the quickest sure routes, whichever of them are silent, and a description is refused only if it
-  would make an arrow wrong or disagrees about stairs. The model keeps its own record of counts, polls and walkers.
+  would make an arrow wrong or disagrees about stairs. The model keeps its own record of counts,
+  polls, closures and walkers.
 - Tested with flights of 300 in a hall with two wings: nobody passes a junction twice.
 - Tested: a key is shown once, and no key or token is stored or logged. No reply to another device
   or a stranger depends on a counter's key. The compiler checks that keys are only looked up to tell
