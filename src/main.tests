@@ -921,11 +921,10 @@ test "a sign that polls without confirming is still on, unless its key is refuse
 
 test "a sign that polls as it's taken down is either refused its arrows or left up" {
   with_server(() => {
-    hall = settled_lift_hall()
-    wait(31s)
+    hall = open_hall(lift_hall())
     (polled, removed) = simulate(
       only: [],
-      () => tasks.all(() => hall.poll("entry"), () => supervisor().delete("/signs/entry")),
+      () => tasks.all(() => hall.poll("upper"), () => supervisor().delete("/signs/upper")),
     )
 
     expect (polled.status(), removed.status()) is (200, 409) | (401, 204)
