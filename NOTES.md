@@ -1,9 +1,10 @@
 # Notes
 
 ## Open questions
-- **Should a sign wait for a later one that's keeping a quicker way (rule 12)?** It doesn't, since
-  no other change is to be delayed. It turns toward that sign as soon as that's no slower and closes
-  no loop, as it does toward one that's waiting out a loop.
+- **Should a sign that has just lost its way use a closing lane rather than turn people back?** It
+  doesn't. Rule 9 holds where it meets rule 14, as it does for a change in the queues. So if a closure
+  leaves a sign with no sure way, it heads for a lane that isn't closing even if that closes a loop
+  with a still-followed arrow. If its own arrow has closed, it's blank until that way is sure.
 
 ## Rules that must always hold
 1. The arrows never form a loop, whichever of its confirmed and pending arrows each sign shows.
@@ -16,8 +17,9 @@
    already lead to an open lane.
 6. A silent sign doesn't hold up the rest. Once the others have caught up and any waiting is over,
    everyone who has a sure way to an open lane is shown the quickest one, counting both the walk and
-   the queue.
-7. Only a supervisor changes the hall, and only a sign itself says what it shows.
+   the queue. Wherever ways are compared, one that ends at a closing lane is slower than any that
+   doesn't.
+7. Only a supervisor changes the hall, apart from rule 13, and only a sign itself says what it shows.
 8. A change in the queues never gives a sign an arrow that closes a loop, of any length, with its
    group's confirmed, pending and still-followed arrows. The sign keeps its arrow meanwhile.
 9. That waiting never holds up a sign that has no arrow, or whose arrow no longer surely leads to an
@@ -28,6 +30,13 @@
 12. A sign that has a sure way is never given a slower one than it has. Both are timed as routes
     are, but by the slower of each later sign's confirmed and pending arrows. It keeps its arrow
     meanwhile. Equal times don't hold it up, and a sign with no sure way doesn't wait.
+13. A lane closes by itself only if a supervisor set it closing, and only on a reported count of 0
+    that arrives while no junction holds it. A junction holds it by a confirmed, pending or
+    still-followed arrow straight into it. A counter can change nothing else about the hall.
+14. Starting or calling off a wind-down never blanks a sign, or gives one an arrow that closes a loop
+    with its group's confirmed, pending and still-followed arrows.
+15. Once the waiting is over, nobody is sent to a closing lane who has a sure way to an open one that
+    isn't closing, unless a silent sign sends them.
 
 ## Other rules
 - A sign is silent after 30 s without a poll, or 30 s without confirming what it was sent. After a
@@ -51,12 +60,16 @@
   into a closed lane or corridor. Then it shows none.
 - A route's time is a second for each meter, plus the lane's queue times its seconds per passenger.
   Ties go to the first direction clockwise from `ahead`.
+- Two ways that both end at closing lanes are timed as any others are. A way past a silent sign ends
+  at a closing lane if either of its possible arrows does.
+- Only arrows hold a closing lane. So it closes even if a sign that has yet to point into it has no
+  other way. A sign that holds it, but has no route left at all, is listed as `turning`.
 - Routes ignore a change in a queue until it amounts to a minute's wait, so arrows don't flicker.
 - A lane with no count from the last two minutes is taken to have a wait of ten minutes, or that of
   its last count if that's longer.
 - The groups are separate: a lane that accepts `goods` takes `goods_step_free` only if it lists it.
 - A new lane is closed. A lane is known by name, so renaming one makes it new, and it loses its
-  count and its counter's key.
+  count, its wind-down and its counter's key.
 - After a description, a corridor's name is closed if it was closed before, or if any of its
   listings has the junction, direction and end of one that was. Any other name is open. Only the
   last description counts, so a closed corridor that's left out of one comes back open.
@@ -67,8 +80,8 @@
   over 30 s in the future, since the clock has been set back. One that fails, as on a full disk,
   does, though it doesn't make the sign count as responding.
 - Counts, polls and confirmations ignore an `idempotency-key` header. The last count to arrive wins.
-- When the disk is full, counters get 507, so their counts go stale. Supervisors' small changes and
-  the signs' arrows are still saved, in the store's reserve. The signs' share of it runs out first,
-  after roughly a thousand changes, and they then get 507 too.
+- When the disk is full, counters get 507, so their counts go stale and close no lane. Supervisors'
+  small changes and the signs' arrows are still saved, in the store's reserve. The signs' share of it
+  runs out first, after roughly a thousand changes, and they then get 507 too.
 - A name is 1 to 40 of a-z, 0-9, `-` and `_`, and junctions and lanes can't share one. A corridor is
   1 to 10,000 meters, a passenger takes 1 to 3,600 seconds, and a queue is at most 100,000.
