@@ -1,5 +1,5 @@
-// The routes that say how the lanes and corridors are now: which are open, and how long the queues
-// are.
+// The routes that say how the lanes and corridors are now: which are open or closing, and how long
+// the queues are.
 import error
 import json { Json }
 import server/http { Request, Response, Staff }
@@ -11,6 +11,7 @@ import ./state { database }
 pub fn add_routes(edit router: http.Router<Text>) {
   router.read("GET /lanes", list_lanes)
   router.write("PUT /lanes/:name/open", set_lane_open)
+  router.write("PUT /lanes/:name/closing", set_lane_closing)
   router.write("PUT /lanes/:name/queue", report_queue)
   router.write("POST /lanes/:name/key", issue_counter_key)
   router.read("GET /corridors", list_corridors)
@@ -23,6 +24,7 @@ data LaneView {
   passengers: Int?,
   is_count_fresh: Bool,
   wait_seconds: Int,
+  is_closing: Bool,
 }
 
 LaneView is Json { writes_null = true }
@@ -40,6 +42,7 @@ fn list_lanes(_: Staff<Text>, request: Request) -> Lanes {
         passengers: count?.passengers,
         is_count_fresh: count is some(last) and last.is_fresh(now),
         wait_seconds: queues.wait_seconds(lane, count, now),
+        is_closing: state.closing_lanes.has(name),
       }
     })
 
@@ -51,8 +54,21 @@ data Opening is Json { is_open: Bool }
 
 fn set_lane_open(caller: Staff<Text>, request: Request, name: Str, opening: Opening) -> Response {
   database.write(request, caller, (state, tx) => {
-    if not state.layout().lanes.has(name) { fail error.not_found() }
-    if opening.is_open { state.open_lanes.put(name, tx.now) } else { state.open_lanes.remove(name) }
+    state.set_lane_open(name, opening.is_open, tx.now)
+    http.empty(204)
+  })
+}
+
+data Closing is Json { is_closing: Bool }
+
+fn set_lane_closing(
+  caller: Staff<Text>,
+  request: Request,
+  name: Str,
+  closing: Closing,
+) -> Response {
+  database.write(request, caller, (state, tx) => {
+    state.set_lane_closing(name, closing.is_closing, tx.now)
     http.empty(204)
   })
 }

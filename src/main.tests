@@ -90,13 +90,13 @@ test "lanes start closed and uncounted, and keep what they're told through a cra
   with_server(() => {
     _ = describe(sample_hall())
     expect supervisor().get("/lanes").json_at("lanes.2")
-      == `{"name":"red","is_open":false,"passengers":null,"is_count_fresh":false,"wait_seconds":600}`
+      == `{"name":"red","is_open":false,"passengers":null,"is_count_fresh":false,"wait_seconds":600,"is_closing":false}`
 
     set_open("/lanes/red", true)
     expect report(supervisor(), "red", 2).status() == 204
     restart()
     expect supervisor().get("/lanes").json_at("lanes.2")
-      == `{"name":"red","is_open":true,"passengers":2,"is_count_fresh":true,"wait_seconds":180}`
+      == `{"name":"red","is_open":true,"passengers":2,"is_count_fresh":true,"wait_seconds":180,"is_closing":false}`
   })
 }
 
@@ -106,7 +106,7 @@ test "staff see when a lane's count has gone stale" {
     _ = report(supervisor(), "red", 2)
     wait(121s)
     expect supervisor().get("/lanes").json_at("lanes.2")
-      == `{"name":"red","is_open":false,"passengers":2,"is_count_fresh":false,"wait_seconds":600}`
+      == `{"name":"red","is_open":false,"passengers":2,"is_count_fresh":false,"wait_seconds":600,"is_closing":false}`
   })
 }
 
@@ -508,6 +508,7 @@ fn set_up_people(_name: Str) -> Customer {
   hall = settled_hall()
   wait(31s)  // so that a sign can be taken down
   set_open("/corridors/stairs", true)
+  set_closing("red", true)
   counter = issue_key("/lanes/red")
   _ = report(counter, "red", 1)
   Customer { people: [supervisor(), hall.signs["west"], hall.signs["east"], counter] }
@@ -1015,5 +1016,84 @@ test "a corridor can't have stairs one way and none on the way back, under one n
 
     description.corridors[1].name = "steps"
     expect describe(description).status() == 204
+  })
+}
+
+fn put_closing(client: TestClient, lane: Str, is_closing: Bool) -> Reply {
+  client.put("/lanes/{lane}/closing", json.object().put("is_closing", is_closing).finish())
+}
+
+fn set_closing(lane: Str, is_closing: Bool) {
+  expect put_closing(supervisor(), lane, is_closing).status() == 204
+}
+
+// How the first lane is listed, which in the hall with two wings is lane one.
+fn status_of_one() -> Str {
+  listed = supervisor().get("/lanes")
+  match (listed.json_at("lanes.0.is_open"), listed.json_at("lanes.0.is_closing")) {
+    ("true", "false") => "open"
+    ("true", "true") => "closing"
+    ("false", "false") => "closed"
+    else => panic("a closed lane is listed as closing")
+  }
+}
+
+test "a wind-down can be started and called off, and a repeat changes nothing" {
+  with_server(() => {
+    _ = open_hall(two_wings())
+    for (is_closing, status) in [(false, "open"), (true, "closing"), (false, "open")] {
+      for _ in 0..2 {
+        set_closing("one", is_closing)
+        expect status_of_one() == status
+      }
+    }
+  })
+}
+
+test "opening or closing a lane ends its wind-down, and a closed lane can't start one" {
+  with_server(() => {
+    _ = open_hall(two_wings())
+    set_closing("one", true)
+    set_open("/lanes/one", true)
+    expect status_of_one() == "open"
+
+    set_closing("one", true)
+    set_open("/lanes/one", false)
+    refusal = put_closing(supervisor(), "one", true)
+    expect refusal.status() == 409 and refusal.text_at("error") == "lane_is_closed"
+    set_closing("one", false)
+    expect status_of_one() == "closed"
+    set_open("/lanes/one", true)
+    expect status_of_one() == "open"
+  })
+}
+
+test "only a supervisor winds a lane down, and only one that exists" {
+  with_server(() => {
+    hall = open_hall(two_wings())
+    is_closing = each(true, false)
+    for device in [issue_key("/lanes/one"), hall.signs["west"]] {
+      expect put_closing(device, "one", is_closing).status() == 403
+    }
+
+    expect put_closing(anonymous(), "one", is_closing).status() == 401
+    expect put_closing(supervisor(), each("three", "west"), is_closing).status() == 404
+    expect supervisor().put("/lanes/one/closing", `{}`).status() == 400
+    expect status_of_one() == "open"
+  })
+}
+
+test "a wind-down outlasts a crash, and any description that still lists its lane" {
+  with_server(() => {
+    _ = describe(two_wings())
+    set_open("/lanes/one", true)
+    set_closing("one", true)
+    restart()
+    expect describe(lift_hall()).status() == 204
+    expect status_of_one() == "closing"
+
+    _ = describe(sample_hall())
+    _ = describe(two_wings())
+    expect status_of_one() == "closed"
   })
 }

@@ -32,6 +32,7 @@ pub type State {
   // These are by name. A lane with no row is closed, and a corridor with none is open. A Moment is
   // when a supervisor said so.
   pub open_lanes: store.Table<Text, Moment> = store.Table(),
+  pub readonly closing_lanes: store.Table<Text, Moment> = store.Table(),  // These are still open.
   pub closed_corridors: store.Table<Text, Moment> = store.Table(),
   pub counts: store.Table<Text, Count> = store.Table(),
 
@@ -107,12 +108,18 @@ pub fn State.replace_layout(edit self, take layout: Layout) {
     }
   }
 
+  // A wind-down goes on if its lane is still listed.
+  claim every name, _ in (old layout).lanes {
+    @closing_lanes.row(name) == (old @closing_lanes).row(name)
+      and @open_lanes.row(name) == (old @open_lanes).row(name)
+  }
+
   junctions = @signs_in_the_way(layout)
   if not junctions.is_empty() { fail SignsInTheWay { junctions } }
 
   for name, _ in @layout().lanes {
     if layout.lanes.has(name) { continue }
-    @open_lanes.remove(name)
+    @close_lane(name)
     @counts.remove(name)
     @keys.revoke(:counter(name))
   }
@@ -122,6 +129,32 @@ pub fn State.replace_layout(edit self, take layout: Layout) {
   for name, closed_at in closures { @closed_corridors.put(name, closed_at) }
 
   @layouts.put(layout_key, Frozen.of(layout))
+}
+
+fn State.close_lane(edit self, name: Str) {
+  @open_lanes.remove(name)
+  @closing_lanes.remove(name)
+}
+
+// Either way, this ends a wind-down.
+pub fn State.set_lane_open(edit self, name: Str, is_open: Bool, now: Moment) {
+  if not @layout().lanes.has(name) { fail error.not_found() }
+  if not is_open { return @close_lane(name) }
+  @open_lanes.put(name, now)
+  @closing_lanes.remove(name)
+}
+
+// Starts a wind-down, or calls it off.
+pub fn State.set_lane_closing(edit self, name: Str, is_closing: Bool, now: Moment) {
+  claim identical(self, State { ..old self, closing_lanes: @closing_lanes })
+
+  if not @layout().lanes.has(name) { fail error.not_found() }
+  if not is_closing { return @closing_lanes.remove(name) }
+  if not @open_lanes.has(name) {
+    fail error.conflict("this lane is already closed", code: "lane_is_closed")
+  }
+
+  @closing_lanes.put(name, now)
 }
 
 pub fn State.report_queue(edit self, name: Str, passengers: Passengers, now: Moment) {

@@ -210,3 +210,30 @@ test "a new trail can take an earlier one's place only if it ends no sooner" {
     expect (rule is none) == is_covered
   }
 }
+
+// The sample hall with red open and closing, and these arrows at east.
+fn closing_red(confirmed: Arrow? = none, pending: Arrow? = none) -> State {
+  var state = state_with(confirmed, pending)
+  state.open_lanes.put("red", Moment.epoch())
+  state.closing_lanes.put("red", Moment.epoch())
+  state
+}
+
+test "only a supervisor starts a wind-down or calls it off" {
+  user_id = each("sam", "sign:east", "counter:red", "")
+  (is_closing, now) = (each(true, false), Moment.epoch())
+  var before = closing_red()
+  before.set_lane_closing("red", not is_closing, now)
+  rule = broken_rule(before, user_id, now, state => state.set_lane_closing("red", is_closing, now))
+  expect (rule is none) == (user_id == "sam")
+}
+
+test "a closed lane can't be left closing, or be made so" {
+  now = Moment.epoch()
+  for rule in [
+    broken_rule(closing_red(), "sam", now, state => state.open_lanes.remove("red")),
+    broken_rule(closing_red(), "sam", now, state => state.closing_lanes.put("green-1", now)),
+  ] {
+    expect rule == "a lane that's closing is open"
+  }
+}

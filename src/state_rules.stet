@@ -14,6 +14,7 @@ pub State is saved_state.Stored {
     keep_arrows(before, after, edit tx)
     keep_signs_that_are_on(before, after, edit tx)
     keep_trails(before, after, edit tx)
+    keep_wind_downs(before, after, edit tx)
 
     if not tx.skips_proof {
       // No change lets a sign point at stairs, or into a lane, that its passengers can't use.
@@ -40,6 +41,7 @@ fn guard_callers(before: State, after: State, edit tx: Tx) {
   is_supervisor = tx.role == supervisor_role
   by_supervisor = after.layouts.all_changes(before.layouts, (_, _, _) => is_supervisor)
     and after.open_lanes.all_changes(before.open_lanes, (_, _, _) => is_supervisor)
+    and after.closing_lanes.all_changes(before.closing_lanes, (_, _, _) => is_supervisor)
     and after.closed_corridors.all_changes(before.closed_corridors, (_, _, _) => is_supervisor)
   tx.guard_rule("only a supervisor changes the hall", by_supervisor)
 
@@ -137,6 +139,19 @@ fn keep_trails(before: State, after: State, edit tx: Tx) {
 
   kept_whole = tx.keeps_rule("no trail is removed or shortened before its time", are_whole)
   proved require kept_whole
+}
+
+fn keep_wind_downs(before: State, after: State, edit tx: Tx) {
+  started = after.closing_lanes.all_changes(before.closing_lanes, (lane, _, since) => {
+    since is none or after.open_lanes.has(lane)
+  })
+
+  ended = after.open_lanes.all_changes(before.open_lanes, (lane, _, since) => {
+    since is not none or not after.closing_lanes.has(lane)
+  })
+
+  kept_open = tx.keeps_rule("a lane that's closing is open", started and ended)
+  proved require kept_open
 }
 
 // Whether there's a closed listing with this one's junction, direction and end, under any name.
