@@ -1097,3 +1097,107 @@ test "a wind-down outlasts a crash, and any description that still lists its lan
     expect status_of_one() == "closed"
   })
 }
+
+// The hall with two wings, whose lane one was set closing at `began`. Times are in seconds from
+// then.
+data WindDown {
+  hall: OpenHall,
+  began: Moment,
+  counters: Map<Text, TestClient>,
+  counts: Map<Text, Int>,
+}
+
+fn wind_down(description: Description = two_wings()) -> WindDown {
+  counts: List<(Text, Int)> = [("one", 0), ("two", 3)]
+  hall = hall_with_queues(description, counts)
+  counters = Map.of(counts, ((lane, _)) => (copy lane, issue_key("/lanes/{lane}")))
+  set_closing("one", true)
+  WindDown { hall, began: Clock.now(), counters, counts: Map.of_pairs(counts) }
+}
+
+fn WindDown.count(self, lane: Str, passengers: Int) {
+  expect report(@counters[lane], lane, passengers).status() == 204
+}
+
+// Lets time pass, while the counters repeat their counts and no sign is ever blank.
+fn WindDown.run_until(self, second: Int) {
+  end = @began + Duration.from_seconds(second)
+  while Clock.now() < end {
+    for lane, passengers in @counts { @count(lane, passengers) }
+    for junction, _ in @hall.signs {
+      expect not @hall.poll(junction).json_at("arrows").contains("null")
+      _ = @hall.refresh(junction)
+    }
+
+    wait(min(10s, end - Clock.now()))
+  }
+}
+
+// What split, west and east then show to a group.
+fn WindDown.refresh(self, group: Str = "no_goods") -> Text {
+  ["split", "west", "east"].map(junction => @hall.refresh(junction, group)).join(" ")
+}
+
+// Expects split to turn away from lane one at once, and west when nobody is walking toward it.
+fn WindDown.turn_signs(self) {
+  expect @refresh() == "right ahead ahead"
+  @run_until(59)
+  @hall.expect_no_change("west", "ahead")
+  wait(2s)
+  expect @hall.refresh("west") == "back"
+}
+
+test "signs move off a closing lane without turning anyone back, however long the other queue is" {
+  with_server(() => {
+    var wing = wind_down()
+    wing.counts["two"] = each(3, 100_000)
+    wing.count("two", wing.counts["two"])
+    wing.turn_signs()
+    expect status_of_one() == "closing"
+    expect supervisor().get("/lanes").int_at("lanes.0.wait_seconds") == 0
+  })
+}
+
+test "signs go back to a closing lane when the other one closes" {
+  with_server(() => {
+    wing = wind_down()
+    wing.run_until(10)
+    set_open("/lanes/two", false)
+    expect wing.refresh() == "left ahead back"
+    wing.run_until(300)
+    expect wing.refresh() == "left ahead back"
+  })
+}
+
+test "no arrow changes if every lane is closing" {
+  with_server(() => {
+    wing = wind_down()
+    set_closing("two", true)
+    for second in [0, 300] {
+      wing.run_until(second)
+      expect wing.refresh() == "left ahead ahead"
+    }
+  })
+}
+
+test "signs go back to a lane whose wind-down is called off, by either route" {
+  with_server(() => {
+    wing = wind_down()
+    expect wing.refresh() == "right ahead ahead"
+    wing.run_until(10)
+    if each(true, false) { set_closing("one", false) } else { set_open("/lanes/one", true) }
+    for second in 1..=15 {
+      wing.run_until(second * 10)
+      expect wing.refresh() == "left ahead ahead" and status_of_one() == "open"
+    }
+  })
+}
+
+test "a closing lane can still be closed at once" {
+  with_server(() => {
+    wing = wind_down()
+    wing.run_until(10)
+    set_open("/lanes/one", false)
+    expect wing.hall.refresh("west") == "back" and status_of_one() == "closed"
+  })
+}

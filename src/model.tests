@@ -25,6 +25,15 @@ data ModelQueue { reported: Int, at: Moment, routed: Int }
 // People are still following an arrow along this corridor, though its sign has dropped it.
 data Walkers { group: Group, corridor: Corridor, until: Moment }
 
+// How long a way takes. One that ends at a closing lane is slower than any that doesn't.
+data Time { ends_at_closing_lane: Bool, seconds: Int }
+
+Time is Ordered
+
+fn Time.after(self, corridor: Corridor) -> Time {
+  Time { ..self, seconds: @seconds + corridor.meters }
+}
+
 type Day {
   rng: random.Rng,
   state: State = State(),
@@ -32,6 +41,7 @@ type Day {
   hall: Description = Description { junctions, lanes: [], corridors: [] },
   signs: Map<Text, ModelSign> = Map(),
   closed: Set<Text> = Set(),  // lanes and corridors
+  closing: Set<Text> = Set(),
   walkers: List<Walkers> = [],
   queues: Map<Text, ModelQueue> = Map(),
 }
@@ -180,10 +190,10 @@ fn Day.best_exits(self, group: Group) -> Map<Text, Corridor> {
   responding = @signs.keys().filter(junction => not @is_silent(junction))
   times = @times(group, free: responding)
   Map.of_pairs(responding.filter_map(junction => {
-    seconds = try times.get(junction)
+    time = try times.get(junction)
     exits = Direction.all.filter_map(direction => exit_of(@hall, junction, direction))
     best = try exits.first_where(exit => {
-      @is_open(exit) and may_use(@hall, group, exit) and times.get(exit.to) == seconds - exit.meters
+      @is_open(exit) and may_use(@hall, group, exit) and times.get(exit.to)?.after(exit) == time
     })
 
     (copy junction, copy best)
@@ -194,7 +204,7 @@ fn Day.best_exits(self, group: Group) -> Map<Text, Corridor> {
 fn Day.has_to_wait(self, exit: Corridor, group: Group) -> Bool {
   if @closes_loop(exit, group) { return true }
   shown = @times(group, free: [])
-  shown.has(exit.from) and shown.has(exit.to) and exit.meters + shown[exit.to] > shown[exit.from]
+  shown.has(exit.from) and shown.has(exit.to) and shown[exit.to].after(exit) > shown[exit.from]
 }
 
 // Whether each responding sign from here on shows its best exit, or has to wait for it.
@@ -251,7 +261,7 @@ fn Day.poll(edit self, junction: Str) {
       if @surely_arrives(junction, group) {
         expect not @closes_loop(corridor, group)
         shown = @times(group, free: [])
-        expect corridor.meters + shown[corridor.to] <= shown[junction]
+        expect shown[corridor.to].after(corridor) <= shown[junction]
       }
     }
   }
@@ -302,12 +312,24 @@ fn Day.restart(edit self) {
 fn Day.toggle(edit self, name: Str) {
   was_closed = @closed.swap_remove(name)
   if not was_closed { @closed.add(name) }
+  _ = @closing.swap_remove(name)
   match (lanes.has(name), was_closed) {
-    (true, true) => @state.open_lanes.put(name, @now)
-    (true, false) => @state.open_lanes.remove(name)
+    (true, _) => @state.set_lane_open(name, was_closed, @now)
     (false, true) => @state.closed_corridors.remove(name)
     (false, false) => @state.closed_corridors.put(name, @now)
   }
+}
+
+// Starts a lane's wind-down, or calls it off.
+fn Day.toggle_closing(edit self, lane: Str) {
+  was_closing = @closing.swap_remove(lane)
+  @state.set_lane_closing(lane, not was_closing, @now) catch _ {
+    expect @closed.has(lane)
+    return
+  }
+
+  expect not @closed.has(lane)
+  if not was_closing { @closing.add(lane) }
 }
 
 // What would be closed once this description had been accepted.
@@ -373,7 +395,7 @@ fn Day.take_down(edit self, junction: Str) {
 
 fn Day.step(edit self) {
   junction = @pick(junctions)
-  match @rng.below(100) {
+  match @rng.below(104) {
     0..=39 => @poll(junction)
     40..=74 => @deliver(junction, @rng.below(3) / 2, @rng.below(3) / 2)
     75..=82 => @count_queue()
@@ -383,6 +405,7 @@ fn Day.step(edit self) {
     93..=96 => if @rng.below(4) == 0 { @rename() } else { @rebuild() }
     97 => @restart()
     98 => @take_down(junction)
+    99..=102 => @toggle_closing(@pick(lanes))
     else => for name in junctions {
       @state.put_up_sign(name)
       _ = @signs.get_or_insert(name, ModelSign {})
@@ -447,10 +470,16 @@ test "signs fall silent, and counts go stale, neither early nor late" (seed: u64
   }
 }
 
-// The seconds from each place to the front of a queue, if the `free` signs point the best way and
+// The time from each place to the front of a queue, if the `free` signs point the best way and
 // each of the others shows the worst thing that it could. A place with no sure way has no entry.
-fn Day.times(self, group: Group, free: [Text]) -> Map<Name, Int> {
-  var times = Map.of(@hall.lanes, lane => (copy lane.name, @wait_at(lane)))
+fn Day.times(self, group: Group, free: [Text]) -> Map<Name, Time> {
+  var times = Map.of(@hall.lanes, lane => {
+    (
+      copy lane.name,
+      Time { ends_at_closing_lane: @closing.has(lane.name), seconds: @wait_at(lane) },
+    )
+  })
+
   for _ in junctions {
     for junction in junctions {
       is_free = free.has(junction)
@@ -463,7 +492,7 @@ fn Day.times(self, group: Group, free: [Text]) -> Map<Name, Int> {
       ways = exits.filter_map(exit => {
         corridor = try exit
         if not @is_open(corridor) or not may_use(@hall, group, corridor) { return none }
-        corridor.meters + try times.get(corridor.to)
+        times.get(corridor.to)?.after(corridor)
       })
 
       if not is_free and ways.size < exits.size { continue }
@@ -483,29 +512,63 @@ fn Day.wait_with_same_queues(edit self, pause: Duration) {
   @now += pause
 }
 
+// Runs until all the waiting is over, with every other sign silent.
+fn Day.settle(edit self, working: [Text]) {
+  @now += 31s
+  for _ in 0..junctions.size + 2 {
+    // Each sign in turn may have to wait for walkers, who take 70 s at most.
+    for pause in [0s, 24s, 24s, 24s] {
+      @wait_with_same_queues(pause)
+      for junction in working {
+        @poll(junction)
+        @deliver(junction, 0, 0)
+        @check_arrows()
+      }
+    }
+  }
+}
+
 test "whichever signs go silent, the rest settle on the quickest sure routes" (seed: u64) {
   var day = Day(seed)
   for _ in 0..200 { day.step() }
 
   working = day.signs.keys().filter(_ => day.rng.below(4) > 0)
-  day.now += 31s
-  for _ in 0..junctions.size + 2 {
-    // Each sign in turn may have to wait for walkers, who take 70 s at most.
-    for pause in [0s, 24s, 24s, 24s] {
-      day.wait_with_same_queues(pause)
-      for junction in working {
-        day.poll(junction)
-        day.deliver(junction, 0, 0)
-        day.check_arrows()
-      }
-    }
-  }
+  day.settle(working)
 
   for group in Group.all {
     best = day.times(group, free: working)
     expect day.times(group, free: []) == best
     for junction in working {
       expect day.signs[junction].showing.arrows.has(group) == best.has(junction)
+    }
+
+    // Whoever would have a sure way if the closing lanes were closed isn't sent to one of them.
+    var without_closing = copy day
+    without_closing.closed.add_all(day.closing)
+    for junction in working {
+      if without_closing.times(group, free: working).has(junction) {
+        expect without_closing.surely_arrives(junction, group)
+      }
+    }
+  }
+}
+
+test "while only wind-downs change, no sign is blanked or turns people back" (seed: u64) {
+  var day = Day(seed)
+  day.settle(junctions)
+  for _ in 0..20 {
+    day.toggle_closing(day.pick(lanes))
+    day.now += Duration.from_seconds(day.rng.below(25))
+    for junction in junctions {
+      was = copy day.signs[junction].showing
+      day.poll(junction)
+      for group, direction in was.arrows {
+        exit = day.possible_exits(junction, group).last() else panic("a sign shows nothing")
+        expect exit is some(corridor)
+          and (corridor.direction == direction or not day.closes_loop(corridor, group))
+      }
+
+      day.deliver(junction, 0, 0)
     }
   }
 }

@@ -2,13 +2,14 @@
 part planner_proof
 
 import ./layout { Arrow, Corridor, Direction, Group, Layout }
-import ./quickest { Terrain, Times, is_no_better, rank }
+import ./quickest { Terrain, Times, is_no_better, rank, seconds_at_lane }
 import ./safety { is_usable }
 import ./sign { Sign, Signs }
 
 // How things stand in the hall at one moment.
 pub data Conditions {
   open_lanes: Map<Text, Int> = Map(),  // with the wait at each, in seconds
+  closing_lanes: Set<Text> = Set(),    // These are among the open ones.
   closed_corridors: Set<Text> = Set(),
   responding: Set<Text> = Set(),  // the junctions whose signs can be changed
 }
@@ -18,6 +19,10 @@ pub fn Conditions.is_open(self, layout: Layout, corridor: Corridor) -> Bool {
   not @closed_corridors.has(corridor.name)
     and (@open_lanes.has(corridor.to) or not layout.lanes.has(corridor.to))
 }
+
+// This is added to a closing lane's wait, to make it a last resort. The longest walk and queue that
+// the limits allow come to 362 million seconds, so any way that avoids such lanes is quicker.
+const last_resort_seconds = 1_000_000_000_000
 
 // One group's best arrow for each responding sign. A sign with no sure way to a lane has no entry.
 pub type Plan = Map<Text, Arrow>
@@ -93,15 +98,17 @@ fn search(layout: Layout, signs: Signs, conditions: Conditions, group: Group) ->
 fn lane_candidates(conditions: Conditions) -> Heap<Candidate> {
   claim is_heap(result.items(), is_before)
   claim every candidate in result.items() {
-    candidate.corridor is none and conditions.open_lanes.get(candidate.place) == candidate.seconds
+    candidate.corridor is none and seconds_at_lane(conditions, candidate.place) == candidate.seconds
   }
 
-  claim every lane, seconds in conditions.open_lanes {
-    has_candidate(result.items(), lane, none, seconds)
+  claim every lane, _ in conditions.open_lanes {
+    seconds_at_lane(conditions, lane) is some(seconds)
+      and has_candidate(result.items(), lane, none, seconds)
   }
 
   var candidates = Heap<Candidate>()
-  for lane, seconds in conditions.open_lanes {
+  for lane, wait in conditions.open_lanes {
+    seconds = if conditions.closing_lanes.has(lane) { wait + last_resort_seconds } else { wait }
     push(edit candidates, Candidate { seconds, place: lane, corridor: none })
   }
 

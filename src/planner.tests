@@ -62,3 +62,13 @@ test "a junction with no sign is avoided" {
   _ = conditions.responding.swap_remove("west")
   expect targets(conditions, :no_goods) == "- - green-2"
 }
+
+test "a closing lane is a last resort, and two of them are timed as usual" {
+  var conditions = conditions_with([("green-1", 0), ("green-2", 100_000 * 3_600), ("red", 0)])
+  conditions.closing_lanes = Set.of(["green-1", "red"])
+  expect targets(conditions, :no_goods) == "west east green-2"
+  expect targets(conditions, :goods) == "red east red"
+
+  conditions.closing_lanes.add("green-2")
+  expect targets(conditions, :no_goods) == "west green-1 west"
+}

@@ -21,6 +21,13 @@ pub data Terrain {
 // The seconds from each place to the front of a queue. A place with no sure way has no entry.
 pub type Times = Map<Text, Int>
 
+// An open lane's time is its wait, unless it's closing. Then it's more than any real way could
+// take.
+pub spec fn seconds_at_lane(conditions: Conditions, lane: Str) -> Int? {
+  wait = try conditions.open_lanes.get(lane)
+  if conditions.closing_lanes.has(lane) { wait + 1_000_000_000_000 } else { wait }
+}
+
 // The time from a junction by one arrow, if that's usable and leads to a place that has a time.
 pub spec fn Terrain.seconds_along(self, times: Times, junction: Str, way: Arrow?) -> Int? {
   arrow = try way
@@ -43,7 +50,7 @@ pub spec fn Terrain.takes(self, times: Times, place: Str, choice: Arrow?, second
   if choice is not none {
     @conditions.responding.has(place) and @seconds_along(times, place, choice) == seconds
   } else {
-    @conditions.open_lanes.get(place) == seconds
+    seconds_at_lane(@conditions, place) == seconds
       or (not @conditions.responding.has(place) and @seconds_past_silent(times, place) == seconds)
   }
 }

@@ -186,11 +186,12 @@ pub fn State.take_down_sign(edit self, junction: Str, arrived_at: Moment?, now: 
   @keys.revoke(:sign(junction))
 }
 
-// The conditions have just the open lanes and closed corridors that are stored.
+// The conditions have just the open lanes, closing lanes and closed corridors that are stored.
 spec fn State.has_openings(self, conditions: Conditions) -> Bool {
   every name: Text {
     conditions.open_lanes.has(name)
         == (@layout().lanes.has(name) and @open_lanes.row(name) is not none)
+      and conditions.closing_lanes.has(name) == (@closing_lanes.row(name) is not none)
       and conditions.closed_corridors.has(name) == (@closed_corridors.row(name) is not none)
   }
 }
@@ -212,7 +213,11 @@ spec fn State.is_responding(self, junction: Str, now: Moment) -> Bool {
 fn State.conditions(self, now: Moment) -> Conditions {
   claim @has_conditions(result, now)
 
-  var conditions = Conditions { closed_corridors: Set.of(@closed_corridors.all().keys()) }
+  var conditions = Conditions {
+    closing_lanes: Set.of(@closing_lanes.all().keys()),
+    closed_corridors: Set.of(@closed_corridors.all().keys()),
+  }
+
   for name, lane in @layout().lanes {
     if @open_lanes.has(name) {
       conditions.open_lanes[name] = queues.wait_seconds(lane, @counts.get(name), now)
