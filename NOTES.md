@@ -80,8 +80,8 @@
   over 30 s in the future, since the clock has been set back. One that fails, as on a full disk,
   does, though it doesn't make the sign count as responding.
 - Counts, polls and confirmations ignore an `idempotency-key` header. The last count to arrive wins.
-- When the disk is full, counters get 507, so their counts go stale and close no lane. Supervisors'
-  small changes and the signs' arrows are still saved, in the store's reserve. The signs' share of it
-  runs out first, after roughly a thousand changes, and they then get 507 too.
+- When the disk is full, counters get 507, so their counts go stale. Supervisors' small changes, the
+  signs' arrows and a count that closes its lane are still saved, in the store's reserve. The signs'
+  share of it runs out first, after roughly a thousand changes, and they then get 507 too.
 - A name is 1 to 40 of a-z, 0-9, `-` and `_`, and junctions and lanes can't share one. A corridor is
   1 to 10,000 meters, a passenger takes 1 to 3,600 seconds, and a queue is at most 100,000.

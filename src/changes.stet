@@ -1,8 +1,8 @@
-// What one change may do to a sign and to its trails. State.rules asks these of every change. Like
-// safety.stet, they share no helper or constant with the code that they judge.
+// What one change may do to a sign, to its trails and to a closing lane. State.rules asks these of
+// every change. Like safety.stet, they share no helper or constant with the code that they judge.
 import ./layout { Arrow, Group, Layout }
-import ./sign { Sign }
-import ./trails { Trail }
+import ./sign { Sign, Signs }
+import ./trails { Trail, Trails }
 
 pub fn is_blank(sign: Sign) -> Bool {
   sign.confirmed.is_empty() and sign.confirmed_version == 0 and sign.pending is none
@@ -71,6 +71,18 @@ pub fn keeps_trails(old_row: [Trail], row: [Trail], now: Moment) -> Bool {
         and is_running(trail, now)
         and trail.dropped_at + trail.lasts >= earlier.dropped_at + earlier.lasts
     })
+  })
+}
+
+// Some confirmed, pending or still-followed arrow points straight into the lane.
+pub fn is_held(signs: Signs, trails: Trails, lane: Str, now: Moment) -> Bool {
+  is_pointed_at = signs.all().values().any(sign => {
+    sign.confirmed.any((_, arrow) => arrow.to == lane)
+      or (sign.pending is some(pending) and pending.arrows.any((_, arrow) => arrow.to == lane))
+  })
+
+  is_pointed_at or trails.all().values().any(row => {
+    row.any(trail => trail.to == lane and is_running(trail, now))
   })
 }
 

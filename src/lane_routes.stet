@@ -6,7 +6,7 @@ import server/http { Request, Response, Staff }
 import server/verbs { Verbs }
 import ./access { Reporter }
 import ./queues { Passengers }
-import ./state { database }
+import ./state { State, database }
 
 pub fn add_routes(edit router: http.Router<Text>) {
   router.read("GET /lanes", list_lanes)
@@ -78,6 +78,10 @@ data Report is Json { passengers: Passengers }
 // This doesn't use `database.write`, which would drop a count that reuses an idempotency key, as a
 // replaced or restarted counter's may.
 fn report_queue(caller: Reporter, report: Report) {
+  claim before State.report_queue(_, lane, passengers, _) {
+    lane == caller.lane and passengers == report.passengers
+  }
+
   database.change(caller.by, (state, tx) => {
     state.report_queue(caller.lane, report.passengers, tx.now)
   })

@@ -1147,7 +1147,17 @@ fn WindDown.turn_signs(self) {
   expect @hall.refresh("west") == "back"
 }
 
-test "signs move off a closing lane without turning anyone back, however long the other queue is" {
+// Expects lane one to stay open until west's walkers are through, at 101 s.
+fn WindDown.expect_to_finish(self) {
+  @run_until(100)
+  @count("one", 0)
+  expect status_of_one() == "closing"
+  wait(2s)
+  @count("one", 0)
+  expect status_of_one() == "closed"
+}
+
+test "a lane winds down without turning anyone back, however long the other queue is" {
   with_server(() => {
     var wing = wind_down()
     wing.counts["two"] = each(3, 100_000)
@@ -1155,6 +1165,7 @@ test "signs move off a closing lane without turning anyone back, however long th
     wing.turn_signs()
     expect status_of_one() == "closing"
     expect supervisor().get("/lanes").int_at("lanes.0.wait_seconds") == 0
+    wing.expect_to_finish()
   })
 }
 
@@ -1199,5 +1210,121 @@ test "a closing lane can still be closed at once" {
     wing.run_until(10)
     set_open("/lanes/one", false)
     expect wing.hall.refresh("west") == "back" and status_of_one() == "closed"
+  })
+}
+
+test "only a count of 0 that arrives once the lane is free closes it" {
+  with_server(() => {
+    var wing = wind_down()
+    wing.turn_signs()
+    wing.run_until(100)
+    wing.count("one", 0)
+    _ = wing.counts.swap_remove("one")
+    wing.run_until(105)
+    expect status_of_one() == "closing"
+
+    wing.run_until(106)
+    wing.count("one", 1)
+    expect status_of_one() == "closing"
+    expect supervisor().get("/lanes").int_at("lanes.0.wait_seconds") == 0
+
+    wing.run_until(110)
+    expect report(supervisor(), "one", 0).status() == 204
+    expect status_of_one() == "closed"
+  })
+}
+
+test "a count of 0 closes a lane even if routes ignore it" {
+  with_server(() => {
+    _ = open_hall(two_wings())
+    for passengers in [5, 2] { _ = report(supervisor(), "one", passengers) }
+    set_closing("one", true)
+    _ = report(supervisor(), "one", 0)
+    expect status_of_one() == "closed"
+    expect supervisor().get("/lanes").int_at("lanes.0.wait_seconds") == 40
+  })
+}
+
+test "a lane stays open for groups that have no other way, until they have one" {
+  with_server(() => {
+    var description = two_wings()
+    description.lanes[1].accepts = [:no_goods, :no_goods_step_free]
+    wing = wind_down(description)
+    wing.turn_signs()
+    wing.run_until(300)
+    for group in description.lanes[1].accepts {
+      expect wing.refresh(group.name) == "right back ahead"
+    }
+
+    for group in ["goods", "goods_step_free"] { expect wing.refresh(group) == "left ahead back" }
+    expect status_of_one() == "closing"
+
+    expect describe(two_wings()).status() == 204
+    expect status_of_one() == "closing"
+    wing.run_until(600)
+    expect status_of_one() == "closed"
+  })
+}
+
+test "a silent sign holds its lane until it's taken down" {
+  with_server(() => {
+    var wing = wind_down()
+    expect wing.refresh() == "right ahead ahead"
+    _ = wing.hall.signs.swap_remove("west")
+    wing.run_until(300)
+    expect supervisor().delete("/signs/west").status() == 204
+    expect status_of_one() == "closing"
+    wing.count("one", 0)
+    expect status_of_one() == "closed"
+  })
+}
+
+test "a crash neither hurries a wind-down nor undoes its end" {
+  with_server(() => {
+    wing = wind_down()
+    wing.turn_signs()
+    wing.run_until(80)
+    restart()
+    expect status_of_one() == "closing"
+    wing.expect_to_finish()
+    restart()
+    expect status_of_one() == "closed"
+  })
+}
+
+test "a sign at a dead end holds its lane, though nobody is sent there" {
+  with_server(() => {
+    wing = wind_down(hall_of(two_wings().corridors.filter(way => way.direction != :back)))
+    wing.run_until(300)
+    expect wing.refresh() == "right ahead ahead" and status_of_one() == "closing"
+  })
+}
+
+test "a count of 0 that races a poll or a calling off closes the lane only if it comes first" {
+  with_server(() => {
+    hall = open_hall(lift_hall())
+    counter = issue_key("/lanes/one")
+    set_closing("one", true)
+    replies = simulate(only: [], () => tasks.map_index(3, caller => match caller {
+      0 => report(counter, "one", 0)
+      1 => hall.poll("upper")
+      else => put_closing(supervisor(), "one", false)
+    }))
+
+    expect replies.map(reply => reply.status()) == [204, 200, 204]
+    expect status_of_one() == if points(replies[1], "ahead") { "open" } else { "closed" }
+  })
+}
+
+// The store's reserve takes a change that removes rows, as closing a lane does.
+test "on a full disk, a lane still winds down, though its other counts are refused" {
+  with_server(() => {
+    _ = open_hall(two_wings())
+    counter = issue_key("/lanes/one")
+    fill_disk()
+    set_closing("one", true)
+    expect report(counter, "one", 1).status() == 507 and status_of_one() == "closing"
+    expect report(each(counter, supervisor()), "one", 0).status() == 204
+      and status_of_one() == "closed"
   })
 }

@@ -1,6 +1,6 @@
 // Runs random days in random halls, beside a plain model of the signs that's written from the rules
 // in NOTES.md. The model sees only directions, as passengers do. It keeps its own record of the
-// counts and the polls, and reads nothing from the service but its replies.
+// counts and the polls, and takes nothing from the service but its replies.
 import random
 import ./layout { Corridor, Description, Direction, Group, Lane, Layout, Name }
 import ./state { State }
@@ -300,6 +300,26 @@ fn Day.report(edit self, lane: Lane, passengers: Int) {
     at: @now,
     routed: if are_alike(lane, last, passengers) { last } else { passengers },
   }
+
+  if passengers == 0 and @closing.has(lane.name) and @holders(lane.name).is_empty() {
+    _ = @closing.swap_remove(lane.name)
+    @closed.add(lane.name)
+  }
+
+  expect @state.open_lanes.has(lane.name) == not @closed.has(lane.name)
+  expect @state.closing_lanes.has(lane.name) == @closing.has(lane.name)
+}
+
+fn Day.groups_sent_into(self, lane: Str, junction: Str) -> List<Group> {
+  Group.all.filter(group => @possible_exits(junction, group).any(exit => exit?.to == lane))
+}
+
+fn Day.holders(self, lane: Str) -> List<Name> {
+  junctions.filter(junction => {
+    not @groups_sent_into(lane, junction).is_empty() or @walkers.any(walkers => {
+      walkers.corridor.from == junction and walkers.corridor.to == lane and @now <= walkers.until
+    })
+  })
 }
 
 fn Day.count_queue(edit self) { @report(@pick(@hall.lanes), @rng.below(12)) }
@@ -466,6 +486,26 @@ test "signs fall silent, and counts go stale, neither early nor late" (seed: u64
     for junction in junctions {
       if day.rng.below(3) > 0 { day.poll(junction) }
       if day.rng.below(2) > 0 { day.deliver(junction, 0, 0) }
+    }
+  }
+}
+
+test "a closing lane closes at the first count of 0 that finds nothing holding it" (seed: u64) {
+  var day = Day(seed)
+  for _ in 0..60 {
+    day.now += day.pick([1s, 5s, 10s])
+    lane = day.pick(day.hall.lanes)
+    if day.closed.has(lane.name) {
+      day.toggle(lane.name)
+    } else if day.closing.is_empty() {
+      day.toggle_closing(lane.name)
+    }
+
+    day.step()
+    for junction in junctions {
+      if day.rng.below(3) > 0 { day.poll(junction) }
+      day.report(day.pick(day.hall.lanes), day.rng.below(2))
+      if day.rng.below(3) > 0 { day.deliver(junction, 0, 0) }
     }
   }
 }

@@ -195,6 +195,19 @@ pub spec fn is_still_followed(
   }
 }
 
+// The junction has a confirmed, pending or still-followed arrow straight into the lane.
+pub spec fn holds_lane(
+  signs: Signs,
+  trails: Trails,
+  now: Moment,
+  junction: Str,
+  lane: Str,
+) -> Bool {
+  any group: Group {
+    may_lead(signs, group, junction, lane) or is_still_followed(trails, now, group, junction, lane)
+  }
+}
+
 // No confirmed, pending or still-followed arrow leads out of these places.
 pub spec fn is_enclosed(
   signs: Signs,

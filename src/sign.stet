@@ -41,6 +41,11 @@ pub fn Sign.possible_arrows(self, group: Group) -> [Arrow?; 2] {
   [@confirmed.get(group), @latest().get(group)]
 }
 
+pub fn Sign.may_point_at(self, place: Str, group: Group) -> Bool {
+  (@confirmed.get(group) is some(confirmed) and confirmed.to == place)
+    or (@latest().get(group) is some(latest) and latest.to == place)
+}
+
 // Whether all that the sign may be showing would be right at this junction of a layout.
 pub fn Sign.fits(self, layout: Layout, junction: Str) -> Bool {
   claim if result { shows_only_suitable(layout, junction, self) }

@@ -6,10 +6,11 @@ import server/saved_state { Tx }
 import server/store
 import ./access { supervisor_role }
 import ./changes {
-  due_trail, invents_no_trail, is_blank, is_next_step, keeps_trails, leaves_trails,
+  due_trail, invents_no_trail, is_blank, is_held, is_next_step, keeps_trails, leaves_trails,
   shows_sign_is_on,
 }
 import ./devices { Device, DeviceKeys }
+import ./holds
 import ./layout { Corridor, Group, Layout }
 import ./planner { Conditions }
 import ./progress { is_due_arrow }
@@ -17,8 +18,8 @@ import ./queues { Count, Passengers }
 import ./quickest { Terrain }
 import ./rollout
 import ./safety {
-  all_arrows_suitable, all_at_junctions, expected_wait, follows_confirmation, is_loop_free,
-  is_pending_version, is_safe_to_send, is_silent, stays_loop_free,
+  all_arrows_suitable, all_at_junctions, expected_wait, follows_confirmation, holds_lane,
+  is_loop_free, is_pending_version, is_safe_to_send, is_silent, stays_loop_free,
 }
 import ./sign { Arrows, Sign, Signs, is_recent }
 import ./trails { Trail, Trails }
@@ -158,9 +159,41 @@ pub fn State.set_lane_closing(edit self, name: Str, is_closing: Bool, now: Momen
 }
 
 pub fn State.report_queue(edit self, name: Str, passengers: Passengers, now: Moment) {
+  claim succeeds == (old self).layout().lanes.has(name)
+
+  // It closes its lane just if that ends a wind-down.
+  claim if succeeds and (old self).ends_wind_down(name, passengers, now) {
+    @open_lanes.row(name) is none and @closing_lanes.row(name) is none
+  } else {
+    identical(self, State { ..old self, counts: @counts })
+  }
+
+  // It changes nothing else.
+  claim identical(self, State {
+    ..old self,
+    counts: @counts,
+    open_lanes: @open_lanes,
+    closing_lanes: @closing_lanes,
+  })
+
+  claim @counts.differs_only_at(old @counts, name)
+    and @open_lanes.differs_only_at(old @open_lanes, name)
+    and @closing_lanes.differs_only_at(old @closing_lanes, name)
+
   layout = @layout()
   lane = layout.lanes.get(name) else fail error.not_found()
   @counts.put(name, queues.next_count(lane, @counts.get(name), passengers, now))
+  if passengers == 0
+      and @closing_lanes.has(name)
+      and holds.holders(@signs, @trails, name, now).is_empty() {
+    @close_lane(name)
+  }
+}
+
+spec fn State.ends_wind_down(self, lane: Str, reported: Int, now: Moment) -> Bool {
+  reported == 0
+    and @closing_lanes.row(lane) is not none
+    and every junction: Text { not holds_lane(@signs, @trails, now, junction, lane) }
 }
 
 // A sign that's already up keeps its arrows.

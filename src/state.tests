@@ -237,3 +237,32 @@ test "a closed lane can't be left closing, or be made so" {
     expect rule == "a lane that's closing is open"
   }
 }
+
+// The rule that's broken if a caller stores this count for red, if any, and closes that lane.
+fn rule_broken_by_closing(before: State, user_id: Str, passengers: Passengers?) -> Text? {
+  broken_rule(before, user_id, dropped_at, state => {
+    if passengers is some(reported) { state.report_queue("red", reported, dropped_at) }
+    state.close_lane("red")
+  })
+}
+
+test "a counter closes only its own closing lane, by a new count of 0 while nothing holds it" {
+  expect rule_broken_by_closing(closing_red(), "counter:red", 0) is none
+
+  var called_off = closing_red(), followed = closing_red(), counted = closing_red()
+  called_off.closing_lanes.remove("red")
+  followed.trails.put("gone", [trail_to_red])
+  counted.counts.put("red", Count { passengers: 0, at: dropped_at - 1s, steady_passengers: 0 })
+  for rule in [
+    rule_broken_by_closing(closing_red(), "counter:green-1", 0),
+    rule_broken_by_closing(closing_red(), "sign:east", 0),
+    rule_broken_by_closing(counted, "counter:red", none),
+    rule_broken_by_closing(counted, "counter:red", 1),
+    rule_broken_by_closing(called_off, "counter:red", 0),
+    rule_broken_by_closing(followed, "counter:red", 0),
+    rule_broken_by_closing(closing_red(to_red, none), "counter:red", 0),
+    rule_broken_by_closing(closing_red(none, to_red), "counter:red", 0),
+  ] {
+    expect rule == "only a supervisor changes a lane, until it has wound down"
+  }
+}

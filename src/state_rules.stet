@@ -40,10 +40,21 @@ pub State is saved_state.Stored {
 fn guard_callers(before: State, after: State, edit tx: Tx) {
   is_supervisor = tx.role == supervisor_role
   by_supervisor = after.layouts.all_changes(before.layouts, (_, _, _) => is_supervisor)
-    and after.open_lanes.all_changes(before.open_lanes, (_, _, _) => is_supervisor)
-    and after.closing_lanes.all_changes(before.closing_lanes, (_, _, _) => is_supervisor)
     and after.closed_corridors.all_changes(before.closed_corridors, (_, _, _) => is_supervisor)
   tx.guard_rule("only a supervisor changes the hall", by_supervisor)
+
+  openings = after.open_lanes.all_changes(before.open_lanes, (lane, _, _) => {
+    is_supervisor or is_closed_by_counter(before, after, tx, lane)
+  })
+
+  wind_downs = after.closing_lanes.all_changes(before.closing_lanes, (lane, _, _) => {
+    is_supervisor or is_closed_by_counter(before, after, tx, lane)
+  })
+
+  tx.guard_rule(
+    "only a supervisor changes a lane, until it has wound down",
+    openings and wind_downs,
+  )
 
   tx.guard_rule(
     "only a supervisor issues or revokes a key",
@@ -72,6 +83,17 @@ fn guard_callers(before: State, after: State, edit tx: Tx) {
     "a supervisor puts up or takes down a sign, and only it changes its arrows",
     by_owner,
   )
+}
+
+// The lane's own counter has closed it by a count of 0, while it was closing and nothing held it.
+fn is_closed_by_counter(before: State, after: State, tx: Tx, lane: Str) -> Bool {
+  count = after.counts.get(lane) else return false
+  tx.user_id == Device.counter(lane).id()
+    and count.passengers == 0
+    and count.at == tx.now
+    and before.closing_lanes.has(lane)
+    and not is_held(before.signs, before.trails, lane, tx.now)
+    and not after.open_lanes.has(lane)
 }
 
 // Silence and stale counts are timed from these.
