@@ -1,8 +1,15 @@
 // What keeps a closing lane from closing: the junctions that may still be sending people into it.
-import ./layout { Group }
+import json { Json }
+import ./layout { Group, Layout }
+import ./planner { Conditions }
+import ./quickest { Terrain }
 import ./safety { holds_lane }
 import ./sign { Signs }
 import ./trails { Trails }
+
+pub type Reason = walkers | silent | no_other_way | turning
+
+pub data Hold is Json { junction: Text, reason: Reason }
 
 // Returns the junctions that hold a lane. One that holds it by a trail may have no sign, or be
 // gone.
@@ -27,4 +34,42 @@ pub fn holders(signs: Signs, trails: Trails, lane: Str, now: Moment) -> Set<Text
   }
 
   junctions
+}
+
+// Returns what holds each closing lane and why, in the order of the junctions' names.
+pub fn explain(
+  layout: Layout,
+  signs: Signs,
+  trails: Trails,
+  conditions: Conditions,
+  now: Moment,
+) -> Map<Text, List<Hold>> {
+  no_other_way = Map.of(Group.all, group => {
+    (group, planner.left_with_last_resort(Terrain { layout, signs, conditions, group }))
+  })
+
+  Map.of(conditions.closing_lanes.keys(), lane => {
+    holds = holders(signs, trails, lane, now).keys().sorted().map(junction => {
+      groups = signs.read(
+        junction,
+        sign => Group.all.filter(group => sign.may_point_at(lane, group)),
+      ) else []
+      reason = first_reason(
+        is_pointing: not groups.is_empty(),
+        is_responding: conditions.responding.has(junction),
+        has_no_other_way: groups.any(group => no_other_way[group].has(junction)),
+      )
+
+      Hold { junction, reason }
+    })
+
+    (copy lane, holds)
+  })
+}
+
+table first_reason(is_pointing: Bool, is_responding: Bool, has_no_other_way: Bool) -> Reason {
+  false | _     | _     => :walkers
+  true  | false | _     => :silent
+  true  | true  | true  => :no_other_way
+  true  | true  | false => :turning
 }

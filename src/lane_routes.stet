@@ -5,6 +5,7 @@ import json { Json }
 import server/http { Request, Response, Staff }
 import server/verbs { Verbs }
 import ./access { Reporter }
+import ./holds { Hold }
 import ./queues { Passengers }
 import ./state { State, database }
 
@@ -25,6 +26,7 @@ data LaneView {
   is_count_fresh: Bool,
   wait_seconds: Int,
   is_closing: Bool,
+  held_by: List<Hold>,
 }
 
 LaneView is Json { writes_null = true }
@@ -34,6 +36,7 @@ data Lanes is Json { lanes: List<LaneView> }
 fn list_lanes(_: Staff<Text>, request: Request) -> Lanes {
   now = Clock.now()
   database.read(request, state => {
+    holds = state.holds_by_lane(now)
     lanes = state.layout().lanes.map((name, lane) => {
       count = state.counts.get(name)
       LaneView {
@@ -43,6 +46,7 @@ fn list_lanes(_: Staff<Text>, request: Request) -> Lanes {
         is_count_fresh: count is some(last) and last.is_fresh(now),
         wait_seconds: queues.wait_seconds(lane, count, now),
         is_closing: state.closing_lanes.has(name),
+        held_by: holds.get(name) else [],
       }
     })
 

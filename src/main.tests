@@ -90,13 +90,13 @@ test "lanes start closed and uncounted, and keep what they're told through a cra
   with_server(() => {
     _ = describe(sample_hall())
     expect supervisor().get("/lanes").json_at("lanes.2")
-      == `{"name":"red","is_open":false,"passengers":null,"is_count_fresh":false,"wait_seconds":600,"is_closing":false}`
+      == `{"name":"red","is_open":false,"passengers":null,"is_count_fresh":false,"wait_seconds":600,"is_closing":false,"held_by":[]}`
 
     set_open("/lanes/red", true)
     expect report(supervisor(), "red", 2).status() == 204
     restart()
     expect supervisor().get("/lanes").json_at("lanes.2")
-      == `{"name":"red","is_open":true,"passengers":2,"is_count_fresh":true,"wait_seconds":180,"is_closing":false}`
+      == `{"name":"red","is_open":true,"passengers":2,"is_count_fresh":true,"wait_seconds":180,"is_closing":false,"held_by":[]}`
   })
 }
 
@@ -106,7 +106,7 @@ test "staff see when a lane's count has gone stale" {
     _ = report(supervisor(), "red", 2)
     wait(121s)
     expect supervisor().get("/lanes").json_at("lanes.2")
-      == `{"name":"red","is_open":false,"passengers":2,"is_count_fresh":false,"wait_seconds":600,"is_closing":false}`
+      == `{"name":"red","is_open":false,"passengers":2,"is_count_fresh":false,"wait_seconds":600,"is_closing":false,"held_by":[]}`
   })
 }
 
@@ -1038,6 +1038,20 @@ fn status_of_one() -> Str {
   }
 }
 
+// What a lane is held by, as in "east walkers, west silent".
+fn held_by(lane: Str) -> Text {
+  listed = json.parse(supervisor().get("/lanes").body)
+  var holds = List<Text>()
+  for item in listed.at("lanes").items() {
+    if item.at("name").text() != lane { continue }
+    for hold in item.at("held_by").items() {
+      holds.push("{hold.at("junction").text()} {hold.at("reason").text()}")
+    }
+  }
+
+  holds.join(", ")
+}
+
 test "a wind-down can be started and called off, and a repeat changes nothing" {
   with_server(() => {
     _ = open_hall(two_wings())
@@ -1154,7 +1168,7 @@ fn WindDown.expect_to_finish(self) {
   expect status_of_one() == "closing"
   wait(2s)
   @count("one", 0)
-  expect status_of_one() == "closed"
+  expect status_of_one() == "closed" and held_by("one") == ""
 }
 
 test "a lane winds down without turning anyone back, however long the other queue is" {
@@ -1162,9 +1176,14 @@ test "a lane winds down without turning anyone back, however long the other queu
     var wing = wind_down()
     wing.counts["two"] = each(3, 100_000)
     wing.count("two", wing.counts["two"])
+    expect wing.hall.refresh("split") == "right"
+    expect supervisor().get("/lanes").json_at("lanes.0")
+      == `{"name":"one","is_open":true,"passengers":0,"is_count_fresh":true,"wait_seconds":0,`
+        + `"is_closing":true,"held_by":[{"junction":"west","reason":"turning"}]}`
+    expect held_by("two") == ""
+
     wing.turn_signs()
-    expect status_of_one() == "closing"
-    expect supervisor().get("/lanes").int_at("lanes.0.wait_seconds") == 0
+    expect held_by("one") == "west walkers"
     wing.expect_to_finish()
   })
 }
@@ -1176,7 +1195,7 @@ test "signs go back to a closing lane when the other one closes" {
     set_open("/lanes/two", false)
     expect wing.refresh() == "left ahead back"
     wing.run_until(300)
-    expect wing.refresh() == "left ahead back"
+    expect wing.refresh() == "left ahead back" and held_by("one") == "west no_other_way"
   })
 }
 
@@ -1187,6 +1206,7 @@ test "no arrow changes if every lane is closing" {
     for second in [0, 300] {
       wing.run_until(second)
       expect wing.refresh() == "left ahead ahead"
+      expect held_by("one") == "west no_other_way" and held_by("two") == "east no_other_way"
     }
   })
 }
@@ -1221,7 +1241,7 @@ test "only a count of 0 that arrives once the lane is free closes it" {
     wing.count("one", 0)
     _ = wing.counts.swap_remove("one")
     wing.run_until(105)
-    expect status_of_one() == "closing"
+    expect status_of_one() == "closing" and held_by("one") == ""
 
     wing.run_until(106)
     wing.count("one", 1)
@@ -1250,6 +1270,7 @@ test "a lane stays open for groups that have no other way, until they have one" 
     var description = two_wings()
     description.lanes[1].accepts = [:no_goods, :no_goods_step_free]
     wing = wind_down(description)
+    expect held_by("one") == "west no_other_way"
     wing.turn_signs()
     wing.run_until(300)
     for group in description.lanes[1].accepts {
@@ -1257,10 +1278,10 @@ test "a lane stays open for groups that have no other way, until they have one" 
     }
 
     for group in ["goods", "goods_step_free"] { expect wing.refresh(group) == "left ahead back" }
-    expect status_of_one() == "closing"
+    expect status_of_one() == "closing" and held_by("one") == "west no_other_way"
 
     expect describe(two_wings()).status() == 204
-    expect status_of_one() == "closing"
+    expect status_of_one() == "closing" and held_by("one") == "west turning"
     wing.run_until(600)
     expect status_of_one() == "closed"
   })
@@ -1271,9 +1292,13 @@ test "a silent sign holds its lane until it's taken down" {
     var wing = wind_down()
     expect wing.refresh() == "right ahead ahead"
     _ = wing.hall.signs.swap_remove("west")
-    wing.run_until(300)
+    for (second, reason) in [(29, "turning"), (31, "silent"), (300, "silent")] {
+      wing.run_until(second)
+      expect held_by("one") == "west {reason}"
+    }
+
     expect supervisor().delete("/signs/west").status() == 204
-    expect status_of_one() == "closing"
+    expect status_of_one() == "closing" and held_by("one") == ""
     wing.count("one", 0)
     expect status_of_one() == "closed"
   })
@@ -1285,7 +1310,7 @@ test "a crash neither hurries a wind-down nor undoes its end" {
     wing.turn_signs()
     wing.run_until(80)
     restart()
-    expect status_of_one() == "closing"
+    expect status_of_one() == "closing" and held_by("one") == "west walkers"
     wing.expect_to_finish()
     restart()
     expect status_of_one() == "closed"
@@ -1297,6 +1322,7 @@ test "a sign at a dead end holds its lane, though nobody is sent there" {
     wing = wind_down(hall_of(two_wings().corridors.filter(way => way.direction != :back)))
     wing.run_until(300)
     expect wing.refresh() == "right ahead ahead" and status_of_one() == "closing"
+    expect held_by("one") == "west no_other_way"
   })
 }
 
@@ -1326,5 +1352,37 @@ test "on a full disk, a lane still winds down, though its other counts are refus
     expect report(counter, "one", 1).status() == 507 and status_of_one() == "closing"
     expect report(each(counter, supervisor()), "one", 0).status() == 204
       and status_of_one() == "closed"
+  })
+}
+
+test "walkers hold a lane even after their sign and their junction have gone" {
+  with_server(() => {
+    var wing = wind_down()
+    wing.turn_signs()
+    _ = wing.hall.signs.swap_remove("west")
+    wing.run_until(92)
+    expect supervisor().delete("/signs/west").status() == 204
+
+    var description = two_wings()
+    description.junctions.retain(junction => junction != "west")
+    description.corridors.retain(way => way.from != "west" and way.to != "west")
+    expect describe(description).status() == 204
+    expect held_by("one") == "west walkers"
+    wing.expect_to_finish()
+  })
+}
+
+test "each junction that holds a lane is listed once, in order of name" {
+  with_server(() => {
+    wing =
+      wind_down(two_wings([corridor("yard", :ahead, "one", 10), corridor("east", :left, "one", 5)]))
+    expect held_by("one") == "east turning, west turning, yard no_other_way"
+    expect wing.hall.refresh("east") == "ahead"
+    expect held_by("one") == "east walkers, west turning, yard no_other_way"
+
+    // Now east has a pending arrow into the lane as well as its walkers.
+    set_open("/lanes/two", false)
+    expect points(wing.hall.poll("east"), "left")
+    expect held_by("one") == "east no_other_way, west no_other_way, yard no_other_way"
   })
 }

@@ -2,6 +2,7 @@
 // in NOTES.md. The model sees only directions, as passengers do. It keeps its own record of the
 // counts and the polls, and takes nothing from the service but its replies.
 import random
+import ./holds { Reason }
 import ./layout { Corridor, Description, Direction, Group, Lane, Layout, Name }
 import ./state { State }
 
@@ -322,6 +323,30 @@ fn Day.holders(self, lane: Str) -> List<Name> {
   })
 }
 
+fn Day.reason_for_hold(self, lane: Str, junction: Str) -> Reason {
+  groups = @groups_sent_into(lane, junction)
+  if groups.is_empty() { return :walkers }
+  if @is_silent(junction) { return :silent }
+
+  responding = @signs.keys().filter(other => not @is_silent(other))
+  for group in groups {
+    if @times(group, free: responding).get(junction)?.ends_at_closing_lane == true {
+      return :no_other_way
+    }
+  }
+
+  :turning
+}
+
+fn Day.check_holds(self) {
+  listed = @state.holds_by_lane(@now)
+  expect Set.of(listed.keys()) == @closing
+  for lane, holds in listed {
+    expect holds.map(hold => "{hold.junction} {hold.reason}")
+      == @holders(lane).map(junction => "{junction} {@reason_for_hold(lane, junction)}")
+  }
+}
+
 fn Day.count_queue(edit self) { @report(@pick(@hall.lanes), @rng.below(12)) }
 
 fn Day.restart(edit self) {
@@ -445,6 +470,7 @@ test "no arrow ever loops, suits the wrong passengers or changes too early" (see
   for _ in 0..200 {
     day.step()
     day.check_arrows()
+    day.check_holds()
   }
 }
 
@@ -502,6 +528,7 @@ test "a closing lane closes at the first count of 0 that finds nothing holding i
     }
 
     day.step()
+    day.check_holds()
     for junction in junctions {
       if day.rng.below(3) > 0 { day.poll(junction) }
       day.report(day.pick(day.hall.lanes), day.rng.below(2))

@@ -60,6 +60,12 @@ pub fn shown_times(terrain: Terrain) -> Times {
   times
 }
 
+// The places whose quickest route ends at a closing lane.
+pub fn left_with_last_resort(terrain: Terrain) -> Set<Text> {
+  (times, _) = search(terrain.layout, terrain.signs, terrain.conditions, terrain.group)
+  Set.of(times.keys().filter(place => times[place] >= last_resort_seconds))
+}
+
 // This is Dijkstra's search, outward from the open lanes. A responding sign takes its quickest
 // corridor. A silent one can't be steered, so it's reached only once all that it may show has been.
 fn search(layout: Layout, signs: Signs, conditions: Conditions, group: Group) -> (Times, Plan) {

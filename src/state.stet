@@ -10,7 +10,7 @@ import ./changes {
   shows_sign_is_on,
 }
 import ./devices { Device, DeviceKeys }
-import ./holds
+import ./holds { Hold }
 import ./layout { Corridor, Group, Layout }
 import ./planner { Conditions }
 import ./progress { is_due_arrow }
@@ -273,6 +273,12 @@ fn State.conditions(self, now: Moment) -> Conditions {
   }
 
   conditions
+}
+
+// This has an entry for each closing lane.
+pub fn State.holds_by_lane(self, now: Moment) -> Map<Text, List<Hold>> {
+  if @closing_lanes.size() == 0 { return Map() }  // That saves planning the routes.
+  holds.explain(@layout(), @signs, @trails, @conditions(now), now)
 }
 
 // Returns the sign, whose latest arrows are the ones that it should show. Arrows become pending
