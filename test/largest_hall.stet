@@ -1,10 +1,12 @@
 // Runs the largest hall that's allowed through the built server: a grid of 200 junctions whose
 // edges wrap around, with a lane at each. All lanes but one then close, the server is killed
-// partway through the change, and every sign has to end up leading to the lane that's left.
+// partway through the change, and every sign has to end up leading to the lane that's left. Last,
+// every lane winds down at once.
 import exec
 import json { Json }
 import settings
 import web
+import ../src/holds { Hold }
 import ../src/layout { Corridor, Description, Direction, Group, Lane, Layout }
 
 const columns = 20
@@ -13,6 +15,8 @@ const token = "a-token-for-the-supervisor"
 
 data Issued is Json { key: Text }
 data Instruction is Json { version: Int, arrows: Map<Text, Direction?>, needs_confirming: Bool }
+data LaneView is Json { name: Text, is_open: Bool, held_by: List<Hold> }
+data Lanes is Json { lanes: List<LaneView> }
 
 fn longest_name(kind: Str, index: Int) -> Text { "{kind}-{index}".pad_end(40, '_') }
 
@@ -94,6 +98,25 @@ fn walk(layout: Layout, signs: [RealSign], start: Str, group: Group) -> Text {
   panic("the arrows form a loop")
 }
 
+// Each sign turns to the lane beside it, and then holds that open through a count of 0.
+fn wind_down_all(supervisor: web.Client, hall: Description, edit signs: [RealSign]) {
+  for lane in hall.lanes {
+    put(supervisor, "/lanes/{lane.name}/open", `{"is_open":true}`)
+    put(supervisor, "/lanes/{lane.name}/queue", `{"passengers":0}`)
+    put(supervisor, "/lanes/{lane.name}/closing", `{"is_closing":true}`)
+  }
+
+  _ = refresh_all(edit signs)
+  for lane in hall.lanes {
+    put(supervisor, "/lanes/{lane.name}/queue", `{"passengers":0}`)
+  }
+
+  for index, lane in supervisor.get_json<Lanes>("/lanes").lanes {
+    hold = Hold { junction: hall.junctions[index], reason: :no_other_way }
+    if not lane.is_open or lane.held_by != [hold] { panic("a lane isn't held by its junction") }
+  }
+}
+
 fn main() {
   hall = largest_hall()
   layout = Layout(hall)
@@ -135,5 +158,6 @@ fn main() {
   _ = supervisor.get("/signs")
   _ = supervisor.get("/lanes")
   _ = supervisor.get("/corridors")
+  wind_down_all(supervisor, hall, edit signs)
   if exec.stop(server, :term, 10s) is not :exited(0) { panic("the server didn't stop cleanly") }
 }
