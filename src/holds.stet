@@ -3,7 +3,7 @@ import json { Json }
 import ./layout { Group, Layout }
 import ./planner { Conditions }
 import ./quickest { Terrain }
-import ./safety { holds_lane }
+import ./safety { holds_lane, is_still_followed, may_lead }
 import ./sign { Signs }
 import ./trails { Trails }
 
@@ -18,22 +18,22 @@ pub fn holders(signs: Signs, trails: Trails, lane: Str, now: Moment) -> Set<Text
     result.has(junction) == holds_lane(signs, trails, now, junction, lane)
   }
 
-  var junctions = Set<Text>()
-  for junction in signs.all().keys() {
-    if signs.read(junction, sign => Group.all.any(group => sign.may_point_at(lane, group)))
-        == true {
-      junctions.add(junction)
-    }
-  }
+  pointing = signs.all().keys().filter(junction => is_pointing(signs, junction, lane))
+  followed = trails.all().keys().filter(junction => has_walkers(trails, junction, lane, now))
+  Set.of(pointing + followed)
+}
 
-  for junction in trails.all().keys() {
-    if trails.read(junction, row => row.any(trail => trail.to == lane and trail.is_followed(now)))
-        == true {
-      junctions.add(junction)
-    }
-  }
+fn is_pointing(signs: Signs, junction: Str, lane: Str) -> Bool {
+  claim result == any group: Group { may_lead(signs, group, junction, lane) }
 
-  junctions
+  signs.read(junction, sign => Group.all.any(group => sign.may_point_at(lane, group))) == true
+}
+
+fn has_walkers(trails: Trails, junction: Str, lane: Str, now: Moment) -> Bool {
+  claim result == any group: Group { is_still_followed(trails, now, group, junction, lane) }
+
+  trails.read(junction, row => row.any(trail => trail.to == lane and trail.is_followed(now)))
+    == true
 }
 
 // Returns what holds each closing lane and why, in the order of the junctions' names.
@@ -55,7 +55,7 @@ pub fn explain(
         sign => Group.all.filter(group => sign.may_point_at(lane, group)),
       ) else []
       reason = first_reason(
-        is_pointing: not groups.is_empty(),
+        has_arrow: not groups.is_empty(),
         is_responding: conditions.responding.has(junction),
         has_no_other_way: groups.any(group => no_other_way[group].has(junction)),
       )
@@ -67,7 +67,7 @@ pub fn explain(
   })
 }
 
-table first_reason(is_pointing: Bool, is_responding: Bool, has_no_other_way: Bool) -> Reason {
+table first_reason(has_arrow: Bool, is_responding: Bool, has_no_other_way: Bool) -> Reason {
   false | _     | _     => :walkers
   true  | false | _     => :silent
   true  | true  | true  => :no_other_way

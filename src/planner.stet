@@ -2,14 +2,15 @@
 part planner_proof
 
 import ./layout { Arrow, Corridor, Direction, Group, Layout }
+import ./queues { Wait }
 import ./quickest { Terrain, Times, is_no_better, rank, seconds_at_lane }
 import ./safety { is_usable }
 import ./sign { Sign, Signs }
 
 // How things stand in the hall at one moment.
 pub data Conditions {
-  open_lanes: Map<Text, Int> = Map(),  // with the wait at each, in seconds
-  closing_lanes: Set<Text> = Set(),    // These are among the open ones.
+  open_lanes: Map<Text, Wait> = Map(),
+  closing_lanes: Set<Text> = Set(),  // These are among the open ones.
   closed_corridors: Set<Text> = Set(),
   responding: Set<Text> = Set(),  // the junctions whose signs can be changed
 }

@@ -4,6 +4,9 @@ import ./safety { expected_wait, is_within, routed_length }
 
 pub type Passengers = Int where 0 <= it <= 100_000
 
+// In seconds. The most is for the longest queue at the slowest lane.
+pub type Wait = Int where 0 <= it <= 100_000 * 3_600
+
 const min_change_seconds = 60
 const count_lifetime = 2m
 const uncounted_wait_seconds = 600
@@ -58,7 +61,7 @@ pub fn next_count(lane: Lane, last: Count?, passengers: Passengers, now: Moment)
 
 // A lane with no fresh count is taken to be busy, or a counter that broke while its queue was short
 // would draw everyone there.
-pub fn wait_seconds(lane: Lane, last: Count?, now: Moment) -> Int {
+pub fn wait_seconds(lane: Lane, last: Count?, now: Moment) -> Wait {
   claim result == expected_wait(lane, last, now)
 
   // Whatever the lane was like when it was counted, its queue is never a minute longer than it's
