@@ -51,10 +51,11 @@ The poll's reply has no arrow for `goods_step_free`, because of the steps:
 | `PUT /hall`, `GET /hall` | supervisor | Replaces or shows the description. A 409 lists the `signs` whose arrows it would make wrong |
 | `PUT /lanes/NAME/open` | supervisor | Opens or closes a lane, with `{"is_open": true}` |
 | `PUT /corridors/NAME/open` | supervisor | The same for every corridor of that name, as when a lift breaks |
+| `PUT /lanes/NAME/closing` | supervisor | Starts a wind-down with `{"is_closing": true}`, or calls it off. Starting one for a closed lane gets 409 `lane_is_closed` |
 | `POST /lanes/NAME/key` | supervisor | Issues a key for the lane's counter, in place of its last |
 | `POST /signs/JUNCTION/key` | supervisor | The same for a sign. The first key puts the sign up |
 | `DELETE /signs/JUNCTION` | supervisor | Takes a sign down, and forgets its arrows. **Switch it off first.** It gets 409 `sign_is_on` if the sign has polled in the last 30 seconds |
-| `GET /lanes`, `/corridors`, `/signs` | supervisor | Shows what's open, the queues, and each sign's arrows and whether it's responding |
+| `GET /lanes`, `/corridors`, `/signs` | supervisor | Shows what's open or closing, the queues, and each sign's arrows and whether it's responding |
 | `PUT /lanes/NAME/queue` | its counter, or a supervisor | Reports `{"passengers": 12}`. Send it at least once a minute |
 | `POST /signs/JUNCTION/poll` | that sign | Returns the arrows to show |
 | `POST /signs/JUNCTION/confirm` | that sign | Says which version it shows. An outdated or unknown one gets 409 |
@@ -68,6 +69,28 @@ A corridor's `direction` is the arrow that points along it: `ahead`, `back`, `le
 `ahead_left`, `ahead_right`, `back_left` or `back_right`. A lane may have `seconds_per_passenger`,
 which is 20 by default. A hall can have 200 junctions, 200 lanes and 1,000 corridors, and a poll
 then takes 2 to 5 ms. One that has to look past a ring of 199 waiting signs takes about 0.1 s.
+`GET /lanes` takes about 13 ms if all 200 lanes are closing.
+
+## Winding a lane down
+
+A closing lane is still open, but it's a last resort. Signs move off it as they would for a long
+queue, with the same waiting, and a group that has no other way is still sent there. Opening or
+closing the lane by `PUT /lanes/NAME/open` ends its wind-down.
+
+A junction *holds* the lane while its sign has a confirmed or pending arrow straight into it, or
+while people are still following one that it dropped. The lane closes by itself when a count of 0
+arrives and no junction holds it. `GET /lanes` gives each lane's `is_closing` and, if it is, what
+it's `held_by`, as in `[{"junction": "west", "reason": "turning"}]`. The reason is the first that fits:
+
+| Reason | Meaning |
+|-|-|
+| `walkers` | Only a dropped arrow holds it, even if its sign or junction has gone |
+| `silent` | The sign isn't responding |
+| `no_other_way` | For a group that the sign may be pointing into the lane, the quickest route still ends at a closing lane |
+| `turning` | Anything else |
+
+The service doesn't know where passengers come in, so **a sign at a dead end holds its lane even
+when nobody is being sent there.** Close that lane by hand.
 
 ## What a sign has to do
 
@@ -106,19 +129,22 @@ of time or memory.
   on by an open way, and never back to this sign.
 - If the sign surely leads to an open lane, its new arrow closes no loop of any length with its
   group's confirmed, pending and still-followed arrows. Nor is it slower than the present one, going
-  by the stored counts and the slower of each later sign's confirmed and pending arrows.
+  by the stored counts and wind-downs, and the slower of each later sign's confirmed and pending arrows.
 - Each arrow that a sign drops is stored as still followed, for its walking time plus 30 seconds,
   and no other is. That time is never removed or shortened before it's up, unless the clock is set
   far back.
 - A poll, a count and a pending arrow are stored with the time of their change.
+- A lane that's closing is open.
 
 **Of a poll:**
 - A successful reply has the caller's own stored arrows and their version, and says whether they
   need confirming.
-- It goes by the stored openings, counts and polls, with the times for silence and stale counts that
-  NOTES.md gives.
+- It goes by the stored openings, wind-downs, counts and polls, with the times for silence and stale
+  counts that NOTES.md gives.
 - The plan gives every responding sign that could have a sure way its quickest one, counting the
   walk and the queue, and timing a silent sign by its slower arrow. Ties go clockwise from `ahead`.
+- If a junction could have a sure way to open lanes that aren't closing, the plan never leads from
+  it to a closing one, whichever arrows the silent signs show (src/last_resort.stet).
 - A sign with nothing pending gets its planned arrow exactly when that's due. If the sign has no
   sure way, that's as soon as the planned one is sure. If it has one, the new arrow must also close
   no loop and be no slower, and the later signs must have taken theirs, apart from any whose own
@@ -135,25 +161,34 @@ pending arrows just if it names theirs. No other route confirms anything.
 - It isn't accepted if two listings of one name join two junctions in opposite directions, and
   disagree about stairs. Which field is named, and that nothing else is refused for it, are tested.
 - Once it's accepted, a corridor is closed just if its name or one of its listings was before.
+- A lane that it still lists stays open, closing or closed, as it was.
 
 **Of a count:** routes ignore a change to a fresh one of under a minute's wait, and follow any
 other. That's proved of the function that the route stores its count by. The wait that they go by
 is less than a minute from a fresh count's, even if the lane's pace has since been changed.
+That function closes the count's lane exactly when the lane is closing, the reported count is 0 and
+no junction holds it. It changes nothing else but that count.
+
+**Of starting or calling off a wind-down:** it changes nothing but which lanes are closing. That has
+no bearing on which ways are sure, so a sign that has one is still given no arrow that closes a loop.
 
 ## What's only tested or checked
 
 - Checked on every change, and tested: only a supervisor changes the hall or a key, only its counter
   or a supervisor changes a lane's count, and only a sign itself polls or changes its arrows. A test
-  also tries every other route as a sign and as a counter.
+  also tries every other route as a sign and as a counter. The one exception is that a counter
+  closes its own closing lane, by a count of 0 while no junction holds it.
 - Tested against a plain model, in random halls with lost and late messages: the signs do settle on
   the quickest sure routes, whichever of them are silent, and a description is refused only if it
   would make an arrow wrong or disagrees about stairs. The model keeps its own record of counts,
   polls, closures and walkers.
+- Tested against the same model: a wind-down blanks no sign, the settled signs avoid closing lanes
+  where they can, and `held_by` has the right junctions and reasons.
 - Tested with flights of 300 in a hall with two wings: nobody passes a junction twice.
 - Tested: a key is shown once, and no key or token is stored or logged. No reply to another device
   or a stranger depends on a counter's key. The compiler checks that keys are only looked up to tell
   who's calling.
 - Tested: signing in, that the supervisor's routes store what they're told, what the `GET` routes
   show, the JSON that's read and sent, that arrows outlast races, crashes and disk faults, that a
-  wait outlasts a crash, that signs follow a closure on a full disk, and that a poll that can't be
-  stored still keeps its sign from being taken down.
+  wait and a wind-down outlast a crash, that signs follow a closure on a full disk, and that a poll
+  that can't be stored still keeps its sign from being taken down.
