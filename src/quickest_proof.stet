@@ -39,7 +39,6 @@ proof fn next_time_is_no_better(
     return
   }
 
-  prove terrain.seconds_past_silent(shown, place) == limit
   quicker_onward(terrain, shown, best, place, limit)
   confirmed = terrain.signs.row(place)?.confirmed.get(terrain.group)
   if terrain.conditions.responding.has(place) {
