@@ -2,9 +2,10 @@
 
 ## Open questions
 - **Should a sign that has just lost its way use a closing lane rather than turn people back?** It
-  doesn't. Rule 9 holds where it meets rule 14, as it does for a change in the queues. So if a closure
-  leaves a sign with no sure way, it heads for a lane that isn't closing even if that closes a loop
-  with a still-followed arrow. If its own arrow has closed, it's blank until that way is sure.
+  doesn't. Rule 9 holds where it meets rule 14, as it does for a change in the queues. So if a
+  closure leaves a sign with no sure way, it heads for a lane that isn't closing even if that closes
+  a loop with a still-followed arrow. If its own arrow has closed, it's blank until that way is
+  sure.
 
 ## Rules that must always hold
 1. The arrows never form a loop, whichever of its confirmed and pending arrows each sign shows.
@@ -19,7 +20,8 @@
    everyone who has a sure way to an open lane is shown the quickest one, counting both the walk and
    the queue. Wherever ways are compared, one that ends at a closing lane is slower than any that
    doesn't.
-7. Only a supervisor changes the hall, apart from rule 13, and only a sign itself says what it shows.
+7. Only a supervisor changes the hall, apart from rule 13, and only a sign itself says what it
+   shows.
 8. A change in the queues never gives a sign an arrow that closes a loop, of any length, with its
    group's confirmed, pending and still-followed arrows. The sign keeps its arrow meanwhile.
 9. That waiting never holds up a sign that has no arrow, or whose arrow no longer surely leads to an
@@ -33,10 +35,10 @@
 13. A lane closes by itself only if a supervisor set it closing, and only on a reported count of 0
     that arrives while no junction holds it. A junction holds it by a confirmed, pending or
     still-followed arrow straight into it. A counter can change nothing else about the hall.
-14. Starting or calling off a wind-down never blanks a sign, or gives one an arrow that closes a loop
-    with its group's confirmed, pending and still-followed arrows.
-15. Once the waiting is over, nobody is sent to a closing lane who has a sure way to an open one that
-    isn't closing, unless a silent sign sends them.
+14. Starting or calling off a wind-down never blanks a sign, or gives one an arrow that closes a
+    loop with its group's confirmed, pending and still-followed arrows.
+15. Once the waiting is over, nobody is sent to a closing lane who has a sure way to an open one
+    that isn't closing, unless a silent sign sends them.
 
 ## Other rules
 - A sign is silent after 30 s without a poll, or 30 s without confirming what it was sent. After a

@@ -80,7 +80,8 @@ closing the lane by `PUT /lanes/NAME/open` ends its wind-down.
 A junction *holds* the lane while its sign has a confirmed or pending arrow straight into it, or
 while people are still following one that it dropped. The lane closes by itself when a count of 0
 arrives and no junction holds it. `GET /lanes` gives each lane's `is_closing` and, if it is, what
-it's `held_by`, as in `[{"junction": "west", "reason": "turning"}]`. The reason is the first that fits:
+it's `held_by`, as in `[{"junction": "west", "reason": "turning"}]`. The reason is the first that
+fits:
 
 | Reason | Meaning |
 |-|-|
@@ -129,7 +130,8 @@ of time or memory.
   on by an open way, and never back to this sign.
 - If the sign surely leads to an open lane, its new arrow closes no loop of any length with its
   group's confirmed, pending and still-followed arrows. Nor is it slower than the present one, going
-  by the stored counts and wind-downs, and the slower of each later sign's confirmed and pending arrows.
+  by the stored counts and wind-downs, and the slower of each later sign's confirmed and pending
+  arrows.
 - Each arrow that a sign drops is stored as still followed, for its walking time plus 30 seconds,
   and no other is. That time is never removed or shortened before it's up, unless the clock is set
   far back.
@@ -166,11 +168,12 @@ pending arrows just if it names theirs. No other route confirms anything.
 **Of a count:** routes ignore a change to a fresh one of under a minute's wait, and follow any
 other. That's proved of the function that the route stores its count by. The wait that they go by
 is less than a minute from a fresh count's, even if the lane's pace has since been changed.
-That function closes the count's lane exactly when the lane is closing, the reported count is 0 and
-no junction holds it. It changes nothing else but that count.
+A report closes its lane exactly when the lane is closing, the reported count is 0 and no junction
+holds it. Apart from that and the lane's count, it changes nothing.
 
 **Of starting or calling off a wind-down:** it changes nothing but which lanes are closing. That has
-no bearing on which ways are sure, so a sign that has one is still given no arrow that closes a loop.
+no bearing on which ways are sure, so a sign that has one is still given no arrow that closes a
+loop.
 
 ## What's only tested or checked
 
