@@ -1,11 +1,11 @@
 # Notes
 
 ## Open questions
-- **Should a sign that has just lost its way use a closing lane rather than turn people back?** It
-  doesn't. Rule 9 holds where it meets rule 14, as it does for a change in the queues. So if a
-  closure leaves a sign with no sure way, it heads for a lane that isn't closing even if that closes
-  a loop with a still-followed arrow. If its own arrow has closed, it's blank until that way is
-  sure.
+- **Is a closing lane in normal service?** It isn't, since rules 6 and 15 put every lane that isn't
+  closing first. So if the last green lane is winding down, people with no goods are sent to the red
+  one that's their fallback, and the green one can close.
+- **If every way ends at a closing lane, does a fallback still come last?** It does, so that the red
+  lane is still kept for those with goods when the whole hall winds down.
 
 ## Rules that must always hold
 1. The arrows never form a loop, whichever of its confirmed and pending arrows each sign shows.
@@ -19,7 +19,8 @@
 6. A silent sign doesn't hold up the rest. Once the others have caught up and any waiting is over,
    everyone who has a sure way to an open lane is shown the quickest one, counting both the walk and
    the queue. Wherever ways are compared, one that ends at a closing lane is slower than any that
-   doesn't.
+   doesn't. If both or neither do, one that ends at a fallback lane for the group is slower than one
+   that doesn't.
 7. Only a supervisor changes the hall, apart from rule 13, and only a sign itself says what it
    shows.
 8. A change in the queues never gives a sign an arrow that closes a loop, of any length, with its
@@ -39,6 +40,12 @@
     loop with its group's confirmed, pending and still-followed arrows.
 15. Once the waiting is over, nobody is sent to a closing lane who has a sure way to an open one
     that isn't closing, unless a silent sign sends them.
+16. Once the waiting is over, nobody is sent to a lane that's a fallback for them if they have a
+    sure way to one in normal service for them, unless a silent sign sends them. A lane is in normal
+    service for a group if it's open, isn't closing, accepts them and isn't their fallback.
+17. A group whose only sure way ends at a fallback lane is still sent there.
+18. Changing a lane's `fallback_for` never gets a description a 409. Signs move off the lane, or
+    back to it, with the same waiting as for a change in the queues.
 
 ## Other rules
 - A sign is silent after 30 s without a poll, or 30 s without confirming what it was sent. After a
@@ -48,6 +55,8 @@
 - A silent sign may still point at a lane that has closed. Nobody is alerted, but staff see it in
   `GET /signs`.
 - A sign with no sure way to an open lane shows no arrow.
+- A sign that has just lost its way heads for its best lane, even if that turns people back and a
+  closing or fallback lane wouldn't. If its own arrow has closed, it's blank until that way is sure.
 - A description that would make a possibly shown arrow wrong is refused. The supervisor closes the
   lane or corridor, lets the signs move off it, and sends it again.
 - A sign gets no further change until it has confirmed the last. It's sent those pending arrows
@@ -63,7 +72,8 @@
 - A route's time is a second for each meter, plus the lane's queue times its seconds per passenger.
   Ties go to the first direction clockwise from `ahead`.
 - Two ways that both end at closing lanes are timed as any others are. A way past a silent sign ends
-  at a closing lane if either of its possible arrows does.
+  at a closing lane if either of its possible arrows does. The same goes for fallback lanes, unless
+  just one of the two ends at a closing lane, which is then the slower.
 - Only arrows hold a closing lane. So it closes even if a sign that has yet to point into it has no
   other way. A sign that holds it, but has no route left at all, is listed as `turning`.
 - Routes ignore a change in a queue until it amounts to a minute's wait, so arrows don't flicker.
