@@ -30,6 +30,9 @@ pub data Lane is Json {
   name: Name,
   accepts: List<Group> where it.size <= 4,
   seconds_per_passenger: ServiceSeconds = 20,
+
+  // The groups that it accepts only as a last resort.
+  fallback_for: List<Group> where it.size <= 4 = [],
 }
 
 // A corridor runs one way, from a junction whose sign points along it with `direction`. One that's
@@ -77,6 +80,12 @@ pub fn Layout.new(description: Description) -> Layout {
       and (every _, corridor in result.corridors { description.corridors.has(corridor) })
   }
 
+  claim if succeeds {
+    every lane in description.lanes {
+      every group in lane.fallback_for { lane.accepts.has(group) }
+    }
+  }
+
   // This isn't claimed of every Layout, since one that was stored without it still has to open.
   claim if succeeds {
     every there in description.corridors {
@@ -100,6 +109,10 @@ pub fn Layout.new(description: Description) -> Layout {
   for index, lane in description.lanes {
     if layout.has_place(lane.name) {
       fail invalid("lanes[{index}].name", "another place has this name")
+    }
+
+    if lane.fallback_for.find_where(group => not lane.accepts.has(group)) is some(entry) {
+      fail invalid("lanes[{index}].fallback_for[{entry}]", "the lane doesn't accept this group")
     }
 
     layout.lanes[lane.name] = lane

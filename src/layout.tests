@@ -18,6 +18,13 @@ test "no two places have the same name" {
   expect refused_field(hall => hall.lanes[1].name = "green-1") == "lanes[1].name"
 }
 
+test "a lane is a fallback only for groups that it accepts, and the first other one is named" {
+  expect refused_field(hall => hall.lanes[2].fallback_for = [:goods_step_free, :goods]) is none
+  expect refused_field(hall => hall.lanes[2].fallback_for = [:goods, :goods]) is none
+  expect refused_field(hall => hall.lanes[0].fallback_for = [:goods, :no_goods, :goods_step_free])
+    == "lanes[0].fallback_for[0]"
+}
+
 test "a corridor leads from a junction to another place" {
   for (from, to, field) in [
     ("red", "west", "from"),

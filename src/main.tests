@@ -1386,3 +1386,43 @@ test "each junction that holds a lane is listed once, in order of name" {
     expect held_by("one") == "east no_other_way, west no_other_way, yard no_other_way"
   })
 }
+
+// The hall with two wings, whose lane two is a fallback for these groups.
+fn fallback_hall(groups: List<Group> = [:no_goods, :no_goods_step_free]) -> Description {
+  var description = two_wings()
+  description.lanes[1].fallback_for = groups
+  description
+}
+
+test "a lane's fallback groups are none by default, and outlast a crash" {
+  with_server(() => {
+    body = json.encode(fallback_hall()).replace(`,"fallback_for":[]`, "")
+    expect body.count("fallback_for") == 1 and supervisor().put("/hall", body).status() == 204
+    for _ in 0..2 {
+      listed = supervisor().get("/hall")
+      expect listed.json_at("lanes.0.fallback_for") == "[]"
+      expect listed.json_at("lanes.1.fallback_for") == `["no_goods","no_goods_step_free"]`
+      restart()
+    }
+  })
+}
+
+test "a bad list of fallback groups is refused, and changes nothing" {
+  with_server(() => {
+    _ = describe(fallback_hall())
+    var goods_only = fallback_hall([:goods])
+    goods_only.lanes[1].accepts = [:goods]
+    for (list, field) in [
+      (`["goods","no_goods"]`, "lanes[1].fallback_for[1]"),
+      (`["crew"]`, "lanes[1].fallback_for[0]"),
+      (`["goods","goods","goods","goods","goods"]`, "lanes[1].fallback_for"),
+      ("null", "lanes[1].fallback_for"),
+    ] {
+      body = json.encode(goods_only).replace(`"fallback_for":["goods"]`, `"fallback_for":` + list)
+      reply = supervisor().put("/hall", body)
+      expect reply.status() == 400 and reply.text_at("field") == field
+    }
+
+    expect json.decode<Description>(supervisor().get("/hall").body) == fallback_hall()
+  })
+}
