@@ -45,7 +45,7 @@ pub fn explain(
   now: Moment,
 ) -> Map<Text, List<Hold>> {
   no_other_way = Map.of(Group.all, group => {
-    (group, planner.left_with_last_resort(Terrain { layout, signs, conditions, group }))
+    (group, planner.left_with_closing_lanes(Terrain { layout, signs, conditions, group }))
   })
 
   Map.of(conditions.closing_lanes.keys(), lane => {

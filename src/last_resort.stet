@@ -3,7 +3,7 @@
 import ./layout { Arrow }
 import ./planner { Conditions, Plan }
 import ./progress { Rollout }
-import ./quickest { Terrain, Times, is_at_most, seconds_at_lane }
+import ./quickest { Terrain, Times, is_at_most }
 import ./safety { is_usable }
 
 // For each of some places, how many corridors its way may take.
@@ -103,7 +103,7 @@ proof fn other_way_is_timed(
   }
 
   if is_fully_open(terrain.conditions, place) {
-    if seconds_at_lane(terrain.conditions, place) is some(seconds) {
+    if terrain.seconds_at_lane(place) is some(seconds) {
       prove terrain.takes(times, place, none, seconds)
     }
   } else if terrain.conditions.responding.has(place) {

@@ -172,6 +172,10 @@ pub fn Layout.corridor_for(self, junction: Str, arrow: Arrow) -> read Corridor? 
   if corridor.to == arrow.to { corridor } else { none }
 }
 
+pub fn Layout.is_fallback(self, place: Str, group: Group) -> Bool {
+  @lanes.get(place) is some(lane) and lane.fallback_for.has(group)
+}
+
 // Whether a group may ever be sent along a corridor, whatever is open.
 pub fn Layout.suits(self, corridor: Corridor, group: Group) -> Bool {
   if corridor.has_stairs and group.is_step_free { return false }

@@ -26,8 +26,9 @@ data ModelQueue { reported: Int, at: Moment, routed: Int }
 // People are still following an arrow along this corridor, though its sign has dropped it.
 data Walkers { group: Group, corridor: Corridor, until: Moment }
 
-// How long a way takes. One that ends at a closing lane is slower than any that doesn't.
-data Time { ends_at_closing_lane: Bool, seconds: Int }
+// How long a way takes. One that ends at a closing lane is slower than any that doesn't. Apart from
+// that, so is one that ends at a fallback lane for the group.
+data Time { ends_at_closing_lane: Bool, ends_at_fallback: Bool, seconds: Int }
 
 Time is Ordered
 
@@ -51,7 +52,12 @@ fn Day.pick<T: Copy + Owned>(edit self, choices: [T]) -> T { choices[@rng.below(
 
 fn Day.random_lane(edit self, name: Str) -> Lane {
   accepts = Group.all.filter(_ => @rng.below(4) > 0)
-  Lane { name, accepts, seconds_per_passenger: @pick([5, 20, 20, 30, 90]) }
+  fallback_for = @random_fallbacks(accepts)
+  Lane { name, accepts, seconds_per_passenger: @pick([5, 20, 20, 30, 90]), fallback_for }
+}
+
+fn Day.random_fallbacks(edit self, accepts: [Group]) -> List<Group> {
+  accepts.filter(_ => @rng.below(3) == 0)
 }
 
 fn Day.random_corridor(edit self, from: Str, direction: Direction) -> Corridor {
@@ -415,6 +421,15 @@ fn Day.rename(edit self) {
   @describe(hall)
 }
 
+// Gives a lane another list of fallback groups, which is never refused.
+fn Day.change_fallbacks(edit self) {
+  var hall = copy @hall
+  index = @rng.below(lanes.size)
+  hall.lanes[index].fallback_for = @random_fallbacks(hall.lanes[index].accepts)
+  @state.replace_layout(Layout(hall))
+  @hall = hall
+}
+
 fn Day.describe(edit self, hall: Description) {
   is_safe = @arrows_suit(hall) and agrees_about_stairs(hall)
   @state.replace_layout(Layout(hall)) catch _ {
@@ -440,7 +455,7 @@ fn Day.take_down(edit self, junction: Str) {
 
 fn Day.step(edit self) {
   junction = @pick(junctions)
-  match @rng.below(104) {
+  match @rng.below(107) {
     0..=39 => @poll(junction)
     40..=74 => @deliver(junction, @rng.below(3) / 2, @rng.below(3) / 2)
     75..=82 => @count_queue()
@@ -451,6 +466,7 @@ fn Day.step(edit self) {
     97 => @restart()
     98 => @take_down(junction)
     99..=102 => @toggle_closing(@pick(lanes))
+    103..=105 => @change_fallbacks()
     else => for name in junctions {
       @state.put_up_sign(name)
       _ = @signs.get_or_insert(name, ModelSign {})
@@ -541,10 +557,13 @@ test "a closing lane closes at the first count of 0 that finds nothing holding i
 // each of the others shows the worst thing that it could. A place with no sure way has no entry.
 fn Day.times(self, group: Group, free: [Text]) -> Map<Name, Time> {
   var times = Map.of(@hall.lanes, lane => {
-    (
-      copy lane.name,
-      Time { ends_at_closing_lane: @closing.has(lane.name), seconds: @wait_at(lane) },
-    )
+    time = Time {
+      ends_at_closing_lane: @closing.has(lane.name),
+      ends_at_fallback: lane.fallback_for.has(group),
+      seconds: @wait_at(lane),
+    }
+
+    (copy lane.name, time)
   })
 
   for _ in junctions {
@@ -609,22 +628,36 @@ test "whichever signs go silent, the rest settle on the quickest sure routes" (s
       expect day.signs[junction].showing.arrows.has(group) == best.has(junction)
     }
 
-    // Whoever would have a sure way if the closing lanes were closed isn't sent to one of them.
-    var without_closing = copy day
-    without_closing.closed.add_all(day.closing)
-    for junction in working {
-      if without_closing.times(group, free: working).has(junction) {
-        expect without_closing.surely_arrives(junction, group)
-      }
-    }
+    fallbacks = day.hall.lanes.filter(lane => lane.fallback_for.has(group)).map(lane => lane.name)
+    day.expect_to_avoid(day.closing, group, working)
+    day.expect_to_avoid(day.closing.union(Set.of(fallbacks)), group, working)
+    day.expect_to_avoid(Set(), group, working)  // So a last resort is used if it's the only way.
+  }
+}
+
+// Whoever could have a sure way if these lanes were closed is sent to one of the others.
+fn Day.expect_to_avoid(self, avoided: Set<Text>, group: Group, working: [Text]) {
+  var without = copy self
+  without.closed.add_all(avoided)
+  times = without.times(group, free: working)
+  for junction in working {
+    if times.has(junction) { expect without.surely_arrives(junction, group) }
   }
 }
 
 test "while only wind-downs change, no sign is blanked or turns people back" (seed: u64) {
+  expect_smooth_changes(seed, day => day.toggle_closing(day.pick(lanes)))
+}
+
+test "while only fallback groups change, no sign is blanked or turns people back" (seed: u64) {
+  expect_smooth_changes(seed, day => day.change_fallbacks())
+}
+
+fn expect_smooth_changes(seed: u64, change: fn(edit Day)) {
   var day = Day(seed)
   day.settle(junctions)
   for _ in 0..20 {
-    day.toggle_closing(day.pick(lanes))
+    change(edit day)
     day.now += Duration.from_seconds(day.rng.below(25))
     for junction in junctions {
       was = copy day.signs[junction].showing

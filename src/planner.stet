@@ -3,7 +3,7 @@ part planner_proof
 
 import ./layout { Arrow, Corridor, Direction, Group, Layout }
 import ./queues { Wait }
-import ./quickest { Terrain, Times, is_no_better, rank, seconds_at_lane }
+import ./quickest { Terrain, Times, is_no_better, rank }
 import ./safety { is_usable }
 import ./sign { Sign, Signs }
 
@@ -21,9 +21,11 @@ pub fn Conditions.is_open(self, layout: Layout, corridor: Corridor) -> Bool {
     and (@open_lanes.has(corridor.to) or not layout.lanes.has(corridor.to))
 }
 
-// This is added to a closing lane's wait, to make it a last resort. The longest walk and queue that
-// the limits allow come to 362 million seconds, so any way that avoids such lanes is quicker.
-const last_resort_seconds = 1_000_000_000_000
+// These are added to a lane's wait, to make it a last resort. The longest walk and queue that the
+// limits allow come to 362 million seconds, so any way to a lane in normal service is quicker than
+// one to the group's fallback, and that in turn is quicker than any way to a closing lane.
+const fallback_seconds = 1_000_000_000
+const closing_seconds = 1_000_000_000_000
 
 // One group's best arrow for each responding sign. A sign with no sure way to a lane has no entry.
 pub type Plan = Map<Text, Arrow>
@@ -62,9 +64,9 @@ pub fn shown_times(terrain: Terrain) -> Times {
 }
 
 // The places whose quickest route ends at a closing lane.
-pub fn left_with_last_resort(terrain: Terrain) -> Set<Text> {
+pub fn left_with_closing_lanes(terrain: Terrain) -> Set<Text> {
   (times, _) = search(terrain.layout, terrain.signs, terrain.conditions, terrain.group)
-  Set.of(times.keys().filter(place => times[place] >= last_resort_seconds))
+  Set.of(times.keys().filter(place => times[place] >= closing_seconds))
 }
 
 // This is Dijkstra's search, outward from the open lanes. A responding sign takes its quickest
@@ -75,7 +77,7 @@ fn search(layout: Layout, signs: Signs, conditions: Conditions, group: Group) ->
 
   terrain = Terrain { layout, signs, conditions, group }
   entrances = usable_entrances(layout, conditions, group)
-  var candidates = lane_candidates(conditions)
+  var candidates = lane_candidates(terrain)
   var reached = Map<Text, Int>(), arrows = Map<Text, Arrow>()
   loop {
     invariant is_heap(candidates.items(), is_before)
@@ -102,20 +104,22 @@ fn search(layout: Layout, signs: Signs, conditions: Conditions, group: Group) ->
   (reached, arrows)
 }
 
-fn lane_candidates(conditions: Conditions) -> Heap<Candidate> {
+fn lane_candidates(terrain: Terrain) -> Heap<Candidate> {
   claim is_heap(result.items(), is_before)
   claim every candidate in result.items() {
-    candidate.corridor is none and seconds_at_lane(conditions, candidate.place) == candidate.seconds
+    candidate.corridor is none and terrain.seconds_at_lane(candidate.place) == candidate.seconds
   }
 
-  claim every lane, _ in conditions.open_lanes {
-    seconds_at_lane(conditions, lane) is some(seconds)
+  claim every lane, _ in terrain.conditions.open_lanes {
+    terrain.seconds_at_lane(lane) is some(seconds)
       and has_candidate(result.items(), lane, none, seconds)
   }
 
   var candidates = Heap<Candidate>()
-  for lane, wait in conditions.open_lanes {
-    seconds = if conditions.closing_lanes.has(lane) { wait + last_resort_seconds } else { wait }
+  for lane, wait in terrain.conditions.open_lanes {
+    var seconds: Int = wait
+    if terrain.layout.is_fallback(lane, terrain.group) { seconds += fallback_seconds }
+    if terrain.conditions.closing_lanes.has(lane) { seconds += closing_seconds }
     push(edit candidates, Candidate { seconds, place: lane, corridor: none })
   }
 

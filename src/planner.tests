@@ -1,4 +1,4 @@
-import ./sample { sample_hall, sign_showing }
+import ./sample { corridor, hall_of, sample_hall, sign_showing }
 
 fn conditions_with(open_lanes: [(Text, Wait)]) -> Conditions {
   Conditions { open_lanes: Map.of_pairs(open_lanes), responding: Set.of(["entry", "west", "east"]) }
@@ -71,4 +71,15 @@ test "a closing lane is a last resort, and two of them are timed as usual" {
 
   conditions.closing_lanes.add("green-2")
   expect targets(conditions, :no_goods) == "west green-1 west"
+}
+
+test "a fallback lane comes after the longest walk and queue that a hall can have" {
+  chain = List.filled_by(199, index => corridor("j{index}", :ahead, "j{index + 1}", 10_000))
+  var hall =
+    hall_of(chain + [corridor("j199", :ahead, "far", 10_000), corridor("j0", :left, "near", 1)])
+  hall.lanes[1].fallback_for = [:no_goods]
+  var conditions = conditions_with([("far", 100_000 * 3_600), ("near", 0)])
+  conditions.responding = Set.of(hall.junctions)
+  expect plan(Layout(hall), Signs(), conditions, :no_goods)["j0"].to == "j1"
+  expect plan(Layout(hall), Signs(), conditions, :goods)["j0"].to == "near"
 }

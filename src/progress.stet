@@ -1,7 +1,7 @@
 // When a sign has to change, as definitions for claims to use. safety.stet says when it mustn't.
 import ./layout { Arrow }
 import ./planner { Plan }
-import ./quickest { Terrain, Times, is_at_most, seconds_at_lane }
+import ./quickest { Terrain, Times, is_at_most }
 import ./safety {
   closes_no_loop, has_sure_way, is_enclosed, is_open_way, is_ready, is_ready_route,
   is_still_followed, may_lead,
@@ -227,7 +227,7 @@ proof fn nearer_times_are_shown(rollout: Rollout, times: Times, limit: Int, show
     .filter(entry => entry.value < limit and not is_at_most(shown, entry.key, entry.value))
   if slower.min_by(entry => entry.value) is some(nearest) {
     (terrain, place) = (rollout.terrain, nearest.key)
-    if seconds_at_lane(terrain.conditions, place) == nearest.value {
+    if terrain.seconds_at_lane(place) == nearest.value {
       prove terrain.all_silent().takes(shown, place, none, nearest.value)
     } else {
       prove terrain.seconds_past_silent(times, place) == nearest.value

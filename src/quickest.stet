@@ -21,11 +21,14 @@ pub data Terrain {
 // The seconds from each place to the front of a queue. A place with no sure way has no entry.
 pub type Times = Map<Text, Int>
 
-// An open lane's time is its wait, unless it's closing. Then it's more than any real way could
-// take.
-pub spec fn seconds_at_lane(conditions: Conditions, lane: Str) -> Int? {
-  wait = try conditions.open_lanes.get(lane)
-  if conditions.closing_lanes.has(lane) { wait + 1_000_000_000_000 } else { wait }
+// An open lane's time is its wait. If it's the group's fallback, that's raised by more than any
+// real way could take, and if it's closing, by far more than that.
+pub spec fn Terrain.seconds_at_lane(self, name: Str) -> Int? {
+  wait = try @conditions.open_lanes.get(name)
+  is_fallback = @layout.lanes.get(name) is some(lane) and lane.fallback_for.has(@group)
+  wait
+    + (if is_fallback { 1_000_000_000 } else { 0 })
+    + (if @conditions.closing_lanes.has(name) { 1_000_000_000_000 } else { 0 })
 }
 
 // The time from a junction by one arrow, if that's usable and leads to a place that has a time.
@@ -50,7 +53,7 @@ pub spec fn Terrain.takes(self, times: Times, place: Str, choice: Arrow?, second
   if choice is not none {
     @conditions.responding.has(place) and @seconds_along(times, place, choice) == seconds
   } else {
-    seconds_at_lane(@conditions, place) == seconds
+    @seconds_at_lane(place) == seconds
       or (not @conditions.responding.has(place) and @seconds_past_silent(times, place) == seconds)
   }
 }

@@ -34,7 +34,7 @@ proof fn next_time_is_no_better(
 
   claim is_at_most(best, place, limit)
 
-  if seconds_at_lane(terrain.conditions, place) == limit {
+  if terrain.seconds_at_lane(place) == limit {
     prove terrain.takes(best, place, none, limit)
     return
   }
@@ -111,7 +111,7 @@ proof fn untimed_leads_to_untimed(terrain: Terrain, shown: Times, place: Text) {
     not shown.has(next) and may_lead(terrain.signs, terrain.group, place, next)
   }
 
-  if seconds_at_lane(terrain.conditions, place) is some(seconds) {
+  if terrain.seconds_at_lane(place) is some(seconds) {
     prove terrain.all_silent().takes(shown, place, none, seconds)
   }
 
