@@ -1112,29 +1112,34 @@ test "a wind-down outlasts a crash, and any description that still lists its lan
   })
 }
 
-// The hall with two wings, whose lane one was set closing at `began`. Times are in seconds from
-// then.
-data WindDown {
+// The hall with two wings, whose signs had settled by `began`. Times are in seconds from then.
+data Wings {
   hall: OpenHall,
   began: Moment,
   counters: Map<Text, TestClient>,
   counts: Map<Text, Int>,
 }
 
-fn wind_down(description: Description = two_wings()) -> WindDown {
-  counts: List<(Text, Int)> = [("one", 0), ("two", 3)]
+fn settled_wings(description: Description, at_one: Int, at_two: Int) -> Wings {
+  counts: List<(Text, Int)> = [("one", at_one), ("two", at_two)]
   hall = hall_with_queues(description, counts)
   counters = Map.of(counts, ((lane, _)) => (copy lane, issue_key("/lanes/{lane}")))
-  set_closing("one", true)
-  WindDown { hall, began: Clock.now(), counters, counts: Map.of_pairs(counts) }
+  Wings { hall, began: Clock.now(), counters, counts: Map.of_pairs(counts) }
 }
 
-fn WindDown.count(self, lane: Str, passengers: Int) {
+// Lane one is set closing at time 0.
+fn wind_down(description: Description = two_wings()) -> Wings {
+  wing = settled_wings(description, at_one: 0, at_two: 3)
+  set_closing("one", true)
+  wing
+}
+
+fn Wings.count(self, lane: Str, passengers: Int) {
   expect report(@counters[lane], lane, passengers).status() == 204
 }
 
 // Lets time pass, while the counters repeat their counts and no sign is ever blank.
-fn WindDown.run_until(self, second: Int) {
+fn Wings.run_until(self, second: Int) {
   end = @began + Duration.from_seconds(second)
   while Clock.now() < end {
     for lane, passengers in @counts { @count(lane, passengers) }
@@ -1148,12 +1153,12 @@ fn WindDown.run_until(self, second: Int) {
 }
 
 // What split, west and east then show to a group.
-fn WindDown.refresh(self, group: Str = "no_goods") -> Text {
+fn Wings.refresh(self, group: Str = "no_goods") -> Text {
   ["split", "west", "east"].map(junction => @hall.refresh(junction, group)).join(" ")
 }
 
 // Expects split to turn away from lane one at once, and west when nobody is walking toward it.
-fn WindDown.turn_signs(self) {
+fn Wings.turn_signs(self) {
   expect @refresh() == "right ahead ahead"
   @run_until(59)
   @hall.expect_no_change("west", "ahead")
@@ -1162,7 +1167,7 @@ fn WindDown.turn_signs(self) {
 }
 
 // Expects lane one to stay open until west's walkers are through, at 101 s.
-fn WindDown.expect_to_finish(self) {
+fn Wings.expect_to_finish(self) {
   @run_until(100)
   @count("one", 0)
   expect status_of_one() == "closing"
@@ -1424,5 +1429,113 @@ test "a bad list of fallback groups is refused, and changes nothing" {
     }
 
     expect json.decode<Description>(supervisor().get("/hall").body) == fallback_hall()
+  })
+}
+
+// Expects these arrows at split, west and east, for both groups with no goods and both with them.
+fn Wings.expect_arrows(self, no_goods: Str, goods: Str) {
+  expect Group.all.map(group => @refresh(group.name)) == [no_goods, no_goods, goods, goods]
+}
+
+test "only its fallback groups avoid a lane, however long the other queue is" {
+  with_server(() => {
+    wing = settled_wings(fallback_hall(), at_one: 100_000, at_two: 0)
+    for second in [10, 200] {
+      wing.run_until(second)
+      wing.expect_arrows(no_goods: "left ahead back", goods: "right back ahead")
+      listed = supervisor().get("/lanes")
+      expect listed.int_at("lanes.0.wait_seconds") == 2_000_000
+      expect listed.int_at("lanes.1.wait_seconds") == 0
+      restart()
+      for junction, _ in wing.hall.signs { _ = wing.hall.poll(junction) }
+    }
+  })
+}
+
+test "signs move off a lane that becomes a fallback, without turning anyone back" {
+  with_server(() => {
+    wing = settled_wings(two_wings(), at_one: 3, at_two: 0)
+    wing.expect_arrows(no_goods: "right ahead ahead", goods: "right ahead ahead")
+    expect describe(fallback_hall([:no_goods])).status() == 204
+    for (second, arrows) in [
+      (0, "left ahead ahead"),
+      (59, "left ahead ahead"),
+      (61, "left ahead back"),
+      (300, "left ahead back"),
+    ] {
+      wing.run_until(second)
+      expect wing.refresh() == arrows
+      for group in Group.all[1..] { expect wing.refresh(group.name) == "right ahead ahead" }
+    }
+  })
+}
+
+test "a fallback lane takes everyone while the other is closed, and is then left in turn" {
+  with_server(() => {
+    wing = settled_wings(fallback_hall(), at_one: 100_000, at_two: 0)
+    set_open("/lanes/one", false)
+    for junction in ["east", "split", "west"] { _ = wing.hall.refresh(junction) }
+    wing.expect_arrows(no_goods: "right back ahead", goods: "right back ahead")
+
+    wing.run_until(120)
+    set_open("/lanes/one", true)
+    expect wing.hall.refresh("west") == "ahead"
+    for (second, no_goods) in [
+      (179, "right ahead ahead"),
+      (181, "left ahead ahead"),
+      (240, "left ahead ahead"),
+      (242, "left ahead back"),
+    ] {
+      wing.run_until(second)
+      wing.expect_arrows(no_goods, goods: "right back ahead")
+    }
+  })
+}
+
+test "two fallback lanes are timed as usual" {
+  with_server(() => {
+    var description = two_wings()
+    for edit lane in description.lanes { lane.fallback_for = lane.accepts }
+    (at_one, at_two, arrows) = each((0, 3, "left ahead ahead"), (3, 0, "right ahead ahead"))
+    settled_wings(description, at_one, at_two).expect_arrows(no_goods: arrows, goods: arrows)
+  })
+}
+
+test "a group is sent to its fallback lane if the other way has stairs" {
+  with_server(() => {
+    var description = fallback_hall()
+    for edit way in description.corridors {
+      way.has_stairs = way.name is "split-west" | "west-split"
+    }
+
+    wing = settled_wings(description, at_one: 100_000, at_two: 0)
+    expect wing.refresh("no_goods") == "left ahead back"
+    expect wing.refresh("goods") == "right back ahead"
+    for group in ["no_goods_step_free", "goods_step_free"] {
+      expect wing.refresh(group) == "right ahead ahead"
+    }
+  })
+}
+
+test "a lane winds down even if the only other one is a fallback" {
+  with_server(() => {
+    var wing = settled_wings(fallback_hall(), at_one: 0, at_two: 3)
+    wing.counts["two"] = each(3, 100_000)
+    set_closing("one", true)
+    wing.run_until(30)
+    expect held_by("one") == "west turning"
+    wing.run_until(400)
+    wing.expect_arrows(no_goods: "right back ahead", goods: "right back ahead")
+    expect status_of_one() == "closed"
+  })
+}
+
+test "a fallback lane still comes last if every lane is closing" {
+  with_server(() => {
+    wing = settled_wings(fallback_hall(), at_one: 100_000, at_two: 0)
+    for lane in ["one", "two"] { set_closing(lane, true) }
+    wing.run_until(300)
+    wing.expect_arrows(no_goods: "left ahead back", goods: "right back ahead")
+    expect held_by("one") == "west no_other_way" and held_by("two") == "east no_other_way"
   })
 }
