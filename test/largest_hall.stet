@@ -1,7 +1,7 @@
 // Runs the largest hall that's allowed through the built server: a grid of 200 junctions whose
 // edges wrap around, with a lane at each. All lanes but one then close, the server is killed
-// partway through the change, and every sign has to end up leading to the lane that's left. Last,
-// every lane winds down at once.
+// partway through the change, and every sign has to end up leading to the lane that's left. The
+// others then open again as fallbacks. Last, every lane winds down at once.
 import exec
 import json { Json }
 import settings
@@ -98,6 +98,23 @@ fn walk(layout: Layout, signs: [RealSign], start: Str, group: Group) -> Text {
   panic("the arrows form a loop")
 }
 
+// No sign turns from the first lane to the one beside it, since that's a fallback for everyone.
+// Afterward, the first lane is one too.
+fn open_fallbacks(supervisor: web.Client, take hall: Description, edit signs: [RealSign]) {
+  for edit lane in hall.lanes[1..] { lane.fallback_for = lane.accepts }
+  put(supervisor, "/hall", json.encode(hall))
+  for lane in hall.lanes[1..] {
+    put(supervisor, "/lanes/{lane.name}/open", `{"is_open":true}`)
+    put(supervisor, "/lanes/{lane.name}/queue", `{"passengers":0}`)
+  }
+
+  if refresh_all(edit signs) > 0 { panic("a sign turned to a fallback lane") }
+
+  hall.lanes[0].fallback_for = hall.lanes[0].accepts
+  put(supervisor, "/hall", json.encode(hall))
+  if supervisor.get_json<Description>("/hall") != hall { panic("a fallback group was lost") }
+}
+
 // Each sign turns to the lane beside it, and then holds that open through a count of 0.
 fn wind_down_all(supervisor: web.Client, hall: Description, edit signs: [RealSign]) {
   for lane in hall.lanes {
@@ -158,6 +175,7 @@ fn main() {
   _ = supervisor.get("/signs")
   _ = supervisor.get("/lanes")
   _ = supervisor.get("/corridors")
+  open_fallbacks(supervisor, hall, edit signs)
   wind_down_all(supervisor, hall, edit signs)
   if exec.stop(server, :term, 10s) is not :exited(0) { panic("the server didn't stop cleanly") }
 }
