@@ -247,7 +247,7 @@ pub proof fn no_sign_is_at_a_lane(state: State, conditions: Conditions) {
   claim every lane, _ in conditions.open_lanes { state.signs.row(lane) is none }
 }
 
-// And so does `last_resort.plan_avoids_closing_lanes`.
+// And so do the proofs in last_resort.stet.
 pub proof fn lanes_are_bare(state: State, conditions: Conditions, now: Moment, group: Group) {
   require state.has_signs_at_junctions(), state.has_conditions(conditions, now)
   claim has_bare_lanes(Terrain { layout: state.layout(), signs: state.signs, conditions, group })
