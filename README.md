@@ -69,7 +69,22 @@ A corridor's `direction` is the arrow that points along it: `ahead`, `back`, `le
 `ahead_left`, `ahead_right`, `back_left` or `back_right`. A lane may have `seconds_per_passenger`,
 which is 20 by default. A hall can have 200 junctions, 200 lanes and 1,000 corridors, and a poll
 then takes 2 to 5 ms. One that has to look past a ring of 199 waiting signs takes about 0.1 s.
-`GET /lanes` takes about 13 ms if all 200 lanes are closing.
+`GET /lanes` takes about 15 ms if all 200 lanes are closing.
+
+## Keeping a lane for those who need it
+
+A lane may list some of the groups that it accepts as those that it's only a fallback for:
+
+    {"name": "red", "accepts": ["no_goods", "no_goods_step_free", "goods", "goods_step_free"],
+     "fallback_for": ["no_goods", "no_goods_step_free"]}
+
+Those groups are sent there only if they have no sure way to a lane in normal service for them,
+however long that one's walk or queue is. A closing lane isn't in normal service, and comes after a
+fallback that isn't closing. The lane's other groups, and its `wait_seconds`, aren't affected.
+
+The list is empty by default, and `GET /hall` gives it for every lane. An entry that the lane
+doesn't accept gets 400. Changing the list never gets a 409: signs move off the lane, or back to it,
+as they would for a change in the queues.
 
 ## Winding a lane down
 
@@ -130,8 +145,8 @@ of time or memory.
   on by an open way, and never back to this sign.
 - If the sign surely leads to an open lane, its new arrow closes no loop of any length with its
   group's confirmed, pending and still-followed arrows. Nor is it slower than the present one, going
-  by the stored counts and wind-downs, and the slower of each later sign's confirmed and pending
-  arrows.
+  by the stored counts, wind-downs and fallback groups, and the slower of each later sign's
+  confirmed and pending arrows.
 - Each arrow that a sign drops is stored as still followed, for its walking time plus 30 seconds,
   and no other is. That time is never removed or shortened before it's up, unless the clock is set
   far back.
@@ -147,6 +162,9 @@ of time or memory.
   walk and the queue, and timing a silent sign by its slower arrow. Ties go clockwise from `ahead`.
 - If a junction could have a sure way to open lanes that aren't closing, the plan never leads from
   it to a closing one, whichever arrows the silent signs show (src/last_resort.stet).
+- If it could have one to lanes in normal service for a group, the plan never leads that group from
+  it to their fallback. If its only ways end at fallback or closing lanes, and its sign is
+  responding, the plan still has an arrow for it.
 - A sign with nothing pending gets its planned arrow exactly when that's due. If the sign has no
   sure way, that's as soon as the planned one is sure. If it has one, the new arrow must also close
   no loop and be no slower, and the later signs must have taken theirs, apart from any whose own
@@ -162,6 +180,8 @@ pending arrows just if it names theirs. No other route confirms anything.
 **Of a description,** by way of the functions that the route reads and stores it by:
 - It isn't accepted if two listings of one name join two junctions in opposite directions, and
   disagree about stairs. Which field is named, and that nothing else is refused for it, are tested.
+- It isn't accepted if a lane is a fallback for a group that it doesn't accept. Which field is named
+  is tested.
 - Once it's accepted, a corridor is closed just if its name or one of its listings was before.
 - A lane that it still lists stays open, closing or closed, as it was.
 
@@ -187,6 +207,9 @@ loop.
   polls, closures and walkers.
 - Tested against the same model: a wind-down blanks no sign, the settled signs avoid closing lanes
   where they can, and `held_by` has the right junctions and reasons.
+- Tested against it too: a change of fallback groups is never refused and blanks no sign, and the
+  settled signs send a group to its fallback when that's its only way, but not if it has one to a
+  lane in normal service.
 - Tested with flights of 300 in a hall with two wings: nobody passes a junction twice.
 - Tested: a key is shown once, and no key or token is stored or logged. No reply to another device
   or a stranger depends on a counter's key. The compiler checks that keys are only looked up to tell
