@@ -78,9 +78,10 @@ A lane may list some of the groups that it accepts as those that it's only a fal
     {"name": "red", "accepts": ["no_goods", "no_goods_step_free", "goods", "goods_step_free"],
      "fallback_for": ["no_goods", "no_goods_step_free"]}
 
-Those groups are sent there only if they have no sure way to a lane in normal service for them,
-however long that one's walk or queue is. A closing lane isn't in normal service, and comes after a
-fallback that isn't closing. The lane's other groups, and its `wait_seconds`, aren't affected.
+Once any waiting is over, a responding sign sends those groups there only if it has no sure way to a
+lane in normal service for them, however long that one's walk or queue is. A closing lane isn't in
+normal service, and comes after a fallback that isn't closing. The lane's other groups, and its
+`wait_seconds`, aren't affected.
 
 The list is empty by default, and `GET /hall` gives it for every lane. An entry that the lane
 doesn't accept gets 400. Changing the list never gets a 409: signs move off the lane, or back to it,
