@@ -129,6 +129,11 @@ The proofs trust the store library and the clock. They're about the stored arrow
 real ones only if the signs behave as above. They don't rule out a request that panics or runs out
 of time or memory.
 
+A sign's *confirmed* arrows are those that it last said it shows, and its *pending* ones have been
+sent to it since. It has a *sure way* if people who follow it reach an open lane, whichever of those
+each sign shows. A dropped arrow is *still followed* while people may be walking along it. The
+*plan* is where the responding signs should point once any waiting is over.
+
 **Of every change to the stored data,** whichever route makes it (src/state_rules.stet):
 - No mix of confirmed and pending arrows forms a loop for any group.
 - No confirmed or pending arrow points a step-free group at stairs, or any group into a lane that
@@ -144,13 +149,12 @@ of time or memory.
   and the sign is still sent those arrows until it confirms them.
 - A new arrow points only where every later sign, by both its confirmed and its pending arrow, leads
   on by an open way, and never back to this sign.
-- If the sign surely leads to an open lane, its new arrow closes no loop of any length with its
-  group's confirmed, pending and still-followed arrows. Nor is it slower than the present one, going
-  by the stored counts, wind-downs and fallback groups, and the slower of each later sign's
-  confirmed and pending arrows.
-- Each arrow that a sign drops is stored as still followed, for its walking time plus 30 seconds,
-  and no other is. That time is never removed or shortened before it's up, unless the clock is set
-  far back.
+- If a sign has a sure way, its new arrow closes no loop of any length with its group's confirmed,
+  pending and still-followed arrows. Nor is it slower than the present one. Both are compared as in
+  the plan, but by the slower of each later sign's confirmed and pending arrows.
+- When a sign confirms that it has dropped an arrow, that's still followed for its walking time plus
+  30 seconds. No other arrow is, not even those of a sign that's taken down. The time is never cut
+  short, unless the clock is set far back.
 - A poll, a count and a pending arrow are stored with the time of their change.
 - A lane that's closing is open.
 
@@ -159,26 +163,32 @@ of time or memory.
   need confirming.
 - It goes by the stored openings, wind-downs, counts and polls, with the times for silence and stale
   counts that NOTES.md gives.
-- The plan gives every responding sign that could have a sure way its quickest one, counting the
-  walk and the queue, and timing a silent sign by its slower arrow. Ties go clockwise from `ahead`.
-- If a junction could have a sure way to open lanes that aren't closing, the plan never leads from
-  it to a closing one, whichever arrows the silent signs show (src/last_resort.stet).
-- If it could have one to lanes in normal service for a group, the plan never leads that group from
-  it to their fallback. If its only ways end at fallback or closing lanes, and its sign is
-  responding, the plan still has an arrow for it.
-- A sign with nothing pending gets its planned arrow exactly when that's due. If the sign has no
-  sure way, that's as soon as the planned one is sure. If it has one, the new arrow must also close
-  no loop and be no slower, and the later signs must have taken theirs, apart from any whose own
-  would close a loop or be slower. Until then it keeps its arrow, if that's open. A sign with no
-  planned arrow is blanked.
+- A sign with nothing pending gets its planned arrow exactly when that's due. Until then it keeps
+  its present arrow, if that's open. If it has no planned arrow, it's blanked.
+- For a sign with no sure way, the planned arrow is due as soon as that way is sure. For any other,
+  the arrow must also close no loop and be no slower, and the later signs must have taken theirs,
+  apart from any whose own would close a loop or be slower.
+
+**Of the plan.** That the signs do come to show it is only tested.
+- Every responding sign that could have a sure way has an arrow, even if its only ways end at
+  fallback or closing lanes.
+- That arrow is for its quickest way, counting the walk and the queue, except that a group's
+  fallback counts as slower than any lane in normal service, and a closing lane as slower still. A
+  silent sign is timed by its slower arrow. Ties go clockwise from `ahead`.
+- Nobody is led to a closing lane from a junction that could have a sure way to lanes that aren't
+  closing, whichever arrows the silent signs show (src/last_resort.stet).
+- Nor is a group led to its fallback from a junction that could have a sure way to lanes in normal
+  service for it.
 - The signs never all wait for each other. Once nobody in a group is following a dropped arrow, if
-  any sign has yet to take its planned one, then one such sign is due to. That's a single step, and
-  that the steps end in a settled hall is only tested.
+  any signs have yet to take their planned arrows, at least one of them has nothing to wait for.
+
+The rest is proved of the functions that the routes call. That each route does call its function,
+and replies with the outcome, is only tested.
 
 **Of a confirmation:** it's accepted only for the sign's confirmed or pending version, and ends the
-pending arrows just if it names theirs. No other route confirms anything.
+pending arrows just if it names theirs. No other route calls the function that confirms.
 
-**Of a description,** by way of the functions that the route reads and stores it by:
+**Of a description:**
 - It isn't accepted if two listings of one name join two junctions in opposite directions, and
   disagree about stairs. Which field is named, and that nothing else is refused for it, are tested.
 - It isn't accepted if a lane is a fallback for a group that it doesn't accept. Which field is named
@@ -186,15 +196,17 @@ pending arrows just if it names theirs. No other route confirms anything.
 - Once it's accepted, a corridor is closed just if its name or one of its listings was before.
 - A lane that it still lists stays open, closing or closed, as it was.
 
-**Of a count:** routes ignore a change to a fresh one of under a minute's wait, and follow any
-other. That's proved of the function that the route stores its count by. The wait that they go by
-is less than a minute from a fresh count's, even if the lane's pace has since been changed.
-A report closes its lane exactly when the lane is closing, the reported count is 0 and no junction
-holds it. Apart from that and the lane's count, it changes nothing.
+**Of a count:**
+- While a lane's count is fresh, the plan ignores a report that's less than a minute's wait from the
+  length that it's going by, and follows any other. That the report is then stored is only tested.
+- The wait that the plan goes by is less than a minute from that of the stored count, if that's
+  fresh, even if the lane's pace has since been changed.
+- A report closes its lane exactly when the lane is closing, the reported count is 0 and no junction
+  holds it. Apart from that and the lane's count, it changes nothing.
 
-**Of starting or calling off a wind-down:** it changes nothing but which lanes are closing. That has
-no bearing on which ways are sure, so a sign that has one is still given no arrow that closes a
-loop.
+**Of starting or calling off a wind-down:** it changes nothing but which lanes are closing. So a
+sign that has a sure way still has one, and is given no arrow that closes a loop. That the named
+lane is the one that changes is only tested.
 
 ## What's only tested or checked
 
