@@ -120,7 +120,7 @@ test "an unknown name and an impossible count are refused" {
   })
 }
 
-test "a new description keeps what's known of the names that stay, and forgets the rest" {
+test "a new description keeps what's known of the names that stay, and of closed corridors" {
   with_server(() => {
     _ = describe(sample_hall())
     set_open("/lanes/red", true)
@@ -137,7 +137,7 @@ test "a new description keeps what's known of the names that stay, and forgets t
     expect supervisor().get("/lanes").json_at("lanes.2.is_open") == "false"
     expect supervisor().get("/lanes").json_at("lanes.2.passengers") == "null"
     expect supervisor().get("/corridors").json_at("corridors.1")
-      == `{"name":"stairs","is_open":true}`
+      == `{"name":"stairs","is_open":false}`
   })
 }
 
@@ -1537,5 +1537,57 @@ test "a fallback lane still comes last if every lane is closing" {
     wing.run_until(300)
     wing.expect_arrows(no_goods: "left ahead back", goods: "right back ahead")
     expect held_by("one") == "west no_other_way" and held_by("two") == "east no_other_way"
+  })
+}
+
+// The hall with two wings, where `w` leads west and back again, and `e` east and back again.
+fn named_wings() -> Description {
+  var description = two_wings()
+  for index, name in ["w", "e", "w", "e"] { description.corridors[index].name = name }
+  description
+}
+
+// Its signs have settled with `w` closed, and nobody is still walking along that.
+fn wings_with_w_closed() -> Wings {
+  wing = settled_wings(named_wings(), at_one: 0, at_two: 3)
+  set_open("/corridors/w", false)
+  wing.run_until(120)
+  expect wing.refresh() == "right ahead ahead"
+  wing
+}
+
+test "a closed corridor that's left out of a description comes back closed" {
+  with_server(() => {
+    wing = wings_with_w_closed()
+    var without_w = named_wings()
+    without_w.corridors.retain(way => way.name != "w")
+    expect describe(without_w).status() == 204
+    expect not supervisor().get("/corridors").body.contains(`"w"`)
+    for body in [`{"is_open":true}`, `{"is_open":false}`] {
+      expect supervisor().put("/corridors/w/open", body).status() == 404
+    }
+
+    restart()
+    expect describe(without_w).status() == 204
+    expect describe(named_wings()).status() == 204
+    expect closed_corridors() == ["w"]
+    for _ in 0..2 { expect wing.refresh() == "right ahead ahead" }
+    set_open("/corridors/w", true)
+    expect wing.refresh() == "left ahead ahead"
+  })
+}
+
+test "a closed name is forgotten only if a description renames all of its listings" {
+  with_server(() => {
+    _ = wings_with_w_closed()
+    var renamed = named_wings()
+    for index in [0, 2] { renamed.corridors[index].name = "v" }
+    keeps_way_back = each(true, false)
+    if not keeps_way_back { _ = renamed.corridors.remove(2) }
+    expect describe(renamed).status() == 204 and closed_corridors() == ["v"]
+
+    set_open("/corridors/v", true)
+    expect describe(named_wings()).status() == 204
+    expect closed_corridors() == if keeps_way_back { [] } else { ["w"] }
   })
 }
