@@ -383,14 +383,22 @@ fn Day.toggle_closing(edit self, lane: Str) {
   if not was_closing { @closing.add(lane) }
 }
 
+// Whether this description drops a name, and keeps all of its listings under others.
+fn Day.is_renamed(self, hall: Description, name: Str) -> Bool {
+  listings = @hall.corridors.filter(corridor => corridor.name == name)
+  not listings.is_empty()
+    and hall.corridors.all(corridor => corridor.name != name)
+    and listings.all(was => exit_of(hall, was.from, was.direction)?.to == was.to)
+}
+
 // What would be closed once this description had been accepted.
 fn Day.closed_in(self, hall: Description) -> Set<Text> {
-  var closed = Set.of(lanes.filter(name => @closed.has(name)))
+  var closed = @closed.filter(name => not @is_renamed(hall, name))
   for corridor in hall.corridors {
     is_closed_way = exit_of(@hall, corridor.from, corridor.direction) is some(was)
       and was.to == corridor.to
       and @closed.has(was.name)
-    if is_closed_way or @closed.has(corridor.name) { closed.add(corridor.name) }
+    if is_closed_way { closed.add(corridor.name) }
   }
 
   closed
@@ -515,6 +523,29 @@ test "however corridors are renamed, signs avoid just those that are closed" (se
     for junction in junctions {
       day.poll(junction)
       day.deliver(junction, 0, 0)
+    }
+  }
+}
+
+// No sign polls here, so no arrow stands in a description's way.
+test "no series of descriptions opens a closed corridor that still has its name" (seed: u64) {
+  var day = Day(seed), earlier: List<Description> = [day.hall]
+  for _ in 0..40 {
+    match day.rng.below(6) {
+      0 | 1 => day.toggle(day.pick(day.hall.corridors).name)
+      2 => day.rename()
+      3 => day.rebuild()
+      4 => day.describe(day.pick(earlier))
+      else => {
+        var hall = day.pick(earlier)
+        hall.corridors = hall.corridors[..1] + hall.corridors[1..].filter(_ => day.rng.below(3) > 0)
+        day.describe(hall)
+      }
+    }
+
+    earlier.push(day.hall)
+    for corridor in day.hall.corridors {
+      expect day.state.closed_corridors.has(corridor.name) == day.closed.has(corridor.name)
     }
   }
 }

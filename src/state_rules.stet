@@ -23,7 +23,8 @@ pub State is saved_state.Stored {
       // No change leaves a sign at a lane, or at a junction that has gone.
       proved require if before.has_signs_at_junctions() { after.has_signs_at_junctions() }
 
-      // No change of the description opens a closed corridor, whatever it's now called.
+      // No change of the description opens a closed corridor, whatever it's now called, or forgets
+      // a closed name that it hasn't renamed.
       proved require identical(after.layout(), before.layout()) or keeps_closures(before, after)
 
       // No change lets any mix of confirmed and pending arrows form a loop.
@@ -183,10 +184,24 @@ spec fn State.has_closed_way(self, corridor: Corridor) -> Bool {
     and @closed_corridors.row(listed.name) is not none
 }
 
+// The new layout drops a name that's listed now, and keeps all of its listings under other names.
+spec fn State.is_renamed(self, layout: Layout, name: Text) -> Bool {
+  (any _, listed in @layout().corridors { listed.name == name })
+    and (every _, corridor in layout.corridors { corridor.name != name })
+    and every way, listed in @layout().corridors {
+      if listed.name == name { layout.corridors.get(way) is some(kept) and kept.to == listed.to }
+    }
+}
+
 spec fn keeps_closures(before: State, after: State) -> Bool {
-  every _, corridor in after.layout().corridors {
+  (every _, corridor in after.layout().corridors {
     if before.has_closed_way(corridor) { after.closed_corridors.row(corridor.name) is not none }
-  }
+  })
+    and every name: Text {
+      if before.closed_corridors.row(name) is not none {
+        after.closed_corridors.row(name) is not none or before.is_renamed(after.layout(), name)
+      }
+    }
 }
 
 // A sign is blank when it's put up, so every arrow begins as a pending one, and is judged here.
