@@ -1,11 +1,7 @@
 # Notes
 
 ## Open questions
-- **Is a closing lane in normal service?** It isn't, since rules 6 and 15 put every lane that isn't
-  closing first. So if the last green lane is winding down, people with no goods are sent to the red
-  one that's their fallback, and the green one can close.
-- **If every way ends at a closing lane, does a fallback still come last?** It does, so that the red
-  lane is still kept for those with goods when the whole hall winds down.
+None.
 
 ## Rules that must always hold
 1. The arrows never form a loop, whichever of its confirmed and pending arrows each sign shows.
@@ -29,7 +25,8 @@
    open lane. It gets its new one as soon as that surely does, even if it turns people back.
 10. No request takes down a sign that has polled in the last 30 seconds, whether or not it confirms.
     Only polls since the last restart are known.
-11. No description opens a closed corridor that still has the same junction, direction and end.
+11. No description opens a closed corridor that still has the same junction, direction and end. Nor
+    does any series of them open one that still has its name.
 12. A sign that has a sure way is never given a slower one than it has. Both are timed as routes
     are, but by the slower of each later sign's confirmed and pending arrows. It keeps its arrow
     meanwhile. Equal times don't hold it up, and a sign with no sure way doesn't wait.
@@ -74,6 +71,8 @@
 - Two ways that both end at closing lanes are timed as any others are. A way past a silent sign ends
   at a closing lane if either of its possible arrows does. The same goes for fallback lanes, unless
   just one of the two ends at a closing lane, which is then the slower.
+- A closing lane isn't in normal service, so a group leaves it even for their fallback. If every way
+  ends at a closing lane, a fallback still comes last.
 - Only arrows hold a closing lane. So it closes even if a sign that has yet to point into it has no
   other way. A sign that holds it, but has no route left at all, is listed as `turning`.
 - Routes ignore a change in a queue until it amounts to a minute's wait, so arrows don't flicker.
@@ -83,8 +82,8 @@
 - A new lane is closed. A lane is known by name, so renaming one makes it new, and it loses its
   count, its wind-down and its counter's key.
 - After a description, a corridor's name is closed if it was closed before, or if any of its
-  listings has the junction, direction and end of one that was. Any other name is open. Only the
-  last description counts, so a closed corridor that's left out of one comes back open.
+  listings has the junction, direction and end of one that was. Any other name is open. A rename is
+  judged only by the listings in the last description.
 - A hall that was stored with a corridor that disagrees about stairs goes by each listing as it
   stands, until it's next described.
 - A junction can't be removed while its sign is up. A new key for a sign leaves its arrows alone.

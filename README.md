@@ -63,7 +63,13 @@ The poll's reply has no arrow for `goods_step_free`, because of the steps:
 
 A corridor runs one way, so list it twice if it's walked both ways. If the two listings have one
 name, they have to agree about stairs, or the later one's `has_stairs` gets 400. So stairs up and a
-ramp down take two names. A closed corridor stays closed when it's renamed.
+ramp down take two names.
+
+A closed name stays closed until a supervisor opens it, through any number of descriptions. While
+it's left out, it's missing from `GET /corridors`, and opening or closing it gets 404. A closed
+corridor also stays closed when it's renamed. Its old name is forgotten if that description keeps
+all of its listings under other names. But **a corridor whose name changes together with its
+direction or end, or while it's left out, is new and open.**
 
 A corridor's `direction` is the arrow that points along it: `ahead`, `back`, `left`, `right`,
 `ahead_left`, `ahead_right`, `back_left` or `back_right`. A lane may have `seconds_per_passenger`,
@@ -144,7 +150,8 @@ each sign shows. A dropped arrow is *still followed* while people may be walking
 - A sign isn't taken down within 30 seconds of its last stored poll, and that poll isn't forgotten
   sooner, except by a restart.
 - A new description leaves closed each listing that has the junction, direction and end of a closed
-  one, whatever it's now called.
+  one, whatever it's now called. It also leaves each closed name closed, listed or not, unless it
+  drops that name and keeps all of its listings under others.
 - When arrows become pending, none points into a closed lane or corridor. One may close afterward,
   and the sign is still sent those arrows until it confirms them.
 - A new arrow points only where every later sign, by both its confirmed and its pending arrow, leads
@@ -193,7 +200,8 @@ pending arrows just if it names theirs. No other route calls the function that c
   disagree about stairs. Which field is named, and that nothing else is refused for it, are tested.
 - It isn't accepted if a lane is a fallback for a group that it doesn't accept. Which field is named
   is tested.
-- Once it's accepted, a corridor is closed just if its name or one of its listings was before.
+- Once it's accepted, a corridor that it lists is closed just if its name or one of its listings was
+  before. A closed name that it leaves out is forgotten just if it's renamed.
 - A lane that it still lists stays open, closing or closed, as it was.
 
 **Of a count:**

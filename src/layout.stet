@@ -161,8 +161,28 @@ pub fn Layout.description(self) -> Description {
 }
 
 pub fn Layout.corridor_names(self) -> Set<Text> {
+  claim every name: Text {
+    result.has(name) == any _, listed in @corridors { listed.name == name }
+  }
+
   var names = Set<Text>()
   for _, corridor in @corridors { names.add(corridor.name) }
+  names
+}
+
+// The names that have a listing whose junction, direction and end aren't in another layout.
+pub fn Layout.names_cut_by(self, other: Layout) -> Set<Text> {
+  claim every name: Text {
+    result.has(name) == any _, listed in @corridors {
+      listed.name == name and other.corridors.get((listed.from, listed.direction))?.to != listed.to
+    }
+  }
+
+  var names = Set<Text>()
+  for _, listed in @corridors {
+    if other.corridor_for(listed.from, listed.arrow()) is none { names.add(listed.name) }
+  }
+
   names
 }
 

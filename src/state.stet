@@ -32,7 +32,7 @@ pub type State {
   layouts: store.Table<Text, Frozen<Layout>> = store.Table(),
 
   // These are by name. A lane with no row is closed, and a corridor with none is open. A Moment is
-  // when a supervisor said so.
+  // when a supervisor said so. A closed corridor keeps its row while the layout leaves it out.
   pub open_lanes: store.Table<Text, Moment> = store.Table(),
   pub readonly closing_lanes: store.Table<Text, Moment> = store.Table(),  // These are still open.
   pub closed_corridors: store.Table<Text, Moment> = store.Table(),
@@ -75,7 +75,7 @@ fn State.signs_in_the_way(self, layout: Layout) -> List<Text> {
 
 // The corridors of a new layout that are closed, and since when. One listing closes its whole name.
 fn State.closures_in(self, layout: Layout) -> Map<Text, Moment> {
-  claim every name: Text { result.has(name) == @stays_closed(layout, name) }
+  claim every name: Text { result.has(name) == @is_listed_closed(layout, name) }
 
   present = @layout()
   var closures = Map<Text, Moment>()
@@ -91,11 +91,27 @@ fn State.closures_in(self, layout: Layout) -> Map<Text, Moment> {
   closures
 }
 
+// The names that a new layout drops, while it keeps all of their listings under others.
+fn State.renamed_in(self, layout: Layout) -> Set<Text> {
+  claim every name: Text { result.has(name) == @is_renamed(layout, name) }
+
+  present = @layout()
+  present.corridor_names()
+    .difference(layout.corridor_names())
+    .difference(present.names_cut_by(layout))
+}
+
 // The layout lists this name, and either it's closed now, or one of its listings is.
-spec fn State.stays_closed(self, layout: Layout, name: Text) -> Bool {
+spec fn State.is_listed_closed(self, layout: Layout, name: Text) -> Bool {
   any _, corridor in layout.corridors {
     corridor.name == name and (@closed_corridors.row(name) is not none or @has_closed_way(corridor))
   }
+}
+
+// A closed name that the layout leaves out is kept too, unless it has been renamed.
+spec fn State.stays_closed(self, layout: Layout, name: Text) -> Bool {
+  @is_listed_closed(layout, name)
+    or (@closed_corridors.row(name) is not none and not @is_renamed(layout, name))
 }
 
 // What's known of a lane is kept for as long as the layout has its name.
@@ -127,7 +143,7 @@ pub fn State.replace_layout(edit self, take layout: Layout) {
   }
 
   closures = @closures_in(layout)
-  @closed_corridors.clear()
+  for name in @renamed_in(layout) { @closed_corridors.remove(name) }
   for name, closed_at in closures { @closed_corridors.put(name, closed_at) }
 
   @layouts.put(layout_key, Frozen.of(layout))

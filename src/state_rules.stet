@@ -188,8 +188,10 @@ spec fn State.has_closed_way(self, corridor: Corridor) -> Bool {
 spec fn State.is_renamed(self, layout: Layout, name: Text) -> Bool {
   (any _, listed in @layout().corridors { listed.name == name })
     and (every _, corridor in layout.corridors { corridor.name != name })
-    and every way, listed in @layout().corridors {
-      if listed.name == name { layout.corridors.get(way) is some(kept) and kept.to == listed.to }
+    and every _, listed in @layout().corridors {
+      if listed.name == name {
+        layout.corridors.get((listed.from, listed.direction))?.to == listed.to
+      }
     }
 }
 
