@@ -1591,3 +1591,43 @@ test "a closed name is forgotten only if a description renames all of its listin
     expect closed_corridors() == if keeps_way_back { [] } else { ["w"] }
   })
 }
+
+// Lane one has been closing for two minutes, with one passenger left and nothing holding it.
+fn wings_with_one_free() -> Wings {
+  var wing = settled_wings(named_wings(), at_one: 0, at_two: 3)
+  set_closing("one", true)
+  wing.counts["one"] = 1
+  wing.run_until(120)
+  expect wing.refresh() == "right back ahead" and held_by("one") == ""
+  wing
+}
+
+test "a closing lane that becomes the only way is held before any sign has polled" {
+  with_server(() => {
+    wing = wings_with_one_free()
+    (closed, arrows) = each(("/lanes/two", "left ahead back"), ("/corridors/e", "left ahead ahead"))
+    set_open(closed, false)
+    wing.count("one", 0)
+    expect status_of_one() == "closing"
+    expect supervisor().get("/lanes").json_at("lanes.0.held_by")
+      == `[{"junction":"west","reason":"no_other_way"}]`
+
+    for _ in 0..3 { _ = wing.refresh() }
+    expect wing.refresh() == arrows
+  })
+}
+
+test "a closing lane still closes if the other way is open, or is opened before any sign polls" {
+  with_server(() => {
+    wing = wings_with_one_free()
+    if each(false, true) {
+      set_open("/lanes/two", false)
+      wing.count("one", 0)
+      expect status_of_one() == "closing"
+      set_open("/lanes/two", true)
+    }
+
+    wing.count("one", 0)
+    expect status_of_one() == "closed"
+  })
+}
