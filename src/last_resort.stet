@@ -4,7 +4,7 @@ import ./layout { Arrow }
 import ./planner { Plan }
 import ./progress { Rollout }
 import ./quickest { Terrain, Times, is_at_most }
-import ./safety { is_usable }
+import ./safety { is_usable, may_lead }
 
 // For each of some places, how many corridors its way may take.
 pub type Lengths = Map<Text, Int>
@@ -135,6 +135,34 @@ pub proof fn plan_strands_nobody(terrain: Terrain, plan: Plan, lengths: Lengths,
   } by {
     way_is_timed(terrain, times, plan, lengths, :closing_fallback, junction, lengths[junction])
   }
+}
+
+// No route enters the lane, either by the quickest plan or by what any sign may be showing.
+pub spec fn can_spare(terrain: Terrain, lane: Str) -> Bool {
+  any plan: Plan { terrain.is_quickest(plan) and avoids(terrain, plan, lane) }
+}
+
+pub spec fn avoids(terrain: Terrain, plan: Plan, lane: Str) -> Bool {
+  (every _, arrow in plan { arrow.to != lane })
+    and every junction: Text { not may_lead(terrain.signs, terrain.group, junction, lane) }
+}
+
+// So such a lane is nobody's only way. A responding sign that could have a sure way has a planned
+// one, which ends elsewhere whichever arrows the silent signs show.
+pub proof fn spare_lane_is_no_only_way(
+  rollout: Rollout,
+  lengths: Lengths,
+  lane: Text,
+  walk: List<Text>,
+) {
+  require rollout.terrain.is_quickest(rollout.plan), avoids(rollout.terrain, rollout.plan, lane)
+  require has_bare_lanes(rollout.terrain), rollout.terrain.conditions.open_lanes.has(lane)
+  require have_ways(rollout.terrain, lengths, :closing_fallback)
+  require follows_plan(rollout, walk), lengths.has(walk[0])
+  require rollout.terrain.conditions.responding.has(walk[0])
+  claim rollout.plan.has(walk[0]) and walk[walk.size - 1] != lane
+
+  plan_strands_nobody(rollout.terrain, rollout.plan, lengths, walk[0])
 }
 
 // The longest wait at a lane of this standing, after this many of the longest corridors.

@@ -123,6 +123,8 @@ fn Day.is_silent(self, junction: Str) -> Bool {
   @now - polled_at > 30s or (owes_confirmation and @now - sign.sent_at > 30s)
 }
 
+fn Day.responding(self) -> List<Text> { @signs.keys().filter(junction => not @is_silent(junction)) }
+
 fn Day.fresh_queue(self, lane: Str) -> ModelQueue? {
   queue = try @queues.get(lane)
   if @now - queue.at <= 2m { queue } else { none }
@@ -194,7 +196,7 @@ fn Day.closes_loop(self, corridor: Corridor, group: Group) -> Bool {
 
 // Each responding sign's quickest exit, if it has a sure one.
 fn Day.best_exits(self, group: Group) -> Map<Text, Corridor> {
-  responding = @signs.keys().filter(junction => not @is_silent(junction))
+  responding = @responding()
   times = @times(group, free: responding)
   Map.of_pairs(responding.filter_map(junction => {
     time = try times.get(junction)
@@ -317,6 +319,15 @@ fn Day.report(edit self, lane: Lane, passengers: Int) {
   expect @state.closing_lanes.has(lane.name) == @closing.has(lane.name)
 }
 
+// Each group that could have a sure way from a responding sign, and that sign's junction.
+fn Day.sure_ways(self) -> List<(Group, Text)> {
+  responding = @responding()
+  Group.all.flat_map(group => {
+    times = @times(group, free: responding)
+    responding.filter(junction => times.has(junction)).map(junction => (group, copy junction))
+  })
+}
+
 fn Day.groups_sent_into(self, lane: Str, junction: Str) -> List<Group> {
   Group.all.filter(group => @possible_exits(junction, group).any(exit => exit?.to == lane))
 }
@@ -334,7 +345,7 @@ fn Day.reason_for_hold(self, lane: Str, junction: Str) -> Reason {
   if groups.is_empty() { return :walkers }
   if @is_silent(junction) { return :silent }
 
-  responding = @signs.keys().filter(other => not @is_silent(other))
+  responding = @responding()
   for group in groups {
     if @times(group, free: responding).get(junction)?.ends_at_closing_lane == true {
       return :no_other_way
@@ -581,6 +592,36 @@ test "a closing lane closes at the first count of 0 that finds nothing holding i
       day.report(day.pick(day.hall.lanes), day.rng.below(2))
       if day.rng.below(3) > 0 { day.deliver(junction, 0, 0) }
     }
+  }
+}
+
+// Something changes just before each count, so the signs haven't yet been told of it.
+test "no count takes away a group's only sure way" (seed: u64) {
+  var day = Day(seed)
+  for _ in 0..20 {
+    lane = day.pick(day.hall.lanes)
+    others = lanes.filter(name => name != lane.name)
+    for name in lanes {
+      if day.closed.has(name) != (name == lane.name) { day.toggle(name) }
+    }
+
+    day.now += 71s  // Nobody is still walking after that.
+    for junction in junctions {
+      day.poll(junction)
+      day.deliver(junction, 0, 0)
+    }
+
+    day.toggle(lane.name)
+    day.toggle_closing(lane.name)
+    for _ in 0..day.rng.below(4) {
+      day.toggle(
+        if day.rng.below(2) == 0 { day.pick(others) } else { day.pick(day.hall.corridors).name }
+      )
+    }
+
+    ways = day.sure_ways()
+    day.report(lane, 0)
+    expect day.sure_ways() == ways
   }
 }
 

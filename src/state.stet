@@ -11,7 +11,7 @@ import ./changes {
 }
 import ./devices { Device, DeviceKeys }
 import ./holds { Hold }
-import ./last_resort { has_bare_lanes }
+import ./last_resort { can_spare, has_bare_lanes }
 import ./layout { Corridor, Group, Layout }
 import ./planner { Conditions }
 import ./progress { is_due_arrow }

@@ -33,6 +33,9 @@ pub State is saved_state.Stored {
       // No change sends a sign an arrow that points at something closed, comes before the signs
       // after it are ready, or turns people back or slows them while it has a sure way.
       proved require sends_safely(before, after, tx.now)
+
+      // No count closes a lane that's some group's only sure way from a responding sign.
+      proved require counts_close_only_spare_lanes(before, after, tx.now)
     }
   }
 }
@@ -204,6 +207,26 @@ spec fn keeps_closures(before: State, after: State) -> Bool {
         after.closed_corridors.row(name) is not none or before.is_renamed(after.layout(), name)
       }
     }
+}
+
+// A lane that's removed loses its count, and one that's closed by hand keeps the one that it had.
+spec fn counts_close_only_spare_lanes(before: State, after: State, now: Moment) -> Bool {
+  every lane: Text {
+    if before.open_lanes.row(lane) is not none
+        and after.open_lanes.row(lane) is none
+        and after.counts.row(lane) is not none
+        and after.counts.row(lane) != before.counts.row(lane) {
+      before.can_spare(lane, now)
+    }
+  }
+}
+
+spec fn State.can_spare(self, lane: Str, now: Moment) -> Bool {
+  any conditions: Conditions {
+    @has_conditions(conditions, now) and every group: Group {
+      can_spare(Terrain { layout: @layout(), signs: @signs, conditions, group }, lane)
+    }
+  }
 }
 
 // A sign is blank when it's put up, so every arrow begins as a pending one, and is judged here.
