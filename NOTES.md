@@ -32,7 +32,9 @@ None.
     meanwhile. Equal times don't hold it up, and a sign with no sure way doesn't wait.
 13. A lane closes by itself only if a supervisor set it closing, and only on a reported count of 0
     that arrives while no junction holds it. A junction holds it by a confirmed, pending or
-    still-followed arrow straight into it. A counter can change nothing else about the hall.
+    still-followed arrow straight into it, or while its sign is responding and its quickest route,
+    for some group, goes straight into it. So a lane never closes by itself while some group's only
+    sure way from a responding sign ends there. A counter can change nothing else about the hall.
 14. Starting or calling off a wind-down never blanks a sign, or gives one an arrow that closes a
     loop with its group's confirmed, pending and still-followed arrows.
 15. Once the waiting is over, nobody is sent to a closing lane who has a sure way to an open one
@@ -73,8 +75,10 @@ None.
   just one of the two ends at a closing lane, which is then the slower.
 - A closing lane isn't in normal service, so a group leaves it even for their fallback. If every way
   ends at a closing lane, a fallback still comes last.
-- Only arrows hold a closing lane. So it closes even if a sign that has yet to point into it has no
-  other way. A sign that holds it, but has no route left at all, is listed as `turning`.
+- A count of 0 is judged by the holds as it arrives, so a route that it would itself draw to its
+  lane doesn't count. A sign that holds a lane, but has no route left at all, is listed as `turning`.
+- A silent sign holds a lane only by its arrows. So just after a restart, a closing lane with no
+  arrow into it closes on a count of 0, even if it's the last one open.
 - Routes ignore a change in a queue until it amounts to a minute's wait, so arrows don't flicker.
 - A lane with no count from the last two minutes is taken to have a wait of ten minutes, or that of
   its last count if that's longer.

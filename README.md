@@ -100,16 +100,17 @@ queue, with the same waiting, and a group that has no other way is still sent th
 closing the lane by `PUT /lanes/NAME/open` ends its wind-down.
 
 A junction *holds* the lane while its sign has a confirmed or pending arrow straight into it, or
-while people are still following one that it dropped. The lane closes by itself when a count of 0
-arrives and no junction holds it. `GET /lanes` gives each lane's `is_closing` and, if it is, what
-it's `held_by`, as in `[{"junction": "west", "reason": "turning"}]`. The reason is the first that
-fits:
+while people are still following one that it dropped. It also holds it while its sign is responding
+and its quickest route, for some group, goes straight into it, even if it hasn't been sent that
+arrow yet. The lane closes by itself when a count of 0 arrives and no junction holds it.
+`GET /lanes` gives each lane's `is_closing` and, if it is, what it's `held_by`, as in
+`[{"junction": "west", "reason": "turning"}]`. The reason is the first that fits:
 
 | Reason | Meaning |
 |-|-|
 | `walkers` | Only a dropped arrow holds it, even if its sign or junction has gone |
 | `silent` | The sign isn't responding |
-| `no_other_way` | For a group that the sign may be pointing into the lane, the quickest route still ends at a closing lane |
+| `no_other_way` | Some group's quickest route goes straight into the lane. Or for a group that the sign may be pointing into the lane, it still ends at a closing one |
 | `turning` | Anything else |
 
 The service doesn't know where passengers come in, so **a sign at a dead end holds its lane even
@@ -164,6 +165,8 @@ each sign shows. A dropped arrow is *still followed* while people may be walking
   short, unless the clock is set far back.
 - A poll, a count and a pending arrow are stored with the time of their change.
 - A lane that's closing is open.
+- A count never closes a lane that's some group's only sure way from a responding sign. Each such
+  sign that could have a sure way has a planned one that ends elsewhere (src/last_resort.stet).
 
 **Of a poll:**
 - A successful reply has the caller's own stored arrows and their version, and says whether they
@@ -221,13 +224,13 @@ lane is the one that changes is only tested.
 - Checked on every change, and tested: only a supervisor changes the hall or a key, only its counter
   or a supervisor changes a lane's count, and only a sign itself polls or changes its arrows. A test
   also tries every other route as a sign and as a counter. The one exception is that a counter
-  closes its own closing lane, by a count of 0 while no junction holds it.
+  closes its own closing lane, by a count of 0 while no arrow holds it.
 - Tested against a plain model, in random halls with lost and late messages: the signs do settle on
   the quickest sure routes, whichever of them are silent, and a description is refused only if it
   would make an arrow wrong or disagrees about stairs. The model keeps its own record of counts,
   polls, closures and walkers.
 - Tested against the same model: a wind-down blanks no sign, the settled signs avoid closing lanes
-  where they can, and `held_by` has the right junctions and reasons.
+  where they can, a count takes away no sure way, and `held_by` has the right junctions and reasons.
 - Tested against it too: a change of fallback groups is never refused and blanks no sign, and the
   settled signs send a group to its fallback when that's its only way, but not if it has one to a
   lane in normal service.

@@ -1,5 +1,7 @@
-// What keeps a closing lane from closing: the junctions that may still be sending people into it.
+// What keeps a closing lane from closing: the junctions that may still be sending people into it,
+// or are about to.
 import json { Json }
+import ./last_resort { is_planned_into, is_unplanned }
 import ./layout { Group, Layout }
 import ./planner { Conditions }
 import ./quickest { Terrain }
@@ -11,8 +13,8 @@ pub type Reason = walkers | silent | no_other_way | turning
 
 pub data Hold is Json { junction: Text, reason: Reason }
 
-// Returns the junctions that hold a lane. One that holds it by a trail may have no sign, or be
-// gone.
+// Returns the junctions that hold a lane by an arrow. One that has dropped it may have no sign, or
+// be gone.
 pub fn holders(signs: Signs, trails: Trails, lane: Str, now: Moment) -> Set<Text> {
   claim every junction: Text {
     result.has(junction) == holds_lane(signs, trails, now, junction, lane)
@@ -36,6 +38,26 @@ fn has_walkers(trails: Trails, junction: Str, lane: Str, now: Moment) -> Bool {
     == true
 }
 
+// Whether some group's quickest route goes straight into the lane from a responding sign.
+pub fn is_on_a_route(layout: Layout, signs: Signs, conditions: Conditions, lane: Str) -> Bool {
+  claim if result {
+    any group: Group {
+      is_planned_into(Terrain { layout, signs, conditions, group }, lane)
+    }
+  } else {
+    every group: Group {
+      is_unplanned(Terrain { layout, signs, conditions, group }, lane)
+    }
+  }
+
+  for group in Group.all {
+    plan = planner.plan(layout, signs, conditions, group)
+    if plan.any((_, arrow) => arrow.to == lane) { return true }
+  }
+
+  false
+}
+
 // Returns what holds each closing lane and why, in the order of the junctions' names.
 pub fn explain(
   layout: Layout,
@@ -44,12 +66,20 @@ pub fn explain(
   conditions: Conditions,
   now: Moment,
 ) -> Map<Text, List<Hold>> {
-  no_other_way = Map.of(Group.all, group => {
-    (group, planner.left_with_closing_lanes(Terrain { layout, signs, conditions, group }))
+  routes = Map.of(Group.all, group => {
+    (group, planner.routes_to_closing_lanes(Terrain { layout, signs, conditions, group }))
   })
 
   Map.of(conditions.closing_lanes.keys(), lane => {
-    holds = holders(signs, trails, lane, now).keys().sorted().map(junction => {
+    var routed = Set<Text>()
+    for _, plan in routes {
+      for junction, arrow in plan {
+        if arrow.to == lane { routed.add(junction) }
+      }
+    }
+
+    holds = holders(signs, trails, lane, now).union(routed).keys().sorted().map(junction => {
+      if routed.has(junction) { return Hold { junction, reason: :no_other_way } }
       groups = signs.read(
         junction,
         sign => Group.all.filter(group => sign.may_point_at(lane, group)),
@@ -57,7 +87,7 @@ pub fn explain(
       reason = first_reason(
         has_arrow: not groups.is_empty(),
         is_responding: conditions.responding.has(junction),
-        has_no_other_way: groups.any(group => no_other_way[group].has(junction)),
+        has_no_other_way: groups.any(group => routes[group].has(junction)),
       )
 
       Hold { junction, reason }

@@ -137,13 +137,23 @@ pub proof fn plan_strands_nobody(terrain: Terrain, plan: Plan, lengths: Lengths,
   }
 }
 
-// No route enters the lane, either by the quickest plan or by what any sign may be showing.
-pub spec fn can_spare(terrain: Terrain, lane: Str) -> Bool {
-  any plan: Plan { terrain.is_quickest(plan) and avoids(terrain, plan, lane) }
+// The quickest plan points some responding sign straight into the lane.
+pub spec fn is_planned_into(terrain: Terrain, lane: Str) -> Bool {
+  any plan: Plan { terrain.is_quickest(plan) and not avoids(plan, lane) }
 }
 
-pub spec fn avoids(terrain: Terrain, plan: Plan, lane: Str) -> Bool {
-  (every _, arrow in plan { arrow.to != lane })
+// It points none there.
+pub spec fn is_unplanned(terrain: Terrain, lane: Str) -> Bool {
+  any plan: Plan { terrain.is_quickest(plan) and avoids(plan, lane) }
+}
+
+spec fn avoids(plan: Plan, lane: Str) -> Bool {
+  every _, arrow in plan { arrow.to != lane }
+}
+
+// No route enters the lane, either by the quickest plan or by what any sign may be showing.
+pub spec fn can_spare(terrain: Terrain, lane: Str) -> Bool {
+  is_unplanned(terrain, lane)
     and every junction: Text { not may_lead(terrain.signs, terrain.group, junction, lane) }
 }
 
@@ -155,7 +165,8 @@ pub proof fn spare_lane_is_no_only_way(
   lane: Text,
   walk: List<Text>,
 ) {
-  require rollout.terrain.is_quickest(rollout.plan), avoids(rollout.terrain, rollout.plan, lane)
+  require rollout.terrain.is_quickest(rollout.plan), avoids(rollout.plan, lane)
+  require can_spare(rollout.terrain, lane)
   require has_bare_lanes(rollout.terrain), rollout.terrain.conditions.open_lanes.has(lane)
   require have_ways(rollout.terrain, lengths, :closing_fallback)
   require follows_plan(rollout, walk), lengths.has(walk[0])

@@ -302,6 +302,7 @@ fn Day.deliver(edit self, junction: Str, reply_lag: Int, confirmation_lag: Int) 
 }
 
 fn Day.report(edit self, lane: Lane, passengers: Int) {
+  is_finished = passengers == 0 and @closing.has(lane.name) and @holders(lane.name).is_empty()
   @state.report_queue(lane.name, passengers, @now)
   last = @routed_length(lane) else passengers
   @queues[lane.name] = ModelQueue {
@@ -310,7 +311,7 @@ fn Day.report(edit self, lane: Lane, passengers: Int) {
     routed: if are_alike(lane, last, passengers) { last } else { passengers },
   }
 
-  if passengers == 0 and @closing.has(lane.name) and @holders(lane.name).is_empty() {
+  if is_finished {
     _ = @closing.swap_remove(lane.name)
     @closed.add(lane.name)
   }
@@ -332,15 +333,24 @@ fn Day.groups_sent_into(self, lane: Str, junction: Str) -> List<Group> {
   Group.all.filter(group => @possible_exits(junction, group).any(exit => exit?.to == lane))
 }
 
+// The responding signs whose quickest exit, for some group, goes straight into the lane.
+fn Day.routed_into(self, lane: Str) -> List<Text> {
+  Group.all.flat_map(group => @best_exits(group).filter((_, exit) => exit.to == lane).keys())
+}
+
 fn Day.holders(self, lane: Str) -> List<Name> {
+  routed = @routed_into(lane)
   junctions.filter(junction => {
-    not @groups_sent_into(lane, junction).is_empty() or @walkers.any(walkers => {
-      walkers.corridor.from == junction and walkers.corridor.to == lane and @now <= walkers.until
-    })
+    routed.has(junction)
+      or not @groups_sent_into(lane, junction).is_empty()
+      or @walkers.any(walkers => {
+        walkers.corridor.from == junction and walkers.corridor.to == lane and @now <= walkers.until
+      })
   })
 }
 
 fn Day.reason_for_hold(self, lane: Str, junction: Str) -> Reason {
+  if @routed_into(lane).has(junction) { return :no_other_way }
   groups = @groups_sent_into(lane, junction)
   if groups.is_empty() { return :walkers }
   if @is_silent(junction) { return :silent }

@@ -63,10 +63,10 @@ pub fn shown_times(terrain: Terrain) -> Times {
   times
 }
 
-// The places whose quickest route ends at a closing lane.
-pub fn left_with_closing_lanes(terrain: Terrain) -> Set<Text> {
-  (times, _) = search(terrain.layout, terrain.signs, terrain.conditions, terrain.group)
-  Set.of(times.keys().filter(place => times[place] >= closing_seconds))
+// The part of the plan whose routes end at a closing lane.
+pub fn routes_to_closing_lanes(terrain: Terrain) -> Plan {
+  (times, arrows) = search(terrain.layout, terrain.signs, terrain.conditions, terrain.group)
+  arrows.filter((junction, _) => times[junction] >= closing_seconds)
 }
 
 // This is Dijkstra's search, outward from the open lanes. A responding sign takes its quickest

@@ -11,7 +11,7 @@ import ./changes {
 }
 import ./devices { Device, DeviceKeys }
 import ./holds { Hold }
-import ./last_resort { can_spare, has_bare_lanes }
+import ./last_resort { can_spare, has_bare_lanes, is_planned_into }
 import ./layout { Corridor, Group, Layout }
 import ./planner { Conditions }
 import ./progress { is_due_arrow }
@@ -178,11 +178,14 @@ pub fn State.set_lane_closing(edit self, name: Str, is_closing: Bool, now: Momen
 pub fn State.report_queue(edit self, name: Str, passengers: Passengers, now: Moment) {
   claim succeeds == (old self).layout().lanes.has(name)
 
-  // It closes its lane just if that ends a wind-down.
-  claim if succeeds and (old self).ends_wind_down(name, passengers, now) {
-    @open_lanes.row(name) is none and @closing_lanes.row(name) is none
+  // It closes its lane just if that ends a wind-down, and no route needs the lane.
+  claim if identical(self, State { ..old self, counts: @counts }) {
+    fails or not (old self).ends_wind_down(name, passengers, now) or (old self).needs(name, now)
   } else {
-    identical(self, State { ..old self, counts: @counts })
+    (old self).ends_wind_down(name, passengers, now)
+      and (old self).can_spare(name, now)
+      and @open_lanes.row(name) is none
+      and @closing_lanes.row(name) is none
   }
 
   // It changes nothing else.
@@ -199,18 +202,37 @@ pub fn State.report_queue(edit self, name: Str, passengers: Passengers, now: Mom
 
   layout = @layout()
   lane = layout.lanes.get(name) else fail error.not_found()
+  is_finished = passengers == 0 and @closing_lanes.has(name) and @is_free(name, now)
   @counts.put(name, queues.next_count(lane, @counts.get(name), passengers, now))
-  if passengers == 0
-      and @closing_lanes.has(name)
-      and holds.holders(@signs, @trails, name, now).is_empty() {
-    @close_lane(name)
+  if is_finished { @close_lane(name) }
+}
+
+// Whether no junction holds a lane. The routes are only planned if no arrow does.
+fn State.is_free(self, lane: Str, now: Moment) -> Bool {
+  claim if result {
+    @has_no_arrow_into(lane, now) and @can_spare(lane, now)
+  } else {
+    not @has_no_arrow_into(lane, now) or @needs(lane, now)
   }
+
+  holds.holders(@signs, @trails, lane, now).is_empty()
+    and not holds.is_on_a_route(@layout(), @signs, @conditions(now), lane)
 }
 
 spec fn State.ends_wind_down(self, lane: Str, reported: Int, now: Moment) -> Bool {
-  reported == 0
-    and @closing_lanes.row(lane) is not none
-    and every junction: Text { not holds_lane(@signs, @trails, now, junction, lane) }
+  reported == 0 and @closing_lanes.row(lane) is not none and @has_no_arrow_into(lane, now)
+}
+
+spec fn State.has_no_arrow_into(self, lane: Str, now: Moment) -> Bool {
+  every junction: Text { not holds_lane(@signs, @trails, now, junction, lane) }
+}
+
+// Some group's quickest route goes straight into the lane from a responding sign.
+spec fn State.needs(self, lane: Str, now: Moment) -> Bool {
+  any conditions: Conditions, group: Group {
+    @has_conditions(conditions, now)
+      and is_planned_into(Terrain { layout: @layout(), signs: @signs, conditions, group }, lane)
+  }
 }
 
 // A sign that's already up keeps its arrows.

@@ -89,7 +89,7 @@ fn guard_callers(before: State, after: State, edit tx: Tx) {
   )
 }
 
-// The lane's own counter has closed it by a count of 0, while it was closing and nothing held it.
+// The lane's own counter has closed it by a count of 0, while it was closing and no arrow held it.
 fn is_closed_by_counter(before: State, after: State, tx: Tx, lane: Str) -> Bool {
   count = after.counts.get(lane) else return false
   tx.user_id == Device.counter(lane).id()
