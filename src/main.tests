@@ -1631,3 +1631,48 @@ test "a closing lane still closes if the other way is open, or is opened before 
     expect status_of_one() == "closed"
   })
 }
+
+test "a sign that was up before a start can't be taken down for 30 seconds" {
+  with_server(() => {
+    hall = settled_wings(named_wings(), at_one: 0, at_two: 3).hall
+    _ = hall.poll("west")
+    restart()
+    listed = supervisor().get("/signs")
+    expect listed.text_at("signs.1.junction") == "west"
+    expect listed.json_at("signs.1.is_responding") == "false"
+
+    var no_goods = named_wings()
+    no_goods.lanes[0].accepts = [:no_goods, :no_goods_step_free]
+    for pause in [0s, 29s] {
+      wait(pause)
+      expect_sign_is_on("west")
+      expect supervisor().get("/signs").body == listed.body
+      expect describe(no_goods).json_at("signs") == `["west"]`
+      _ = issue_key("/signs/west")  // A new key doesn't put it up afresh.
+    }
+
+    wait(2s)
+    expect supervisor().delete("/signs/west").status() == 204
+  })
+}
+
+test "a sign that's put up after a start can be taken down at once, until it polls" {
+  with_server(() => {
+    _ = describe(named_wings())
+    restart()
+    west = issue_key("/signs/west")
+    _ = issue_key("/signs/east")
+    wait(each(0s, 10s))
+    expect west.post("/signs/west/poll", "").status() == 200
+    expect_sign_is_on("west")
+    expect supervisor().delete("/signs/east").status() == 204
+  })
+}
+
+test "a sign that's off can be taken down at the first try, however idle the service has been" {
+  with_server(() => {
+    _ = settled_wings(named_wings(), at_one: 0, at_two: 3)
+    wait(5m)
+    expect supervisor().delete("/signs/west").status() == 204
+  })
+}
