@@ -1,5 +1,6 @@
 // These tests run the real server on a simulated network, disk and clock.
 import json
+import random
 import tasks
 import server/access_test { Customer }
 import server/request_search
@@ -1674,5 +1675,30 @@ test "a sign that's off can be taken down at the first try, however idle the ser
     _ = settled_wings(named_wings(), at_one: 0, at_two: 3)
     wait(5m)
     expect supervisor().delete("/signs/west").status() == 204
+  })
+}
+
+// Draws what happens to one sign and to the service, and keeps its own record by the steady clock.
+// Time passes in steps of 4 s, so that no removal falls on the 30th second.
+test "a sign can be taken down just when it can't have polled for 30 seconds" (seed: u64) {
+  set_time_limit(120s)
+  with_server(() => {
+    var rng = random.new(seed), hall = open_hall(lift_hall())
+    var may_have_polled_at = MonotonicTime.distant_past()
+    for _ in 0..16 {
+      match rng.below(5) {
+        0 => restart()
+        1 => expect hall.poll("upper").status() == 200
+        else => {
+          wait(4s * rng.below(9))
+          is_off = Clock.monotonic() - may_have_polled_at > 30s
+          expect supervisor().delete("/signs/upper").status() == if is_off { 204 } else { 409 }
+          hall.signs["upper"] = issue_key("/signs/upper")
+          continue
+        }
+      }
+
+      may_have_polled_at = Clock.monotonic()
+    }
   })
 }
