@@ -123,9 +123,12 @@ The rules hold for the real arrows only if every sign does this:
 - It shows a reply's arrows, unless it's already showing a higher version. A null is no arrow.
 - If the reply has `needs_confirming`, it confirms that version once it's showing it.
 
-**A sign that has lost its connection, or hasn't polled since a restart, can't be told from one
-that's off.** Nor can one that's polling with an old key. So see that a sign is off before taking
-it down, even though the service would let you.
+**A sign that has lost its connection can't be told from one that's off.** Nor can one that's
+polling with an old key. So see that a sign is off before taking it down, even though the service
+would let you.
+
+For 30 seconds after the service starts, taking down a sign that was already up gets 409
+`sign_is_on`, since it may have polled just before. It's still silent until it polls.
 
 After restoring the data from a backup, switch every sign off before starting the service, since
 the signs may be showing arrows that the backup doesn't know of.

@@ -42,7 +42,8 @@ fn main() {
 
   // Opening the data may upgrade it, so the settings are checked first.
   http_config.validate(host)
-  with saved_state.Store = database.open(), Arrivals = LastArrivals() {
+  with saved_state.Store = database.open(),
+      Arrivals = LastArrivals(database.state().signs.all().keys(), Clock.monotonic()) {
     cores.each(config.core_count(port), _ => {
       http.serve(
         host,

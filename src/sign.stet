@@ -4,7 +4,7 @@ import ./layout { Arrow, Group, Layout }
 import ./safety { follows_confirmation, is_pending_version, is_silent, shows_only_suitable }
 
 // A sign is silent once it has gone this long without polling, or without confirming.
-const patience = 30s
+pub const patience = 30s
 
 // A group that has no entry is shown no arrow.
 pub type Arrows = Map<Group, Arrow>

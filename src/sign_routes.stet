@@ -75,7 +75,7 @@ fn remove_sign(caller: Staff<Text>, request: Request, name: Str) -> Response {
   arrived_at = Arrivals.last(name)
   database.write(request, caller, (state, tx) => {
     if not state.signs.has(name) { fail error.not_found() }
-    state.take_down_sign(name, arrived_at, tx.now)
+    state.take_down_sign(name, arrived_at.map(at => Clock.monotonic() - at), tx.now)
     http.empty(204)
   })
 }
@@ -106,7 +106,7 @@ fn poll(caller: OwnSign) -> Instruction {
     }
   }
 
-  Arrivals.record(caller.junction, Clock.now())
+  Arrivals.record(caller.junction, Clock.monotonic())
   sign = database.change(caller.by, (state, tx) => {
     tx.allow_when_full()
     state.poll(caller.junction, tx.now)

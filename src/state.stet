@@ -22,7 +22,7 @@ import ./safety {
   all_arrows_suitable, all_at_junctions, expected_wait, follows_confirmation, holds_lane,
   is_loop_free, is_pending_version, is_safe_to_send, is_silent, stays_loop_free,
 }
-import ./sign { Arrows, Sign, Signs, is_recent }
+import ./sign { Arrows, Sign, Signs, is_recent, patience }
 import ./trails { Trail, Trails }
 
 const layout_key = "hall"
@@ -240,15 +240,18 @@ pub fn State.put_up_sign(edit self, junction: Str) {
   if not @signs.has(junction) { @signs.insert(junction, Sign.blank()) }
 }
 
-// This forgets the sign's arrows, so it has to have been switched off. `arrived_at` is when it
-// last tried to poll, which was read before this change, so a stored poll may be later.
-pub fn State.take_down_sign(edit self, junction: Str, arrived_at: Moment?, now: Moment) {
+// This forgets the sign's arrows, so it has to have been switched off. `quiet_for` is how long ago
+// it may last have tried to poll. That goes by what was read before this change, so a stored poll
+// may be later.
+pub fn State.take_down_sign(edit self, junction: Str, quiet_for: Duration?, now: Moment) {
   claim fails
-    == (shows_sign_is_on(arrived_at, now) or shows_sign_is_on((old @polled_at).row(junction), now))
+    == ((quiet_for is some(time) and time <= 30s)
+      or shows_sign_is_on((old @polled_at).row(junction), now))
 
-  if [arrived_at, @polled_at.get(junction)].any(poll => poll is some(at) and is_recent(at, now)) {
+  if (quiet_for is some(time) and time <= patience)
+      or (@polled_at.get(junction) is some(at) and is_recent(at, now)) {
     fail error.conflict(
-      "this sign is still polling, so switch it off and wait 30 seconds",
+      "this sign may still be polling, so switch it off and wait 30 seconds",
       code: "sign_is_on",
     )
   }
