@@ -1702,3 +1702,56 @@ test "a sign can be taken down just when it can't have polled for 30 seconds" (s
     }
   })
 }
+
+// A write that hangs freezes the process, and a sync that does holds up only the changes.
+type Stall = in_write | in_sync
+
+// Starts a stall with a count, and returns the reply to that.
+fn stall_on_count(kind: Stall, lasting: Duration) -> Reply {
+  if kind is :in_write {
+    scenarios.main_host().pause(lasting)
+  } else {
+    scenarios.set_disk_fault(:slow(lasting))
+  }
+
+  (reply, _) = tasks.all(
+    () => report(supervisor().with_timeout(2m), "one", 1),
+    () => {
+      wait(100ms)
+      scenarios.set_disk_fault(:ok)
+    },
+  )
+
+  reply
+}
+
+fn is_refusal_to_take_down(reply: Reply) -> Bool {
+  reply.status() == 503 or (reply.status() == 409 and reply.text_at("error") == "sign_is_on")
+}
+
+test "a sign that polls throughout a stall isn't taken down" {
+  set_time_limit(120s)
+  with_server(() => {
+    hall = settled_wings(named_wings(), at_one: 0, at_two: 3).hall
+    (kind, lasting) = (each(Stall.all), each(29_500ms, 30s, 45s))
+    west = hall.signs["west"].with_timeout(2m)
+    (_, removal, polls) = tasks.all(
+      () => {
+        wait(1s)
+        stall_on_count(kind, lasting)
+      },
+      () => {
+        wait(2s)
+        supervisor().with_timeout(2m).delete("/signs/west")
+      },
+      () => tasks.map_index(18, index => {
+        wait(3s * index)
+        west.post("/signs/west/poll", "")
+      }),
+    )
+
+    expect is_refusal_to_take_down(removal)
+    expect polls.all(reply => reply.status() is 200 | 503)
+    hall.expect_no_change("west", "ahead")
+  })
+}
