@@ -1686,9 +1686,14 @@ test "a sign can be taken down just when it can't have polled for 30 seconds" (s
     var rng = random.new(seed), hall = open_hall(lift_hall())
     var may_have_polled_at = MonotonicTime.distant_past()
     for _ in 0..16 {
-      match rng.below(5) {
+      match rng.below(6) {
         0 => restart()
         1 => expect hall.poll("upper").status() == 200
+        2 => {
+          lasting = 4s * (1 + rng.below(15))
+          polls_after = 1s * rng.below(lasting.seconds() - 1)
+          hall.poll_during_stall(Stall.all[rng.below(2)], lasting, polls_after)
+        }
         else => {
           wait(4s * rng.below(9))
           is_off = Clock.monotonic() - may_have_polled_at > 30s
@@ -1754,4 +1759,21 @@ test "a sign that polls throughout a stall isn't taken down" {
     expect polls.all(reply => reply.status() is 200 | 503)
     hall.expect_no_change("west", "ahead")
   })
+}
+
+// The sign at upper polls once during a stall, and a supervisor then tries to take it down.
+fn OpenHall.poll_during_stall(self, kind: Stall, lasting: Duration, polls_after: Duration) {
+  (_, polled, removal) = tasks.all(
+    () => stall_on_count(kind, lasting),
+    () => {
+      wait(polls_after + 200ms)
+      @signs["upper"].with_timeout(2m).post("/signs/upper/poll", "")
+    },
+    () => {
+      wait(polls_after + 1s)
+      supervisor().with_timeout(2m).delete("/signs/upper")
+    },
+  )
+
+  expect polled.status() is 200 | 503 and is_refusal_to_take_down(removal)
 }
