@@ -24,7 +24,7 @@ None.
 9. That waiting never holds up a sign that has no arrow, or whose arrow no longer surely leads to an
    open lane. It gets its new one as soon as that surely does, even if it turns people back.
 10. No request takes down a sign that has polled in the last 30 seconds, whether or not it confirms,
-    even if the service was restarted meanwhile.
+    even if the service was restarted or stalled meanwhile.
 11. No description opens a closed corridor that still has the same junction, direction and end. Nor
     does any series of them open one that still has its name.
 12. A sign that has a sure way is never given a slower one than it has. Both are timed as routes
@@ -93,6 +93,10 @@ None.
 - A junction can't be removed while its sign is up. A new key for a sign leaves its arrows alone.
 - A poll that's refused for its key doesn't keep a sign from being taken down. One that fails, as on
   a full disk, does, though it doesn't make the sign count as responding.
+- The service checks once a second that each core can reach the store, and a gap of over 2 s is a
+  stall. No sign can be taken down during one, or for 30 s after it, even one that's put up since.
+  A poll that's held up for less than that, or that comes while a removal is being saved, can lose
+  the race with it.
 - Counts, polls and confirmations ignore an `idempotency-key` header. The last count to arrive wins.
 - When the disk is full, counters get 507, so their counts go stale. Supervisors' small changes, the
   signs' arrows and a count that closes its lane are still saved, in the store's reserve. The signs'

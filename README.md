@@ -54,7 +54,7 @@ The poll's reply has no arrow for `goods_step_free`, because of the steps:
 | `PUT /lanes/NAME/closing` | supervisor | Starts a wind-down with `{"is_closing": true}`, or calls it off. Starting one for a closed lane gets 409 `lane_is_closed` |
 | `POST /lanes/NAME/key` | supervisor | Issues a key for the lane's counter, in place of its last |
 | `POST /signs/JUNCTION/key` | supervisor | The same for a sign. The first key puts the sign up |
-| `DELETE /signs/JUNCTION` | supervisor | Takes a sign down, and forgets its arrows. **Switch it off first.** It gets 409 `sign_is_on` if the sign has polled in the last 30 seconds |
+| `DELETE /signs/JUNCTION` | supervisor | Takes a sign down, and forgets its arrows. **Switch it off first.** It gets 409 `sign_is_on` if the sign may have polled in the last 30 seconds |
 | `GET /lanes`, `/corridors`, `/signs` | supervisor | Shows what's open or closing, the queues, and each sign's arrows and whether it's responding |
 | `PUT /lanes/NAME/queue` | its counter, or a supervisor | Reports `{"passengers": 12}`. Send it at least once a minute |
 | `POST /signs/JUNCTION/poll` | that sign | Returns the arrows to show |
@@ -128,7 +128,8 @@ polling with an old key. So see that a sign is off before taking it down, even t
 would let you.
 
 For 30 seconds after the service starts, taking down a sign that was already up gets 409
-`sign_is_on`, since it may have polled just before. It's still silent until it polls.
+`sign_is_on`, since it may have polled just before. It's still silent until it polls. Taking down
+any sign gets that, or a 503, during a stall, as when the disk hangs, and for 30 seconds afterward.
 
 After restoring the data from a backup, switch every sign off before starting the service, since
 the signs may be showing arrows that the backup doesn't know of.
@@ -237,6 +238,9 @@ lane is the one that changes is only tested.
 - Tested against it too: a change of fallback groups is never refused and blanks no sign, and the
   settled signs send a group to its fallback when that's its only way, but not if it has one to a
   lane in normal service.
+- Tested through random polls, restarts and stalls: a sign that has polled in the last 30 seconds
+  isn't taken down, and any other can be, once 30 seconds have passed since a start or a stall. The
+  proofs only reach the polls that are stored.
 - Tested with flights of 300 in a hall with two wings: nobody passes a junction twice.
 - Tested: a key is shown once, and no key or token is stored or logged. No reply to another device
   or a stranger depends on a counter's key. The compiler checks that keys are only looked up to tell

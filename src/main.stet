@@ -42,9 +42,10 @@ fn main() {
 
   // Opening the data may upgrade it, so the settings are checked first.
   http_config.validate(host)
+  core_count = config.core_count(port)
   with saved_state.Store = database.open(),
-      Arrivals = LastArrivals(database.state().signs.all().keys(), Clock.monotonic()) {
-    cores.each(config.core_count(port), _ => {
+      Arrivals = LastArrivals(database.state().signs.all().keys(), core_count, Clock.monotonic()) {
+    cores.each(core_count, core => arrivals.while_beating(core, () => {
       http.serve(
         host,
         port,
@@ -54,6 +55,6 @@ fn main() {
         add_routes,
         store: database.upkeep(),
       )
-    })
+    }))
   }
 }

@@ -1685,25 +1685,38 @@ test "a sign can be taken down just when it can't have polled for 30 seconds" (s
   with_server(() => {
     var rng = random.new(seed), hall = open_hall(lift_hall())
     var may_have_polled_at = MonotonicTime.distant_past()
-    for _ in 0..16 {
-      match rng.below(6) {
-        0 => restart()
-        1 => expect hall.poll("upper").status() == 200
-        2 => {
-          lasting = 4s * (1 + rng.below(15))
-          polls_after = 1s * rng.below(lasting.seconds() - 1)
-          hall.poll_during_stall(Stall.all[rng.below(2)], lasting, polls_after)
+    var stalled_until = MonotonicTime.distant_past()
+    for _ in 0..10 {
+      match rng.below(4) {
+        0 => {
+          restart()
+          may_have_polled_at = Clock.monotonic()
+        }
+        1 => {
+          expect hall.poll("upper").status() == 200
+          may_have_polled_at = Clock.monotonic()
         }
         else => {
-          wait(4s * rng.below(9))
-          is_off = Clock.monotonic() - may_have_polled_at > 30s
-          expect supervisor().delete("/signs/upper").status() == if is_off { 204 } else { 409 }
-          hall.signs["upper"] = issue_key("/signs/upper")
-          continue
+          lasting = 4s * (1 + rng.below(15))
+          polls_after = 1s * rng.below(lasting.seconds() - 1) + 200ms
+          may_have_polled_at = Clock.monotonic() + polls_after
+          hall.poll_during_stall(Stall.all[rng.below(2)], lasting, polls_after)
+          stalled_until = Clock.monotonic()
         }
       }
 
-      may_have_polled_at = Clock.monotonic()
+      for pause in [0s, 4s * rng.below(10)] {
+        wait(pause)
+        now = Clock.monotonic()
+        status = supervisor().delete("/signs/upper").status()
+        if now - may_have_polled_at <= 30s {
+          expect status == 409
+        } else {
+          expect status == 204 or (status == 409 and now - stalled_until <= 30s)
+        }
+
+        hall.signs["upper"] = issue_key("/signs/upper")
+      }
     }
   })
 }
@@ -1766,14 +1779,15 @@ fn OpenHall.poll_during_stall(self, kind: Stall, lasting: Duration, polls_after:
   (_, polled, removal) = tasks.all(
     () => stall_on_count(kind, lasting),
     () => {
-      wait(polls_after + 200ms)
+      wait(polls_after)
       @signs["upper"].with_timeout(2m).post("/signs/upper/poll", "")
     },
     () => {
-      wait(polls_after + 1s)
+      wait(polls_after + 800ms)
       supervisor().with_timeout(2m).delete("/signs/upper")
     },
   )
 
   expect polled.status() is 200 | 503 and is_refusal_to_take_down(removal)
+  wait(1s)  // A request that joins the backlog as it clears gets 503 too, with this to wait.
 }

@@ -473,7 +473,7 @@ fn Day.describe(edit self, hall: Description) {
 
 fn Day.take_down(edit self, junction: Str) {
   is_on = @signs.get(junction)?.polled_at is some(at) and @now - at <= 30s
-  @state.take_down_sign(junction, none, @now) catch _ {
+  @state.take_down_sign(junction, quiet_for: 1h, @now) catch _ {
     expect is_on
     return
   }

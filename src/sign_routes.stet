@@ -72,10 +72,10 @@ fn issue_sign_key(caller: Staff<Text>, request: Request, name: Str) -> Response 
 
 // A sign that has lost its connection looks as if it's off, so the supervisor vouches that it is.
 fn remove_sign(caller: Staff<Text>, request: Request, name: Str) -> Response {
-  arrived_at = Arrivals.last(name)
+  heard = Arrivals.last_heard(name)
   database.write(request, caller, (state, tx) => {
     if not state.signs.has(name) { fail error.not_found() }
-    state.take_down_sign(name, arrived_at.map(at => Clock.monotonic() - at), tx.now)
+    state.take_down_sign(name, heard.quiet_for(Clock.monotonic()), tx.now)
     http.empty(204)
   })
 }

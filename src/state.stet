@@ -243,13 +243,10 @@ pub fn State.put_up_sign(edit self, junction: Str) {
 // This forgets the sign's arrows, so it has to have been switched off. `quiet_for` is how long ago
 // it may last have tried to poll. That goes by what was read before this change, so a stored poll
 // may be later.
-pub fn State.take_down_sign(edit self, junction: Str, quiet_for: Duration?, now: Moment) {
-  claim fails
-    == ((quiet_for is some(time) and time <= 30s)
-      or shows_sign_is_on((old @polled_at).row(junction), now))
+pub fn State.take_down_sign(edit self, junction: Str, quiet_for: Duration, now: Moment) {
+  claim fails == (quiet_for <= 30s or shows_sign_is_on((old @polled_at).row(junction), now))
 
-  if (quiet_for is some(time) and time <= patience)
-      or (@polled_at.get(junction) is some(at) and is_recent(at, now)) {
+  if quiet_for <= patience or (@polled_at.get(junction) is some(at) and is_recent(at, now)) {
     fail error.conflict(
       "this sign may still be polling, so switch it off and wait 30 seconds",
       code: "sign_is_on",
