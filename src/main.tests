@@ -1791,3 +1791,43 @@ fn OpenHall.poll_during_stall(self, kind: Stall, lasting: Duration, polls_after:
   expect polled.status() is 200 | 503 and is_refusal_to_take_down(removal)
   wait(1s)  // A request that joins the backlog as it clears gets 503 too, with this to wait.
 }
+
+fn is_listed_as_responding(index: Int) -> Bool {
+  supervisor().get("/signs").json_at("signs.{index}.is_responding") == "true"
+}
+
+test "a sign that polls and confirms is responding, however far the clock is set back" {
+  set_time_limit(120s)
+  with_server(() => {
+    hall = wind_down().hall
+    set_closing("two", true)
+    scenarios.move_clock(-each(20s, 45s, 59s, 90s, 1h))
+    for _ in 0..20 {
+      expect hall.refresh("west") == "ahead"
+      expect is_listed_as_responding(1) and held_by("one") == "west no_other_way"
+      wait(3s)
+    }
+  })
+}
+
+test "setting the clock doesn't change how long a sign has to confirm" {
+  with_server(() => {
+    hall = open_hall(two_wings())
+    expect points(hall.poll("west"), "ahead")
+    scenarios.move_clock(each(-45s, -90s, -1h, 1h))
+    for second in 4..=40 by 4 {
+      wait(4s)
+      _ = hall.poll("west")
+      expect is_listed_as_responding(1) == (second < 30)
+    }
+  })
+}
+
+test "walkers who set out after the clock is set back are listed as holding their lane" {
+  with_server(() => {
+    wing = wind_down(two_wings([corridor("east", :left, "one", 5)]))
+    scenarios.move_clock(-59s)
+    expect wing.hall.refresh("east") == "ahead"
+    expect held_by("one") == "east walkers, west turning"
+  })
+}
