@@ -1678,6 +1678,11 @@ test "a sign that's off can be taken down at the first try, however idle the ser
   })
 }
 
+fn set_clock_at_random(edit rng: random.Rng) {
+  seconds = if rng.below(4) == 0 { rng.below(7_200) } else { rng.below(120) }
+  scenarios.move_clock(1s * if rng.below(4) == 0 { seconds } else { -seconds })
+}
+
 // Draws what happens to one sign and to the service, and keeps its own record by the steady clock.
 // Time passes in steps of 4 s, so that no removal falls on the 30th second.
 test "a sign can be taken down just when it can't have polled for 30 seconds" (seed: u64) {
@@ -1687,6 +1692,7 @@ test "a sign can be taken down just when it can't have polled for 30 seconds" (s
     var may_have_polled_at = MonotonicTime.distant_past()
     var stalled_until = MonotonicTime.distant_past()
     for _ in 0..10 {
+      if rng.below(3) == 0 { set_clock_at_random(edit rng) }
       match rng.below(4) {
         0 => {
           restart()
@@ -1829,5 +1835,33 @@ test "walkers who set out after the clock is set back are listed as holding thei
     scenarios.move_clock(-59s)
     expect wing.hall.refresh("east") == "ahead"
     expect held_by("one") == "east walkers, west turning"
+  })
+}
+
+// The lane opens and closes, so the sign keeps being sent arrows, and is often slow to confirm
+// them.
+test "a sign that has just polled is responding unless it's late, however the clock is set" (
+  seed: u64,
+) {
+  set_time_limit(120s)
+  with_server(() => {
+    var rng = random.new(seed), sent_at: MonotonicTime? = none
+    hall = open_hall(lift_hall())
+    for _ in 0..30 {
+      if rng.below(3) == 0 { set_clock_at_random(edit rng) }
+      wait(4s * rng.below(5))
+      set_open("/lanes/one", rng.below(2) == 0)
+      reply = hall.poll("upper")
+      if reply.json_at("needs_confirming") == "true" and sent_at is none {
+        sent_at = Clock.monotonic()
+      }
+
+      is_late = sent_at is some(at) and Clock.monotonic() - at > 30s
+      expect is_listed_as_responding(1) == not is_late
+      if rng.below(4) == 0 {
+        expect confirm(hall.signs["upper"], "upper", reply.int_at("version")).status() == 204
+        sent_at = none
+      }
+    }
   })
 }
