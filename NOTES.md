@@ -1,7 +1,9 @@
 # Notes
 
 ## Open questions
-None.
+- **Should a silent sign's only way hold a closing lane?** It doesn't, since rule 13 asks for a
+  responding sign. But every sign is silent just after a restart, so until they poll, a count of 0
+  closes a closing lane with no arrow into it, even if it's the last one open.
 
 ## Rules that must always hold
 1. The arrows never form a loop, whichever of its confirmed and pending arrows each sign shows.
@@ -45,10 +47,18 @@ None.
 17. A group whose only sure way ends at a fallback lane is still sent there.
 18. Changing a lane's `fallback_for` never gets a description a 409. Signs move off the lane, or
     back to it, with the same waiting as for a change in the queues.
+19. A sign that has polled since the clock was last set, and in the last 30 seconds, is responding
+    wherever that's shown, unless it's late in confirming.
 
 ## Other rules
 - A sign is silent after 30 s without a poll, or 30 s without confirming what it was sent. After a
   restart, every sign is silent until it polls.
+- Setting the clock doesn't change how long a sign has to confirm, or when it can be taken down,
+  give or take a second. But after a restart only the date is known, and arrows that seem to have
+  been sent in the future are timed from the sign's first poll.
+- When the clock is set back by up to a minute, the service's time stands still until it has caught
+  up, both for routes and for what staff are shown. So walkers, fresh counts and a sign that has
+  stopped polling can last that much longer.
 - A route may pass a silent sign if both of its possible arrows lead to an open lane, and is timed
   by the slower. No route passes a junction that has no sign.
 - A silent sign may still point at a lane that has closed. Nobody is alerted, but staff see it in
@@ -77,8 +87,6 @@ None.
   ends at a closing lane, a fallback still comes last.
 - A count of 0 is judged by the holds as it arrives, so a route that it would itself draw to its
   lane doesn't count. A sign that holds a lane, but has no route left at all, is listed as `turning`.
-- A silent sign holds a lane only by its arrows. So just after a restart, a closing lane with no
-  arrow into it closes on a count of 0, even if it's the last one open.
 - Routes ignore a change in a queue until it amounts to a minute's wait, so arrows don't flicker.
 - A lane with no count from the last two minutes is taken to have a wait of ten minutes, or that of
   its last count if that's longer.

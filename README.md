@@ -152,8 +152,8 @@ each sign shows. A dropped arrow is *still followed* while people may be walking
 - A sign starts blank. While it's up, its confirmed arrows are only replaced by its pending ones,
   which is just when its version goes up. Its pending ones are never withdrawn or replaced. It isn't
   proved that only `DELETE` takes a sign down, which forgets them all.
-- A sign isn't taken down within 30 seconds of its last stored poll, and that poll isn't forgotten
-  sooner, except by a restart.
+- A sign isn't taken down until the date or the steady clock has moved over 30 seconds from its last
+  stored poll, and that poll isn't forgotten sooner, except by a restart.
 - A new description leaves closed each listing that has the junction, direction and end of a closed
   one, whatever it's now called. It also leaves each closed name closed, listed or not, unless it
   drops that name and keeps all of its listings under others.
@@ -176,7 +176,8 @@ each sign shows. A dropped arrow is *still followed* while people may be walking
 - A successful reply has the caller's own stored arrows and their version, and says whether they
   need confirming.
 - It goes by the stored openings, wind-downs, counts and polls, with the times for silence and stale
-  counts that NOTES.md gives.
+  counts that NOTES.md gives. From one poll to the next, the wait for a confirmation is timed by the
+  steady clock, whatever the date says.
 - A sign with nothing pending gets its planned arrow exactly when that's due. Until then it keeps
   its present arrow, if that's open. If it has no planned arrow, it's blanked.
 - For a sign with no sure way, the planned arrow is due as soon as that way is sure. For any other,
@@ -238,9 +239,11 @@ lane is the one that changes is only tested.
 - Tested against it too: a change of fallback groups is never refused and blanks no sign, and the
   settled signs send a group to its fallback when that's its only way, but not if it has one to a
   lane in normal service.
-- Tested through random polls, restarts and stalls: a sign that has polled in the last 30 seconds
-  isn't taken down, and any other can be, once 30 seconds have passed since a start or a stall. The
-  proofs only reach the polls that are stored.
+- Tested through random polls, restarts, stalls and steps of the clock: a sign that has polled in
+  the last 30 seconds isn't taken down, and any other can be, once 30 seconds have passed since a
+  start or a stall. The proofs only reach the polls that are stored.
+- Tested through random steps of the clock: a sign that has just polled is listed as responding
+  unless it's late in confirming.
 - Tested with flights of 300 in a hall with two wings: nobody passes a junction twice.
 - Tested: a key is shown once, and no key or token is stored or logged. No reply to another device
   or a stranger depends on a counter's key. The compiler checks that keys are only looked up to tell

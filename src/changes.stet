@@ -1,7 +1,7 @@
 // What one change may do to a sign, to its trails and to a closing lane. State.rules asks these of
 // every change. Like safety.stet, they share no helper or constant with the code that they judge.
 import ./layout { Arrow, Group, Layout }
-import ./sign { Sign, Signs }
+import ./sign { Poll, Sign, Signs }
 import ./trails { Trail, Trails }
 
 pub fn is_blank(sign: Sign) -> Bool {
@@ -17,8 +17,11 @@ pub fn is_next_step(was: Sign, sign: Sign) -> Bool {
 }
 
 // A sign is taken to be on for 30 seconds after a poll, or if the clock has been set back by less.
-pub fn shows_sign_is_on(polled_at: Moment?, now: Moment) -> Bool {
-  polled_at is some(at) and now - at <= 30s and at - now <= 30s
+// It isn't if the steady clock had already gone on for longer by the last change.
+pub fn shows_sign_is_on(last: Poll?, now: Moment, last_change: MonotonicTime?) -> Bool {
+  poll = last else return false
+  if last_change is some(steady) and steady - poll.steady_at > 30s { return false }
+  now - poll.at <= 30s and poll.at - now <= 30s
 }
 
 // The trail that an arrow has to leave if it's dropped now.

@@ -2,7 +2,7 @@
 // knows where each passenger is, so it judges the signs by what happens to people.
 import random
 import ./layout { Layout }
-import ./sample { two_wings }
+import ./sample { steady_at, two_wings }
 import ./state { State }
 
 const flight_size = 300
@@ -32,7 +32,7 @@ test "nobody on a flight passes a junction twice" (seed: u64) {
     }
 
     junction = layout.junctions.keys()[second % layout.junctions.size]
-    state.confirm(junction, state.poll(junction, now).latest_version(), now)
+    state.confirm(junction, state.poll(junction, now, steady_at(now)).latest_version(), now)
 
     for edit passenger in walking {
       if passenger.arrives_at != second { continue }

@@ -34,8 +34,9 @@ LaneView is Json { writes_null = true }
 data Lanes is Json { lanes: List<LaneView> }
 
 fn list_lanes(_: Staff<Text>, request: Request) -> Lanes {
-  now = Clock.now()
+  clock = Clock.now()
   database.read(request, state => {
+    now = state.now(clock)
     holds = state.holds_by_lane(now)
     lanes = state.layout().lanes.map((name, lane) => {
       count = state.counts.get(name)

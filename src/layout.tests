@@ -1,5 +1,5 @@
 import random
-import ./sample { corridor, lift_hall, sample_hall }
+import ./sample { corridor, lift_hall, sample_hall, steady_at }
 import ./state { State }
 
 // Returns the field that's refused once the sample hall has been edited.
@@ -77,9 +77,9 @@ test "a hall that was stored with stairs only one way is used as it stands, unti
   state.open_lanes.put("one", now)
   for junction in ["upper", "entry"] {
     state.put_up_sign(junction)
-    state.confirm(junction, state.poll(junction, now).latest_version(), now)
+    state.confirm(junction, state.poll(junction, now, steady_at(now)).latest_version(), now)
   }
 
-  expect state.poll("entry", now).confirmed[:goods_step_free].direction == :left
+  expect state.poll("entry", now, steady_at(now)).confirmed[:goods_step_free].direction == :left
   expect refused_field(hall => hall = state.layout().description()) == "corridors[1].has_stairs"
 }

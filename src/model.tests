@@ -4,6 +4,7 @@
 import random
 import ./holds { Reason }
 import ./layout { Corridor, Description, Direction, Group, Lane, Layout, Name }
+import ./sample { steady_at }
 import ./state { State }
 
 const junctions: List<Name> = ["a", "b", "c", "d", "e", "f"]
@@ -243,7 +244,7 @@ fn Day.due_exit(self, junction: Str, group: Group) -> Corridor? {
 fn Day.poll(edit self, junction: Str) {
   if not @signs.has(junction) { return }
   @signs[junction].polled_at = @now
-  reply = @state.poll(junction, @now)
+  reply = @state.poll(junction, @now, steady_at(@now))
   display = Display {
     version: reply.latest_version(),
     arrows: Map.of_pairs(reply.latest().map((group, arrow) => (group, arrow.direction))),
@@ -377,7 +378,7 @@ fn Day.check_holds(self) {
 fn Day.count_queue(edit self) { @report(@pick(@hall.lanes), @rng.below(12)) }
 
 fn Day.restart(edit self) {
-  @state.polled_at.clear()
+  @state.polls.clear()
   for junction in @signs.keys() { @signs[junction].polled_at = none }
 }
 

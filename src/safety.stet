@@ -4,7 +4,7 @@ import ./layout { Arrow, Group, Lane, Layout }
 import ./planner { Conditions }
 import ./queues { Count }
 import ./quickest { Terrain }
-import ./sign { Sign, Signs }
+import ./sign { Poll, Sign, Signs }
 import ./trails { Trails }
 
 // A time counts as recent in both directions, since the clock may have been set back a little.
@@ -12,10 +12,10 @@ pub spec fn is_within(limit: Duration, at: Moment, now: Moment) -> Bool {
   now - at <= limit and at - now <= limit
 }
 
-pub spec fn is_silent(sign: Sign, polled_at: Moment?, now: Moment) -> Bool {
-  at = polled_at else return true
-  not is_within(30s, at, now)
-    or (sign.pending is some(pending) and not is_within(30s, pending.sent_at, now))
+pub spec fn is_silent(sign: Sign, last: Poll?, now: Moment) -> Bool {
+  poll = last else return true
+  not is_within(30s, poll.at, now)
+    or (sign.pending is not none and poll.unconfirmed_for + (now - poll.at) > 30s)
 }
 
 // The length that routes go by while a count is fresh.

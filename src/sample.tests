@@ -83,3 +83,8 @@ pub fn sign_showing(group: Group, confirmed: Arrow?, pending: Arrow?) -> Sign {
 fn only_for(group: Group, arrow: Arrow?) -> Arrows {
   if arrow is some(shown) { Map.of_pairs([(group, shown)]) } else { Map() }
 }
+
+// What the steady clock says, in a test that never sets the date.
+pub fn steady_at(now: Moment) -> MonotonicTime {
+  MonotonicTime.distant_past() + (now - Moment.epoch())
+}

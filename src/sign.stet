@@ -11,6 +11,10 @@ pub type Arrows = Map<Group, Arrow>
 
 pub data Pending { arrows: Arrows, sent_at: Moment }
 
+// A sign's last poll. The date may be set between two of them, so the steady clock times how long
+// its pending arrows have gone unconfirmed.
+pub data Poll { at: Moment, steady_at: MonotonicTime, unconfirmed_for: Duration }
+
 // The sign may be showing either `confirmed` or `pending`. So pending arrows are never withdrawn or
 // replaced: the sign would then have three things that it might show.
 pub type Sign {
@@ -81,12 +85,36 @@ pub fn Sign.confirm(edit self, version: Int) -> Bool {
   true
 }
 
-// A sign that polls but never confirms is as stuck as one that has gone quiet.
-pub fn Sign.is_responding(self, polled_at: Moment?, now: Moment) -> Bool {
-  claim result == not is_silent(self, polled_at, now)
+// What to store for a poll that finds the sign as it is. After a restart there's no last one, so
+// only the date can say how old its pending arrows are.
+pub fn Sign.next_poll(self, last: Poll?, now: Moment, steady: MonotonicTime) -> Poll {
+  claim result.at == now and result.steady_at == steady
+  claim if @pending is none { result.unconfirmed_for == 0s }
+  claim if @pending is some(pending) and last is none and pending.sent_at <= now {
+    result.unconfirmed_for == now - pending.sent_at
+  }
 
-  if @pending is some(pending) and not is_recent(pending.sent_at, now) { return false }
-  polled_at is some(at) and is_recent(at, now)
+  // Whatever is done to the date, the sign neither gains time nor loses it.
+  claim if @pending is not none and last is some(earlier) {
+    result.unconfirmed_for == earlier.unconfirmed_for + (steady - earlier.steady_at)
+  }
+
+  unconfirmed_for = match (@pending, last) {
+    (none, _) => 0s
+    (some(_), some(earlier)) => earlier.unconfirmed_for + (steady - earlier.steady_at)
+    (some(pending), none) => max(now - pending.sent_at, 0s)
+  }
+
+  Poll { at: now, steady_at: steady, unconfirmed_for }
+}
+
+// A sign that polls but never confirms is as stuck as one that has gone quiet.
+pub fn Sign.is_responding(self, last: Poll?, now: Moment) -> Bool {
+  claim result == not is_silent(self, last, now)
+
+  poll = last else return false
+  is_recent(poll.at, now)
+    and (@pending is none or poll.unconfirmed_for + (now - poll.at) <= patience)
 }
 
 // A time that's far in the future isn't recent either, since the clock must have been set back.

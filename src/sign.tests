@@ -28,14 +28,30 @@ test "a late or wrong confirmation changes nothing" {
   expect sign == changing_sign()
 }
 
+fn Sign.first_poll(self, now: Moment) -> Poll {
+  @next_poll(none, now, MonotonicTime.distant_past())
+}
+
 test "a sign is silent after 30 seconds without a poll" {
-  expect Sign.blank().is_responding(start, start + 30s)
-  expect not Sign.blank().is_responding(start, start + 31s)
-  expect not Sign.blank().is_responding(start, start - 1h)
+  poll = Sign.blank().first_poll(start)
+  expect Sign.blank().is_responding(poll, start + 30s)
+  expect not Sign.blank().is_responding(poll, start + 31s)
+  expect not Sign.blank().is_responding(poll, start - 1h)
   expect not Sign.blank().is_responding(none, start)
 }
 
 test "a sign that polls is still silent after 30 seconds without confirming" {
-  expect changing_sign().is_responding(start + 30s, start + 30s)
-  expect not changing_sign().is_responding(start + 31s, start + 31s)
+  sign = changing_sign()
+  expect sign.is_responding(sign.first_poll(start + 30s), start + 30s)
+  expect not sign.is_responding(sign.first_poll(start + 31s), start + 31s)
+}
+
+test "after a restart, arrows that seem to be from the future are timed from the first poll" {
+  sign = changing_sign()
+  now = start - 1h
+  first = sign.first_poll(now)
+  for (elapsed, is_in_time) in [(0s, true), (30s, true), (31s, false)] {
+    poll = sign.next_poll(first, now + elapsed, first.steady_at + elapsed)
+    expect sign.is_responding(poll, now + elapsed) == is_in_time
+  }
 }

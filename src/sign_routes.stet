@@ -40,8 +40,9 @@ SignView is Json { writes_null = true }
 data SignList is Json { signs: List<SignView>, junctions_without_signs: List<Text> }
 
 fn list_signs(_: Staff<Text>, request: Request) -> SignList {
-  now = Clock.now()
+  clock = Clock.now()
   database.read(request, state => {
+    now = state.now(clock)
     var list = SignList { signs: [], junctions_without_signs: [] }
     for junction in state.layout().junctions {
       sign = state.signs.get(junction) else {
@@ -51,7 +52,7 @@ fn list_signs(_: Staff<Text>, request: Request) -> SignList {
 
       list.signs.push(SignView {
         junction,
-        is_responding: sign.is_responding(state.polled_at.get(junction), now),
+        is_responding: sign.is_responding(state.polls.get(junction), now),
         confirmed: view_of(sign.confirmed),
         pending: sign.pending.map(pending => view_of(pending.arrows)),
       })
@@ -100,7 +101,7 @@ fn poll(caller: OwnSign) -> Instruction {
   claim if succeeds {
     any saved_state.Database<State>.change<Sign>(_, _) returned saved {
       result.is_for(saved)
-        and any State.poll(_, junction, _) returned polled {
+        and any State.poll(_, junction, _, _) returned polled {
           junction == caller.junction and identical(polled, saved)
         }
     }
@@ -109,7 +110,7 @@ fn poll(caller: OwnSign) -> Instruction {
   Arrivals.record(caller.junction, Clock.monotonic())
   sign = database.change(caller.by, (state, tx) => {
     tx.allow_when_full()
-    state.poll(caller.junction, tx.now)
+    state.poll(caller.junction, tx.now, Clock.monotonic())
   })
 
   Instruction {

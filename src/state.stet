@@ -22,10 +22,16 @@ import ./safety {
   all_arrows_suitable, all_at_junctions, expected_wait, follows_confirmation, holds_lane,
   is_loop_free, is_pending_version, is_safe_to_send, is_silent, stays_loop_free,
 }
-import ./sign { Arrows, Sign, Signs, is_recent, patience }
+import ./sign { Arrows, Poll, Sign, Signs, is_recent, patience }
 import ./trails { Trail, Trails }
 
 const layout_key = "hall"
+const change_key = "last"
+
+// A change's time stands still through a step back of the clock, if it's no larger than this.
+const longest_standstill = 1m
+
+data Stamp { at: Moment, steady_at: MonotonicTime }
 
 pub type State {
   // This has one row at most. A plain field would be copied by every change.
@@ -43,7 +49,10 @@ pub type State {
 
   // This isn't saved, so most polls write nothing. After a restart, a sign is silent until it
   // polls.
-  pub polled_at: store.Table<Text, Moment, store.Unsaved> = store.Table(),
+  pub polls: store.Table<Text, Poll, store.Unsaved> = store.Table(),
+
+  // This has one row at most. Each core's beat is a change, so it's seldom over a second old.
+  last_change: store.Table<Text, Stamp, store.Unsaved> = store.Table(),
 
   pub keys: DeviceKeys = DeviceKeys(),
 }
@@ -53,6 +62,15 @@ pub State is store.Tables
 pub const database = saved_state.Database<State>.new()
 
 pub fn State.new() -> State { State {} }
+
+// The time that a change would have, given what the clock says. A read has to go by this, or what
+// was just stored could seem to be in the future.
+pub fn State.now(self, clock: Moment) -> Moment {
+  last = @last_change.get(change_key) else return clock
+  if clock < last.at <= clock + longest_standstill { last.at } else { clock }
+}
+
+fn State.last_steady_time(self) -> MonotonicTime? { @last_change.get(change_key)?.steady_at }
 
 // The hall is empty until a supervisor describes it.
 pub fn State.layout(self) -> Frozen<Layout> {
@@ -244,9 +262,12 @@ pub fn State.put_up_sign(edit self, junction: Str) {
 // it may last have tried to poll. That goes by what was read before this change, so a stored poll
 // may be later.
 pub fn State.take_down_sign(edit self, junction: Str, quiet_for: Duration, now: Moment) {
-  claim fails == (quiet_for <= 30s or shows_sign_is_on((old @polled_at).row(junction), now))
+  claim fails == (quiet_for <= 30s or (old self).shows_sign_is_on(junction, now))
 
-  if quiet_for <= patience or (@polled_at.get(junction) is some(at) and is_recent(at, now)) {
+  has_just_polled = @polls.get(junction) is some(poll)
+    and is_recent(poll.at, now)
+    and not (@last_steady_time() is some(steady) and steady - poll.steady_at > patience)
+  if quiet_for <= patience or has_just_polled {
     fail error.conflict(
       "this sign may still be polling, so switch it off and wait 30 seconds",
       code: "sign_is_on",
@@ -254,7 +275,7 @@ pub fn State.take_down_sign(edit self, junction: Str, quiet_for: Duration, now: 
   }
 
   @signs.remove(junction)
-  @polled_at.remove(junction)
+  @polls.remove(junction)
   @keys.revoke(:sign(junction))
 }
 
@@ -279,7 +300,7 @@ spec fn State.has_conditions(self, conditions: Conditions, now: Moment) -> Bool 
 }
 
 spec fn State.is_responding(self, junction: Str, now: Moment) -> Bool {
-  @signs.row(junction) is some(sign) and not is_silent(sign, @polled_at.row(junction), now)
+  @signs.row(junction) is some(sign) and not is_silent(sign, @polls.row(junction), now)
 }
 
 fn State.conditions(self, now: Moment) -> Conditions {
@@ -296,19 +317,19 @@ fn State.conditions(self, now: Moment) -> Conditions {
     }
   }
 
-  polls = @polled_at.all().to_list()
-  for done, (junction, polled_at) in polls {
+  polls = @polls.all().to_list()
+  for done, (junction, poll) in polls {
     invariant every i in 0..done {
       if @is_responding(polls[i].0, now) { conditions.responding.has(polls[i].0) }
     }
 
-    if @signs.read(junction, sign => sign.is_responding(polled_at, now)) == true {
+    if @signs.read(junction, sign => sign.is_responding(poll, now)) == true {
       conditions.responding.add(junction)
     }
   }
 
   prove every name: Text {
-    if @polled_at.row(name) is some(at) { polls.has((name, at)) }
+    if @polls.row(name) is some(poll) { polls.has((name, poll)) }
   }
 
   conditions
@@ -322,7 +343,7 @@ pub fn State.holds_by_lane(self, now: Moment) -> Map<Text, List<Hold>> {
 
 // Returns the sign, whose latest arrows are the ones that it should show. Arrows become pending
 // only as they're sent, so a sign that dies between polls leaves no doubt about what it shows.
-pub fn State.poll(edit self, junction: Str, now: Moment) -> Sign {
+pub fn State.poll(edit self, junction: Str, now: Moment, steady: MonotonicTime) -> Sign {
   claim if is_loop_free(old @signs) { is_loop_free(@signs) }
   claim sends_safely(old self, self, now)
 
@@ -332,7 +353,9 @@ pub fn State.poll(edit self, junction: Str, now: Moment) -> Sign {
     @signs.row(junction) is some(stored) and identical(stored, result)
   }
 
-  claim if succeeds { @polled_at.row(junction) == now }
+  claim if (old @signs).row(junction) is some(was) {
+    @polls.row(junction) == was.next_poll((old @polls).row(junction), now, steady)
+  }
 
   // One with nothing pending is told the arrows that are due, by what's stored.
   claim if succeeds and (old @signs).row(junction) is some(was) and was.pending is none {
@@ -342,7 +365,7 @@ pub fn State.poll(edit self, junction: Str, now: Moment) -> Sign {
   }
 
   var sign = error.found(@signs.get(junction))
-  @polled_at.put(junction, now)
+  @polls.put(junction, sign.next_poll(@polls.get(junction), now, steady))
   if sign.pending is not none { return sign }
 
   conditions = @conditions(now)

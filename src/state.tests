@@ -1,5 +1,5 @@
 import ./layout { Arrow, Description }
-import ./sample { sample_hall, sign_showing }
+import ./sample { sample_hall, sign_showing, steady_at }
 
 const to_red = Arrow { direction: :right, to: "red" }
 
@@ -102,13 +102,14 @@ test "only its counter or a supervisor reports a lane's queue" {
 
 test "only a sign says that it's responding" {
   user_id = each("sam", "sign:east", "sign:west", "")
-  expect is_allowed(user_id, state => { _ = state.poll("east", Moment.epoch()) })
-    == (user_id == "sign:east")
+  expect is_allowed(user_id, state => {
+    _ = state.poll("east", Moment.epoch(), steady_at(Moment.epoch()))
+  }) == (user_id == "sign:east")
 }
 
 test "a poll, a count or a new arrow can't be given another time" {
   later = Moment.epoch() + 1s
-  expect not is_allowed("sign:east", state => { _ = state.poll("east", later) })
+  expect not is_allowed("sign:east", state => { _ = state.poll("east", later, steady_at(later)) })
   expect not is_allowed("sam", state => state.report_queue("red", 1, later))
 
   rule = broken_rule(state_with(none, none), "sign:east", later, state => {
@@ -144,11 +145,11 @@ test "a pending arrow can't be withdrawn or replaced" {
 test "a sign or its poll can be forgotten only once that's over 30 seconds old" {
   polled_at = Moment.epoch() + 1h
   var before = state_with(none, to_red)
-  _ = before.poll("east", polled_at)
+  _ = before.poll("east", polled_at, steady_at(polled_at))
   forgets_sign = each(true, false)
   for (elapsed, is_off) in [(-31s, true), (-30s, false), (0s, false), (30s, false), (31s, true)] {
     rule = broken_rule(before, "sam", polled_at + elapsed, state => {
-      if forgets_sign { state.signs.remove("east") } else { state.polled_at.remove("east") }
+      if forgets_sign { state.signs.remove("east") } else { state.polls.remove("east") }
     })
 
     expect if is_off {
@@ -156,6 +157,17 @@ test "a sign or its poll can be forgotten only once that's over 30 seconds old" 
     } else {
       rule == "a sign that's on is never forgotten, nor is its poll"
     }
+  }
+}
+
+test "once the clock is set back, the steady clock says when a poll is over 30 seconds old" {
+  now = Moment.epoch()
+  for (elapsed, is_off) in [(30s, false), (31s, true)] {
+    var before = state_with(none, to_red)
+    _ = before.poll("east", now, steady_at(now))
+    before.last_change.put(change_key, Stamp { at: now, steady_at: steady_at(now + elapsed) })
+    rule = broken_rule(before, "sam", now, state => state.signs.remove("east"))
+    expect (rule is none) == is_off
   }
 }
 

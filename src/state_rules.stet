@@ -8,6 +8,10 @@ pub State is saved_state.Stored {
     if @keys.device_id(hash) is none { fail error.new(401, code: "key_revoked") }
   }
 
+  fn add_to_change(_before: State, edit after: State, edit tx: Tx) {
+    after.last_change.put(change_key, Stamp { at: tx.now, steady_at: Clock.monotonic() })
+  }
+
   fn rules(before: State, after: State, edit tx: Tx) {
     guard_callers(before, after, edit tx)
     keep_times(before, after, edit tx)
@@ -71,8 +75,8 @@ fn guard_callers(before: State, after: State, edit tx: Tx) {
 
   tx.guard_rule("only its counter or a supervisor changes a lane's count", by_counter)
 
-  by_poll = after.polled_at.all_changes(before.polled_at, (junction, _, polled_at) => {
-    if polled_at is none { return is_supervisor }
+  by_poll = after.polls.all_changes(before.polls, (junction, _, poll) => {
+    if poll is none { return is_supervisor }
     not is_supervisor and tx.user_id == Device.sign(junction).id()
   })
 
@@ -102,7 +106,7 @@ fn is_closed_by_counter(before: State, after: State, tx: Tx, lane: Str) -> Bool 
 
 // Silence and stale counts are timed from these.
 fn keep_times(before: State, after: State, edit tx: Tx) {
-  polls = after.polled_at.all_changes(before.polled_at, (_, _, at) => at is none or at == tx.now)
+  polls = after.polls.all_changes(before.polls, (_, _, poll) => poll is none or poll?.at == tx.now)
   counts = after.counts.all_changes(before.counts, (_, _, count) => {
     count is none or count?.at == tx.now
   })
@@ -130,15 +134,19 @@ fn keep_arrows(before: State, after: State, edit tx: Tx) {
 // Taking a sign down forgets its arrows, which it would go on showing.
 fn keep_signs_that_are_on(before: State, after: State, edit tx: Tx) {
   signs = after.signs.all_changes(before.signs, (junction, _, sign) => {
-    sign is not none or not shows_sign_is_on(before.polled_at.get(junction), tx.now)
+    sign is not none or not before.shows_sign_is_on(junction, tx.now)
   })
 
-  polls = after.polled_at.all_changes(before.polled_at, (_, last, at) => {
-    at is not none or not shows_sign_is_on(last, tx.now)
+  polls = after.polls.all_changes(before.polls, (junction, _, poll) => {
+    poll is not none or not before.shows_sign_is_on(junction, tx.now)
   })
 
   kept_up = tx.keeps_rule("a sign that's on is never forgotten, nor is its poll", signs and polls)
   proved require kept_up
+}
+
+fn State.shows_sign_is_on(self, junction: Str, now: Moment) -> Bool {
+  shows_sign_is_on(@polls.get(junction), now, @last_steady_time())
 }
 
 fn keep_trails(before: State, after: State, edit tx: Tx) {
