@@ -1,7 +1,8 @@
 // Runs the largest hall that's allowed through the built server: a grid of 200 junctions whose
 // edges wrap around, with a lane at each. All lanes but one then close, the server is killed
 // partway through the change, and every sign has to end up leading to the lane that's left. The
-// others then open again as fallbacks. Last, every lane winds down at once.
+// others then open again as fallbacks. Last, every lane winds down at once. Before any of that, all
+// the corridors are closed, left out of a description and listed again.
 import exec
 import json { Json }
 import settings
@@ -17,6 +18,8 @@ data Issued is Json { key: Text }
 data Instruction is Json { version: Int, arrows: Map<Text, Direction?>, needs_confirming: Bool }
 data LaneView is Json { name: Text, is_open: Bool, held_by: List<Hold> }
 data Lanes is Json { lanes: List<LaneView> }
+data CorridorView is Json { name: Text, is_open: Bool }
+data Corridors is Json { corridors: List<CorridorView> }
 
 fn longest_name(kind: Str, index: Int) -> Text { "{kind}-{index}".pad_end(40, '_') }
 
@@ -98,6 +101,22 @@ fn walk(layout: Layout, signs: [RealSign], start: Str, group: Group) -> Text {
   panic("the arrows form a loop")
 }
 
+// The corridors are closed and opened under one name, and have their own names in between.
+fn leave_out_closures(supervisor: web.Client, hall: Description) {
+  var as_one = copy hall
+  for edit corridor in as_one.corridors { corridor.name = "all" }
+  put(supervisor, "/hall", json.encode(as_one))
+  put(supervisor, "/corridors/all/open", `{"is_open":false}`)
+  for description in [hall, Description { ..hall, corridors: [] }, hall] {
+    put(supervisor, "/hall", json.encode(description))
+  }
+
+  closed = supervisor.get_json<Corridors>("/corridors").corridors.count(way => not way.is_open)
+  if closed != hall.corridors.size { panic("a closure was forgotten") }
+  put(supervisor, "/hall", json.encode(as_one))
+  put(supervisor, "/corridors/all/open", `{"is_open":true}`)
+}
+
 // No sign turns from the first lane to the one beside it, since that's a fallback for everyone.
 // Afterward, the first lane is one too.
 fn open_fallbacks(supervisor: web.Client, take hall: Description, edit signs: [RealSign]) {
@@ -139,6 +158,7 @@ fn main() {
   layout = Layout(hall)
   supervisor = client_with(token)
   var server = start_server(), signs = List<RealSign>()
+  leave_out_closures(supervisor, hall)
   put(supervisor, "/hall", json.encode(hall))
   for lane in hall.lanes {
     put(supervisor, "/lanes/{lane.name}/open", `{"is_open":true}`)
