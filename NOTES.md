@@ -86,7 +86,8 @@
 - A closing lane isn't in normal service, so a group leaves it even for their fallback. If every way
   ends at a closing lane, a fallback still comes last.
 - A count of 0 is judged by the holds as it arrives, so a route that it would itself draw to its
-  lane doesn't count. A sign that holds a lane, but has no route left at all, is listed as `turning`.
+  lane doesn't count.
+- A sign that holds a lane, but has no route left at all, is listed as `turning`.
 - Routes ignore a change in a queue until it amounts to a minute's wait, so arrows don't flicker.
 - A lane with no count from the last two minutes is taken to have a wait of ten minutes, or that of
   its last count if that's longer.
@@ -103,8 +104,8 @@
   a full disk, does, though it doesn't make the sign count as responding.
 - The service checks once a second that each core can reach the store, and a gap of over 2 s is a
   stall. No sign can be taken down during one, or for 30 s after it, even one that's put up since.
-  A poll that's held up for less than that, or that comes while a removal is being saved, can lose
-  the race with it.
+  A sign that has been off for 30 s can still be taken down if its next poll comes within a shorter
+  gap, or while the removal is being saved.
 - Counts, polls and confirmations ignore an `idempotency-key` header. The last count to arrive wins.
 - When the disk is full, counters get 507, so their counts go stale. Supervisors' small changes, the
   signs' arrows and a count that closes its lane are still saved, in the store's reserve. The signs'

@@ -75,7 +75,8 @@ A corridor's `direction` is the arrow that points along it: `ahead`, `back`, `le
 `ahead_left`, `ahead_right`, `back_left` or `back_right`. A lane may have `seconds_per_passenger`,
 which is 20 by default. A hall can have 200 junctions, 200 lanes and 1,000 corridors, and a poll
 then takes 2 to 5 ms. One that has to look past a ring of 199 waiting signs takes about 0.1 s.
-`GET /lanes` takes about 15 ms if all 200 lanes are closing.
+`GET /lanes` takes about 15 ms if all 200 lanes are closing, and a count of 0 about 5 ms if it has
+to plan the routes.
 
 ## Keeping a lane for those who need it
 
@@ -128,8 +129,9 @@ polling with an old key. So see that a sign is off before taking it down, even t
 would let you.
 
 For 30 seconds after the service starts, taking down a sign that was already up gets 409
-`sign_is_on`, since it may have polled just before. It's still silent until it polls. Taking down
-any sign gets that, or a 503, during a stall, as when the disk hangs, and for 30 seconds afterward.
+`sign_is_on`, since it may have polled just before. It's still silent until it polls. During a
+stall, as when the disk hangs, and for 30 seconds afterward, taking down any sign gets that 409 or a
+503.
 
 After restoring the data from a backup, switch every sign off before starting the service, since
 the signs may be showing arrows that the backup doesn't know of.
