@@ -1,9 +1,7 @@
 # Notes
 
 ## Open questions
-- **Should a silent sign's only way hold a closing lane?** It doesn't, since rule 13 asks for a
-  responding sign. But every sign is silent just after a restart, so until they poll, a count of 0
-  closes a closing lane with no arrow into it, even if it's the last one open.
+There are none.
 
 ## Rules that must always hold
 1. The arrows never form a loop, whichever of its confirmed and pending arrows each sign shows.
@@ -14,40 +12,28 @@
    description of the hall. Only the sign's confirmation, or its removal, ends it.
 5. Signs change from the destination backward. A sign gets a new arrow only when the signs after it
    already lead to an open lane.
-6. A silent sign doesn't hold up the rest. Once the others have caught up and any waiting is over,
-   everyone who has a sure way to an open lane is shown the quickest one, counting both the walk and
-   the queue. Wherever ways are compared, one that ends at a closing lane is slower than any that
-   doesn't. If both or neither do, one that ends at a fallback lane for the group is slower than one
-   that doesn't.
-7. Only a supervisor changes the hall, apart from rule 13, and only a sign itself says what it
-   shows.
-8. A change in the queues never gives a sign an arrow that closes a loop, of any length, with its
-   group's confirmed, pending and still-followed arrows. The sign keeps its arrow meanwhile.
-9. That waiting never holds up a sign that has no arrow, or whose arrow no longer surely leads to an
-   open lane. It gets its new one as soon as that surely does, even if it turns people back.
+6. Once the responding signs have caught up and any waiting is over, each shows every group its best
+   sure way. A silent sign doesn't hold them up, though it may itself send people a worse way. Ways
+   rank first by where they end: a lane in normal service for the group, then its fallback, then a
+   closing lane, and last a fallback that's closing. Within a rank, the quickest is best, counting
+   both the walk and the queue. So a last resort is still used when there's no better way.
+7. A sign that has a sure way keeps its arrow for as long as the new one would close a loop, of any
+   length, with its group's confirmed, pending and still-followed arrows. It also keeps it for as
+   long as the new way is strictly worse, going by the worse of each later sign's confirmed and
+   pending arrows. That's so whether a queue, a wind-down or a `fallback_for` has changed, and none
+   of those blanks a sign or is refused because of one. A sign with no sure way doesn't wait: it
+   gets its new arrow as soon as that way is sure, even if it turns people back.
+8. Only a supervisor changes the hall, apart from rule 9, and only a sign itself says what it shows.
+9. A lane closes by itself only if a supervisor set it closing, and only on a reported count of 0
+   that arrives while no junction holds it. A junction holds it by a confirmed, pending or
+   still-followed arrow straight into it, or while its sign is responding and its best way, for some
+   group, goes straight into it. So a lane never closes by itself while some group's only sure way
+   from a responding sign ends there. A counter can change nothing else about the hall.
 10. No request takes down a sign that has polled in the last 30 seconds, whether or not it confirms,
     even if the service was restarted or stalled meanwhile.
 11. No description opens a closed corridor that still has the same junction, direction and end. Nor
     does any series of them open one that still has its name.
-12. A sign that has a sure way is never given a slower one than it has. Both are timed as routes
-    are, but by the slower of each later sign's confirmed and pending arrows. It keeps its arrow
-    meanwhile. Equal times don't hold it up, and a sign with no sure way doesn't wait.
-13. A lane closes by itself only if a supervisor set it closing, and only on a reported count of 0
-    that arrives while no junction holds it. A junction holds it by a confirmed, pending or
-    still-followed arrow straight into it, or while its sign is responding and its quickest route,
-    for some group, goes straight into it. So a lane never closes by itself while some group's only
-    sure way from a responding sign ends there. A counter can change nothing else about the hall.
-14. Starting or calling off a wind-down never blanks a sign, or gives one an arrow that closes a
-    loop with its group's confirmed, pending and still-followed arrows.
-15. Once the waiting is over, nobody is sent to a closing lane who has a sure way to an open one
-    that isn't closing, unless a silent sign sends them.
-16. Once the waiting is over, nobody is sent to a lane that's a fallback for them if they have a
-    sure way to one in normal service for them, unless a silent sign sends them. A lane is in normal
-    service for a group if it's open, isn't closing, accepts them and isn't their fallback.
-17. A group whose only sure way ends at a fallback lane is still sent there.
-18. Changing a lane's `fallback_for` never gets a description a 409. Signs move off the lane, or
-    back to it, with the same waiting as for a change in the queues.
-19. A sign that has polled since the clock was last set, and in the last 30 seconds, is responding
+12. A sign that has polled since the clock was last set, and in the last 30 seconds, is responding
     wherever that's shown, unless it's late in confirming.
 
 ## Other rules
@@ -73,9 +59,9 @@
 - A sign that already has a sure way also waits for the responding signs on its new route to take
   their best arrows, apart from any whose best arrow would close a loop or be slower for now.
 - An arrow that's dropped for a blank is still followed too. Its time is fixed when the drop is
-  confirmed, and outlasts a new description or the sign's removal. It ends early only if the clock
-  is set back to more than that time before the drop. If the arrow is dropped again, and the new
-  time ends no sooner, that takes its place. Removing a sign starts no such time.
+  confirmed, and outlasts a new description or the sign's removal. It ends early if the clock jumps
+  forward past its end, or back to more than that time before the drop. If the arrow is dropped
+  again, and the new time ends no sooner, that takes its place. Removing a sign starts no such time.
 - While a sign waits for the signs after it, it keeps its old arrow, unless that points straight
   into a closed lane or corridor. Then it shows none.
 - A route's time is a second for each meter, plus the lane's queue times its seconds per passenger.
@@ -87,6 +73,8 @@
   ends at a closing lane, a fallback still comes last.
 - A count of 0 is judged by the holds as it arrives, so a route that it would itself draw to its
   lane doesn't count.
+- A silent sign's route holds no lane, so just after a restart, a count of 0 can close the last open
+  one.
 - A sign that holds a lane, but has no route left at all, is listed as `turning`.
 - Routes ignore a change in a queue until it amounts to a minute's wait, so arrows don't flicker.
 - A lane with no count from the last two minutes is taken to have a wait of ten minutes, or that of
