@@ -11,45 +11,16 @@ import server/scenarios {
 import server/two_worlds
 import ./layout { Corridor, Description, Direction, Group }
 import ./sample { corridor, hall_of, lift_hall, sample_hall, two_wings }
+import ./scenes/helpers {
+  bearer, closed_corridors, confirm, describe, fill_disk, held_by, is_listed_as_responding,
+  issue_key, listed_hall, listed_lane, listed_sign, points, poll, put_closing, report, restart,
+  set_closing, set_open, status_of, supervisor, supervisor_token,
+}
 
 with scenarios
 
-const supervisor_token = "a-token-for-the-supervisor"
-
 fn with_server(scene: fn()) {
   scenarios.run(main, settings: ["SUPERVISOR_TOKENS=sam:{supervisor_token}"], scene)
-}
-
-fn bearer(name: Str, token: Str) -> TestClient {
-  as_user(name).with_header("authorization", "Bearer {token}")
-}
-
-fn supervisor() -> TestClient { bearer("sam", supervisor_token) }
-
-fn describe(hall: Description) -> Reply { supervisor().put("/hall", json.encode(hall)) }
-
-// `path` is that of a lane or a corridor.
-fn set_open(path: Str, is_open: Bool) {
-  expect supervisor().put("{path}/open", json.object().put("is_open", is_open).finish()).status()
-    == 204
-}
-
-fn report(client: TestClient, lane: Str, passengers: Int) -> Reply {
-  client.put("/lanes/{lane}/queue", json.object().put("passengers", passengers).finish())
-}
-
-// `path` is that of a lane or a sign.
-fn issue_key(path: Str) -> TestClient {
-  bearer(path, supervisor().post("{path}/key", "").text_at("key"))
-}
-
-fn confirm(client: TestClient, junction: Str, version: Int) -> Reply {
-  client.post("/signs/{junction}/confirm", json.object().put("version", version).finish())
-}
-
-fn restart() {
-  kill()
-  start([])
 }
 
 test "the hall's description outlasts a crash" {
@@ -57,7 +28,20 @@ test "the hall's description outlasts a crash" {
     expect supervisor().get("/hall").int_at("junctions.size") == 0
     expect describe(sample_hall()).status() == 204
     restart()
-    expect json.decode<Description>(supervisor().get("/hall").body) == sample_hall()
+    expect listed_hall() == sample_hall()
+  })
+}
+
+test "lanes and signs are listed in the description's order" {
+  with_server(() => {
+    description = sample_hall()
+    _ = describe(description)
+    for junction in reverse description.junctions { _ = issue_key("/signs/{junction}") }
+    (lanes, signs) = (supervisor().get("/lanes"), supervisor().get("/signs"))
+    for index, lane in description.lanes { expect lanes.text_at("lanes.{index}.name") == lane.name }
+    for index, junction in description.junctions {
+      expect signs.text_at("signs.{index}.junction") == junction
+    }
   })
 }
 
@@ -90,13 +74,13 @@ test "a stranger can't read or describe the hall" {
 test "lanes start closed and uncounted, and keep what they're told through a crash" {
   with_server(() => {
     _ = describe(sample_hall())
-    expect supervisor().get("/lanes").json_at("lanes.2")
+    expect listed_lane("red")
       == `{"name":"red","is_open":false,"passengers":null,"is_count_fresh":false,"wait_seconds":600,"is_closing":false,"held_by":[]}`
 
     set_open("/lanes/red", true)
     expect report(supervisor(), "red", 2).status() == 204
     restart()
-    expect supervisor().get("/lanes").json_at("lanes.2")
+    expect listed_lane("red")
       == `{"name":"red","is_open":true,"passengers":2,"is_count_fresh":true,"wait_seconds":180,"is_closing":false,"held_by":[]}`
   })
 }
@@ -106,7 +90,7 @@ test "staff see when a lane's count has gone stale" {
     _ = describe(sample_hall())
     _ = report(supervisor(), "red", 2)
     wait(121s)
-    expect supervisor().get("/lanes").json_at("lanes.2")
+    expect listed_lane("red")
       == `{"name":"red","is_open":false,"passengers":2,"is_count_fresh":false,"wait_seconds":600,"is_closing":false,"held_by":[]}`
   })
 }
@@ -129,14 +113,14 @@ test "a new description keeps what's known of the names that stay, and of closed
     _ = report(supervisor(), "red", 2)
 
     _ = describe(sample_hall())
-    expect supervisor().get("/lanes").json_at("lanes.2.is_open") == "true"
+    expect status_of("red") == "open"
     expect supervisor().get("/corridors").json_at("corridors.1")
       == `{"name":"stairs","is_open":false}`
 
     _ = describe(Description { junctions: [], lanes: [], corridors: [] })
     _ = describe(sample_hall())
-    expect supervisor().get("/lanes").json_at("lanes.2.is_open") == "false"
-    expect supervisor().get("/lanes").json_at("lanes.2.passengers") == "null"
+    expect status_of("red") == "closed"
+    expect listed_lane("red", "passengers") == "null"
     expect supervisor().get("/corridors").json_at("corridors.1")
       == `{"name":"stairs","is_open":false}`
   })
@@ -147,7 +131,7 @@ test "a counter can report its own lane's queue, and do nothing else" {
     _ = describe(sample_hall())
     counter = issue_key("/lanes/red")
     expect report(counter, "red", 4).status() == 204
-    expect supervisor().get("/lanes").int_at("lanes.2.passengers") == 4
+    expect listed_lane("red", "passengers") == "4"
 
     expect report(counter, "green-1", 4).status() == 403
     expect counter.put("/lanes/red/open", `{"is_open":true}`).status() == 403
@@ -182,7 +166,7 @@ test "a count is stored even if it reuses an idempotency key, as a replaced coun
     second = issue_key("/lanes/red").with_header("idempotency-key", "1")
     passengers = each(0, 7)
     expect report(second, "red", passengers).status() == 204
-    expect supervisor().get("/lanes").int_at("lanes.2.passengers") == passengers
+    expect listed_lane("red", "passengers") == "{passengers}"
   })
 }
 
@@ -191,18 +175,18 @@ test "a new sign is blank, and is responding for as long as it polls" {
     _ = describe(sample_hall())
     west = issue_key("/signs/west")
     expect supervisor().get("/signs").json_at("junctions_without_signs") == `["entry","east"]`
-    expect supervisor().get("/signs").json_at("signs.0.is_responding") == "false"
+    expect not is_listed_as_responding("west")
 
-    reply = west.post("/signs/west/poll", "")
+    reply = poll(west, "west")
     expect reply.int_at("version") == 0 and reply.json_at("needs_confirming") == "false"
     expect reply.json_at("arrows")
       == `{"no_goods":null,"no_goods_step_free":null,"goods":null,"goods_step_free":null}`
-    expect supervisor().get("/signs").json_at("signs.0.is_responding") == "true"
+    expect is_listed_as_responding("west")
     expect confirm(west, "west", 0).status() == 204
     expect confirm(west, "west", 1).text_at("error") == "wrong_version"
 
     wait(31s)
-    expect supervisor().get("/signs").json_at("signs.0.is_responding") == "false"
+    expect not is_listed_as_responding("west")
   })
 }
 
@@ -211,7 +195,7 @@ test "only a sign itself can poll and confirm" {
     _ = describe(sample_hall())
     west = issue_key("/signs/west")
     for other in [supervisor(), issue_key("/signs/east"), issue_key("/lanes/red")] {
-      expect other.post("/signs/west/poll", "").status() == 403
+      expect poll(other, "west").status() == 403
       expect confirm(other, "west", 0).status() == 403
     }
 
@@ -228,7 +212,7 @@ test "a removed sign's key stops working" {
     west = issue_key("/signs/west")
     expect supervisor().delete("/signs/west").status() == 204
     expect supervisor().delete("/signs/west").status() == 404
-    expect west.post("/signs/west/poll", "").status() == 401
+    expect poll(west, "west").status() == 401
     expect supervisor().post("/signs/red/key", "").status() == 404
   })
 }
@@ -258,9 +242,7 @@ fn open_hall(description: Description = sample_hall()) -> OpenHall {
   OpenHall { signs: Map.of(description.junctions, name => (copy name, issue_key("/signs/{name}"))) }
 }
 
-fn OpenHall.poll(self, junction: Str) -> Reply {
-  @signs[junction].post("/signs/{junction}/poll", "")
-}
+fn OpenHall.poll(self, junction: Str) -> Reply { poll(@signs[junction], junction) }
 
 // Has a sign poll and confirm, and returns the arrow that it then shows to a group.
 fn OpenHall.refresh(self, junction: Str, group: Str = "no_goods") -> Text {
@@ -344,12 +326,10 @@ test "staff see both arrows of a silent sign that may still point at a closed la
     set_open("/lanes/green-1", false)
     _ = hall.poll("west")
     wait(31s)
-    listed = supervisor().get("/signs")
-    expect listed.text_at("signs.1.junction") == "west"
-    expect listed.json_at("signs.1.is_responding") == "false"
-    expect listed.text_at("signs.1.confirmed.no_goods") == "left"
-    expect listed.text_at("signs.1.pending.no_goods") == "ahead"
-    expect listed.json_at("signs.2.pending") == "null"
+    expect not is_listed_as_responding("west")
+    expect listed_sign("west", "confirmed.no_goods") == `"left"`
+    expect listed_sign("west", "pending.no_goods") == `"ahead"`
+    expect listed_sign("east", "pending") == "null"
   })
 }
 
@@ -359,10 +339,9 @@ test "a sign that's put up again starts blank and silent" {
     wait(31s)
     expect supervisor().delete("/signs/west").status() == 204
     west = issue_key("/signs/west")
-    listed = supervisor().get("/signs")
-    expect listed.json_at("signs.1.is_responding") == "false"
-    expect listed.json_at("signs.1.confirmed.no_goods") == "null"
-    expect west.post("/signs/west/poll", "").int_at("version") == 1
+    expect not is_listed_as_responding("west")
+    expect listed_sign("west", "confirmed.no_goods") == "null"
+    expect poll(west, "west").int_at("version") == 1
   })
 }
 
@@ -427,11 +406,6 @@ test "a poll that reuses an idempotency key never gets old arrows" {
   })
 }
 
-// Whether a reply told a sign to point passengers with no goods this way.
-fn points(reply: Reply, direction: Str) -> Bool {
-  reply.end is :status(200) and reply.json_at("arrows.no_goods") == json.quote(direction)
-}
-
 test "two signs that poll while the queues swing are never told to face each other" {
   with_server(() => {
     hall = settled_hall()
@@ -478,19 +452,13 @@ test "whatever fails, an arrow that reached a sign is remembered" {
   })
 }
 
-// Leaves only the store's reserve, which has room for a supervisor to close something.
-fn fill_disk() {
-  wait(5s)  // The store sets its reserve aside after it starts.
-  scenarios.main_host().edit_disk(disk => { disk.free_bytes = 0 })
-}
-
 test "a closure that's accepted on a full disk reaches the signs" {
   with_server(() => {
     hall = settled_hall()
     fill_disk()
     set_open(each("/lanes/green-2", "/corridors/east-green-2"), false)
     expect hall.refresh("east") == "back"
-    expect supervisor().get("/signs").json_at("signs.2.pending") == "null"
+    expect listed_sign("east", "pending") == "null"
   })
 }
 
@@ -560,14 +528,14 @@ test "a confirmation that races its key's replacement is refused, unless it's sa
         () => confirm(hall.signs["west"], "west", version),
         () => {
           _ = issue_key("/signs/west")
-          supervisor().get("/signs")
+          listed_sign("west", "pending")
         },
       ),
     )
 
-    is_pending = seen.json_at("signs.1.pending") != "null"
+    is_pending = seen != "null"
     expect confirmed.status() == if is_pending { 401 } else { 204 }
-    expect supervisor().get("/signs").json_at("signs.1.pending") == seen.json_at("signs.1.pending")
+    expect listed_sign("west", "pending") == seen
   })
 }
 
@@ -578,8 +546,8 @@ test "a key is shown once, and neither it nor a supervisor's token is stored or 
     repeating = supervisor().with_header("idempotency-key", "1")
     key = repeating.post("/signs/west/key", "").text_at("key")
     west = bearer("west", key)
-    expect west.post("/signs/west/poll", "").status() == 200
-    expect west.post("/signs/east/poll", "").status() == 403
+    expect poll(west, "west").status() == 200
+    expect poll(west, "east").status() == 403
 
     repeat = repeating.post("/signs/west/key", "")
     expect repeat.status() == 409 and not repeat.contains(key)
@@ -636,7 +604,7 @@ test "a queue that was too short to matter is avoided once its lane is said to b
 
     description.lanes[0].seconds_per_passenger = 90
     expect describe(description).status() == 204
-    expect supervisor().get("/lanes").int_at("lanes.0.wait_seconds") == 990
+    expect listed_lane("green-1", "wait_seconds") == "990"
     expect hall.refresh("west") == "ahead"
   })
 }
@@ -882,11 +850,11 @@ test "a sign can't be taken down until 30 seconds after its last poll" {
     var with_stairs = lift_hall()
     for edit listing in with_stairs.corridors[..2] { listing.has_stairs = true }
 
-    listed = supervisor().get("/signs").json_at("signs.0")
+    listed = listed_sign("entry")
     for pause in [0s, 29s] {
       wait(pause)
       expect_sign_is_on("entry")
-      expect supervisor().get("/signs").json_at("signs.0") == listed
+      expect listed_sign("entry") == listed
       expect describe(with_stairs).json_at("signs") == `["entry"]`
       expect confirm(hall.signs["entry"], "entry", 1).status() == 204  // Its key still works.
     }
@@ -906,7 +874,7 @@ test "a sign that polls without confirming is still on, unless its key is refuse
       expect hall.poll("upper").json_at("arrows.no_goods") == "null"
     }
 
-    expect supervisor().get("/signs").json_at("signs.1.is_responding") == "false"
+    expect not is_listed_as_responding("upper")
     expect_sign_is_on("upper")
 
     _ = issue_key("/signs/upper")
@@ -945,21 +913,11 @@ test "a sign whose polls fail for a full or failing disk is still on" {
     }
 
     scenarios.set_disk_fault(:ok)
-    expect supervisor().get("/signs").json_at("signs.0.is_responding") == "false"
+    expect not is_listed_as_responding("entry")
     expect_sign_is_on("entry")
     wait(31s)
     expect supervisor().delete("/signs/entry").status() == 204
   })
-}
-
-fn closed_corridors() -> List<Text> {
-  listed = json.parse(supervisor().get("/corridors").body)
-  var names = List<Text>()
-  for item in listed.at("corridors").items() {
-    if not item.at("is_open").bool() { names.push(item.at("name").text()) }
-  }
-
-  names
 }
 
 // The lift hall, with these names for its first listings.
@@ -1013,44 +971,11 @@ test "a corridor can't have stairs one way and none on the way back, under one n
     description.corridors[1].has_stairs = true
     refusal = describe(description)
     expect refusal.status() == 400 and refusal.text_at("field") == "corridors[1].has_stairs"
-    expect json.decode<Description>(supervisor().get("/hall").body) == lift_hall()
+    expect listed_hall() == lift_hall()
 
     description.corridors[1].name = "steps"
     expect describe(description).status() == 204
   })
-}
-
-fn put_closing(client: TestClient, lane: Str, is_closing: Bool) -> Reply {
-  client.put("/lanes/{lane}/closing", json.object().put("is_closing", is_closing).finish())
-}
-
-fn set_closing(lane: Str, is_closing: Bool) {
-  expect put_closing(supervisor(), lane, is_closing).status() == 204
-}
-
-// How the first lane is listed, which in the hall with two wings is lane one.
-fn status_of_one() -> Str {
-  listed = supervisor().get("/lanes")
-  match (listed.json_at("lanes.0.is_open"), listed.json_at("lanes.0.is_closing")) {
-    ("true", "false") => "open"
-    ("true", "true") => "closing"
-    ("false", "false") => "closed"
-    else => panic("a closed lane is listed as closing")
-  }
-}
-
-// What a lane is held by, as in "east walkers, west silent".
-fn held_by(lane: Str) -> Text {
-  listed = json.parse(supervisor().get("/lanes").body)
-  var holds = List<Text>()
-  for item in listed.at("lanes").items() {
-    if item.at("name").text() != lane { continue }
-    for hold in item.at("held_by").items() {
-      holds.push("{hold.at("junction").text()} {hold.at("reason").text()}")
-    }
-  }
-
-  holds.join(", ")
 }
 
 test "a wind-down can be started and called off, and a repeat changes nothing" {
@@ -1059,7 +984,7 @@ test "a wind-down can be started and called off, and a repeat changes nothing" {
     for (is_closing, status) in [(false, "open"), (true, "closing"), (false, "open")] {
       for _ in 0..2 {
         set_closing("one", is_closing)
-        expect status_of_one() == status
+        expect status_of("one") == status
       }
     }
   })
@@ -1070,16 +995,16 @@ test "opening or closing a lane ends its wind-down, and a closed lane can't star
     _ = open_hall(two_wings())
     set_closing("one", true)
     set_open("/lanes/one", true)
-    expect status_of_one() == "open"
+    expect status_of("one") == "open"
 
     set_closing("one", true)
     set_open("/lanes/one", false)
     refusal = put_closing(supervisor(), "one", true)
     expect refusal.status() == 409 and refusal.text_at("error") == "lane_is_closed"
     set_closing("one", false)
-    expect status_of_one() == "closed"
+    expect status_of("one") == "closed"
     set_open("/lanes/one", true)
-    expect status_of_one() == "open"
+    expect status_of("one") == "open"
   })
 }
 
@@ -1094,7 +1019,7 @@ test "only a supervisor winds a lane down, and only one that exists" {
     expect put_closing(anonymous(), "one", is_closing).status() == 401
     expect put_closing(supervisor(), each("three", "west"), is_closing).status() == 404
     expect supervisor().put("/lanes/one/closing", `{}`).status() == 400
-    expect status_of_one() == "open"
+    expect status_of("one") == "open"
   })
 }
 
@@ -1105,11 +1030,11 @@ test "a wind-down outlasts a crash, and any description that still lists its lan
     set_closing("one", true)
     restart()
     expect describe(lift_hall()).status() == 204
-    expect status_of_one() == "closing"
+    expect status_of("one") == "closing"
 
     _ = describe(sample_hall())
     _ = describe(two_wings())
-    expect status_of_one() == "closed"
+    expect status_of("one") == "closed"
   })
 }
 
@@ -1171,10 +1096,10 @@ fn Wings.turn_signs(self) {
 fn Wings.expect_to_finish(self) {
   @run_until(100)
   @count("one", 0)
-  expect status_of_one() == "closing"
+  expect status_of("one") == "closing"
   wait(2s)
   @count("one", 0)
-  expect status_of_one() == "closed" and held_by("one") == ""
+  expect status_of("one") == "closed" and held_by("one") == ""
 }
 
 test "a lane winds down without turning anyone back, however long the other queue is" {
@@ -1183,7 +1108,7 @@ test "a lane winds down without turning anyone back, however long the other queu
     wing.counts["two"] = each(3, 100_000)
     wing.count("two", wing.counts["two"])
     expect wing.hall.refresh("split") == "right"
-    expect supervisor().get("/lanes").json_at("lanes.0")
+    expect listed_lane("one")
       == `{"name":"one","is_open":true,"passengers":0,"is_count_fresh":true,"wait_seconds":0,`
         + `"is_closing":true,"held_by":[{"junction":"west","reason":"turning"}]}`
     expect held_by("two") == ""
@@ -1225,7 +1150,7 @@ test "signs go back to a lane whose wind-down is called off, by either route" {
     if each(true, false) { set_closing("one", false) } else { set_open("/lanes/one", true) }
     for second in 1..=15 {
       wing.run_until(second * 10)
-      expect wing.refresh() == "left ahead ahead" and status_of_one() == "open"
+      expect wing.refresh() == "left ahead ahead" and status_of("one") == "open"
     }
   })
 }
@@ -1235,7 +1160,7 @@ test "a closing lane can still be closed at once" {
     wing = wind_down()
     wing.run_until(10)
     set_open("/lanes/one", false)
-    expect wing.hall.refresh("west") == "back" and status_of_one() == "closed"
+    expect wing.hall.refresh("west") == "back" and status_of("one") == "closed"
   })
 }
 
@@ -1247,16 +1172,16 @@ test "only a count of 0 that arrives once the lane is free closes it" {
     wing.count("one", 0)
     _ = wing.counts.swap_remove("one")
     wing.run_until(105)
-    expect status_of_one() == "closing" and held_by("one") == ""
+    expect status_of("one") == "closing" and held_by("one") == ""
 
     wing.run_until(106)
     wing.count("one", 1)
-    expect status_of_one() == "closing"
-    expect supervisor().get("/lanes").int_at("lanes.0.wait_seconds") == 0
+    expect status_of("one") == "closing"
+    expect listed_lane("one", "wait_seconds") == "0"
 
     wing.run_until(110)
     expect report(supervisor(), "one", 0).status() == 204
-    expect status_of_one() == "closed"
+    expect status_of("one") == "closed"
   })
 }
 
@@ -1266,8 +1191,8 @@ test "a count of 0 closes a lane even if routes ignore it" {
     for passengers in [5, 2] { _ = report(supervisor(), "one", passengers) }
     set_closing("one", true)
     _ = report(supervisor(), "one", 0)
-    expect status_of_one() == "closed"
-    expect supervisor().get("/lanes").int_at("lanes.0.wait_seconds") == 40
+    expect status_of("one") == "closed"
+    expect listed_lane("one", "wait_seconds") == "40"
   })
 }
 
@@ -1284,12 +1209,12 @@ test "a lane stays open for groups that have no other way, until they have one" 
     }
 
     for group in ["goods", "goods_step_free"] { expect wing.refresh(group) == "left ahead back" }
-    expect status_of_one() == "closing" and held_by("one") == "west no_other_way"
+    expect status_of("one") == "closing" and held_by("one") == "west no_other_way"
 
     expect describe(two_wings()).status() == 204
-    expect status_of_one() == "closing" and held_by("one") == "west turning"
+    expect status_of("one") == "closing" and held_by("one") == "west turning"
     wing.run_until(600)
-    expect status_of_one() == "closed"
+    expect status_of("one") == "closed"
   })
 }
 
@@ -1304,9 +1229,9 @@ test "a silent sign holds its lane until it's taken down" {
     }
 
     expect supervisor().delete("/signs/west").status() == 204
-    expect status_of_one() == "closing" and held_by("one") == ""
+    expect status_of("one") == "closing" and held_by("one") == ""
     wing.count("one", 0)
-    expect status_of_one() == "closed"
+    expect status_of("one") == "closed"
   })
 }
 
@@ -1316,10 +1241,10 @@ test "a crash neither hurries a wind-down nor undoes its end" {
     wing.turn_signs()
     wing.run_until(80)
     restart()
-    expect status_of_one() == "closing" and held_by("one") == "west walkers"
+    expect status_of("one") == "closing" and held_by("one") == "west walkers"
     wing.expect_to_finish()
     restart()
-    expect status_of_one() == "closed"
+    expect status_of("one") == "closed"
   })
 }
 
@@ -1327,7 +1252,7 @@ test "a sign at a dead end holds its lane, though nobody is sent there" {
   with_server(() => {
     wing = wind_down(hall_of(two_wings().corridors.filter(way => way.direction != :back)))
     wing.run_until(300)
-    expect wing.refresh() == "right ahead ahead" and status_of_one() == "closing"
+    expect wing.refresh() == "right ahead ahead" and status_of("one") == "closing"
     expect held_by("one") == "west no_other_way"
   })
 }
@@ -1344,7 +1269,7 @@ test "a count of 0 that races a poll or a calling off closes the lane only if it
     }))
 
     expect replies.map(reply => reply.status()) == [204, 200, 204]
-    expect status_of_one() == if points(replies[1], "ahead") { "open" } else { "closed" }
+    expect status_of("one") == if points(replies[1], "ahead") { "open" } else { "closed" }
   })
 }
 
@@ -1355,9 +1280,9 @@ test "on a full disk, a lane still winds down, though its other counts are refus
     counter = issue_key("/lanes/one")
     fill_disk()
     set_closing("one", true)
-    expect report(counter, "one", 1).status() == 507 and status_of_one() == "closing"
+    expect report(counter, "one", 1).status() == 507 and status_of("one") == "closing"
     expect report(each(counter, supervisor()), "one", 0).status() == 204
-      and status_of_one() == "closed"
+      and status_of("one") == "closed"
   })
 }
 
@@ -1429,7 +1354,7 @@ test "a bad list of fallback groups is refused, and changes nothing" {
       expect reply.status() == 400 and reply.text_at("field") == field
     }
 
-    expect json.decode<Description>(supervisor().get("/hall").body) == fallback_hall()
+    expect listed_hall() == fallback_hall()
   })
 }
 
@@ -1444,9 +1369,8 @@ test "only its fallback groups avoid a lane, however long the other queue is" {
     for second in [10, 200] {
       wing.run_until(second)
       wing.expect_arrows(no_goods: "left ahead back", goods: "right back ahead")
-      listed = supervisor().get("/lanes")
-      expect listed.int_at("lanes.0.wait_seconds") == 2_000_000
-      expect listed.int_at("lanes.1.wait_seconds") == 0
+      expect listed_lane("one", "wait_seconds") == "2000000"
+      expect listed_lane("two", "wait_seconds") == "0"
       restart()
       for junction, _ in wing.hall.signs { _ = wing.hall.poll(junction) }
     }
@@ -1527,7 +1451,7 @@ test "a lane winds down even if the only other one is a fallback" {
     expect held_by("one") == "west turning"
     wing.run_until(400)
     wing.expect_arrows(no_goods: "right back ahead", goods: "right back ahead")
-    expect status_of_one() == "closed"
+    expect status_of("one") == "closed"
   })
 }
 
@@ -1609,9 +1533,8 @@ test "a closing lane that becomes the only way is held before any sign has polle
     (closed, arrows) = each(("/lanes/two", "left ahead back"), ("/corridors/e", "left ahead ahead"))
     set_open(closed, false)
     wing.count("one", 0)
-    expect status_of_one() == "closing"
-    expect supervisor().get("/lanes").json_at("lanes.0.held_by")
-      == `[{"junction":"west","reason":"no_other_way"}]`
+    expect status_of("one") == "closing"
+    expect listed_lane("one", "held_by") == `[{"junction":"west","reason":"no_other_way"}]`
 
     for _ in 0..3 { _ = wing.refresh() }
     expect wing.refresh() == arrows
@@ -1624,12 +1547,12 @@ test "a closing lane still closes if the other way is open, or is opened before 
     if each(false, true) {
       set_open("/lanes/two", false)
       wing.count("one", 0)
-      expect status_of_one() == "closing"
+      expect status_of("one") == "closing"
       set_open("/lanes/two", true)
     }
 
     wing.count("one", 0)
-    expect status_of_one() == "closed"
+    expect status_of("one") == "closed"
   })
 }
 
@@ -1639,8 +1562,7 @@ test "a sign that was up before a start can't be taken down for 30 seconds" {
     _ = hall.poll("west")
     restart()
     listed = supervisor().get("/signs")
-    expect listed.text_at("signs.1.junction") == "west"
-    expect listed.json_at("signs.1.is_responding") == "false"
+    expect not is_listed_as_responding("west")
 
     var no_goods = named_wings()
     no_goods.lanes[0].accepts = [:no_goods, :no_goods_step_free]
@@ -1664,7 +1586,7 @@ test "a sign that's put up after a start can be taken down at once, until it pol
     west = issue_key("/signs/west")
     _ = issue_key("/signs/east")
     wait(each(0s, 10s))
-    expect west.post("/signs/west/poll", "").status() == 200
+    expect poll(west, "west").status() == 200
     expect_sign_is_on("west")
     expect supervisor().delete("/signs/east").status() == 204
   })
@@ -1770,7 +1692,7 @@ test "a sign that polls throughout a stall isn't taken down" {
       },
       () => tasks.map_index(18, index => {
         wait(3s * index)
-        west.post("/signs/west/poll", "")
+        poll(west, "west")
       }),
     )
 
@@ -1786,7 +1708,7 @@ fn OpenHall.poll_during_stall(self, kind: Stall, lasting: Duration, polls_after:
     () => stall_on_count(kind, lasting),
     () => {
       wait(polls_after)
-      @signs["upper"].with_timeout(2m).post("/signs/upper/poll", "")
+      poll(@signs["upper"].with_timeout(2m), "upper")
     },
     () => {
       wait(polls_after + 800ms)
@@ -1798,10 +1720,6 @@ fn OpenHall.poll_during_stall(self, kind: Stall, lasting: Duration, polls_after:
   wait(1s)  // A request that joins the backlog as it clears gets 503 too, with this to wait.
 }
 
-fn is_listed_as_responding(index: Int) -> Bool {
-  supervisor().get("/signs").json_at("signs.{index}.is_responding") == "true"
-}
-
 test "a sign that polls and confirms is responding, however far the clock is set back" {
   set_time_limit(120s)
   with_server(() => {
@@ -1810,7 +1728,7 @@ test "a sign that polls and confirms is responding, however far the clock is set
     scenarios.move_clock(-each(20s, 45s, 59s, 90s, 1h))
     for _ in 0..20 {
       expect hall.refresh("west") == "ahead"
-      expect is_listed_as_responding(1) and held_by("one") == "west no_other_way"
+      expect is_listed_as_responding("west") and held_by("one") == "west no_other_way"
       wait(3s)
     }
   })
@@ -1824,7 +1742,7 @@ test "setting the clock doesn't change how long a sign has to confirm" {
     for second in 4..=40 by 4 {
       wait(4s)
       _ = hall.poll("west")
-      expect is_listed_as_responding(1) == (second < 30)
+      expect is_listed_as_responding("west") == (second < 30)
     }
   })
 }
@@ -1857,7 +1775,7 @@ test "a sign that has just polled is responding unless it's late, however the cl
       }
 
       is_late = sent_at is some(at) and Clock.monotonic() - at > 30s
-      expect is_listed_as_responding(1) == not is_late
+      expect is_listed_as_responding("upper") == not is_late
       if rng.below(4) == 0 {
         expect confirm(hall.signs["upper"], "upper", reply.int_at("version")).status() == 204
         sent_at = none
