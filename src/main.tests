@@ -12,9 +12,10 @@ import server/two_worlds
 import ./layout { Corridor, Description, Direction, Group }
 import ./sample { corridor, hall_of, lift_hall, sample_hall, two_wings }
 import ./scenes/helpers {
-  bearer, closed_corridors, confirm, describe, fill_disk, held_by, is_listed_as_responding,
-  issue_key, listed_hall, listed_lane, listed_sign, points, poll, put_closing, report, restart,
-  set_closing, set_open, status_of, supervisor, supervisor_token,
+  Hall, listed_count, open_hall, settled_hall, bearer, closed_corridors, confirm, describe,
+  fill_disk, held_by, is_listed_as_responding, issue_key, listed_hall, listed_lane, listed_sign,
+  points, poll, put_closing, report, restart, set_closing, set_open, status_of, supervisor,
+  supervisor_token,
 }
 
 with scenarios
@@ -131,7 +132,7 @@ test "a counter can report its own lane's queue, and do nothing else" {
     _ = describe(sample_hall())
     counter = issue_key("/lanes/red")
     expect report(counter, "red", 4).status() == 204
-    expect listed_lane("red", "passengers") == "4"
+    expect listed_count("red") == 4
 
     expect report(counter, "green-1", 4).status() == 403
     expect counter.put("/lanes/red/open", `{"is_open":true}`).status() == 403
@@ -166,7 +167,7 @@ test "a count is stored even if it reuses an idempotency key, as a replaced coun
     second = issue_key("/lanes/red").with_header("idempotency-key", "1")
     passengers = each(0, 7)
     expect report(second, "red", passengers).status() == 204
-    expect listed_lane("red", "passengers") == "{passengers}"
+    expect listed_count("red") == passengers
   })
 }
 
@@ -229,34 +230,6 @@ test "a description that leaves out a sign's junction is refused until the sign 
   })
 }
 
-// A hall with all of its signs up, and every lane open with no queue.
-data OpenHall { signs: Map<Text, TestClient> }
-
-fn open_hall(description: Description = sample_hall()) -> OpenHall {
-  _ = describe(description)
-  for lane in description.lanes {
-    set_open("/lanes/{lane.name}", true)
-    _ = report(supervisor(), lane.name, 0)
-  }
-
-  OpenHall { signs: Map.of(description.junctions, name => (copy name, issue_key("/signs/{name}"))) }
-}
-
-fn OpenHall.poll(self, junction: Str) -> Reply { poll(@signs[junction], junction) }
-
-// Has a sign poll and confirm, and returns the arrow that it then shows to a group.
-fn OpenHall.refresh(self, junction: Str, group: Str = "no_goods") -> Text {
-  reply = @poll(junction)
-  expect confirm(@signs[junction], junction, reply.int_at("version")).status() == 204
-  reply.json_at("arrows.{group}").replace(`"`, "")
-}
-
-fn settled_hall() -> OpenHall {
-  hall = open_hall()
-  for junction in ["east", "west", "entry"] { _ = hall.refresh(junction) }  // from the lanes back
-  hall
-}
-
 test "signs light up from the lanes backward, each with an arrow for every group" {
   with_server(() => {
     hall = open_hall()
@@ -276,22 +249,22 @@ test "signs light up from the lanes backward, each with an arrow for every group
 test "a corridor's flow is reversed without its two signs ever facing each other" {
   with_server(() => {
     hall = settled_hall()
-    _ = report(supervisor(), "green-1", 10)
+    hall.count("green-1", 10)
     expect hall.refresh("west") == "ahead"
 
-    _ = report(supervisor(), "green-2", 20)
+    hall.count("green-2", 20)
     expect hall.refresh("east") == "left"
     expect hall.poll("west").text_at("arrows.no_goods") == "left"
     expect hall.refresh("east") == "left"
     expect hall.refresh("west") == "left"
-    hall.expect_wait("east", "left", Clock.now() + 60s, "back")
+    hall.expect_wait("east", "left", 60s, "back")
   })
 }
 
 test "a sign whose lane has closed is blank until the way back is ready" {
   with_server(() => {
     hall = settled_hall()
-    _ = report(supervisor(), "green-1", 10)
+    hall.count("green-1", 10)
     expect hall.refresh("west") == "ahead"
 
     set_open("/lanes/green-2", false)
@@ -348,12 +321,12 @@ test "a sign that's put up again starts blank and silent" {
 test "a pending arrow stays until it's confirmed, through new plans, a new key and a crash" {
   with_server(() => {
     var hall = settled_hall()
-    _ = report(supervisor(), "green-1", 10)
+    hall.count("green-1", 10)
     sent = hall.poll("west")
     expect sent.text_at("arrows.no_goods") == "ahead"
 
-    _ = report(supervisor(), "green-1", 0)
-    _ = report(supervisor(), "green-2", 20)
+    hall.count("green-1", 0)
+    hall.count("green-2", 20)
     hall.signs["west"] = issue_key("/signs/west")
     power_loss()
     start([])
@@ -388,10 +361,10 @@ test "a lane can stop taking goods once it has closed and the signs have moved o
     expect describe(description).json_at("signs") == `["east","entry"]`
 
     set_open("/lanes/red", false)
-    expect hall.refresh("east", "goods") == "null"
+    expect hall.refresh("east", :goods) == "null"
     _ = hall.poll("entry")
     expect describe(description).json_at("signs") == `["entry"]`
-    expect hall.refresh("entry", "goods") == "null"
+    expect hall.refresh("entry", :goods) == "null"
     expect describe(description).status() == 204
   })
 }
@@ -409,7 +382,7 @@ test "a poll that reuses an idempotency key never gets old arrows" {
 test "two signs that poll while the queues swing are never told to face each other" {
   with_server(() => {
     hall = settled_hall()
-    _ = report(supervisor(), "green-1", 10)
+    hall.count("green-1", 10)
     replies = simulate(only: [], () => tasks.map_index(4, caller => match caller {
       0 => report(supervisor(), "green-2", 20)
       1 => hall.poll("west")
@@ -437,10 +410,10 @@ test "whatever fails, an arrow that reached a sign is remembered" {
   set_time_limit(120s)
   with_server(() => {
     hall = settled_hall()
-    _ = report(supervisor(), "green-1", 10)
+    hall.count("green-1", 10)
     sent = simulate(() => hall.poll("west"))
 
-    _ = report(supervisor(), "green-1", 0)
+    hall.count("green-1", 0)
     set_open("/lanes/green-2", false)
     if points(sent, "ahead") {
       expect hall.refresh("east") == "null"
@@ -472,15 +445,16 @@ test "a poll or a confirmation that changes no arrow writes nothing" {
   })
 }
 
-// There's one hall, which all of its supervisors and devices share.
+// There's one hall, which all of its supervisors and devices share. The search replays these
+// requests, and `settled_hall` makes so many that it would never get as far as a confirmation.
 fn set_up_people(_name: Str) -> Customer {
-  hall = settled_hall()
+  hall = open_hall()
+  for junction in ["east", "west", "entry"] { _ = hall.refresh(junction) }
   wait(31s)  // so that a sign can be taken down
   set_open("/corridors/stairs", true)
   set_closing("red", true)
-  counter = issue_key("/lanes/red")
-  _ = report(counter, "red", 1)
-  Customer { people: [supervisor(), hall.signs["west"], hall.signs["east"], counter] }
+  hall.count("red", 1)
+  Customer { people: [supervisor(), hall.signs["west"], hall.signs["east"], hall.counters["red"]] }
 }
 
 test "no sequence of requests breaks a rule, panics or gets a 500" (seed: request_search.Seed) {
@@ -561,8 +535,8 @@ test "no reply to another device or a stranger depends on a counter's key" {
   set_time_limit(5m)
   two_worlds.run(with_server, worlds => {
     hall = settled_hall()
-    counter = issue_key("/lanes/green-1")
-    outsiders = [hall.signs["west"], issue_key("/lanes/red"), anonymous()]
+    counter = hall.counters["green-1"]
+    outsiders = [hall.signs["west"], hall.counters["red"], anonymous()]
     _ = worlds.secretly(
       owner: counter,
       outsiders: outsiders,
@@ -584,8 +558,8 @@ test "a crowd that follows the arrows is shared between the lanes" {
     var near = 0, far = 0
     for _ in 0..40 {
       if hall.refresh("west") == "left" { near += 1 } else { far += 1 }
-      _ = report(supervisor(), "green-1", near)
-      _ = report(supervisor(), "green-2", far)
+      hall.count("green-1", near)
+      hall.count("green-2", far)
       expect hall.refresh("east") == "left"
 
       // The far lane is a 30 s walk away, and counts are followed in steps of three passengers.
@@ -599,7 +573,7 @@ test "a queue that was too short to matter is avoided once its lane is said to b
     var description = sample_hall()
     description.lanes[0].seconds_per_passenger = 5
     hall = open_hall(description)
-    _ = report(supervisor(), "green-1", 11)
+    hall.count("green-1", 11)
     expect hall.refresh("east") == "left" and hall.refresh("west") == "left"
 
     description.lanes[0].seconds_per_passenger = 90
@@ -609,53 +583,27 @@ test "a queue that was too short to matter is avoided once its lane is said to b
   })
 }
 
-// Lets time pass, while every sign polls and confirms often enough not to fall silent.
-fn OpenHall.run_until(self, end: Moment) {
-  while Clock.now() < end {
-    for junction, _ in @signs { _ = @refresh(junction) }
-    wait(min(10s, end - Clock.now()))
-  }
-}
-
-// A hall whose signs have had two minutes to settle on these queues.
-fn hall_with_queues(description: Description, counts: [(Text, Int)]) -> OpenHall {
-  hall = open_hall(description)
-  for _ in 0..3 {
-    for (lane, passengers) in counts { _ = report(supervisor(), lane, passengers) }
-    hall.run_until(Clock.now() + 40s)
-  }
-
-  hall
-}
-
-// Fills lane one, so that split stops sending people west. Returns when split confirmed that.
-fn OpenHall.turn_split_east(self) -> Moment {
-  expect ["split", "west", "east"].map(junction => @refresh(junction)) == ["left", "ahead", "ahead"]
-  _ = report(supervisor(), "one", 10)
-  expect @refresh("split") == "right"
-  Clock.now()
-}
-
-// Expects a sign to keep its arrow until a second before `end`, and to change a second after.
-fn OpenHall.expect_wait(self, junction: Str, kept: Str, end: Moment, next: Str) {
-  @run_until(end - 1s)
-  @expect_no_change(junction, kept)
-  wait(2s)
-  expect @refresh(junction) == next
+// Fills lane one, so that split stops sending people west. They're taken to be walking for 60 s.
+fn turn_split_east(hall: Hall) {
+  expect ["split", "west", "east"].map(junction => hall.refresh(junction))
+    == ["left", "ahead", "ahead"]
+  hall.count("one", 10)
+  expect hall.refresh("split") == "right"
 }
 
 test "a sign doesn't send people back while they're still walking toward it" {
   with_server(() => {
-    hall = hall_with_queues(two_wings(), [("one", 0), ("two", 3)])
-    dropped_at = hall.turn_split_east()
-    hall.expect_wait("west", "ahead", dropped_at + 60s, "back")
+    hall = settled_hall(two_wings(), [("two", 3)])
+    turn_split_east(hall)
+    hall.expect_wait("west", "ahead", 60s, "back")
   })
 }
 
 test "a sign whose lane closes sends people back at once" {
   with_server(() => {
-    hall = hall_with_queues(two_wings(), [("one", 0), ("two", 3)])
-    hall.run_until(hall.turn_split_east() + 10s)
+    hall = settled_hall(two_wings(), [("two", 3)])
+    turn_split_east(hall)
+    hall.run_until(10s)
     set_open("/lanes/one", false)
     expect hall.refresh("west") == "back"
   })
@@ -663,19 +611,19 @@ test "a sign whose lane closes sends people back at once" {
 
 test "the wait for people who are still walking outlasts a crash" {
   with_server(() => {
-    hall = hall_with_queues(two_wings(), [("one", 0), ("two", 3)])
-    dropped_at = hall.turn_split_east()
-    hall.run_until(dropped_at + 10s)
+    hall = settled_hall(two_wings(), [("two", 3)])
+    turn_split_east(hall)
+    hall.run_until(10s)
     restart()
-    hall.expect_wait("west", "ahead", dropped_at + 60s, "back")
+    hall.expect_wait("west", "ahead", 60s, "back")
   })
 }
 
 test "an arrow that closes no loop doesn't wait" {
   with_server(() => {
     shortcut = corridor("west", :right, "east", 20)
-    hall = hall_with_queues(two_wings([shortcut]), [("one", 0), ("two", 3)])
-    _ = hall.turn_split_east()
+    hall = settled_hall(two_wings([shortcut]), [("two", 3)])
+    turn_split_east(hall)
     expect hall.refresh("west") == "right"
   })
 }
@@ -685,26 +633,25 @@ fn side_room() -> List<Corridor> {
   [corridor("side", :ahead, "three", 10), corridor("side", :left, "west", 10)]
 }
 
-fn hall_with_side_room() -> OpenHall {
-  hall_with_queues(two_wings(side_room()), [("one", 0), ("two", 3), ("three", 0)])
-}
+fn hall_with_side_room() -> Hall { settled_hall(two_wings(side_room()), [("two", 3)]) }
 
 test "a sign whose lane closes isn't held up by a later sign that's waiting" {
   with_server(() => {
     hall = hall_with_side_room()
-    dropped_at = hall.turn_split_east()
-    hall.run_until(dropped_at + 10s)
+    turn_split_east(hall)
+    hall.run_until(10s)
     expect hall.refresh("side") == "ahead"
     set_open("/lanes/three", false)
     expect hall.refresh("side") == "left"
-    hall.expect_wait("west", "ahead", dropped_at + 60s, "back")
+    hall.expect_wait("west", "ahead", 60s, "back")
   })
 }
 
 test "a sign whose lane closes isn't held up by a later sign whose wait has just ended" {
   with_server(() => {
     hall = hall_with_side_room()
-    hall.run_until(hall.turn_split_east() + 59s)
+    turn_split_east(hall)
+    hall.run_until(59s)
     wait(2s)
     if each(false, true) { expect points(hall.poll("west"), "back") }
     set_open("/lanes/three", false)
@@ -724,29 +671,21 @@ test "a queue change waits for later signs to change, but not for one that's wai
   })
 }
 
-// Gives lane one a wait of 600 s, and lane three this queue. Returns when split confirmed its turn
-// to the east, for which west has to wait.
-fn OpenHall.crowd_the_west(self, at_three: Int) -> Moment {
-  expect ["split", "west", "side"].map(junction => @refresh(junction)) == ["left", "ahead", "ahead"]
-  for (lane, passengers) in [("one", 30), ("two", 3), ("three", at_three)] {
-    _ = report(supervisor(), lane, passengers)
-  }
-
-  expect @refresh("split") == "right"
-  Clock.now()
-}
-
-fn OpenHall.expect_no_change(self, junction: Str, kept: Str) {
-  reply = @poll(junction)
-  expect points(reply, kept) and reply.json_at("needs_confirming") == "false"
+// Gives lane one a wait of 600 s, and lane three this queue. Split turns east, so west has to wait.
+fn crowd_the_west(hall: Hall, at_three: Int) {
+  expect ["split", "west", "side"].map(junction => hall.refresh(junction))
+    == ["left", "ahead", "ahead"]
+  hall.count("one", 30)
+  hall.count("three", at_three)
+  expect hall.refresh("split") == "right"
 }
 
 test "a sign keeps its way for as long as a later sign's wait makes the new one slower" {
   with_server(() => {
     hall = hall_with_side_room()
-    dropped_at = hall.crowd_the_west(each(8, 30))
+    crowd_the_west(hall, at_three: each(8, 30))
     hall.expect_no_change("side", "ahead")
-    hall.run_until(dropped_at + 59s)
+    hall.run_until(59s)
     for junction in ["side", "west"] { hall.expect_no_change(junction, "ahead") }
 
     wait(2s)
@@ -763,8 +702,8 @@ test "a new way that's quicker or the same isn't held up by a later sign's wait"
     (meters, at_three) = each((10, 31), (20, 30))
     var corridors = side_room()
     corridors[0].meters = meters
-    hall = hall_with_queues(two_wings(corridors), [("one", 0), ("two", 3), ("three", 0)])
-    _ = hall.crowd_the_west(at_three)
+    hall = settled_hall(two_wings(corridors), [("two", 3)])
+    crowd_the_west(hall, at_three)
     expect hall.refresh("side") == "left"
   })
 }
@@ -772,12 +711,12 @@ test "a new way that's quicker or the same isn't held up by a later sign's wait"
 test "a sign that's waiting for a quicker way takes the slower one at once if its lane closes" {
   with_server(() => {
     hall = hall_with_side_room()
-    dropped_at = hall.crowd_the_west(8)
-    hall.run_until(dropped_at + 10s)
+    crowd_the_west(hall, at_three: 8)
+    hall.run_until(10s)
     hall.expect_no_change("side", "ahead")
     set_open("/lanes/three", false)
     expect hall.refresh("side") == "left"
-    hall.expect_wait("west", "ahead", dropped_at + 60s, "back")
+    hall.expect_wait("west", "ahead", 60s, "back")
   })
 }
 
@@ -785,10 +724,10 @@ test "a sign that's waiting for a quicker way doesn't hold up those before it" {
   with_server(() => {
     porch = [corridor("porch", :ahead, "four", 10), corridor("porch", :left, "side", 10)]
     description = two_wings(side_room() + porch)
-    hall = hall_with_queues(description, [("one", 0), ("two", 3), ("three", 0), ("four", 0)])
+    hall = settled_hall(description, [("two", 3)])
     expect hall.refresh("porch") == "ahead"
-    _ = report(supervisor(), "four", 15)  // That takes 310 s, and by way of side 180 s.
-    _ = hall.crowd_the_west(8)
+    hall.count("four", 15)  // That takes 310 s, and by way of side 180 s.
+    crowd_the_west(hall, at_three: 8)
     hall.expect_no_change("side", "ahead")
     expect hall.refresh("porch") == "left"
   })
@@ -797,9 +736,9 @@ test "a sign that's waiting for a quicker way doesn't hold up those before it" {
 test "a sign that polls while another confirms is never told to send its people back" {
   with_server(() => {
     hall = open_hall(two_wings())
-    _ = report(supervisor(), "two", 3)
+    hall.count("two", 3)
     for junction in ["west", "east", "split"] { _ = hall.refresh(junction) }
-    _ = report(supervisor(), "one", 10)
+    hall.count("one", 10)
     version = hall.poll("split").int_at("version")
     (confirmed, sent) = simulate(
       only: [],
@@ -823,19 +762,13 @@ test "a sign doesn't send people on around a ring" {
       corridor("a", :ahead, "two", 10),
     ])
 
-    hall = hall_with_queues(ring, [("one", 0), ("two", 10)])
+    hall = settled_hall(ring, [("two", 10)])
     expect ["a", "b", "c"].map(junction => hall.refresh(junction)) == ["right", "right", "ahead"]
-    _ = report(supervisor(), "one", 10)
-    _ = report(supervisor(), "two", 0)
+    hall.count("one", 10)
+    hall.count("two", 0)
     expect hall.refresh("a") == "ahead"
-    hall.expect_wait("c", "ahead", Clock.now() + 40s, "right")
+    hall.expect_wait("c", "ahead", 40s, "right")
   })
-}
-
-fn settled_lift_hall() -> OpenHall {
-  hall = hall_with_queues(lift_hall(), [("one", 0)])
-  expect hall.refresh("entry") == "left"
-  hall
 }
 
 fn expect_sign_is_on(junction: Str) {
@@ -846,7 +779,8 @@ fn expect_sign_is_on(junction: Str) {
 
 test "a sign can't be taken down until 30 seconds after its last poll" {
   with_server(() => {
-    hall = settled_lift_hall()
+    hall = settled_hall(lift_hall())
+    expect hall.refresh("entry") == "left"
     var with_stairs = lift_hall()
     for edit listing in with_stairs.corridors[..2] { listing.has_stairs = true }
 
@@ -867,7 +801,8 @@ test "a sign can't be taken down until 30 seconds after its last poll" {
 
 test "a sign that polls without confirming is still on, unless its key is refused" {
   with_server(() => {
-    hall = settled_lift_hall()
+    hall = settled_hall(lift_hall())
+    expect hall.refresh("entry") == "left"
     set_open("/lanes/one", false)
     for _ in 0..20 {
       wait(3s)
@@ -903,7 +838,8 @@ test "a sign that polls as it's taken down is either refused its arrows or left 
 
 test "a sign whose polls fail for a full or failing disk is still on" {
   with_server(() => {
-    hall = settled_lift_hall()
+    hall = settled_hall(lift_hall())
+    expect hall.refresh("entry") == "left"
     set_open("/corridors/lift", false)
     (fault, status) = each<(scenarios.DiskFault, Int)>((:full, 507), (:error, 503))
     scenarios.set_disk_fault(fault)
@@ -929,7 +865,8 @@ fn renamed_lift_hall(names: [Text]) -> Description {
 
 test "a closed corridor that's renamed stays closed until a supervisor opens it" {
   with_server(() => {
-    hall = settled_lift_hall()
+    hall = settled_hall(lift_hall())
+    expect hall.refresh("entry") == "left"
     set_open("/corridors/lift", false)
     expect hall.refresh("entry") == "right"
     expect describe(renamed_lift_hall(["lift-a", "lift-a"])).status() == 204
@@ -956,7 +893,8 @@ test "a closed listing closes the whole of its new name, unless it's turned or l
   )
 
   with_server(() => {
-    hall = settled_lift_hall()
+    hall = settled_hall(lift_hall())
+    expect hall.refresh("entry") == "left"
     set_open("/corridors/lift", false)
     expect hall.refresh("entry") == "right"
     expect describe(description).status() == 204
@@ -966,7 +904,7 @@ test "a closed listing closes the whole of its new name, unless it's turned or l
 
 test "a corridor can't have stairs one way and none on the way back, under one name" {
   with_server(() => {
-    _ = settled_lift_hall()
+    expect settled_hall(lift_hall()).refresh("entry") == "left"
     var description = lift_hall()
     description.corridors[1].has_stairs = true
     refusal = describe(description)
@@ -1012,7 +950,7 @@ test "only a supervisor winds a lane down, and only one that exists" {
   with_server(() => {
     hall = open_hall(two_wings())
     is_closing = each(true, false)
-    for device in [issue_key("/lanes/one"), hall.signs["west"]] {
+    for device in [hall.counters["one"], hall.signs["west"]] {
       expect put_closing(device, "one", is_closing).status() == 403
     }
 
@@ -1038,105 +976,63 @@ test "a wind-down outlasts a crash, and any description that still lists its lan
   })
 }
 
-// The hall with two wings, whose signs had settled by `began`. Times are in seconds from then.
-data Wings {
-  hall: OpenHall,
-  began: Moment,
-  counters: Map<Text, TestClient>,
-  counts: Map<Text, Int>,
-}
-
-fn settled_wings(description: Description, at_one: Int, at_two: Int) -> Wings {
-  counts: List<(Text, Int)> = [("one", at_one), ("two", at_two)]
-  hall = hall_with_queues(description, counts)
-  counters = Map.of(counts, ((lane, _)) => (copy lane, issue_key("/lanes/{lane}")))
-  Wings { hall, began: Clock.now(), counters, counts: Map.of_pairs(counts) }
-}
-
-// Lane one is set closing at time 0.
-fn wind_down(description: Description = two_wings()) -> Wings {
-  wing = settled_wings(description, at_one: 0, at_two: 3)
+// The signs have settled with lane one the quicker from split, and it's set closing at time 0.
+fn wind_down(description: Description = two_wings()) -> Hall {
+  hall = settled_hall(description, [("two", 3)])
   set_closing("one", true)
-  wing
-}
-
-fn Wings.count(self, lane: Str, passengers: Int) {
-  expect report(@counters[lane], lane, passengers).status() == 204
-}
-
-// Lets time pass, while the counters repeat their counts and no sign is ever blank.
-fn Wings.run_until(self, second: Int) {
-  end = @began + Duration.from_seconds(second)
-  while Clock.now() < end {
-    for lane, passengers in @counts { @count(lane, passengers) }
-    for junction, _ in @hall.signs {
-      expect not @hall.poll(junction).json_at("arrows").contains("null")
-      _ = @hall.refresh(junction)
-    }
-
-    wait(min(10s, end - Clock.now()))
-  }
-}
-
-// What split, west and east then show to a group.
-fn Wings.refresh(self, group: Str = "no_goods") -> Text {
-  ["split", "west", "east"].map(junction => @hall.refresh(junction, group)).join(" ")
+  hall
 }
 
 // Expects split to turn away from lane one at once, and west when nobody is walking toward it.
-fn Wings.turn_signs(self) {
-  expect @refresh() == "right ahead ahead"
-  @run_until(59)
-  @hall.expect_no_change("west", "ahead")
-  wait(2s)
-  expect @hall.refresh("west") == "back"
+fn expect_signs_to_turn(hall: Hall) {
+  expect hall.refresh_all() == "right ahead ahead"
+  hall.expect_wait("west", "ahead", 60s, "back")
 }
 
 // Expects lane one to stay open until west's walkers are through, at 101 s.
-fn Wings.expect_to_finish(self) {
-  @run_until(100)
-  @count("one", 0)
+fn expect_lane_to_close(hall: Hall) {
+  hall.run_until(100s)
+  hall.count("one", 0)
   expect status_of("one") == "closing"
   wait(2s)
-  @count("one", 0)
+  hall.count("one", 0)
   expect status_of("one") == "closed" and held_by("one") == ""
 }
 
 test "a lane winds down without turning anyone back, however long the other queue is" {
   with_server(() => {
-    var wing = wind_down()
-    wing.counts["two"] = each(3, 100_000)
-    wing.count("two", wing.counts["two"])
-    expect wing.hall.refresh("split") == "right"
+    hall = wind_down()
+    hall.count("two", each(3, 100_000))
+    expect hall.refresh("split") == "right"
     expect listed_lane("one")
       == `{"name":"one","is_open":true,"passengers":0,"is_count_fresh":true,"wait_seconds":0,`
         + `"is_closing":true,"held_by":[{"junction":"west","reason":"turning"}]}`
     expect held_by("two") == ""
 
-    wing.turn_signs()
+    expect_signs_to_turn(hall)
     expect held_by("one") == "west walkers"
-    wing.expect_to_finish()
+    expect_lane_to_close(hall)
   })
 }
 
 test "signs go back to a closing lane when the other one closes" {
   with_server(() => {
-    wing = wind_down()
-    wing.run_until(10)
+    hall = wind_down()
+    hall.run_until(10s)
     set_open("/lanes/two", false)
-    expect wing.refresh() == "left ahead back"
-    wing.run_until(300)
-    expect wing.refresh() == "left ahead back" and held_by("one") == "west no_other_way"
+    expect hall.refresh_all() == "left ahead back"
+    hall.run_until(300s)
+    expect hall.refresh_all() == "left ahead back" and held_by("one") == "west no_other_way"
   })
 }
 
 test "no arrow changes if every lane is closing" {
   with_server(() => {
-    wing = wind_down()
+    hall = wind_down()
     set_closing("two", true)
-    for second in [0, 300] {
-      wing.run_until(second)
-      expect wing.refresh() == "left ahead ahead"
+    for time in [0s, 300s] {
+      hall.run_until(time)
+      expect hall.refresh_all() == "left ahead ahead"
       expect held_by("one") == "west no_other_way" and held_by("two") == "east no_other_way"
     }
   })
@@ -1144,42 +1040,42 @@ test "no arrow changes if every lane is closing" {
 
 test "signs go back to a lane whose wind-down is called off, by either route" {
   with_server(() => {
-    wing = wind_down()
-    expect wing.refresh() == "right ahead ahead"
-    wing.run_until(10)
+    hall = wind_down()
+    expect hall.refresh_all() == "right ahead ahead"
+    hall.run_until(10s)
     if each(true, false) { set_closing("one", false) } else { set_open("/lanes/one", true) }
-    for second in 1..=15 {
-      wing.run_until(second * 10)
-      expect wing.refresh() == "left ahead ahead" and status_of("one") == "open"
+    for step in 1..=15 {
+      hall.run_until(10s * step)
+      expect hall.refresh_all() == "left ahead ahead" and status_of("one") == "open"
     }
   })
 }
 
 test "a closing lane can still be closed at once" {
   with_server(() => {
-    wing = wind_down()
-    wing.run_until(10)
+    hall = wind_down()
+    hall.run_until(10s)
     set_open("/lanes/one", false)
-    expect wing.hall.refresh("west") == "back" and status_of("one") == "closed"
+    expect hall.refresh("west") == "back" and status_of("one") == "closed"
   })
 }
 
 test "only a count of 0 that arrives once the lane is free closes it" {
   with_server(() => {
-    var wing = wind_down()
-    wing.turn_signs()
-    wing.run_until(100)
-    wing.count("one", 0)
-    _ = wing.counts.swap_remove("one")
-    wing.run_until(105)
+    var hall = wind_down()
+    expect_signs_to_turn(hall)
+    hall.run_until(100s)
+    hall.count("one", 0)
+    counter = hall.counters.swap_remove("one") else panic("lane one has no counter")
+    hall.run_until(105s)
     expect status_of("one") == "closing" and held_by("one") == ""
 
-    wing.run_until(106)
-    wing.count("one", 1)
+    hall.run_until(106s)
+    expect report(counter, "one", 1).status() == 204
     expect status_of("one") == "closing"
     expect listed_lane("one", "wait_seconds") == "0"
 
-    wing.run_until(110)
+    hall.run_until(110s)
     expect report(supervisor(), "one", 0).status() == 204
     expect status_of("one") == "closed"
   })
@@ -1200,49 +1096,52 @@ test "a lane stays open for groups that have no other way, until they have one" 
   with_server(() => {
     var description = two_wings()
     description.lanes[1].accepts = [:no_goods, :no_goods_step_free]
-    wing = wind_down(description)
+    hall = wind_down(description)
     expect held_by("one") == "west no_other_way"
-    wing.turn_signs()
-    wing.run_until(300)
+    expect_signs_to_turn(hall)
+    hall.run_until(300s)
     for group in description.lanes[1].accepts {
-      expect wing.refresh(group.name) == "right back ahead"
+      expect hall.refresh_all(group) == "right back ahead"
     }
 
-    for group in ["goods", "goods_step_free"] { expect wing.refresh(group) == "left ahead back" }
+    for group in [Group.goods, :goods_step_free] {
+      expect hall.refresh_all(group) == "left ahead back"
+    }
+
     expect status_of("one") == "closing" and held_by("one") == "west no_other_way"
 
     expect describe(two_wings()).status() == 204
     expect status_of("one") == "closing" and held_by("one") == "west turning"
-    wing.run_until(600)
+    hall.run_until(600s)
     expect status_of("one") == "closed"
   })
 }
 
 test "a silent sign holds its lane until it's taken down" {
   with_server(() => {
-    var wing = wind_down()
-    expect wing.refresh() == "right ahead ahead"
-    _ = wing.hall.signs.swap_remove("west")
-    for (second, reason) in [(29, "turning"), (31, "silent"), (300, "silent")] {
-      wing.run_until(second)
+    var hall = wind_down()
+    expect hall.refresh_all() == "right ahead ahead"
+    _ = hall.signs.swap_remove("west")
+    for (time, reason) in [(29s, "turning"), (31s, "silent"), (300s, "silent")] {
+      hall.run_until(time)
       expect held_by("one") == "west {reason}"
     }
 
     expect supervisor().delete("/signs/west").status() == 204
     expect status_of("one") == "closing" and held_by("one") == ""
-    wing.count("one", 0)
+    hall.count("one", 0)
     expect status_of("one") == "closed"
   })
 }
 
 test "a crash neither hurries a wind-down nor undoes its end" {
   with_server(() => {
-    wing = wind_down()
-    wing.turn_signs()
-    wing.run_until(80)
+    hall = wind_down()
+    expect_signs_to_turn(hall)
+    hall.run_until(80s)
     restart()
     expect status_of("one") == "closing" and held_by("one") == "west walkers"
-    wing.expect_to_finish()
+    expect_lane_to_close(hall)
     restart()
     expect status_of("one") == "closed"
   })
@@ -1250,9 +1149,9 @@ test "a crash neither hurries a wind-down nor undoes its end" {
 
 test "a sign at a dead end holds its lane, though nobody is sent there" {
   with_server(() => {
-    wing = wind_down(hall_of(two_wings().corridors.filter(way => way.direction != :back)))
-    wing.run_until(300)
-    expect wing.refresh() == "right ahead ahead" and status_of("one") == "closing"
+    hall = wind_down(hall_of(two_wings().corridors.filter(way => way.direction != :back)))
+    hall.run_until(300s)
+    expect hall.refresh_all() == "right ahead ahead" and status_of("one") == "closing"
     expect held_by("one") == "west no_other_way"
   })
 }
@@ -1260,10 +1159,9 @@ test "a sign at a dead end holds its lane, though nobody is sent there" {
 test "a count of 0 that races a poll or a calling off closes the lane only if it comes first" {
   with_server(() => {
     hall = open_hall(lift_hall())
-    counter = issue_key("/lanes/one")
     set_closing("one", true)
     replies = simulate(only: [], () => tasks.map_index(3, caller => match caller {
-      0 => report(counter, "one", 0)
+      0 => report(hall.counters["one"], "one", 0)
       1 => hall.poll("upper")
       else => put_closing(supervisor(), "one", false)
     }))
@@ -1276,8 +1174,7 @@ test "a count of 0 that races a poll or a calling off closes the lane only if it
 // The store's reserve takes a change that removes rows, as closing a lane does.
 test "on a full disk, a lane still winds down, though its other counts are refused" {
   with_server(() => {
-    _ = open_hall(two_wings())
-    counter = issue_key("/lanes/one")
+    counter = open_hall(two_wings()).counters["one"]
     fill_disk()
     set_closing("one", true)
     expect report(counter, "one", 1).status() == 507 and status_of("one") == "closing"
@@ -1288,10 +1185,10 @@ test "on a full disk, a lane still winds down, though its other counts are refus
 
 test "walkers hold a lane even after their sign and their junction have gone" {
   with_server(() => {
-    var wing = wind_down()
-    wing.turn_signs()
-    _ = wing.hall.signs.swap_remove("west")
-    wing.run_until(92)
+    var hall = wind_down()
+    expect_signs_to_turn(hall)
+    _ = hall.signs.swap_remove("west")
+    hall.run_until(92s)
     expect supervisor().delete("/signs/west").status() == 204
 
     var description = two_wings()
@@ -1299,21 +1196,21 @@ test "walkers hold a lane even after their sign and their junction have gone" {
     description.corridors.retain(way => way.from != "west" and way.to != "west")
     expect describe(description).status() == 204
     expect held_by("one") == "west walkers"
-    wing.expect_to_finish()
+    expect_lane_to_close(hall)
   })
 }
 
 test "each junction that holds a lane is listed once, in order of name" {
   with_server(() => {
-    wing =
+    hall =
       wind_down(two_wings([corridor("yard", :ahead, "one", 10), corridor("east", :left, "one", 5)]))
     expect held_by("one") == "east turning, west turning, yard no_other_way"
-    expect wing.hall.refresh("east") == "ahead"
+    expect hall.refresh("east") == "ahead"
     expect held_by("one") == "east walkers, west turning, yard no_other_way"
 
     // Now east has a pending arrow into the lane as well as its walkers.
     set_open("/lanes/two", false)
-    expect points(wing.hall.poll("east"), "left")
+    expect points(hall.poll("east"), "left")
     expect held_by("one") == "east no_other_way, west no_other_way, yard no_other_way"
   })
 }
@@ -1358,61 +1255,56 @@ test "a bad list of fallback groups is refused, and changes nothing" {
   })
 }
 
-// Expects these arrows at split, west and east, for both groups with no goods and both with them.
-fn Wings.expect_arrows(self, no_goods: Str, goods: Str) {
-  expect Group.all.map(group => @refresh(group.name)) == [no_goods, no_goods, goods, goods]
-}
-
 test "only its fallback groups avoid a lane, however long the other queue is" {
   with_server(() => {
-    wing = settled_wings(fallback_hall(), at_one: 100_000, at_two: 0)
-    for second in [10, 200] {
-      wing.run_until(second)
-      wing.expect_arrows(no_goods: "left ahead back", goods: "right back ahead")
+    hall = settled_hall(fallback_hall(), [("one", 100_000)])
+    for time in [10s, 200s] {
+      hall.run_until(time)
+      hall.expect_arrows(no_goods: "left ahead back", goods: "right back ahead")
       expect listed_lane("one", "wait_seconds") == "2000000"
       expect listed_lane("two", "wait_seconds") == "0"
       restart()
-      for junction, _ in wing.hall.signs { _ = wing.hall.poll(junction) }
+      for junction, _ in hall.signs { _ = hall.poll(junction) }
     }
   })
 }
 
 test "signs move off a lane that becomes a fallback, without turning anyone back" {
   with_server(() => {
-    wing = settled_wings(two_wings(), at_one: 3, at_two: 0)
-    wing.expect_arrows(no_goods: "right ahead ahead", goods: "right ahead ahead")
+    hall = settled_hall(two_wings(), [("one", 3)])
+    hall.expect_arrows(no_goods: "right ahead ahead", goods: "right ahead ahead")
     expect describe(fallback_hall([:no_goods])).status() == 204
-    for (second, arrows) in [
-      (0, "left ahead ahead"),
-      (59, "left ahead ahead"),
-      (61, "left ahead back"),
-      (300, "left ahead back"),
+    for (time, arrows) in [
+      (0s, "left ahead ahead"),
+      (59s, "left ahead ahead"),
+      (61s, "left ahead back"),
+      (300s, "left ahead back"),
     ] {
-      wing.run_until(second)
-      expect wing.refresh() == arrows
-      for group in Group.all[1..] { expect wing.refresh(group.name) == "right ahead ahead" }
+      hall.run_until(time)
+      expect hall.refresh_all() == arrows
+      for group in Group.all[1..] { expect hall.refresh_all(group) == "right ahead ahead" }
     }
   })
 }
 
 test "a fallback lane takes everyone while the other is closed, and is then left in turn" {
   with_server(() => {
-    wing = settled_wings(fallback_hall(), at_one: 100_000, at_two: 0)
+    hall = settled_hall(fallback_hall(), [("one", 100_000)])
     set_open("/lanes/one", false)
-    for junction in ["east", "split", "west"] { _ = wing.hall.refresh(junction) }
-    wing.expect_arrows(no_goods: "right back ahead", goods: "right back ahead")
+    for junction in ["east", "split", "west"] { _ = hall.refresh(junction) }
+    hall.expect_arrows(no_goods: "right back ahead", goods: "right back ahead")
 
-    wing.run_until(120)
+    hall.run_until(120s)
     set_open("/lanes/one", true)
-    expect wing.hall.refresh("west") == "ahead"
-    for (second, no_goods) in [
-      (179, "right ahead ahead"),
-      (181, "left ahead ahead"),
-      (240, "left ahead ahead"),
-      (242, "left ahead back"),
+    expect hall.refresh("west") == "ahead"
+    for (time, no_goods) in [
+      (179s, "right ahead ahead"),
+      (181s, "left ahead ahead"),
+      (240s, "left ahead ahead"),
+      (242s, "left ahead back"),
     ] {
-      wing.run_until(second)
-      wing.expect_arrows(no_goods, goods: "right back ahead")
+      hall.run_until(time)
+      hall.expect_arrows(no_goods, goods: "right back ahead")
     }
   })
 }
@@ -1422,69 +1314,61 @@ test "two fallback lanes are timed as usual" {
     var description = two_wings()
     for edit lane in description.lanes { lane.fallback_for = lane.accepts }
     (at_one, at_two, arrows) = each((0, 3, "left ahead ahead"), (3, 0, "right ahead ahead"))
-    settled_wings(description, at_one, at_two).expect_arrows(no_goods: arrows, goods: arrows)
+    hall = settled_hall(description, [("one", at_one), ("two", at_two)])
+    hall.expect_arrows(no_goods: arrows, goods: arrows)
   })
 }
 
 test "a group is sent to its fallback lane if the other way has stairs" {
   with_server(() => {
     var description = fallback_hall()
-    for edit way in description.corridors {
-      way.has_stairs = way.name is "split-west" | "west-split"
-    }
+    for edit way in description.corridors { way.has_stairs = way.name == "w" }
 
-    wing = settled_wings(description, at_one: 100_000, at_two: 0)
-    expect wing.refresh("no_goods") == "left ahead back"
-    expect wing.refresh("goods") == "right back ahead"
-    for group in ["no_goods_step_free", "goods_step_free"] {
-      expect wing.refresh(group) == "right ahead ahead"
+    hall = settled_hall(description, [("one", 100_000)])
+    expect hall.refresh_all(:no_goods) == "left ahead back"
+    expect hall.refresh_all(:goods) == "right back ahead"
+    for group in [Group.no_goods_step_free, :goods_step_free] {
+      expect hall.refresh_all(group) == "right ahead ahead"
     }
   })
 }
 
 test "a lane winds down even if the only other one is a fallback" {
   with_server(() => {
-    var wing = settled_wings(fallback_hall(), at_one: 0, at_two: 3)
-    wing.counts["two"] = each(3, 100_000)
+    hall = settled_hall(fallback_hall(), [("two", 3)])
+    hall.count("two", each(3, 100_000))
     set_closing("one", true)
-    wing.run_until(30)
+    hall.run_until(30s)
     expect held_by("one") == "west turning"
-    wing.run_until(400)
-    wing.expect_arrows(no_goods: "right back ahead", goods: "right back ahead")
+    hall.run_until(400s)
+    hall.expect_arrows(no_goods: "right back ahead", goods: "right back ahead")
     expect status_of("one") == "closed"
   })
 }
 
 test "a fallback lane still comes last if every lane is closing" {
   with_server(() => {
-    wing = settled_wings(fallback_hall(), at_one: 100_000, at_two: 0)
+    hall = settled_hall(fallback_hall(), [("one", 100_000)])
     for lane in ["one", "two"] { set_closing(lane, true) }
-    wing.run_until(300)
-    wing.expect_arrows(no_goods: "left ahead back", goods: "right back ahead")
+    hall.run_until(300s)
+    hall.expect_arrows(no_goods: "left ahead back", goods: "right back ahead")
     expect held_by("one") == "west no_other_way" and held_by("two") == "east no_other_way"
   })
 }
 
-// The hall with two wings, where `w` leads west and back again, and `e` east and back again.
-fn named_wings() -> Description {
-  var description = two_wings()
-  for index, name in ["w", "e", "w", "e"] { description.corridors[index].name = name }
-  description
-}
-
 // Its signs have settled with `w` closed, and nobody is still walking along that.
-fn wings_with_w_closed() -> Wings {
-  wing = settled_wings(named_wings(), at_one: 0, at_two: 3)
+fn wings_with_w_closed() -> Hall {
+  hall = settled_hall(two_wings(), [("two", 3)])
   set_open("/corridors/w", false)
-  wing.run_until(120)
-  expect wing.refresh() == "right ahead ahead"
-  wing
+  hall.run_until(120s)
+  expect hall.refresh_all() == "right ahead ahead"
+  hall
 }
 
 test "a closed corridor that's left out of a description comes back closed" {
   with_server(() => {
-    wing = wings_with_w_closed()
-    var without_w = named_wings()
+    hall = wings_with_w_closed()
+    var without_w = two_wings()
     without_w.corridors.retain(way => way.name != "w")
     expect describe(without_w).status() == 204
     expect not supervisor().get("/corridors").body.contains(`"w"`)
@@ -1494,77 +1378,76 @@ test "a closed corridor that's left out of a description comes back closed" {
 
     restart()
     expect describe(without_w).status() == 204
-    expect describe(named_wings()).status() == 204
+    expect describe(two_wings()).status() == 204
     expect closed_corridors() == ["w"]
-    for _ in 0..2 { expect wing.refresh() == "right ahead ahead" }
+    for _ in 0..2 { expect hall.refresh_all() == "right ahead ahead" }
     set_open("/corridors/w", true)
-    expect wing.refresh() == "left ahead ahead"
+    expect hall.refresh_all() == "left ahead ahead"
   })
 }
 
 test "a closed name is forgotten only if a description renames all of its listings" {
   with_server(() => {
     _ = wings_with_w_closed()
-    var renamed = named_wings()
+    var renamed = two_wings()
     for index in [0, 2] { renamed.corridors[index].name = "v" }
     keeps_way_back = each(true, false)
     if not keeps_way_back { _ = renamed.corridors.remove(2) }
     expect describe(renamed).status() == 204 and closed_corridors() == ["v"]
 
     set_open("/corridors/v", true)
-    expect describe(named_wings()).status() == 204
+    expect describe(two_wings()).status() == 204
     expect closed_corridors() == if keeps_way_back { [] } else { ["w"] }
   })
 }
 
 // Lane one has been closing for two minutes, with one passenger left and nothing holding it.
-fn wings_with_one_free() -> Wings {
-  var wing = settled_wings(named_wings(), at_one: 0, at_two: 3)
-  set_closing("one", true)
-  wing.counts["one"] = 1
-  wing.run_until(120)
-  expect wing.refresh() == "right back ahead" and held_by("one") == ""
-  wing
+fn wings_with_one_free() -> Hall {
+  hall = wind_down()
+  hall.count("one", 1)
+  hall.run_until(120s)
+  expect hall.refresh_all() == "right back ahead" and held_by("one") == ""
+  hall
 }
 
 test "a closing lane that becomes the only way is held before any sign has polled" {
   with_server(() => {
-    wing = wings_with_one_free()
+    hall = wings_with_one_free()
     (closed, arrows) = each(("/lanes/two", "left ahead back"), ("/corridors/e", "left ahead ahead"))
     set_open(closed, false)
-    wing.count("one", 0)
+    hall.count("one", 0)
     expect status_of("one") == "closing"
     expect listed_lane("one", "held_by") == `[{"junction":"west","reason":"no_other_way"}]`
 
-    for _ in 0..3 { _ = wing.refresh() }
-    expect wing.refresh() == arrows
+    for _ in 0..3 { _ = hall.refresh_all() }
+    expect hall.refresh_all() == arrows
   })
 }
 
 test "a closing lane still closes if the other way is open, or is opened before any sign polls" {
   with_server(() => {
-    wing = wings_with_one_free()
+    hall = wings_with_one_free()
     if each(false, true) {
       set_open("/lanes/two", false)
-      wing.count("one", 0)
+      hall.count("one", 0)
       expect status_of("one") == "closing"
       set_open("/lanes/two", true)
     }
 
-    wing.count("one", 0)
+    hall.count("one", 0)
     expect status_of("one") == "closed"
   })
 }
 
 test "a sign that was up before a start can't be taken down for 30 seconds" {
   with_server(() => {
-    hall = settled_wings(named_wings(), at_one: 0, at_two: 3).hall
+    hall = settled_hall(two_wings(), [("two", 3)])
     _ = hall.poll("west")
     restart()
     listed = supervisor().get("/signs")
     expect not is_listed_as_responding("west")
 
-    var no_goods = named_wings()
+    var no_goods = two_wings()
     no_goods.lanes[0].accepts = [:no_goods, :no_goods_step_free]
     for pause in [0s, 29s] {
       wait(pause)
@@ -1581,7 +1464,7 @@ test "a sign that was up before a start can't be taken down for 30 seconds" {
 
 test "a sign that's put up after a start can be taken down at once, until it polls" {
   with_server(() => {
-    _ = describe(named_wings())
+    _ = describe(two_wings())
     restart()
     west = issue_key("/signs/west")
     _ = issue_key("/signs/east")
@@ -1594,7 +1477,7 @@ test "a sign that's put up after a start can be taken down at once, until it pol
 
 test "a sign that's off can be taken down at the first try, however idle the service has been" {
   with_server(() => {
-    _ = settled_wings(named_wings(), at_one: 0, at_two: 3)
+    _ = settled_hall(two_wings(), [("two", 3)])
     wait(5m)
     expect supervisor().delete("/signs/west").status() == 204
   })
@@ -1628,7 +1511,7 @@ test "a sign can be taken down just when it can't have polled for 30 seconds" (s
           lasting = 4s * (1 + rng.below(15))
           polls_after = 1s * rng.below(lasting.seconds() - 1) + 200ms
           may_have_polled_at = Clock.monotonic() + polls_after
-          hall.poll_during_stall(Stall.all[rng.below(2)], lasting, polls_after)
+          poll_during_stall(hall, Stall.all[rng.below(2)], lasting, polls_after)
           stalled_until = Clock.monotonic()
         }
       }
@@ -1678,7 +1561,7 @@ fn is_refusal_to_take_down(reply: Reply) -> Bool {
 test "a sign that polls throughout a stall isn't taken down" {
   set_time_limit(120s)
   with_server(() => {
-    hall = settled_wings(named_wings(), at_one: 0, at_two: 3).hall
+    hall = settled_hall(two_wings(), [("two", 3)])
     (kind, lasting) = (each(Stall.all), each(29_500ms, 30s, 45s))
     west = hall.signs["west"].with_timeout(2m)
     (_, removal, polls) = tasks.all(
@@ -1703,12 +1586,12 @@ test "a sign that polls throughout a stall isn't taken down" {
 }
 
 // The sign at upper polls once during a stall, and a supervisor then tries to take it down.
-fn OpenHall.poll_during_stall(self, kind: Stall, lasting: Duration, polls_after: Duration) {
+fn poll_during_stall(hall: Hall, kind: Stall, lasting: Duration, polls_after: Duration) {
   (_, polled, removal) = tasks.all(
     () => stall_on_count(kind, lasting),
     () => {
       wait(polls_after)
-      poll(@signs["upper"].with_timeout(2m), "upper")
+      poll(hall.signs["upper"].with_timeout(2m), "upper")
     },
     () => {
       wait(polls_after + 800ms)
@@ -1723,8 +1606,8 @@ fn OpenHall.poll_during_stall(self, kind: Stall, lasting: Duration, polls_after:
 test "a sign that polls and confirms is responding, however far the clock is set back" {
   set_time_limit(120s)
   with_server(() => {
-    hall = wind_down().hall
-    set_closing("two", true)
+    hall = settled_hall(two_wings(), [("two", 3)])
+    for lane in ["one", "two"] { set_closing(lane, true) }
     scenarios.move_clock(-each(20s, 45s, 59s, 90s, 1h))
     for _ in 0..20 {
       expect hall.refresh("west") == "ahead"
@@ -1749,9 +1632,10 @@ test "setting the clock doesn't change how long a sign has to confirm" {
 
 test "walkers who set out after the clock is set back are listed as holding their lane" {
   with_server(() => {
-    wing = wind_down(two_wings([corridor("east", :left, "one", 5)]))
+    hall = settled_hall(two_wings([corridor("east", :left, "one", 5)]), [("two", 3)])
+    set_closing("one", true)
     scenarios.move_clock(-59s)
-    expect wing.hall.refresh("east") == "ahead"
+    expect hall.refresh("east") == "ahead"
     expect held_by("one") == "east walkers, west turning"
   })
 }

@@ -1,10 +1,4 @@
-// A small hall that many tests share.
-//
-//             green-1       green-2
-//                |             |
-//   entry ---- west ======== east        `=` is walked both ways.
-//     |                        |
-//     +-- stairs -- red -------+
+// The small halls that many tests share. In their pictures, `=` is walked both ways.
 import ./layout { Arrow, Corridor, Description, Direction, Group, Lane }
 import ./sign { Arrows, Sign }
 
@@ -12,6 +6,11 @@ pub fn corridor(from: Str, direction: Direction, to: Str, meters: Int) -> Corrid
   Corridor { name: "{from}-{to}", from, direction, to, meters, has_stairs: false }
 }
 
+//             green-1       green-2
+//                |             |
+//   entry ---- west ======== east
+//     |                        |
+//     +-- stairs -- red -------+
 pub fn sample_hall() -> Description {
   Description {
     junctions: ["entry", "west", "east"],
@@ -46,12 +45,13 @@ pub fn hall_of(corridors: [Corridor]) -> Description {
 //   one                   two
 //    |                     |
 //   west ==== split ==== east
+//          w           e
 pub fn two_wings(more: [Corridor] = []) -> Description {
   wings: List<Corridor> = [
-    corridor("split", :left, "west", 30),
-    corridor("split", :right, "east", 30),
-    corridor("west", :back, "split", 30),
-    corridor("east", :back, "split", 30),
+    Corridor { ..corridor("split", :left, "west", 30), name: "w" },
+    Corridor { ..corridor("split", :right, "east", 30), name: "e" },
+    Corridor { ..corridor("west", :back, "split", 30), name: "w" },
+    Corridor { ..corridor("east", :back, "split", 30), name: "e" },
     corridor("west", :ahead, "one", 10),
     corridor("east", :ahead, "two", 10),
   ]

@@ -1,7 +1,9 @@
-// What the scenes share: the requests that they make, and how they read what staff are shown.
+// What the scenes share: the requests that they make, how they read what staff are shown, and a
+// hall whose signs and counters they can play.
 import json
 import server/scenarios { Reply, TestClient, as_user, kill, start, wait }
-import ../layout { Description }
+import ../layout { Description, Group }
+import ../sample { sample_hall }
 
 pub const supervisor_token = "a-token-for-the-supervisor"
 
@@ -81,6 +83,10 @@ fn listed(list: Str, key: Str, name: Str, field: Str?) -> Text {
   panic("nothing is listed under that name")
 }
 
+pub fn listed_count(lane: Str) -> Int {
+  listed_lane(lane, "passengers").to_int() else panic("the lane has no count")
+}
+
 pub fn status_of(lane: Str) -> Text {
   match (listed_lane(lane, "is_open"), listed_lane(lane, "is_closing")) {
     ("true", "false") => "open"
@@ -111,4 +117,89 @@ pub fn closed_corridors() -> List<Text> {
   }
 
   names
+}
+
+// The devices of a hall, by junction and by lane. A scene switches one off by removing it. Times
+// are measured from `began`, which is when the hall was handed to the scene.
+pub data Hall { signs: Map<Text, TestClient>, counters: Map<Text, TestClient>, began: Moment }
+
+// Every lane is open with a count of 0, and every sign is up but has yet to poll.
+pub fn open_hall(description: Description = sample_hall()) -> Hall {
+  expect describe(description).status() == 204
+  hall = Hall {
+    signs: Map.of(description.junctions, name => (copy name, issue_key("/signs/{name}"))),
+    counters: Map.of(description.lanes, lane => (copy lane.name, issue_key("/lanes/{lane.name}"))),
+    began: Clock.now(),
+  }
+
+  for lane in description.lanes {
+    set_open("/lanes/{lane.name}", true)
+    hall.count(lane.name, 0)
+  }
+
+  hall
+}
+
+// The same, once the signs have had two minutes to settle on these counts.
+pub fn settled_hall(description: Description = sample_hall(), counts: [(Text, Int)] = []) -> Hall {
+  hall = open_hall(description)
+  for (lane, passengers) in counts { hall.count(lane, passengers) }
+  hall.run_until(2m, allows_blanks: true)
+  Hall { ..hall, began: Clock.now() }
+}
+
+pub fn Hall.count(self, lane: Str, passengers: Int) {
+  expect report(@counters[lane], lane, passengers).status() == 204
+}
+
+pub fn Hall.poll(self, junction: Str) -> Reply { poll(@signs[junction], junction) }
+
+fn Hall.poll_and_confirm(self, junction: Str) -> Reply {
+  reply = @poll(junction)
+  expect confirm(@signs[junction], junction, reply.int_at("version")).status() == 204
+  reply
+}
+
+// Has a sign poll and confirm, and returns the arrow that it then shows to a group.
+pub fn Hall.refresh(self, junction: Str, group: Group = :no_goods) -> Text {
+  @poll_and_confirm(junction).json_at("arrows.{group.name}").replace(`"`, "")
+}
+
+// The same for every sign in the description's order, as in "left ahead back".
+pub fn Hall.refresh_all(self, group: Group = :no_goods) -> Text {
+  @signs.map((junction, _) => @refresh(junction, group)).join(" ")
+}
+
+// Lets time pass. Every ten seconds, each counter repeats its lane's last count, and each sign
+// polls and confirms.
+pub fn Hall.run_until(self, time: Duration, allows_blanks: Bool = false) {
+  end = @began + time
+  counts = @counters.map((lane, _) => (copy lane, listed_count(lane)))
+  while Clock.now() < end {
+    for (lane, passengers) in counts { @count(lane, passengers) }
+    for junction, _ in @signs {
+      arrows = @poll_and_confirm(junction).json_at("arrows")
+      expect allows_blanks or not arrows.contains("null")
+    }
+
+    wait(min(10s, end - Clock.now()))
+  }
+}
+
+// Expects these arrows of `refresh_all`, for both groups with no goods and both with them.
+pub fn Hall.expect_arrows(self, no_goods: Str, goods: Str) {
+  expect Group.all.map(group => @refresh_all(group)) == [no_goods, no_goods, goods, goods]
+}
+
+pub fn Hall.expect_no_change(self, junction: Str, kept: Str) {
+  reply = @poll(junction)
+  expect points(reply, kept) and reply.json_at("needs_confirming") == "false"
+}
+
+// Expects a sign to keep its arrow until a second before `end`, and to change a second after.
+pub fn Hall.expect_wait(self, junction: Str, kept: Str, end: Duration, next: Str) {
+  @run_until(end - 1s)
+  @expect_no_change(junction, kept)
+  wait(2s)
+  expect @refresh(junction) == next
 }
