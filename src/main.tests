@@ -20,47 +20,8 @@ import ./scenes/helpers {
 
 with scenarios
 
-fn with_server(scene: fn()) {
+pub fn with_server(scene: fn()) {
   scenarios.run(main, settings: ["SUPERVISOR_TOKENS=sam:{supervisor_token}"], scene)
-}
-
-test "the hall's description outlasts a crash" {
-  with_server(() => {
-    expect supervisor().get("/hall").int_at("junctions.size") == 0
-    expect describe(sample_hall()).status() == 204
-    restart()
-    expect listed_hall() == sample_hall()
-  })
-}
-
-test "lanes and signs are listed in the description's order" {
-  with_server(() => {
-    description = sample_hall()
-    _ = describe(description)
-    for junction in reverse description.junctions { _ = issue_key("/signs/{junction}") }
-    (lanes, signs) = (supervisor().get("/lanes"), supervisor().get("/signs"))
-    for index, lane in description.lanes { expect lanes.text_at("lanes.{index}.name") == lane.name }
-    for index, junction in description.junctions {
-      expect signs.text_at("signs.{index}.junction") == junction
-    }
-  })
-}
-
-test "a bad description is refused, and the field is named" {
-  with_server(() => {
-    good = json.encode(sample_hall())
-    for (old_text, new_text, field) in [
-      (`,"has_stairs":true`, "", "corridors[1].has_stairs"),
-      (`"meters":20`, `"meters":0`, "corridors[0].meters"),
-      (`"to":"green-2"`, `"to":"green-3"`, "corridors[5].to"),
-      (`["entry"`, `["Entry Hall"`, "junctions[0]"),
-    ] {
-      reply = supervisor().put("/hall", good.replace(old_text, new_text))
-      expect reply.status() == 400 and reply.text_at("field") == field
-    }
-
-    expect supervisor().get("/hall").int_at("junctions.size") == 0
-  })
 }
 
 test "a stranger can't read or describe the hall" {
@@ -69,61 +30,6 @@ test "a stranger can't read or describe the hall" {
       expect stranger.get("/hall").status() == 401
       expect stranger.put("/hall", json.encode(sample_hall())).status() == 401
     }
-  })
-}
-
-test "lanes start closed and uncounted, and keep what they're told through a crash" {
-  with_server(() => {
-    _ = describe(sample_hall())
-    expect listed_lane("red")
-      == `{"name":"red","is_open":false,"passengers":null,"is_count_fresh":false,"wait_seconds":600,"is_closing":false,"held_by":[]}`
-
-    set_open("/lanes/red", true)
-    expect report(supervisor(), "red", 2).status() == 204
-    restart()
-    expect listed_lane("red")
-      == `{"name":"red","is_open":true,"passengers":2,"is_count_fresh":true,"wait_seconds":180,"is_closing":false,"held_by":[]}`
-  })
-}
-
-test "staff see when a lane's count has gone stale" {
-  with_server(() => {
-    _ = describe(sample_hall())
-    _ = report(supervisor(), "red", 2)
-    wait(121s)
-    expect listed_lane("red")
-      == `{"name":"red","is_open":false,"passengers":2,"is_count_fresh":false,"wait_seconds":600,"is_closing":false,"held_by":[]}`
-  })
-}
-
-test "an unknown name and an impossible count are refused" {
-  with_server(() => {
-    _ = describe(sample_hall())
-    expect supervisor().put("/lanes/west/open", `{"is_open":true}`).status() == 404
-    expect supervisor().put("/corridors/red/open", `{"is_open":false}`).status() == 404
-    expect report(supervisor(), "blue", 1).status() == 404
-    expect report(supervisor(), "red", -1).status() == 400
-  })
-}
-
-test "a new description keeps what's known of the names that stay, and of closed corridors" {
-  with_server(() => {
-    _ = describe(sample_hall())
-    set_open("/lanes/red", true)
-    set_open("/corridors/stairs", false)
-    _ = report(supervisor(), "red", 2)
-
-    _ = describe(sample_hall())
-    expect status_of("red") == "open"
-    expect supervisor().get("/corridors").json_at("corridors.1")
-      == `{"name":"stairs","is_open":false}`
-
-    _ = describe(Description { junctions: [], lanes: [], corridors: [] })
-    _ = describe(sample_hall())
-    expect status_of("red") == "closed"
-    expect listed_lane("red", "passengers") == "null"
-    expect supervisor().get("/corridors").json_at("corridors.1")
-      == `{"name":"stairs","is_open":false}`
   })
 }
 
@@ -154,20 +60,6 @@ test "a counter's key ends when it's replaced, or when its lane is removed" {
     expect supervisor().post("/lanes/red/key", "").status() == 404
     _ = describe(sample_hall())
     expect report(second, "red", 1).status() == 401
-  })
-}
-
-test "a count is stored even if it reuses an idempotency key, as a replaced counter's may" {
-  with_server(() => {
-    _ = describe(sample_hall())
-    first = issue_key("/lanes/red")
-    _ = report(first.with_header("idempotency-key", "1"), "red", 0)
-    _ = report(first.with_header("idempotency-key", "2"), "red", 40)
-
-    second = issue_key("/lanes/red").with_header("idempotency-key", "1")
-    passengers = each(0, 7)
-    expect report(second, "red", passengers).status() == 204
-    expect listed_count("red") == passengers
   })
 }
 
@@ -218,18 +110,6 @@ test "a removed sign's key stops working" {
   })
 }
 
-test "a description that leaves out a sign's junction is refused until the sign is taken down" {
-  with_server(() => {
-    _ = describe(sample_hall())
-    _ = issue_key("/signs/west")
-    nothing = Description { junctions: [], lanes: [], corridors: [] }
-    refusal = describe(nothing)
-    expect refusal.status() == 409 and refusal.json_at("signs") == `["west"]`
-    _ = supervisor().delete("/signs/west")
-    expect describe(nothing).status() == 204
-  })
-}
-
 test "signs light up from the lanes backward, each with an arrow for every group" {
   with_server(() => {
     hall = open_hall()
@@ -271,25 +151,6 @@ test "a sign whose lane has closed is blank until the way back is ready" {
     expect hall.refresh("east") == "null"
     expect hall.refresh("west") == "left"
     expect hall.refresh("east") == "back"
-  })
-}
-
-test "a corridor closes both ways, and is used again once it reopens" {
-  with_server(() => {
-    hall = settled_hall()
-    for (closed_lane, junction, direction) in [
-      ("green-1", "west", "ahead"),
-      ("green-2", "east", "back"),
-    ] {
-      set_open("/corridors/concourse", false)
-      set_open("/lanes/{closed_lane}", false)
-      expect hall.refresh(junction) == "null"
-      set_open("/corridors/concourse", true)
-      expect hall.refresh(junction) == direction
-
-      set_open("/lanes/{closed_lane}", true)
-      expect hall.refresh(junction) == "left"
-    }
   })
 }
 
@@ -353,22 +214,6 @@ test "when a sign goes silent, the others use it while it's right and avoid it o
   })
 }
 
-test "a lane can stop taking goods once it has closed and the signs have moved off it" {
-  with_server(() => {
-    hall = settled_hall()
-    var description = sample_hall()
-    description.lanes[2].accepts = [:no_goods]
-    expect describe(description).json_at("signs") == `["east","entry"]`
-
-    set_open("/lanes/red", false)
-    expect hall.refresh("east", :goods) == "null"
-    _ = hall.poll("entry")
-    expect describe(description).json_at("signs") == `["entry"]`
-    expect hall.refresh("entry", :goods) == "null"
-    expect describe(description).status() == 204
-  })
-}
-
 test "a poll that reuses an idempotency key never gets old arrows" {
   with_server(() => {
     var hall = settled_hall()
@@ -394,18 +239,6 @@ test "two signs that poll while the queues swing are never told to face each oth
   })
 }
 
-test "an arrow and a description that contradict each other are never both accepted" {
-  with_server(() => {
-    hall = open_hall()
-    var description = sample_hall()
-    description.corridors[2].has_stairs = true
-    (sent, described) =
-      simulate(only: [], () => tasks.all(() => hall.poll("west"), () => describe(description)))
-    is_sent_that_way = sent.json_at("arrows.no_goods_step_free") == `"left"`
-    expect described.status() == if is_sent_that_way { 409 } else { 204 }
-  })
-}
-
 test "whatever fails, an arrow that reached a sign is remembered" {
   set_time_limit(120s)
   with_server(() => {
@@ -422,16 +255,6 @@ test "whatever fails, an arrow that reached a sign is remembered" {
 
     for junction in ["west", "east", "west", "east"] { _ = hall.refresh(junction) }
     expect hall.refresh("west") == "left" and hall.refresh("east") == "back"
-  })
-}
-
-test "a closure that's accepted on a full disk reaches the signs" {
-  with_server(() => {
-    hall = settled_hall()
-    fill_disk()
-    set_open(each("/lanes/green-2", "/corridors/east-green-2"), false)
-    expect hall.refresh("east") == "back"
-    expect listed_sign("east", "pending") == "null"
   })
 }
 
@@ -549,37 +372,6 @@ test "no reply to another device or a stranger depends on a counter's key" {
       _ = report(outsider, "green-1", 1)
       _ = outsider.delete("/signs/east")
     }
-  })
-}
-
-test "a crowd that follows the arrows is shared between the lanes" {
-  with_server(() => {
-    hall = settled_hall()
-    var near = 0, far = 0
-    for _ in 0..40 {
-      if hall.refresh("west") == "left" { near += 1 } else { far += 1 }
-      hall.count("green-1", near)
-      hall.count("green-2", far)
-      expect hall.refresh("east") == "left"
-
-      // The far lane is a 30 s walk away, and counts are followed in steps of three passengers.
-      expect 0 <= near - far <= 3
-    }
-  })
-}
-
-test "a queue that was too short to matter is avoided once its lane is said to be slow" {
-  with_server(() => {
-    var description = sample_hall()
-    description.lanes[0].seconds_per_passenger = 5
-    hall = open_hall(description)
-    hall.count("green-1", 11)
-    expect hall.refresh("east") == "left" and hall.refresh("west") == "left"
-
-    description.lanes[0].seconds_per_passenger = 90
-    expect describe(description).status() == 204
-    expect listed_lane("green-1", "wait_seconds") == "990"
-    expect hall.refresh("west") == "ahead"
   })
 }
 
@@ -853,66 +645,6 @@ test "a sign whose polls fail for a full or failing disk is still on" {
     expect_sign_is_on("entry")
     wait(31s)
     expect supervisor().delete("/signs/entry").status() == 204
-  })
-}
-
-// The lift hall, with these names for its first listings.
-fn renamed_lift_hall(names: [Text]) -> Description {
-  var description = lift_hall()
-  for index, name in names { description.corridors[index].name = name }
-  description
-}
-
-test "a closed corridor that's renamed stays closed until a supervisor opens it" {
-  with_server(() => {
-    hall = settled_hall(lift_hall())
-    expect hall.refresh("entry") == "left"
-    set_open("/corridors/lift", false)
-    expect hall.refresh("entry") == "right"
-    expect describe(renamed_lift_hall(["lift-a", "lift-a"])).status() == 204
-    expect hall.refresh("entry") == "right" and closed_corridors() == ["lift-a"]
-
-    restart()
-    expect hall.refresh("entry") == "right" and closed_corridors() == ["lift-a"]
-    set_open("/corridors/lift-a", true)
-    expect hall.refresh("entry") == "left"
-  })
-}
-
-test "a closed listing closes the whole of its new name, unless it's turned or leads elsewhere" {
-  var turned = renamed_lift_hall(["lift-a"]), rerouted = renamed_lift_hall(["lift-a"])
-  turned.corridors[0].direction = :ahead
-  rerouted.corridors[0].to = "one"
-  (description, closed) = each<(Description, List<Text>)>(
-    (renamed_lift_hall(["lift-a"]), ["lift-a", "lift"]),
-    (renamed_lift_hall(["ramp"]), ["ramp", "lift"]),
-    (renamed_lift_hall(["ramp", "ramp", "slope"]), ["ramp"]),
-    (renamed_lift_hall(["ramp", "ramp", "lift"]), ["ramp", "lift"]),
-    (turned, ["lift"]),
-    (rerouted, ["lift"]),
-  )
-
-  with_server(() => {
-    hall = settled_hall(lift_hall())
-    expect hall.refresh("entry") == "left"
-    set_open("/corridors/lift", false)
-    expect hall.refresh("entry") == "right"
-    expect describe(description).status() == 204
-    expect closed_corridors() == closed
-  })
-}
-
-test "a corridor can't have stairs one way and none on the way back, under one name" {
-  with_server(() => {
-    expect settled_hall(lift_hall()).refresh("entry") == "left"
-    var description = lift_hall()
-    description.corridors[1].has_stairs = true
-    refusal = describe(description)
-    expect refusal.status() == 400 and refusal.text_at("field") == "corridors[1].has_stairs"
-    expect listed_hall() == lift_hall()
-
-    description.corridors[1].name = "steps"
-    expect describe(description).status() == 204
   })
 }
 
@@ -1353,51 +1085,6 @@ test "a fallback lane still comes last if every lane is closing" {
     hall.run_until(300s)
     hall.expect_arrows(no_goods: "left ahead back", goods: "right back ahead")
     expect held_by("one") == "west no_other_way" and held_by("two") == "east no_other_way"
-  })
-}
-
-// Its signs have settled with `w` closed, and nobody is still walking along that.
-fn wings_with_w_closed() -> Hall {
-  hall = settled_hall(two_wings(), [("two", 3)])
-  set_open("/corridors/w", false)
-  hall.run_until(120s)
-  expect hall.refresh_all() == "right ahead ahead"
-  hall
-}
-
-test "a closed corridor that's left out of a description comes back closed" {
-  with_server(() => {
-    hall = wings_with_w_closed()
-    var without_w = two_wings()
-    without_w.corridors.retain(way => way.name != "w")
-    expect describe(without_w).status() == 204
-    expect not supervisor().get("/corridors").body.contains(`"w"`)
-    for body in [`{"is_open":true}`, `{"is_open":false}`] {
-      expect supervisor().put("/corridors/w/open", body).status() == 404
-    }
-
-    restart()
-    expect describe(without_w).status() == 204
-    expect describe(two_wings()).status() == 204
-    expect closed_corridors() == ["w"]
-    for _ in 0..2 { expect hall.refresh_all() == "right ahead ahead" }
-    set_open("/corridors/w", true)
-    expect hall.refresh_all() == "left ahead ahead"
-  })
-}
-
-test "a closed name is forgotten only if a description renames all of its listings" {
-  with_server(() => {
-    _ = wings_with_w_closed()
-    var renamed = two_wings()
-    for index in [0, 2] { renamed.corridors[index].name = "v" }
-    keeps_way_back = each(true, false)
-    if not keeps_way_back { _ = renamed.corridors.remove(2) }
-    expect describe(renamed).status() == 204 and closed_corridors() == ["v"]
-
-    set_open("/corridors/v", true)
-    expect describe(two_wings()).status() == 204
-    expect closed_corridors() == if keeps_way_back { [] } else { ["w"] }
   })
 }
 
