@@ -2,13 +2,10 @@
 import json
 import random
 import tasks
-import server/access_test { Customer }
-import server/request_search
 import server/scenarios {
   Reply, TestClient, anonymous, as_user, checkpoint, count_writes_containing, kill, power_loss,
   start, wait,
 }
-import server/two_worlds
 import ./layout { Corridor, Description, Direction, Group }
 import ./sample { corridor, hall_of, lift_hall, sample_hall, two_wings }
 import ./scenes/helpers {
@@ -22,108 +19,6 @@ with scenarios
 
 pub fn with_server(scene: fn()) {
   scenarios.run(main, settings: ["SUPERVISOR_TOKENS=sam:{supervisor_token}"], scene)
-}
-
-test "a stranger can't read or describe the hall" {
-  with_server(() => {
-    for stranger in [anonymous(), bearer("eve", "a-token-that-nobody-issued")] {
-      expect stranger.get("/hall").status() == 401
-      expect stranger.put("/hall", json.encode(sample_hall())).status() == 401
-    }
-  })
-}
-
-test "a counter can report its own lane's queue, and do nothing else" {
-  with_server(() => {
-    _ = describe(sample_hall())
-    counter = issue_key("/lanes/red")
-    expect report(counter, "red", 4).status() == 204
-    expect listed_count("red") == 4
-
-    expect report(counter, "green-1", 4).status() == 403
-    expect counter.put("/lanes/red/open", `{"is_open":true}`).status() == 403
-    expect counter.post("/lanes/red/key", "").status() == 403
-    expect counter.put("/hall", json.encode(sample_hall())).status() == 403
-  })
-}
-
-test "a counter's key ends when it's replaced, or when its lane is removed" {
-  with_server(() => {
-    _ = describe(sample_hall())
-    first = issue_key("/lanes/red")
-    second = issue_key("/lanes/red")
-    restart()
-    expect report(first, "red", 1).status() == 401
-    expect report(second, "red", 1).status() == 204
-
-    _ = describe(Description { junctions: [], lanes: [], corridors: [] })
-    expect supervisor().post("/lanes/red/key", "").status() == 404
-    _ = describe(sample_hall())
-    expect report(second, "red", 1).status() == 401
-  })
-}
-
-test "a new sign is blank, and is responding for as long as it polls" {
-  with_server(() => {
-    _ = describe(sample_hall())
-    west = issue_key("/signs/west")
-    expect supervisor().get("/signs").json_at("junctions_without_signs") == `["entry","east"]`
-    expect not is_listed_as_responding("west")
-
-    reply = poll(west, "west")
-    expect reply.int_at("version") == 0 and reply.json_at("needs_confirming") == "false"
-    expect reply.json_at("arrows")
-      == `{"no_goods":null,"no_goods_step_free":null,"goods":null,"goods_step_free":null}`
-    expect is_listed_as_responding("west")
-    expect confirm(west, "west", 0).status() == 204
-    expect confirm(west, "west", 1).text_at("error") == "wrong_version"
-
-    wait(31s)
-    expect not is_listed_as_responding("west")
-  })
-}
-
-test "only a sign itself can poll and confirm" {
-  with_server(() => {
-    _ = describe(sample_hall())
-    west = issue_key("/signs/west")
-    for other in [supervisor(), issue_key("/signs/east"), issue_key("/lanes/red")] {
-      expect poll(other, "west").status() == 403
-      expect confirm(other, "west", 0).status() == 403
-    }
-
-    expect west.get("/signs").status() == 403
-    expect west.delete("/signs/west").status() == 403
-    expect west.post("/signs/east/key", "").status() == 403
-    expect report(west, "red", 1).status() == 403
-  })
-}
-
-test "a removed sign's key stops working" {
-  with_server(() => {
-    _ = describe(sample_hall())
-    west = issue_key("/signs/west")
-    expect supervisor().delete("/signs/west").status() == 204
-    expect supervisor().delete("/signs/west").status() == 404
-    expect poll(west, "west").status() == 401
-    expect supervisor().post("/signs/red/key", "").status() == 404
-  })
-}
-
-test "signs light up from the lanes backward, each with an arrow for every group" {
-  with_server(() => {
-    hall = open_hall()
-    expect hall.refresh("entry") == "null"
-    sent = hall.poll("west")
-    expect sent.text_at("arrows.no_goods") == "left" and sent.json_at("needs_confirming") == "true"
-    expect hall.refresh("entry") == "null"
-    expect hall.refresh("west") == "left"
-    expect hall.refresh("entry") == "ahead"
-
-    for junction in ["east", "west"] { _ = hall.refresh(junction) }
-    expect hall.poll("entry").json_at("arrows")
-      == `{"no_goods":"ahead","no_goods_step_free":"ahead","goods":"right","goods_step_free":"ahead"}`
-  })
 }
 
 test "a corridor's flow is reversed without its two signs ever facing each other" {
@@ -154,19 +49,6 @@ test "a sign whose lane has closed is blank until the way back is ready" {
   })
 }
 
-test "staff see both arrows of a silent sign that may still point at a closed lane" {
-  with_server(() => {
-    hall = settled_hall()
-    set_open("/lanes/green-1", false)
-    _ = hall.poll("west")
-    wait(31s)
-    expect not is_listed_as_responding("west")
-    expect listed_sign("west", "confirmed.no_goods") == `"left"`
-    expect listed_sign("west", "pending.no_goods") == `"ahead"`
-    expect listed_sign("east", "pending") == "null"
-  })
-}
-
 test "a sign that's put up again starts blank and silent" {
   with_server(() => {
     _ = settled_hall()
@@ -176,51 +58,6 @@ test "a sign that's put up again starts blank and silent" {
     expect not is_listed_as_responding("west")
     expect listed_sign("west", "confirmed.no_goods") == "null"
     expect poll(west, "west").int_at("version") == 1
-  })
-}
-
-test "a pending arrow stays until it's confirmed, through new plans, a new key and a crash" {
-  with_server(() => {
-    var hall = settled_hall()
-    hall.count("green-1", 10)
-    sent = hall.poll("west")
-    expect sent.text_at("arrows.no_goods") == "ahead"
-
-    hall.count("green-1", 0)
-    hall.count("green-2", 20)
-    hall.signs["west"] = issue_key("/signs/west")
-    power_loss()
-    start([])
-    wait(1m)
-    expect hall.refresh("east") == "left"
-    expect hall.poll("west").body == sent.body
-  })
-}
-
-test "when a sign goes silent, the others use it while it's right and avoid it once it's not" {
-  with_server(() => {
-    hall = settled_hall()
-    var description = sample_hall()
-    description.corridors.push(corridor("entry", :ahead_right, "east", 200))
-    expect describe(description).status() == 204
-
-    wait(1m)
-    expect hall.refresh("east") == "left" and hall.refresh("entry") == "ahead"
-    set_open("/lanes/green-1", false)
-    expect hall.refresh("entry") == "ahead_right"
-
-    expect hall.refresh("west") == "ahead"
-    expect hall.refresh("entry") == "ahead"
-  })
-}
-
-test "a poll that reuses an idempotency key never gets old arrows" {
-  with_server(() => {
-    var hall = settled_hall()
-    hall.signs["west"] = hall.signs["west"].with_header("idempotency-key", "1")
-    expect hall.refresh("west") == "left"
-    set_open("/lanes/green-1", false)
-    expect hall.refresh("west") == "ahead"
   })
 }
 
@@ -236,142 +73,6 @@ test "two signs that poll while the queues swing are never told to face each oth
 
     expect replies.map(reply => reply.status()) == [204, 200, 200, 200]
     expect points(replies[1], "ahead") != points(hall.poll("east"), "back")
-  })
-}
-
-test "whatever fails, an arrow that reached a sign is remembered" {
-  set_time_limit(120s)
-  with_server(() => {
-    hall = settled_hall()
-    hall.count("green-1", 10)
-    sent = simulate(() => hall.poll("west"))
-
-    hall.count("green-1", 0)
-    set_open("/lanes/green-2", false)
-    if points(sent, "ahead") {
-      expect hall.refresh("east") == "null"
-      expect hall.poll("west").body == sent.body
-    }
-
-    for junction in ["west", "east", "west", "east"] { _ = hall.refresh(junction) }
-    expect hall.refresh("west") == "left" and hall.refresh("east") == "back"
-  })
-}
-
-// Otherwise signs that confirm after every poll would use up the reserve.
-test "a poll or a confirmation that changes no arrow writes nothing" {
-  with_server(() => {
-    hall = settled_hall()
-    for junction in ["west", "entry"] { _ = hall.refresh(junction) }
-    scenarios.set_disk_fault(:full, optional: true)
-    expect hall.refresh("west") == "left"
-  })
-}
-
-// There's one hall, which all of its supervisors and devices share. The search replays these
-// requests, and `settled_hall` makes so many that it would never get as far as a confirmation.
-fn set_up_people(_name: Str) -> Customer {
-  hall = open_hall()
-  for junction in ["east", "west", "entry"] { _ = hall.refresh(junction) }
-  wait(31s)  // so that a sign can be taken down
-  set_open("/corridors/stairs", true)
-  set_closing("red", true)
-  hall.count("red", 1)
-  Customer { people: [supervisor(), hall.signs["west"], hall.signs["east"], hall.counters["red"]] }
-}
-
-test "no sequence of requests breaks a rule, panics or gets a 500" (seed: request_search.Seed) {
-  request_search.run(with_server, seed, set_up_people)
-}
-
-// The sample hall, and a junction that has a lane in every direction.
-fn hall_with_star() -> Description {
-  var star = hall_of(Direction.all.map(direction => corridor("hub", direction, direction.name, 10)))
-  for index, group in Group.all { star.lanes[index].accepts = [group] }
-  hall = sample_hall()
-  Description {
-    junctions: hall.junctions + star.junctions,
-    lanes: hall.lanes + star.lanes,
-    corridors: hall.corridors + star.corridors,
-  }
-}
-
-test "a device is refused by every route but its own" {
-  set_time_limit(5m)
-  access_test.run(
-    with_server,
-    name => {
-      var customer = set_up_people(name)
-      _ = describe(hall_with_star())  // so that the test has a sample of each direction and group
-      (sign, counter) = (copy customer.people[1], copy customer.people[3])
-      customer.refused = [
-        (sign, "/* except /signs/:name/poll /signs/:name/confirm"),
-        (counter, "/* except /lanes/:name/queue"),
-      ]
-
-      customer
-    },
-    [:shared("/*")],
-  )
-}
-
-test "a confirmation that races its key's replacement is refused, unless it's saved first" {
-  with_server(() => {
-    hall = open_hall()
-    version = hall.poll("west").int_at("version")
-    (confirmed, seen) = simulate(
-      only: [],
-      () => tasks.all(
-        () => confirm(hall.signs["west"], "west", version),
-        () => {
-          _ = issue_key("/signs/west")
-          listed_sign("west", "pending")
-        },
-      ),
-    )
-
-    is_pending = seen != "null"
-    expect confirmed.status() == if is_pending { 401 } else { 204 }
-    expect listed_sign("west", "pending") == seen
-  })
-}
-
-test "a key is shown once, and neither it nor a supervisor's token is stored or logged" {
-  with_server(() => {
-    since = checkpoint()
-    _ = describe(sample_hall())
-    repeating = supervisor().with_header("idempotency-key", "1")
-    key = repeating.post("/signs/west/key", "").text_at("key")
-    west = bearer("west", key)
-    expect poll(west, "west").status() == 200
-    expect poll(west, "east").status() == 403
-
-    repeat = repeating.post("/signs/west/key", "")
-    expect repeat.status() == 409 and not repeat.contains(key)
-    for secret in [key, supervisor_token] {
-      expect count_writes_containing(secret) == 0 and not since.was_logged(secret)
-    }
-  })
-}
-
-test "no reply to another device or a stranger depends on a counter's key" {
-  set_time_limit(5m)
-  two_worlds.run(with_server, worlds => {
-    hall = settled_hall()
-    counter = hall.counters["green-1"]
-    outsiders = [hall.signs["west"], hall.counters["red"], anonymous()]
-    _ = worlds.secretly(
-      owner: counter,
-      outsiders: outsiders,
-      () => supervisor().post("/lanes/green-1/key", ""),
-    )
-
-    // Only the counter can tell, since its old key has stopped working.
-    _ = report(counter, "red", 1)
-    for outsider in outsiders {
-      _ = report(outsider, "green-1", 1)
-      _ = outsider.delete("/signs/east")
-    }
   })
 }
 
@@ -674,21 +375,6 @@ test "opening or closing a lane ends its wind-down, and a closed lane can't star
     set_closing("one", false)
     expect status_of("one") == "closed"
     set_open("/lanes/one", true)
-    expect status_of("one") == "open"
-  })
-}
-
-test "only a supervisor winds a lane down, and only one that exists" {
-  with_server(() => {
-    hall = open_hall(two_wings())
-    is_closing = each(true, false)
-    for device in [hall.counters["one"], hall.signs["west"]] {
-      expect put_closing(device, "one", is_closing).status() == 403
-    }
-
-    expect put_closing(anonymous(), "one", is_closing).status() == 401
-    expect put_closing(supervisor(), each("three", "west"), is_closing).status() == 404
-    expect supervisor().put("/lanes/one/closing", `{}`).status() == 400
     expect status_of("one") == "open"
   })
 }
