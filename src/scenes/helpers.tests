@@ -1,6 +1,7 @@
 // What the scenes share: the requests that they make, how they read what staff are shown, and a
 // hall whose signs and counters they can play.
 import json
+import random
 import server/scenarios { Reply, TestClient, as_user, kill, start, wait }
 import ../layout { Description, Group }
 import ../sample { sample_hall }
@@ -60,6 +61,11 @@ pub fn restart() {
 pub fn fill_disk() {
   wait(5s)  // The store sets its reserve aside after it starts.
   scenarios.main_host().edit_disk(disk => { disk.free_bytes = 0 })
+}
+
+pub fn set_clock_at_random(edit rng: random.Rng) {
+  seconds = if rng.below(4) == 0 { rng.below(7_200) } else { rng.below(120) }
+  scenarios.move_clock(1s * if rng.below(4) == 0 { seconds } else { -seconds })
 }
 
 pub fn listed_hall() -> Description { json.decode<Description>(supervisor().get("/hall").body) }
