@@ -4,8 +4,8 @@ import server/scenarios { wait }
 import ../main { with_server }
 import ../sample { corridor, lift_hall, two_wings }
 import ./helpers {
-  confirm, held_by, is_listed_as_responding, open_hall, points, set_clock_at_random, set_closing,
-  set_open, settled_hall,
+  confirm, expect_sign_is_on, held_by, is_listed_as_responding, open_hall, points,
+  set_clock_at_random, set_closing, set_open, settled_hall,
 }
 
 with scenarios
@@ -72,5 +72,19 @@ test "walkers who set out after the clock is set back are listed as holding thei
     scenarios.move_clock(-59s)
     expect hall.refresh("east") == "ahead"
     expect held_by("one") == "east walkers, west turning"
+  })
+}
+
+test "a jump forward ends the wait for walkers, but doesn't let a sign be taken down" {
+  with_server(() => {
+    hall = settled_hall(two_wings(), [("two", 3)])
+    hall.count("one", 10)
+    expect hall.refresh("split") == "right"
+    hall.expect_no_change("west", "ahead")
+
+    scenarios.move_clock(90s)
+    expect_sign_is_on("west")
+    for junction in ["east", "split"] { _ = hall.poll(junction) }
+    expect points(hall.poll("west"), "back")
   })
 }

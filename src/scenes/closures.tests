@@ -17,7 +17,22 @@ fn renamed_lift_hall(names: [Text]) -> Description {
   description
 }
 
-// Its signs have settled with `w` closed, and nobody is still walking along that.
+fn wings_without_w() -> Description {
+  var description = two_wings()
+  description.corridors.retain(way => way.name != "w")
+  description
+}
+
+fn wings_with_w_as_v() -> Description {
+  var description = two_wings()
+  for edit way in description.corridors {
+    if way.name == "w" { way.name = "v" }
+  }
+
+  description
+}
+
+// The two wings have settled with `w` closed, and nobody is still walking along that.
 fn wings_with_w_closed() -> Hall {
   hall = settled_hall(two_wings(), [("two", 3)])
   set_open("/corridors/w", false)
@@ -97,16 +112,14 @@ test "a closed listing closes the whole of its new name, unless it's turned or l
 test "a closed corridor that's left out of a description comes back closed" {
   with_server(() => {
     hall = wings_with_w_closed()
-    var without_w = two_wings()
-    without_w.corridors.retain(way => way.name != "w")
-    expect describe(without_w).status() == 204
+    expect describe(wings_without_w()).status() == 204
     expect not supervisor().get("/corridors").body.contains(`"w"`)
     for body in [`{"is_open":true}`, `{"is_open":false}`] {
       expect supervisor().put("/corridors/w/open", body).status() == 404
     }
 
     restart()
-    expect describe(without_w).status() == 204
+    expect describe(wings_without_w()).status() == 204
     expect describe(two_wings()).status() == 204
     expect closed_corridors() == ["w"]
     for _ in 0..2 { expect hall.refresh_all() == "right ahead ahead" }
@@ -118,8 +131,7 @@ test "a closed corridor that's left out of a description comes back closed" {
 test "a closed name is forgotten only if a description renames all of its listings" {
   with_server(() => {
     _ = wings_with_w_closed()
-    var renamed = two_wings()
-    for index in [0, 2] { renamed.corridors[index].name = "v" }
+    var renamed = wings_with_w_as_v()
     keeps_way_back = each(true, false)
     if not keeps_way_back { _ = renamed.corridors.remove(2) }
     expect describe(renamed).status() == 204 and closed_corridors() == ["v"]
@@ -127,5 +139,17 @@ test "a closed name is forgotten only if a description renames all of its listin
     set_open("/corridors/v", true)
     expect describe(two_wings()).status() == 204
     expect closed_corridors() == if keeps_way_back { [] } else { ["w"] }
+  })
+}
+
+test "a closed corridor that's renamed while it's left out is open, and its old name isn't" {
+  with_server(() => {
+    hall = wings_with_w_closed()
+    expect describe(wings_without_w()).status() == 204
+    expect describe(wings_with_w_as_v()).status() == 204
+    expect closed_corridors() == [] and hall.refresh("split") == "left"
+
+    expect describe(two_wings()).status() == 204
+    expect closed_corridors() == ["w"] and hall.refresh("split") == "right"
   })
 }

@@ -1,7 +1,7 @@
 // What counters report, and how that shares people between the lanes.
 import server/scenarios { wait }
 import ../main { with_server }
-import ../sample { sample_hall }
+import ../sample { sample_hall, two_wings }
 import ./helpers {
   describe, issue_key, listed_count, listed_lane, open_hall, report, restart, set_open,
   settled_hall, supervisor,
@@ -43,6 +43,15 @@ test "an unknown name and an impossible count are refused" {
   })
 }
 
+test "a count can be as much as 100,000" {
+  with_server(() => {
+    hall = settled_hall(two_wings(), [("two", 3)])
+    hall.count("one", 100_000)
+    refusal = report(hall.counters["one"], "one", 100_001)
+    expect refusal.status() == 400 and refusal.text_at("field") == "passengers"
+  })
+}
+
 test "a count is stored even if it reuses an idempotency key, as a replaced counter's may" {
   with_server(() => {
     _ = describe(sample_hall())
@@ -54,6 +63,12 @@ test "a count is stored even if it reuses an idempotency key, as a replaced coun
     passengers = each(0, 7)
     expect report(second, "red", passengers).status() == 204
     expect listed_count("red") == passengers
+  })
+}
+
+test "of two ways that tie, the first clockwise from ahead is shown" {
+  with_server(() => {
+    expect settled_hall(two_wings()).refresh_all() == "right ahead ahead"
   })
 }
 

@@ -2,15 +2,28 @@
 import json
 import tasks
 import server/scenarios
-import ../layout { Description }
+import ../layout { Description, Group }
 import ../main { with_server }
-import ../sample { lift_hall, sample_hall }
+import ../sample { lift_hall, sample_hall, two_wings }
 import ./helpers {
   describe, issue_key, listed_hall, listed_lane, open_hall, report, restart, set_open, settled_hall,
   status_of, supervisor,
 }
 
 with scenarios
+
+// The hall with two wings, as JSON that has had one piece replaced.
+fn edited_wings(piece: Str, replacement: Str) -> Text {
+  (head, some(tail)) = json.encode(two_wings()).cut_text(piece) else panic("the piece isn't there")
+  "{head}{replacement}{tail}"
+}
+
+// Expects a description to be accepted with a field at its limit, and refused with one more.
+fn expect_limit(field: Str, limit: Int, body_with: fn(Int) -> Text) {
+  refusal = supervisor().put("/hall", body_with(limit + 1))
+  expect refusal.status() == 400 and refusal.text_at("field") == field
+  expect supervisor().put("/hall", body_with(limit)).status() == 204
+}
 
 test "the hall's description outlasts a crash" {
   with_server(() => {
@@ -48,6 +61,40 @@ test "a bad description is refused, and the field is named" {
     }
 
     expect supervisor().get("/hall").int_at("junctions.size") == 0
+  })
+}
+
+test "a description can reach each limit, but not pass it" {
+  with_server(() => {
+    _ = settled_hall(two_wings(), [("two", 3)])
+    expect_limit("corridors[0].meters", 10_000, meters => {
+      edited_wings(`"meters":30`, `"meters":` + "{meters}")
+    })
+
+    expect_limit("lanes[0].seconds_per_passenger", 3_600, seconds => {
+      edited_wings(`"seconds_per_passenger":20`, `"seconds_per_passenger":` + "{seconds}")
+    })
+
+    expect_limit("lanes[2].name", 40, letters => {
+      lane = `{"accepts":["goods"],"name":` + json.quote("a".repeat(letters)) + `}`
+      edited_wings(`],"corridors"`, ",{lane}" + `],"corridors"`)
+    })
+
+    expect_limit("junctions", 200, count => {
+      more = List.filled_by(count - 3, index => json.quote("j{index}") + ",")
+      edited_wings(`"junctions":[`, `"junctions":[` + more.join(""))
+    })
+  })
+}
+
+test "a lane takes only the groups that it lists, even if that leaves one with no arrow" {
+  with_server(() => {
+    var description = two_wings()
+    description.lanes[0].accepts = [:no_goods, :no_goods_step_free]
+    description.lanes[1].accepts = [:goods]
+    hall = settled_hall(description, [("two", 3)])
+    expect Group.all.map(group => hall.refresh_all(group))
+      == ["left ahead back", "left ahead back", "right back ahead", "null null null"]
   })
 }
 

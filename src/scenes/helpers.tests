@@ -52,6 +52,12 @@ pub fn points(reply: Reply, direction: Str) -> Bool {
   reply.end is :status(200) and reply.json_at("arrows.no_goods") == json.quote(direction)
 }
 
+pub fn expect_sign_is_on(junction: Str) {
+  refusal = supervisor().delete("/signs/{junction}")
+  expect refusal.status() == 409 and refusal.text_at("error") == "sign_is_on"
+  expect refusal.text_at("message").contains("switch it off and wait")
+}
+
 pub fn restart() {
   kill()
   start([])

@@ -5,8 +5,8 @@ import server/scenarios { Reply, wait }
 import ../main { with_server }
 import ../sample { lift_hall, two_wings }
 import ./helpers {
-  Hall, confirm, describe, is_listed_as_responding, issue_key, listed_sign, open_hall, poll, report,
-  restart, set_clock_at_random, set_open, settled_hall, supervisor,
+  Hall, confirm, describe, expect_sign_is_on, is_listed_as_responding, issue_key, listed_sign,
+  open_hall, poll, report, restart, set_clock_at_random, set_open, settled_hall, supervisor,
 }
 
 with scenarios
@@ -31,12 +31,6 @@ fn stall_on_count(kind: Stall, lasting: Duration) -> Reply {
   )
 
   reply
-}
-
-fn expect_sign_is_on(junction: Str) {
-  refusal = supervisor().delete("/signs/{junction}")
-  expect refusal.status() == 409 and refusal.text_at("error") == "sign_is_on"
-  expect refusal.text_at("message").contains("switch it off and wait")
 }
 
 fn is_refusal_to_take_down(reply: Reply) -> Bool {
@@ -88,6 +82,21 @@ test "a sign that's off can be taken down at the first try, however idle the ser
     _ = settled_hall(two_wings(), [("two", 3)])
     wait(5m)
     expect supervisor().delete("/signs/west").status() == 204
+  })
+}
+
+test "taking down a dead sign blanks the signs that have no other way past it" {
+  with_server(() => {
+    var hall = settled_hall(two_wings(), [("two", 3)])
+    set_open("/lanes/two", false)
+    expect hall.refresh_all() == "left ahead back"
+    _ = hall.signs.swap_remove("west")
+    hall.run_until(33s)
+    expect hall.refresh("split") == "left" and hall.refresh("east") == "back"
+
+    expect supervisor().delete("/signs/west").status() == 204
+    expect hall.refresh("split") == "null" and hall.refresh("east") == "null"
+    expect supervisor().get("/signs").json_at("junctions_without_signs") == `["west"]`
   })
 }
 

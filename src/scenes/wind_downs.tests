@@ -219,6 +219,17 @@ test "a silent sign holds its lane until it's taken down" {
   })
 }
 
+test "a silent sign's route holds no lane, so the last one can close just after a restart" {
+  with_server(() => {
+    hall = wings_with_one_free()
+    set_open("/lanes/two", false)
+    restart()
+    expect status_of("one") == "closing" and held_by("one") == ""
+    hall.count("one", 0)
+    expect status_of("one") == "closed" and hall.refresh_all() == "null null null"
+  })
+}
+
 test "a sign at a dead end holds its lane, though nobody is sent there" {
   with_server(() => {
     hall = wind_down(hall_of(two_wings().corridors.filter(way => way.direction != :back)))
@@ -304,6 +315,17 @@ test "a count of 0 closes a lane even if routes ignore it" {
     _ = report(supervisor(), "one", 0)
     expect status_of("one") == "closed"
     expect listed_lane("one", "wait_seconds") == "40"
+  })
+}
+
+test "a count of 0 is judged by the holds as it arrives, and not by the routes that it would draw" {
+  with_server(() => {
+    hall = settled_hall(two_wings(), [("one", 10)])
+    expect hall.refresh_all() == "right back ahead"
+    for lane in ["one", "two"] { set_closing(lane, true) }
+    expect held_by("one") == ""
+    hall.count("one", 0)
+    expect status_of("one") == "closed"
   })
 }
 
