@@ -3,10 +3,10 @@
 import json { Json }
 import ./last_resort { is_planned_into, is_unplanned }
 import ./layout { Group, Layout }
-import ./planner { Conditions }
-import ./quickest { Terrain }
+import ./planner
 import ./safety { holds_lane, is_still_followed, may_lead }
 import ./sign { Signs }
+import ./terrain { Conditions, Terrain }
 import ./trails { Trails }
 
 pub type Reason = walkers | silent | no_other_way | turning

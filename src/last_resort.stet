@@ -1,10 +1,14 @@
 // Why closing and fallback lanes are last resorts: the time that's added to them is more than any
 // real way takes. None of this runs.
 import ./layout { Arrow }
-import ./planner { Plan }
+import ./planner { Plan, Times }
 import ./progress { Rollout }
-import ./quickest { Terrain, Times, is_at_most }
+import ./quickest {
+  has_best_times, has_times, is_at_most, is_quickest, seconds_along, seconds_at_lane,
+  seconds_past_silent, takes,
+}
 import ./safety { is_usable, may_lead }
+import ./terrain { Terrain }
 
 // For each of some places, how many corridors its way may take.
 pub type Lengths = Map<Text, Int>
@@ -77,13 +81,13 @@ pub proof fn plan_avoids_worse_lanes(
   worst: Standing,
   walk: List<Text>,
 ) {
-  require rollout.terrain.is_quickest(rollout.plan), has_bare_lanes(rollout.terrain)
+  require is_quickest(rollout.terrain, rollout.plan), has_bare_lanes(rollout.terrain)
   require have_ways(rollout.terrain, lengths, worst)
   require follows_plan(rollout, walk), lengths.has(walk[0])
   claim not ends_at_worse_lane(rollout.terrain, walk, worst)
 
   prove every times: Times {
-    if rollout.terrain.has_best_times(times, rollout.plan) {
+    if has_best_times(rollout.terrain, times, rollout.plan) {
       not ends_at_worse_lane(rollout.terrain, walk, worst)
     }
   } by {
@@ -100,7 +104,7 @@ spec fn ends_at_worse_lane(terrain: Terrain, walk: [Text], worst: Standing) -> B
 
 // So nobody comes to a closing lane who could get to one that isn't, even if that's their fallback.
 pub proof fn plan_avoids_closing_lanes(rollout: Rollout, lengths: Lengths, walk: List<Text>) {
-  require rollout.terrain.is_quickest(rollout.plan), has_bare_lanes(rollout.terrain)
+  require is_quickest(rollout.terrain, rollout.plan), has_bare_lanes(rollout.terrain)
   require have_ways(rollout.terrain, lengths, :fallback)
   require follows_plan(rollout, walk), lengths.has(walk[0])
   claim if walk.last() is some(end) and rollout.terrain.conditions.open_lanes.has(end) {
@@ -112,7 +116,7 @@ pub proof fn plan_avoids_closing_lanes(rollout: Rollout, lengths: Lengths, walk:
 
 // And nobody comes to their fallback who could get to a lane in normal service.
 pub proof fn plan_avoids_fallback_lanes(rollout: Rollout, lengths: Lengths, walk: List<Text>) {
-  require rollout.terrain.is_quickest(rollout.plan), has_bare_lanes(rollout.terrain)
+  require is_quickest(rollout.terrain, rollout.plan), has_bare_lanes(rollout.terrain)
   require have_ways(rollout.terrain, lengths, :normal)
   require follows_plan(rollout, walk), lengths.has(walk[0])
   claim if walk.last() is some(end) and rollout.terrain.conditions.open_lanes.has(end) {
@@ -125,13 +129,13 @@ pub proof fn plan_avoids_fallback_lanes(rollout: Rollout, lengths: Lengths, walk
 // Avoiding lanes strands nobody. A responding sign that could have a sure way to any open lane, of
 // whatever standing, has a planned arrow.
 pub proof fn plan_strands_nobody(terrain: Terrain, plan: Plan, lengths: Lengths, junction: Text) {
-  require terrain.is_quickest(plan), has_bare_lanes(terrain)
+  require is_quickest(terrain, plan), has_bare_lanes(terrain)
   require have_ways(terrain, lengths, :closing_fallback), lengths.has(junction)
   require terrain.conditions.responding.has(junction)
   claim plan.has(junction)
 
   prove every times: Times {
-    if terrain.has_best_times(times, plan) { plan.has(junction) }
+    if has_best_times(terrain, times, plan) { plan.has(junction) }
   } by {
     way_is_timed(terrain, times, plan, lengths, :closing_fallback, junction, lengths[junction])
   }
@@ -139,12 +143,12 @@ pub proof fn plan_strands_nobody(terrain: Terrain, plan: Plan, lengths: Lengths,
 
 // The quickest plan points some responding sign straight into the lane.
 pub spec fn is_planned_into(terrain: Terrain, lane: Str) -> Bool {
-  any plan: Plan { terrain.is_quickest(plan) and not avoids(plan, lane) }
+  any plan: Plan { is_quickest(terrain, plan) and not avoids(plan, lane) }
 }
 
 // It points none there.
 pub spec fn is_unplanned(terrain: Terrain, lane: Str) -> Bool {
-  any plan: Plan { terrain.is_quickest(plan) and avoids(plan, lane) }
+  any plan: Plan { is_quickest(terrain, plan) and avoids(plan, lane) }
 }
 
 spec fn avoids(plan: Plan, lane: Str) -> Bool {
@@ -165,7 +169,7 @@ pub proof fn spare_lane_is_no_only_way(
   lane: Text,
   walk: List<Text>,
 ) {
-  require rollout.terrain.is_quickest(rollout.plan), avoids(rollout.plan, lane)
+  require is_quickest(rollout.terrain, rollout.plan), avoids(rollout.plan, lane)
   require can_spare(rollout.terrain, lane)
   require has_bare_lanes(rollout.terrain), rollout.terrain.conditions.open_lanes.has(lane)
   require have_ways(rollout.terrain, lengths, :closing_fallback)
@@ -197,7 +201,7 @@ proof fn way_is_timed(
   place: Text,
   length: Int,
 ) {
-  require terrain.has_best_times(times, plan), have_ways(terrain, lengths, worst)
+  require has_best_times(terrain, times, plan), have_ways(terrain, lengths, worst)
   require lengths.get(place) == length
   claim is_at_most(times, place, longest_time(worst, length))
   decreases length
@@ -212,14 +216,14 @@ proof fn way_is_timed(
 
   prove every way: Arrow? {
     if leads_nearer(terrain, lengths, place, way) {
-      terrain.seconds_along(times, place, way) is some(seconds)
+      seconds_along(terrain, times, place, way) is some(seconds)
         and seconds <= longest_time(worst, length)
     }
   }
 
   if is_as_good_as(terrain, place, worst) {
-    if terrain.seconds_at_lane(place) is some(seconds) {
-      prove terrain.takes(times, place, none, seconds)
+    if seconds_at_lane(terrain, place) is some(seconds) {
+      prove takes(terrain, times, place, none, seconds)
     }
   } else if terrain.conditions.responding.has(place) {
     prove every arrow: Arrow {
@@ -227,17 +231,17 @@ proof fn way_is_timed(
         is_at_most(times, place, longest_time(worst, length))
       }
     } by {
-      if terrain.seconds_along(times, place, arrow) is some(seconds) {
-        prove terrain.takes(times, place, arrow, seconds)
+      if seconds_along(terrain, times, place, arrow) is some(seconds) {
+        prove takes(terrain, times, place, arrow, seconds)
       }
     }
-  } else if terrain.seconds_past_silent(times, place) is some(seconds) {
-    prove terrain.takes(times, place, none, seconds)
+  } else if seconds_past_silent(terrain, times, place) is some(seconds) {
+    prove takes(terrain, times, place, none, seconds)
   }
 }
 
 proof fn times_fall(rollout: Rollout, times: Times, walk: List<Text>, last: Int, limit: Int) {
-  require rollout.terrain.has_times(times, rollout.plan), has_bare_lanes(rollout.terrain)
+  require has_times(rollout.terrain, times, rollout.plan), has_bare_lanes(rollout.terrain)
   require 0 <= last < walk.size, is_at_most(times, walk[0], limit)
   require every step in 1..walk.size { rollout.goes(walk[step - 1], walk[step]) }
   claim is_at_most(times, walk[last], limit)

@@ -1,25 +1,15 @@
 // Works out where the signs should point in the end. rollout.stet decides when each may change.
 part planner_proof
 
-import ./layout { Arrow, Corridor, Direction, Group, Layout }
-import ./queues { Wait }
-import ./quickest { Terrain, Times, is_no_better, rank }
+import ./layout { Arrow, Corridor, Group, Layout }
+import ./queues
+import ./quickest {
+  has_best_times, has_shown_times, has_times, is_no_better, is_quickest, seconds_along,
+  seconds_at_lane, seconds_past_silent, takes,
+}
 import ./safety { is_usable }
-import ./sign { Sign, Signs }
-
-// How things stand in the hall at one moment.
-pub data Conditions {
-  open_lanes: Map<Text, Wait> = Map(),
-  closing_lanes: Set<Text> = Set(),  // These are among the open ones.
-  closed_corridors: Set<Text> = Set(),
-  responding: Set<Text> = Set(),  // the junctions whose signs can be changed
-}
-
-// Whether a corridor is open, and so is the lane that it enters, if it enters one.
-pub fn Conditions.is_open(self, layout: Layout, corridor: Corridor) -> Bool {
-  not @closed_corridors.has(corridor.name)
-    and (@open_lanes.has(corridor.to) or not layout.lanes.has(corridor.to))
-}
+import ./sign { Signs }
+import ./terrain { Conditions, Terrain }
 
 // These are added to a lane's wait, to make it a last resort. The longest walk and queue that the
 // limits allow come to 362 million seconds, so any way to a lane in normal service is quicker than
@@ -29,6 +19,9 @@ const closing_seconds = 1_000_000_000_000
 
 // One group's best arrow for each responding sign. A sign with no sure way to a lane has no entry.
 pub type Plan = Map<Text, Arrow>
+
+// The seconds from each place to the front of a queue. A place with no sure way has no entry.
+pub type Times = Map<Text, Int>
 
 // A way for a place to get passengers to the front of a queue. It has no corridor if the place is a
 // lane, or has a silent sign.
@@ -48,7 +41,7 @@ pub fn walking_seconds(corridor: Corridor) -> Int { corridor.meters }
 
 pub fn plan(layout: Layout, signs: Signs, conditions: Conditions, group: Group) -> Plan {
   claim every junction, arrow in result { is_usable(layout, conditions, group, junction, arrow) }
-  claim Terrain { layout, signs, conditions, group }.is_quickest(result)
+  claim is_quickest(Terrain { layout, signs, conditions, group }, result)
 
   (_, arrows) = search(layout, signs, conditions, group)
   arrows
@@ -56,7 +49,7 @@ pub fn plan(layout: Layout, signs: Signs, conditions: Conditions, group: Group) 
 
 // The time from each place while no sign changes, going by the slower of each one's arrows.
 pub fn shown_times(terrain: Terrain) -> Times {
-  claim terrain.has_shown_times(result)
+  claim has_shown_times(terrain, result)
 
   all_silent = Conditions { ..terrain.conditions, responding: Set() }
   (times, _) = search(terrain.layout, terrain.signs, all_silent, terrain.group)
@@ -73,7 +66,7 @@ pub fn routes_to_closing_lanes(terrain: Terrain) -> Plan {
 // corridor. A silent one can't be steered, so it's reached only once all that it may show has been.
 fn search(layout: Layout, signs: Signs, conditions: Conditions, group: Group) -> (Times, Plan) {
   claim every junction, arrow in result.1 { is_usable(layout, conditions, group, junction, arrow) }
-  claim Terrain { layout, signs, conditions, group }.has_best_times(result.0, result.1)
+  claim has_best_times(Terrain { layout, signs, conditions, group }, result.0, result.1)
 
   terrain = Terrain { layout, signs, conditions, group }
   entrances = usable_entrances(layout, conditions, group)
@@ -107,11 +100,11 @@ fn search(layout: Layout, signs: Signs, conditions: Conditions, group: Group) ->
 fn lane_candidates(terrain: Terrain) -> Heap<Candidate> {
   claim is_heap(result.items(), is_before)
   claim every candidate in result.items() {
-    candidate.corridor is none and terrain.seconds_at_lane(candidate.place) == candidate.seconds
+    candidate.corridor is none and seconds_at_lane(terrain, candidate.place) == candidate.seconds
   }
 
   claim every lane, _ in terrain.conditions.open_lanes {
-    terrain.seconds_at_lane(lane) is some(seconds)
+    seconds_at_lane(terrain, lane) is some(seconds)
       and has_candidate(result.items(), lane, none, seconds)
   }
 
@@ -208,7 +201,7 @@ fn usable_entrances(
 // The time from a silent sign by the slower of its arrows. It's none unless both lead to a place
 // that has been reached.
 fn worst_seconds(terrain: Terrain, reached: Times, junction: Str) -> Int? {
-  claim result == terrain.seconds_past_silent(reached, junction)
+  claim result == seconds_past_silent(terrain, reached, junction)
 
   [confirmed, latest] =
     try terrain.signs.read(junction, sign => sign.possible_arrows(terrain.group))
@@ -220,7 +213,7 @@ fn worst_seconds(terrain: Terrain, reached: Times, junction: Str) -> Int? {
 
 // The time from a junction by one arrow, if that's usable and leads to a place that has a time.
 pub fn seconds_by(terrain: Terrain, reached: Times, junction: Str, arrow: Arrow) -> Int? {
-  claim result == terrain.seconds_along(reached, junction, arrow)
+  claim result == seconds_along(terrain, reached, junction, arrow)
 
   onward = try reached.get(arrow.to)
   layout = terrain.layout

@@ -21,7 +21,7 @@ spec fn has_candidate(candidates: [Candidate], place: Str, choice: Arrow?, secon
 
 // Its place does take that long, by places that have been reached.
 spec fn is_real(terrain: Terrain, reached: Times, candidate: Candidate) -> Bool {
-  terrain.takes(reached, candidate.place, candidate.choice(), candidate.seconds)
+  takes(terrain, reached, candidate.place, candidate.choice(), candidate.seconds)
     and (if candidate.corridor is some(corridor) { corridor.from == candidate.place })
 }
 
@@ -33,13 +33,13 @@ spec fn is_underway(
   arrows: Plan,
   candidates: [Candidate],
 ) -> Bool {
-  terrain.has_times(reached, arrows)
+  has_times(terrain, reached, arrows)
     and (every candidate in candidates { is_real(terrain, reached, candidate) })
     and (every candidate in candidates {
       every _, seconds in reached { seconds <= candidate.seconds }
     })
     and every place: Text, choice: Arrow?, seconds: Int {
-      if terrain.takes(reached, place, choice, seconds) {
+      if takes(terrain, reached, place, choice, seconds) {
         is_accounted_for(reached, arrows, candidates, place, choice, seconds)
       }
     }
@@ -119,10 +119,10 @@ spec fn is_offered(
   if reached.has(corridor.from) { return true }
   arrow = Arrow { direction: corridor.direction, to: corridor.to }
   if terrain.conditions.responding.has(corridor.from) {
-    if terrain.seconds_along(reached, corridor.from, arrow) is some(seconds) {
+    if seconds_along(terrain, reached, corridor.from, arrow) is some(seconds) {
       has_candidate(candidates, corridor.from, arrow, seconds)
     }
-  } else if terrain.seconds_past_silent(reached, corridor.from) is some(seconds) {
+  } else if seconds_past_silent(terrain, reached, corridor.from) is some(seconds) {
     has_candidate(candidates, corridor.from, none, seconds)
   } else {
     true
@@ -165,12 +165,12 @@ proof fn times_grow(
   seconds: Int,
 ) {
   require adds_place(earlier, reached, added, least)
-  claim if terrain.takes(earlier, place, choice, seconds) {
-    terrain.takes(reached, place, choice, seconds)
+  claim if takes(terrain, earlier, place, choice, seconds) {
+    takes(terrain, reached, place, choice, seconds)
   }
 
-  claim if terrain.takes(reached, place, choice, seconds)
-      and not terrain.takes(earlier, place, choice, seconds) {
+  claim if takes(terrain, reached, place, choice, seconds)
+      and not takes(terrain, earlier, place, choice, seconds) {
     seconds > least
   }
 }
@@ -189,8 +189,8 @@ proof fn new_time_is_offered(
 ) {
   require adds_place(earlier, reached, added, least)
   require is_extended(terrain, reached, added, rest, candidates)
-  claim if terrain.takes(reached, place, choice, seconds)
-      and not terrain.takes(earlier, place, choice, seconds)
+  claim if takes(terrain, reached, place, choice, seconds)
+      and not takes(terrain, earlier, place, choice, seconds)
       and not reached.has(place) {
     has_candidate(candidates, place, choice, seconds)
   }
@@ -216,8 +216,8 @@ proof fn reaching_keeps_underway(
   claim is_underway(terrain, after.reached, after.arrows, after.candidates)
 
   prove every place: Text, choice: Arrow?, seconds: Int {
-    if terrain.takes(before.reached, place, choice, seconds) {
-      terrain.takes(after.reached, place, choice, seconds)
+    if takes(terrain, before.reached, place, choice, seconds) {
+      takes(terrain, after.reached, place, choice, seconds)
     }
   } by {
     times_grow(
@@ -225,7 +225,7 @@ proof fn reaching_keeps_underway(
     )
   }
 
-  prove terrain.has_times(after.reached, after.arrows)
+  prove has_times(terrain, after.reached, after.arrows)
   prove every candidate in after.candidates { is_real(terrain, after.reached, candidate) }
   prove every _, seconds in after.reached { seconds <= best.seconds }
   prove every candidate in after.candidates { best.seconds <= candidate.seconds } by {
@@ -242,7 +242,7 @@ proof fn reaching_keeps_underway(
   }
 
   prove every place: Text, choice: Arrow?, seconds: Int {
-    if terrain.takes(after.reached, place, choice, seconds) {
+    if takes(terrain, after.reached, place, choice, seconds) {
       is_accounted_for(after.reached, after.arrows, after.candidates, place, choice, seconds)
     }
   } by {
@@ -253,6 +253,6 @@ proof fn reaching_keeps_underway(
       terrain, before.reached, after.reached, best.place, best.seconds, rest, after.candidates,
       place, choice, seconds,
     )
-    cases terrain.takes(before.reached, place, choice, seconds)
+    cases takes(terrain, before.reached, place, choice, seconds)
   }
 }

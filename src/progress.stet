@@ -1,11 +1,15 @@
 // When a sign has to change, as definitions for claims to use. safety.stet says when it mustn't.
 import ./layout { Arrow }
-import ./planner { Plan }
-import ./quickest { Terrain, Times, is_at_most }
+import ./planner { Plan, Times }
+import ./quickest {
+  all_silent, has_best_times, has_shown_times, has_times, is_at_most, is_quickest, is_slower,
+  is_slower_by, seconds_at_lane, seconds_past_silent, takes,
+}
 import ./safety {
   closes_no_loop, has_sure_way, is_enclosed, is_open_way, is_ready, is_ready_route,
   is_still_followed, may_lead,
 }
+import ./terrain { Terrain }
 import ./trails { Trails }
 
 // One group's plan, and all that can hold it up.
@@ -18,7 +22,7 @@ pub spec fn Rollout.is_sure(self, place: Str) -> Bool {
 // The arrow would turn people back, or be slower than the way that they have.
 pub spec fn Rollout.has_to_wait(self, junction: Str, arrow: Arrow) -> Bool {
   not closes_no_loop(@terrain.signs, @trails, @now, junction, @terrain.group, arrow.to)
-    or @terrain.is_slower(junction, arrow)
+    or is_slower(@terrain, junction, arrow)
 }
 
 // The sign has confirmed this arrow, and has been sent no other.
@@ -82,7 +86,7 @@ pub spec fn is_due_arrow(
   told: Arrow?,
 ) -> Bool {
   any plan: Plan {
-    terrain.is_quickest(plan)
+    is_quickest(terrain, plan)
       and told == Rollout { terrain, plan, trails, now }.due_arrow(junction, present)
   }
 }
@@ -102,14 +106,14 @@ pub spec fn Rollout.has_no_sign_at_lane(self) -> Bool {
 // The signs never all wait for each other. Once the trails have ended, if any sign has yet to take
 // its planned arrow, then one that hasn't is due to.
 pub proof fn some_sign_is_due(rollout: Rollout, late: Text) {
-  require rollout.terrain.is_quickest(rollout.plan),
+  require is_quickest(rollout.terrain, rollout.plan),
     rollout.is_quiet(),
     rollout.has_no_sign_at_lane()
   require rollout.plan.get(late) is some(planned) and not rollout.shows_only(late, planned)
   claim rollout.has_due_change()
 
   prove every times: Times {
-    if rollout.terrain.has_best_times(times, rollout.plan) { rollout.has_due_change() }
+    if has_best_times(rollout.terrain, times, rollout.plan) { rollout.has_due_change() }
   } by {
     finds_nearest(rollout, times, late)
   }
@@ -123,7 +127,7 @@ pub spec fn Rollout.has_due_change(self) -> Bool {
 
 // It's the one that's nearest to the front of a queue.
 proof fn finds_nearest(rollout: Rollout, times: Times, late: Text) {
-  require rollout.terrain.has_best_times(times, rollout.plan),
+  require has_best_times(rollout.terrain, times, rollout.plan),
     rollout.is_quiet(),
     rollout.has_no_sign_at_lane()
   require rollout.plan.get(late) is some(planned) and not rollout.shows_only(late, planned)
@@ -174,7 +178,7 @@ proof fn nearest_is_due(
   limit: Int,
   nearer: Set<Text>,
 ) {
-  require rollout.terrain.has_best_times(times, rollout.plan),
+  require has_best_times(rollout.terrain, times, rollout.plan),
     rollout.is_quiet(),
     rollout.has_no_sign_at_lane()
   require rollout.plan.get(junction) == planned, times.get(junction) == limit
@@ -204,7 +208,7 @@ proof fn nearest_is_due(
 
   // Its planned way really takes as long as the plan says, and no way is quicker than that.
   prove every shown: Times {
-    if terrain.has_shown_times(shown) { not terrain.is_slower_by(shown, junction, planned) }
+    if has_shown_times(terrain, shown) { not is_slower_by(terrain, shown, junction, planned) }
   } by {
     quickest.no_shown_time_is_better(terrain, times, rollout.plan, shown)
     nearer_times_are_shown(rollout, times, limit, shown)
@@ -213,7 +217,7 @@ proof fn nearest_is_due(
 
 // Where the signs already show the plan, they take no longer than it says.
 proof fn nearer_times_are_shown(rollout: Rollout, times: Times, limit: Int, shown: Times) {
-  require rollout.terrain.has_times(times, rollout.plan), rollout.terrain.has_shown_times(shown)
+  require has_times(rollout.terrain, times, rollout.plan), has_shown_times(rollout.terrain, shown)
   require every place, arrow in rollout.plan {
     if times.get(place) is some(seconds) and seconds < limit { rollout.shows_only(place, arrow) }
   }
@@ -227,13 +231,13 @@ proof fn nearer_times_are_shown(rollout: Rollout, times: Times, limit: Int, show
     .filter(entry => entry.value < limit and not is_at_most(shown, entry.key, entry.value))
   if slower.min_by(entry => entry.value) is some(nearest) {
     (terrain, place) = (rollout.terrain, nearest.key)
-    if terrain.seconds_at_lane(place) == nearest.value {
-      prove terrain.all_silent().takes(shown, place, none, nearest.value)
+    if seconds_at_lane(terrain, place) == nearest.value {
+      prove takes(all_silent(terrain), shown, place, none, nearest.value)
     } else {
-      prove terrain.seconds_past_silent(times, place) == nearest.value
+      prove seconds_past_silent(terrain, times, place) == nearest.value
       quickest.quicker_onward(terrain, times, shown, place, nearest.value)
-      if terrain.seconds_past_silent(shown, place) is some(seconds) {
-        prove terrain.all_silent().takes(shown, place, none, seconds)
+      if seconds_past_silent(terrain, shown, place) is some(seconds) {
+        prove takes(all_silent(terrain), shown, place, none, seconds)
       }
     }
 

@@ -7,7 +7,7 @@ pub spec fn is_at_most(times: Times, place: Str, limit: Int) -> Bool {
 
 // What the signs show is never quicker than the best that they could.
 pub proof fn no_shown_time_is_better(terrain: Terrain, best: Times, plan: Plan, shown: Times) {
-  require terrain.has_best_times(best, plan), terrain.has_shown_times(shown)
+  require has_best_times(terrain, best, plan), has_shown_times(terrain, shown)
   claim every place, seconds in shown { is_at_most(best, place, seconds) }
 
   // The nearest place that was quicker would lead only to places that aren't.
@@ -25,8 +25,8 @@ proof fn next_time_is_no_better(
   place: Text,
   limit: Int,
 ) {
-  require terrain.has_best_times(best, plan),
-    terrain.has_shown_times(shown),
+  require has_best_times(terrain, best, plan),
+    has_shown_times(terrain, shown),
     shown.get(place) == limit
   require every nearer, seconds in shown {
     if seconds < limit { is_at_most(best, nearer, seconds) }
@@ -34,44 +34,44 @@ proof fn next_time_is_no_better(
 
   claim is_at_most(best, place, limit)
 
-  if terrain.seconds_at_lane(place) == limit {
-    prove terrain.takes(best, place, none, limit)
+  if seconds_at_lane(terrain, place) == limit {
+    prove takes(terrain, best, place, none, limit)
     return
   }
 
   quicker_onward(terrain, shown, best, place, limit)
   confirmed = terrain.signs.row(place)?.confirmed.get(terrain.group)
   if terrain.conditions.responding.has(place) {
-    if terrain.seconds_along(best, place, confirmed) is some(seconds) {
-      prove seconds <= limit and terrain.takes(best, place, confirmed, seconds)
+    if seconds_along(terrain, best, place, confirmed) is some(seconds) {
+      prove seconds <= limit and takes(terrain, best, place, confirmed, seconds)
     }
-  } else if terrain.seconds_past_silent(best, place) is some(seconds) {
-    prove terrain.takes(best, place, none, seconds)
+  } else if seconds_past_silent(terrain, best, place) is some(seconds) {
+    prove takes(terrain, best, place, none, seconds)
   }
 }
 
 // If the places after a sign take no longer by other times, then neither does the sign.
 pub proof fn quicker_onward(terrain: Terrain, times: Times, other: Times, place: Text, limit: Int) {
-  require terrain.seconds_past_silent(times, place) == limit
+  require seconds_past_silent(terrain, times, place) == limit
   require every nearer, seconds in times {
     if seconds < limit { is_at_most(other, nearer, seconds) }
   }
 
-  claim terrain.seconds_past_silent(other, place) is some(seconds) and seconds <= limit
+  claim seconds_past_silent(terrain, other, place) is some(seconds) and seconds <= limit
 }
 
 // A place has just one shown time, so any list of them settles whether an arrow is slower.
 pub proof fn shown_times_decide(terrain: Terrain, shown: Times, junction: Str, arrow: Arrow) {
-  require terrain.has_shown_times(shown)
-  claim terrain.is_slower(junction, arrow) == terrain.is_slower_by(shown, junction, arrow)
+  require has_shown_times(terrain, shown)
+  claim is_slower(terrain, junction, arrow) == is_slower_by(terrain, shown, junction, arrow)
 
   prove every other: Times {
-    if terrain.has_shown_times(other) {
+    if has_shown_times(terrain, other) {
       other.get(junction) == shown.get(junction) and other.get(arrow.to) == shown.get(arrow.to)
     }
   } by {
-    no_shown_time_is_better(terrain.all_silent(), shown, Map(), other)
-    no_shown_time_is_better(terrain.all_silent(), other, Map(), shown)
+    no_shown_time_is_better(all_silent(terrain), shown, Map(), other)
+    no_shown_time_is_better(all_silent(terrain), other, Map(), shown)
   }
 }
 
@@ -80,7 +80,7 @@ pub proof fn shown_times_decide(terrain: Terrain, shown: Times, junction: Str, a
 pub proof fn sure_ways_are_timed(terrain: Terrain, shown: Times, route: Set<Text>) {
   require is_loop_free(terrain.signs), all_arrows_suitable(terrain.layout, terrain.signs)
   require is_ready_route(terrain.layout, terrain.signs, terrain.conditions, terrain.group, route)
-  require terrain.has_shown_times(shown), every _, seconds in shown { seconds < 1 << 62 }
+  require has_shown_times(terrain, shown), every _, seconds in shown { seconds < 1 << 62 }
   claim every place in route { shown.has(place) }
 
   // Each place that had none would lead to another, and they'd form a loop.
@@ -105,18 +105,18 @@ pub proof fn sure_ways_are_timed(terrain: Terrain, shown: Times, route: Set<Text
 proof fn untimed_leads_to_untimed(terrain: Terrain, shown: Times, place: Text) {
   require all_arrows_suitable(terrain.layout, terrain.signs)
   require is_ready(terrain.layout, terrain.signs, terrain.conditions, terrain.group, place)
-  require terrain.has_shown_times(shown), every _, seconds in shown { seconds < 1 << 62 }
+  require has_shown_times(terrain, shown), every _, seconds in shown { seconds < 1 << 62 }
   require not shown.has(place)
   claim any next: Text {
     not shown.has(next) and may_lead(terrain.signs, terrain.group, place, next)
   }
 
-  if terrain.seconds_at_lane(place) is some(seconds) {
-    prove terrain.all_silent().takes(shown, place, none, seconds)
+  if seconds_at_lane(terrain, place) is some(seconds) {
+    prove takes(all_silent(terrain), shown, place, none, seconds)
   }
 
-  if terrain.seconds_past_silent(shown, place) is some(seconds) {
-    prove terrain.all_silent().takes(shown, place, none, seconds)
+  if seconds_past_silent(terrain, shown, place) is some(seconds) {
+    prove takes(all_silent(terrain), shown, place, none, seconds)
   }
 
   sign = terrain.signs.row(place) else return

@@ -1,14 +1,15 @@
 // Decides when a sign may change to its planned arrows: only once the signs after it have, nobody
 // who is on their way would be turned back, and the new way is no slower.
 import ./layout { Arrow, Group, Layout }
-import ./planner { Conditions, Plan }
+import ./planner { Plan, Times }
 import ./progress { Rollout, is_due_arrow }
-import ./quickest { Terrain, Times }
+import ./quickest { has_shown_times, is_slower }
 import ./safety {
-  closes_no_loop, has_sure_way, leads_only_to, is_enclosed, is_still_followed, is_open_way,
-  is_ready, is_ready_route, is_suitable, may_lead, may_start_leading,
+  closes_no_loop, has_sure_way, is_enclosed, is_open_way, is_ready, is_ready_route,
+  is_still_followed, is_suitable, leads_only_to, may_lead, may_start_leading,
 }
 import ./sign { Arrows, Sign, Signs }
+import ./terrain { Conditions, Terrain }
 import ./trails { Trails, followed_exits }
 
 // Returns what a sign with nothing pending should show next.
@@ -36,7 +37,7 @@ pub fn next_arrows(
     sign.confirmed.get(group) == arrow
       or not has_sure_way(layout, signs, conditions, group, junction)
       or (closes_no_loop(signs, trails, now, junction, group, arrow.to)
-        and not Terrain { layout, signs, conditions, group }.is_slower(junction, arrow))
+        and not is_slower(Terrain { layout, signs, conditions, group }, junction, arrow))
   }
 
   // No arrow comes early, late or by a slower route.
@@ -95,7 +96,7 @@ fn GroupView.next_arrow(self, junction: Str, current: Arrow?) -> Arrow? {
 
   claim if result is some(arrow) and current != arrow and @has_sure_way(junction) {
     closes_no_loop(@signs, @trails, @now, junction, @group, arrow.to)
-      and not @terrain().is_slower(junction, arrow)
+      and not is_slower(@terrain(), junction, arrow)
   }
 
   // Nothing holds up a sign that has no sure way, once its planned one is sure.
@@ -139,7 +140,7 @@ fn GroupView.may_turn(self, junction: Str, arrow: Arrow) -> Bool {
 
 // Whether an arrow would be slower than what the junction's sign now shows, or would close a loop.
 fn GroupView.has_to_wait(self, shown: Times, junction: Str, arrow: Arrow) -> Bool {
-  proved require @terrain().has_shown_times(shown)
+  proved require has_shown_times(@terrain(), shown)
   claim result == @rollout().has_to_wait(junction, arrow)
 
   proof quickest.shown_times_decide(@terrain(), shown, junction, arrow)
@@ -268,7 +269,7 @@ fn GroupView.shown_exits(self, place: Str) -> List<Text> {
 // Whether every responding sign on the planned route from `start` shows its planned arrow, apart
 // from any that has to wait.
 fn GroupView.have_caught_up(self, shown: Times, start: Str) -> Bool {
-  proved require @terrain().has_shown_times(shown)
+  proved require has_shown_times(@terrain(), shown)
   claim result == @rollout().has_caught_up(start)
 
   spec rollout = @rollout()

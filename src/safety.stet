@@ -1,10 +1,10 @@
 // The rules in NOTES.md, as definitions for claims to use. They read the stored fields directly,
 // and share no helper or constant with the code that they judge.
 import ./layout { Arrow, Group, Lane, Layout }
-import ./planner { Conditions }
 import ./queues { Count }
-import ./quickest { Terrain }
+import ./quickest { is_slower }
 import ./sign { Poll, Sign, Signs }
+import ./terrain { Conditions, Terrain }
 import ./trails { Trails }
 
 // A time counts as recent in both directions, since the clock may have been set back a little.
@@ -256,7 +256,7 @@ pub spec fn is_safe_to_send(
       or (may_start_leading(layout, signs, conditions, junction, group, arrow.to)
         and (not has_sure_way(layout, signs, conditions, group, junction)
           or (closes_no_loop(signs, trails, now, junction, group, arrow.to)
-            and not Terrain { layout, signs, conditions, group }.is_slower(junction, arrow)))))
+            and not is_slower(Terrain { layout, signs, conditions, group }, junction, arrow)))))
 }
 
 // Each of these signs may point at another of them, so some mix of their arrows forms a loop.

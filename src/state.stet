@@ -13,16 +13,15 @@ import ./devices { Device, DeviceKeys }
 import ./holds { Hold }
 import ./last_resort { can_spare, has_bare_lanes, is_planned_into }
 import ./layout { Corridor, Group, Layout }
-import ./planner { Conditions }
 import ./progress { is_due_arrow }
 import ./queues { Count, Passengers }
-import ./quickest { Terrain }
 import ./rollout
 import ./safety {
   all_arrows_suitable, all_at_junctions, expected_wait, follows_confirmation, holds_lane,
   is_loop_free, is_pending_version, is_safe_to_send, is_silent, stays_loop_free,
 }
 import ./sign { Arrows, Poll, Sign, Signs, is_recent, patience }
+import ./terrain { Conditions, Terrain }
 import ./trails { Trail, Trails }
 
 const layout_key = "hall"
