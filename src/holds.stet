@@ -51,7 +51,7 @@ pub fn is_on_a_route(layout: Layout, signs: Signs, conditions: Conditions, lane:
   }
 
   for group in Group.all {
-    plan = planner.plan(layout, signs, conditions, group)
+    plan = planner.plan(Terrain { layout, signs, conditions, group })
     if plan.any((_, arrow) => arrow.to == lane) { return true }
   }
 

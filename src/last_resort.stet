@@ -33,7 +33,7 @@ spec fn is_as_good_as(terrain: Terrain, lane: Str, worst: Standing) -> Bool {
 
 spec fn leads_nearer(terrain: Terrain, lengths: Lengths, place: Str, way: Arrow?) -> Bool {
   arrow = way else return false
-  is_usable(terrain.layout, terrain.conditions, terrain.group, place, arrow)
+  is_usable(terrain, place, arrow)
     and lengths.get(place) is some(length)
     and lengths.get(arrow.to) is some(onward)
     and onward < length

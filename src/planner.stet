@@ -1,14 +1,14 @@
 // Works out where the signs should point in the end. rollout.stet decides when each may change.
 part planner_proof
 
-import ./layout { Arrow, Corridor, Group, Layout }
+import ./layout { Arrow, Corridor }
 import ./queues
 import ./quickest {
   has_best_times, has_shown_times, has_times, is_no_better, is_quickest, seconds_along,
   seconds_at_lane, seconds_past_silent, takes,
 }
 import ./safety { is_usable }
-import ./sign { Signs }
+import ./sign
 import ./terrain { Conditions, Terrain }
 
 // These are added to a lane's wait, to make it a last resort. The longest walk and queue that the
@@ -39,11 +39,11 @@ fn is_before(a: Candidate, b: Candidate) -> Bool {
 // Passengers are taken to walk a meter a second.
 pub fn walking_seconds(corridor: Corridor) -> Int { corridor.meters }
 
-pub fn plan(layout: Layout, signs: Signs, conditions: Conditions, group: Group) -> Plan {
-  claim every junction, arrow in result { is_usable(layout, conditions, group, junction, arrow) }
-  claim is_quickest(Terrain { layout, signs, conditions, group }, result)
+pub fn plan(terrain: Terrain) -> Plan {
+  claim every junction, arrow in result { is_usable(terrain, junction, arrow) }
+  claim is_quickest(terrain, result)
 
-  (_, arrows) = search(layout, signs, conditions, group)
+  (_, arrows) = search(terrain)
   arrows
 }
 
@@ -52,24 +52,23 @@ pub fn shown_times(terrain: Terrain) -> Times {
   claim has_shown_times(terrain, result)
 
   all_silent = Conditions { ..terrain.conditions, responding: Set() }
-  (times, _) = search(terrain.layout, terrain.signs, all_silent, terrain.group)
+  (times, _) = search(Terrain { ..terrain, conditions: all_silent })
   times
 }
 
 // The part of the plan whose routes end at a closing lane.
 pub fn routes_to_closing_lanes(terrain: Terrain) -> Plan {
-  (times, arrows) = search(terrain.layout, terrain.signs, terrain.conditions, terrain.group)
+  (times, arrows) = search(terrain)
   arrows.filter((junction, _) => times[junction] >= closing_seconds)
 }
 
 // This is Dijkstra's search, outward from the open lanes. A responding sign takes its quickest
 // corridor. A silent one can't be steered, so it's reached only once all that it may show has been.
-fn search(layout: Layout, signs: Signs, conditions: Conditions, group: Group) -> (Times, Plan) {
-  claim every junction, arrow in result.1 { is_usable(layout, conditions, group, junction, arrow) }
-  claim has_best_times(Terrain { layout, signs, conditions, group }, result.0, result.1)
+fn search(terrain: Terrain) -> (Times, Plan) {
+  claim every junction, arrow in result.1 { is_usable(terrain, junction, arrow) }
+  claim has_best_times(terrain, result.0, result.1)
 
-  terrain = Terrain { layout, signs, conditions, group }
-  entrances = usable_entrances(layout, conditions, group)
+  entrances = usable_entrances(terrain)
   var candidates = lane_candidates(terrain)
   var reached = Map<Text, Int>(), arrows = Map<Text, Arrow>()
   loop {
@@ -142,9 +141,7 @@ fn add_candidates(
 
   proved require is_heap(candidates.items(), is_before)
   proved require reached.get(best.place) == best.seconds
-  proved require are_entrances(
-    terrain.layout, terrain.conditions, terrain.group, best.place, corridors,
-  )
+  proved require are_entrances(terrain, best.place, corridors)
   claim is_heap(candidates.items(), is_before)
   claim is_extended(terrain, reached, best.place, (old candidates).items(), candidates.items())
 
@@ -167,32 +164,24 @@ fn add_candidates(
 }
 
 // The open corridors that a group may use, by the place that they lead to.
-fn usable_entrances(
-  layout: Layout,
-  conditions: Conditions,
-  group: Group,
-) -> Map<Str, List<read Corridor>> {
+fn usable_entrances(terrain: Terrain) -> Map<Str, List<read Corridor>> {
   claim every _, corridors in result {
-    every corridor in corridors {
-      is_usable(layout, conditions, group, corridor.from, corridor.arrow())
-    }
+    every corridor in corridors { is_usable(terrain, corridor.from, corridor.arrow()) }
   }
 
   claim every place, corridors in result {
-    every corridor in corridors { is_entrance(layout, conditions, group, place, corridor) }
+    every corridor in corridors { is_entrance(terrain, place, corridor) }
   }
 
-  claim every _, corridor in layout.corridors {
-    if is_entrance(layout, conditions, group, corridor.to, corridor) {
+  claim every _, corridor in terrain.layout.corridors {
+    if is_entrance(terrain, corridor.to, corridor) {
       result.get(corridor.to) is some(corridors) and corridors.has(corridor)
     }
   }
 
   var entrances = Map<Str, List<read Corridor>>()
-  for _, corridor in layout.corridors {
-    if layout.suits(corridor, group) and conditions.is_open(layout, corridor) {
-      entrances.get_or_insert(corridor.to, []).push(corridor)
-    }
+  for _, corridor in terrain.layout.corridors {
+    if terrain.allows(corridor) { entrances.get_or_insert(corridor.to, []).push(corridor) }
   }
 
   entrances
@@ -216,11 +205,7 @@ pub fn seconds_by(terrain: Terrain, reached: Times, junction: Str, arrow: Arrow)
   claim result == seconds_along(terrain, reached, junction, arrow)
 
   onward = try reached.get(arrow.to)
-  layout = terrain.layout
-  corridor = try layout.corridor_for(junction, arrow)
-  if not layout.suits(corridor, terrain.group) or not terrain.conditions.is_open(layout, corridor) {
-    return none
-  }
-
+  corridor = try terrain.layout.corridor_for(junction, arrow)
+  if not terrain.allows(corridor) { return none }
   walking_seconds(corridor) + onward
 }

@@ -1,4 +1,7 @@
+import ./layout { Group, Layout }
+import ./queues
 import ./sample { corridor, hall_of, sample_hall, sign_showing }
+import ./sign { Signs }
 
 fn conditions_with(open_lanes: [(Text, queues.Wait)]) -> Conditions {
   Conditions { open_lanes: Map.of_pairs(open_lanes), responding: Set.of(["entry", "west", "east"]) }
@@ -6,7 +9,7 @@ fn conditions_with(open_lanes: [(Text, queues.Wait)]) -> Conditions {
 
 // Returns where the signs at entry, west and east should send a group, with "-" for nowhere.
 fn targets(conditions: Conditions, group: Group, signs: Signs = Signs()) -> Text {
-  arrows = plan(Layout(sample_hall()), signs, conditions, group)
+  arrows = plan(Terrain { layout: Layout(sample_hall()), signs, conditions, group })
   ["entry", "west", "east"].map(junction => copy (arrows.get(junction)?.to else "-")).join(" ")
 }
 
@@ -80,6 +83,7 @@ test "a fallback lane comes after the longest walk and queue that a hall can hav
   hall.lanes[1].fallback_for = [:no_goods]
   var conditions = conditions_with([("far", 100_000 * 3_600), ("near", 0)])
   conditions.responding = Set.of(hall.junctions)
-  expect plan(Layout(hall), Signs(), conditions, :no_goods)["j0"].to == "j1"
-  expect plan(Layout(hall), Signs(), conditions, :goods)["j0"].to == "near"
+  for (group, to) in [(Group.no_goods, "j1"), (Group.goods, "near")] {
+    expect plan(Terrain { layout: Layout(hall), signs: Signs(), conditions, group })["j0"].to == to
+  }
 }

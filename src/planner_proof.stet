@@ -70,31 +70,16 @@ spec fn is_popped(candidates: [Candidate], best: Candidate, rest: [Candidate]) -
     and every each in rest { holds(candidates, each) }
 }
 
-spec fn is_entrance(
-  layout: Layout,
-  conditions: Conditions,
-  group: Group,
-  place: Str,
-  corridor: Corridor,
-) -> Bool {
+spec fn is_entrance(terrain: Terrain, place: Str, corridor: Corridor) -> Bool {
   corridor.to == place
-    and layout.corridors.get((corridor.from, corridor.direction)) == corridor
-    and is_usable(layout, conditions, group, corridor.from, Arrow {
-      direction: corridor.direction,
-      to: corridor.to,
-    })
+    and terrain.layout.corridors.get((corridor.from, corridor.direction)) == corridor
+    and is_usable(terrain, corridor.from, Arrow { direction: corridor.direction, to: corridor.to })
 }
 
-spec fn are_entrances(
-  layout: Layout,
-  conditions: Conditions,
-  group: Group,
-  place: Str,
-  corridors: [read Corridor],
-) -> Bool {
-  (every corridor in corridors { is_entrance(layout, conditions, group, place, corridor) })
-    and every _, corridor in layout.corridors {
-      if is_entrance(layout, conditions, group, place, corridor) { corridors.has(corridor) }
+spec fn are_entrances(terrain: Terrain, place: Str, corridors: [read Corridor]) -> Bool {
+  (every corridor in corridors { is_entrance(terrain, place, corridor) })
+    and every _, corridor in terrain.layout.corridors {
+      if is_entrance(terrain, place, corridor) { corridors.has(corridor) }
     }
 }
 
@@ -139,7 +124,7 @@ spec fn is_extended(
 ) -> Bool {
   only_adds_real(terrain, reached, earlier, candidates)
     and every _, corridor in terrain.layout.corridors {
-      if is_entrance(terrain.layout, terrain.conditions, terrain.group, place, corridor) {
+      if is_entrance(terrain, place, corridor) {
         is_offered(terrain, reached, corridor, candidates)
       }
     }

@@ -15,9 +15,7 @@ import ./trails { Trails }
 // One group's plan, and all that can hold it up.
 pub spec data Rollout { terrain: Terrain, plan: Plan, trails: Trails, now: Moment }
 
-pub spec fn Rollout.is_sure(self, place: Str) -> Bool {
-  has_sure_way(@terrain.layout, @terrain.signs, @terrain.conditions, @terrain.group, place)
-}
+pub spec fn Rollout.is_sure(self, place: Str) -> Bool { has_sure_way(@terrain, place) }
 
 // The arrow would turn people back, or be slower than the way that they have.
 pub spec fn Rollout.has_to_wait(self, junction: Str, arrow: Arrow) -> Bool {
@@ -192,9 +190,7 @@ proof fn nearest_is_due(
 
   terrain = rollout.terrain
   prove nearer.has(planned.to) and not nearer.has(junction)
-  prove every place in nearer {
-    is_ready(terrain.layout, terrain.signs, terrain.conditions, terrain.group, place)
-  }
+  prove every place in nearer { is_ready(terrain, place) }
 
   prove every from in nearer {
     every to: Text {
@@ -202,7 +198,7 @@ proof fn nearest_is_due(
     }
   }
 
-  prove is_ready_route(terrain.layout, terrain.signs, terrain.conditions, terrain.group, nearer)
+  prove is_ready_route(terrain, nearer)
   prove is_enclosed(terrain.signs, rollout.trails, rollout.now, terrain.group, nearer)
   prove rollout.stays_in(nearer)
 

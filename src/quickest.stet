@@ -25,9 +25,7 @@ pub spec fn seconds_at_lane(terrain: Terrain, name: Str) -> Int? {
 // The time from a junction by one arrow, if that's usable and leads to a place that has a time.
 pub spec fn seconds_along(terrain: Terrain, times: Times, junction: Str, way: Arrow?) -> Int? {
   arrow = try way
-  if not is_usable(terrain.layout, terrain.conditions, terrain.group, junction, arrow) {
-    return none
-  }
+  if not is_usable(terrain, junction, arrow) { return none }
 
   corridor = try terrain.layout.corridors.get((junction, arrow.direction))
   corridor.meters + try times.get(arrow.to)

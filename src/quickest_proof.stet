@@ -79,7 +79,7 @@ pub proof fn shown_times_decide(terrain: Terrain, shown: Times, junction: Str, a
 // bound only says that the times are far from overflowing.
 pub proof fn sure_ways_are_timed(terrain: Terrain, shown: Times, route: Set<Text>) {
   require is_loop_free(terrain.signs), all_arrows_suitable(terrain.layout, terrain.signs)
-  require is_ready_route(terrain.layout, terrain.signs, terrain.conditions, terrain.group, route)
+  require is_ready_route(terrain, route)
   require has_shown_times(terrain, shown), every _, seconds in shown { seconds < 1 << 62 }
   claim every place in route { shown.has(place) }
 
@@ -104,7 +104,7 @@ pub proof fn sure_ways_are_timed(terrain: Terrain, shown: Times, route: Set<Text
 
 proof fn untimed_leads_to_untimed(terrain: Terrain, shown: Times, place: Text) {
   require all_arrows_suitable(terrain.layout, terrain.signs)
-  require is_ready(terrain.layout, terrain.signs, terrain.conditions, terrain.group, place)
+  require is_ready(terrain, place)
   require has_shown_times(terrain, shown), every _, seconds in shown { seconds < 1 << 62 }
   require not shown.has(place)
   claim any next: Text {
@@ -122,13 +122,13 @@ proof fn untimed_leads_to_untimed(terrain: Terrain, shown: Times, place: Text) {
   sign = terrain.signs.row(place) else return
   if sign.confirmed.get(terrain.group) is some(arrow) {
     prove may_show(sign, terrain.group, arrow)
-    prove is_usable(terrain.layout, terrain.conditions, terrain.group, place, arrow)
+    prove is_usable(terrain, place, arrow)
     prove may_lead(terrain.signs, terrain.group, place, arrow.to)
   }
 
   if sign.pending is some(pending) and pending.arrows.get(terrain.group) is some(arrow) {
     prove may_show(sign, terrain.group, arrow)
-    prove is_usable(terrain.layout, terrain.conditions, terrain.group, place, arrow)
+    prove is_usable(terrain, place, arrow)
     prove may_lead(terrain.signs, terrain.group, place, arrow.to)
   }
 }

@@ -29,13 +29,13 @@ pub fn next_arrows(
 
   claim every group, arrow in result {
     sign.confirmed.get(group) == arrow
-      or may_start_leading(layout, signs, conditions, junction, group, arrow.to)
+      or may_start_leading(Terrain { layout, signs, conditions, group }, junction, arrow.to)
   }
 
   // Only a sign that has no sure way is ever given an arrow that turns people back, or is slower.
   claim every group, arrow in result {
     sign.confirmed.get(group) == arrow
-      or not has_sure_way(layout, signs, conditions, group, junction)
+      or not has_sure_way(Terrain { layout, signs, conditions, group }, junction)
       or (closes_no_loop(signs, trails, now, junction, group, arrow.to)
         and not is_slower(Terrain { layout, signs, conditions, group }, junction, arrow))
   }
@@ -54,62 +54,48 @@ pub fn next_arrows(
 
   var arrows = Map<Group, Arrow>()
   for group in Group.all {
-    plan = planner.plan(layout, signs, conditions, group)
-    view = GroupView { layout, signs, trails, conditions, now, group, plan }
-    if view.next_arrow(junction, sign.confirmed.get(group)) is some(arrow) { arrows[group] = arrow }
+    terrain = Terrain { layout, signs, conditions, group }
+    group_plan = GroupPlan { terrain, plan: planner.plan(terrain), trails, now }
+    if group_plan.next_arrow(junction, sign.confirmed.get(group)) is some(arrow) {
+      arrows[group] = arrow
+    }
   }
 
   arrows
 }
 
-// The hall as one group of passengers finds it. Each group's arrows change independently.
-data GroupView {
-  layout: read Layout,
-  signs: read Signs,
-  trails: read Trails,
-  conditions: read Conditions,
-  now: Moment,
-  group: Group,
-  plan: Plan,
+// One group's plan, and all that can hold it up. Each group's arrows change independently. This is
+// the running twin of `progress.Rollout`, which its claims compare it with.
+data GroupPlan { terrain: Terrain, plan: Plan, trails: read Trails, now: Moment }
+
+spec fn GroupPlan.rollout(self) -> Rollout {
+  Rollout { terrain: @terrain, plan: @plan, trails: @trails, now: @now }
 }
 
-fn GroupView.terrain(self) -> Terrain {
-  Terrain { layout: @layout, signs: @signs, conditions: @conditions, group: @group }
-}
-
-spec fn GroupView.rollout(self) -> Rollout {
-  Rollout { terrain: @terrain(), plan: @plan, trails: @trails, now: @now }
-}
-
-spec fn GroupView.has_sure_way(self, place: Str) -> Bool {
-  has_sure_way(@layout, @signs, @conditions, @group, place)
-}
-
-fn GroupView.next_arrow(self, junction: Str, current: Arrow?) -> Arrow? {
+fn GroupPlan.next_arrow(self, junction: Str, current: Arrow?) -> Arrow? {
   claim result == @rollout().due_arrow(junction, current)
   claim if result is some(arrow) {
-    (current == arrow and is_open_way(@layout, @conditions, junction, arrow))
+    (current == arrow and is_open_way(@terrain.layout, @terrain.conditions, junction, arrow))
       or (@plan.get(junction) == arrow
-        and (current == arrow
-          or may_start_leading(@layout, @signs, @conditions, junction, @group, arrow.to)))
+        and (current == arrow or may_start_leading(@terrain, junction, arrow.to)))
   }
 
-  claim if result is some(arrow) and current != arrow and @has_sure_way(junction) {
-    closes_no_loop(@signs, @trails, @now, junction, @group, arrow.to)
-      and not is_slower(@terrain(), junction, arrow)
+  claim if result is some(arrow) and current != arrow and has_sure_way(@terrain, junction) {
+    closes_no_loop(@terrain.signs, @trails, @now, junction, @terrain.group, arrow.to)
+      and not is_slower(@terrain, junction, arrow)
   }
 
   // Nothing holds up a sign that has no sure way, once its planned one is sure.
   claim if @plan.get(junction) is some(arrow)
-      and @has_sure_way(arrow.to)
-      and not @has_sure_way(junction) {
+      and has_sure_way(@terrain, arrow.to)
+      and not has_sure_way(@terrain, junction) {
     result == arrow
   }
 
   // Waiting never blanks a sign whose arrow is open.
   claim if @plan.has(junction)
       and current is some(arrow)
-      and is_open_way(@layout, @conditions, junction, arrow) {
+      and is_open_way(@terrain.layout, @terrain.conditions, junction, arrow) {
     result is not none
   }
 
@@ -121,11 +107,9 @@ fn GroupView.next_arrow(self, junction: Str, current: Arrow?) -> Arrow? {
 }
 
 // Whether the sign at a junction may begin to show an arrow.
-fn GroupView.may_turn(self, junction: Str, arrow: Arrow) -> Bool {
+fn GroupPlan.may_turn(self, junction: Str, arrow: Arrow) -> Bool {
   claim result == @rollout().is_due(junction, arrow)
-  claim if result {
-    may_start_leading(@layout, @signs, @conditions, junction, @group, arrow.to)
-  }
+  claim if result { may_start_leading(@terrain, junction, arrow.to) }
 
   route = @sure_route(arrow.to) else return false
   if route.has(junction) { return false }
@@ -134,38 +118,37 @@ fn GroupView.may_turn(self, junction: Str, arrow: Arrow) -> Bool {
   // wait for later signs to follow the plan either, since trails may have made them late.
   if @sure_route(junction) is none { return true }
 
-  shown = planner.shown_times(@terrain())
+  shown = planner.shown_times(@terrain)
   not @has_to_wait(shown, junction, arrow) and @have_caught_up(shown, arrow.to)
 }
 
 // Whether an arrow would be slower than what the junction's sign now shows, or would close a loop.
-fn GroupView.has_to_wait(self, shown: Times, junction: Str, arrow: Arrow) -> Bool {
-  proved require has_shown_times(@terrain(), shown)
+fn GroupPlan.has_to_wait(self, shown: Times, junction: Str, arrow: Arrow) -> Bool {
+  proved require has_shown_times(@terrain, shown)
   claim result == @rollout().has_to_wait(junction, arrow)
 
-  proof quickest.shown_times_decide(@terrain(), shown, junction, arrow)
+  proof quickest.shown_times_decide(@terrain, shown, junction, arrow)
   is_slower = shown.get(junction) is some(present)
-    and planner.seconds_by(@terrain(), shown, junction, arrow) is some(seconds)
+    and planner.seconds_by(@terrain, shown, junction, arrow) is some(seconds)
     and seconds > present
   is_slower or @closes_loop(junction, arrow.to)
 }
 
-fn GroupView.is_open(self, junction: Str, arrow: Arrow) -> Bool {
-  @layout.corridor_for(junction, arrow) is some(corridor) and @conditions.is_open(@layout, corridor)
+fn GroupPlan.is_open(self, junction: Str, arrow: Arrow) -> Bool {
+  @terrain.layout.corridor_for(junction, arrow) is some(corridor)
+    and @terrain.conditions.is_open(@terrain.layout, corridor)
 }
 
 // Returns every place that passengers may reach from `start`, if it surely leads to an open lane.
-fn GroupView.sure_route(self, start: Str) -> Set<Text>? {
-  claim if result is some(route) {
-    route.has(start) and is_ready_route(@layout, @signs, @conditions, @group, route)
-  }
+fn GroupPlan.sure_route(self, start: Str) -> Set<Text>? {
+  claim if result is some(route) { route.has(start) and is_ready_route(@terrain, route) }
 
-  claim if result is none { not @has_sure_way(start) }
+  claim if result is none { not has_sure_way(@terrain, start) }
 
   // It has no other places.
   claim if result is some(route) {
     every places: Set<Text> {
-      if places.has(start) and leads_only_to(@signs, @group, places) {
+      if places.has(start) and leads_only_to(@terrain.signs, @terrain.group, places) {
         every place in route { places.has(place) }
       }
     }
@@ -174,23 +157,25 @@ fn GroupView.sure_route(self, start: Str) -> Set<Text>? {
   var route = Set<Text>(), unvisited: List<Text> = [start]
   while unvisited.pop() is some(place) {
     invariant every ready: Set<Text> {
-      if ready.has(start) and is_ready_route(@layout, @signs, @conditions, @group, ready) {
+      if ready.has(start) and is_ready_route(@terrain, ready) {
         every next in unvisited { ready.has(next) }
       }
     }
 
     invariant every places: Set<Text> {
-      if places.has(start) and leads_only_to(@signs, @group, places) {
+      if places.has(start) and leads_only_to(@terrain.signs, @terrain.group, places) {
         (every visited in route { places.has(visited) })
           and every next in unvisited { places.has(next) }
       }
     }
 
     invariant route.has(start) or unvisited.has(start)
-    invariant every visited in route { is_ready(@layout, @signs, @conditions, @group, visited) }
+    invariant every visited in route { is_ready(@terrain, visited) }
     invariant every visited in route {
       every next: Text {
-        if may_lead(@signs, @group, visited, next) { route.has(next) or unvisited.has(next) }
+        if may_lead(@terrain.signs, @terrain.group, visited, next) {
+          route.has(next) or unvisited.has(next)
+        }
       }
     }
 
@@ -204,18 +189,20 @@ fn GroupView.sure_route(self, start: Str) -> Set<Text>? {
 
 // Returns the places that a sign leads to, if it surely shows an open way. An open lane leads
 // nowhere.
-fn GroupView.open_exits(self, place: Str) -> List<Text>? {
-  claim (result is not none) == is_ready(@layout, @signs, @conditions, @group, place)
+fn GroupPlan.open_exits(self, place: Str) -> List<Text>? {
+  claim (result is not none) == is_ready(@terrain, place)
   claim if result is some(exits) {
-    every next: Text { exits.has(next) == may_lead(@signs, @group, place, next) }
+    every next: Text {
+      exits.has(next) == may_lead(@terrain.signs, @terrain.group, place, next)
+    }
   }
 
-  sign = @signs.get(place) else {
-    return if @conditions.open_lanes.has(place) { some([]) } else { none }
+  sign = @terrain.signs.get(place) else {
+    return if @terrain.conditions.open_lanes.has(place) { some([]) } else { none }
   }
 
   var exits = List<Text>()
-  for possible in sign.possible_arrows(@group) {
+  for possible in sign.possible_arrows(@terrain.group) {
     arrow = try possible
     if not @is_open(place, arrow) { return none }
     exits.push(arrow.to)
@@ -226,13 +213,13 @@ fn GroupView.open_exits(self, place: Str) -> List<Text>? {
 
 // Whether people who were sent from a junction to `to` could come back to it, by arrows that may be
 // showing or are still followed.
-fn GroupView.closes_loop(self, junction: Str, to: Str) -> Bool {
-  claim result == not closes_no_loop(@signs, @trails, @now, junction, @group, to)
+fn GroupPlan.closes_loop(self, junction: Str, to: Str) -> Bool {
+  claim result == not closes_no_loop(@terrain.signs, @trails, @now, junction, @terrain.group, to)
 
   var reached = Set<Text>(), unvisited: List<Text> = [to]
   while unvisited.pop() is some(place) {
     invariant every places: Set<Text> {
-      if places.has(to) and is_enclosed(@signs, @trails, @now, @group, places) {
+      if places.has(to) and is_enclosed(@terrain.signs, @trails, @now, @terrain.group, places) {
         every next in unvisited { places.has(next) }
       }
     }
@@ -240,8 +227,8 @@ fn GroupView.closes_loop(self, junction: Str, to: Str) -> Bool {
     invariant not reached.has(junction) and (reached.has(to) or unvisited.has(to))
     invariant every from in reached {
       every next: Text {
-        if may_lead(@signs, @group, from, next)
-            or is_still_followed(@trails, @now, @group, from, next) {
+        if may_lead(@terrain.signs, @terrain.group, from, next)
+            or is_still_followed(@trails, @now, @terrain.group, from, next) {
           reached.has(next) or unvisited.has(next)
         }
       }
@@ -250,26 +237,28 @@ fn GroupView.closes_loop(self, junction: Str, to: Str) -> Bool {
     if place == junction { return true }
     if reached.has(place) { continue }
     unvisited.append(@shown_exits(place))
-    unvisited.append(followed_exits(@trails, place, @group, @now))
+    unvisited.append(followed_exits(@trails, place, @terrain.group, @now))
     reached.add(place)
   }
 
-  prove is_enclosed(@signs, @trails, @now, @group, reached)
+  prove is_enclosed(@terrain.signs, @trails, @now, @terrain.group, reached)
   false
 }
 
 // The places that a sign may be pointing at, open or not.
-fn GroupView.shown_exits(self, place: Str) -> List<Text> {
-  claim every next: Text { result.has(next) == may_lead(@signs, @group, place, next) }
+fn GroupPlan.shown_exits(self, place: Str) -> List<Text> {
+  claim every next: Text {
+    result.has(next) == may_lead(@terrain.signs, @terrain.group, place, next)
+  }
 
-  arrows = @signs.read(place, sign => sign.possible_arrows(@group)) else return []
+  arrows = @terrain.signs.read(place, sign => sign.possible_arrows(@terrain.group)) else return []
   arrows.filter_map(possible => possible?.to)
 }
 
 // Whether every responding sign on the planned route from `start` shows its planned arrow, apart
 // from any that has to wait.
-fn GroupView.have_caught_up(self, shown: Times, start: Str) -> Bool {
-  proved require has_shown_times(@terrain(), shown)
+fn GroupPlan.have_caught_up(self, shown: Times, start: Str) -> Bool {
+  proved require has_shown_times(@terrain, shown)
   claim result == @rollout().has_caught_up(start)
 
   spec rollout = @rollout()
@@ -307,8 +296,8 @@ fn GroupView.have_caught_up(self, shown: Times, start: Str) -> Bool {
       continue
     }
 
-    sign = @signs.get(place) else panic("a planned junction has no sign")
-    if sign.possible_arrows(@group).any(possible => possible != planned) {
+    sign = @terrain.signs.get(place) else panic("a planned junction has no sign")
+    if sign.possible_arrows(@terrain.group).any(possible => possible != planned) {
       behind.push((place, planned))
     }
 

@@ -93,44 +93,28 @@ pub spec fn is_open_way(
     and (if layout.lanes.has(arrow.to) { conditions.open_lanes.has(arrow.to) })
 }
 
-pub spec fn is_usable(
-  layout: Layout,
-  conditions: Conditions,
-  group: Group,
-  junction: Str,
-  arrow: Arrow,
-) -> Bool {
-  is_suitable(layout, junction, group, arrow) and is_open_way(layout, conditions, junction, arrow)
+pub spec fn is_usable(terrain: Terrain, junction: Str, arrow: Arrow) -> Bool {
+  is_suitable(terrain.layout, junction, terrain.group, arrow)
+    and is_open_way(terrain.layout, terrain.conditions, junction, arrow)
 }
 
 // Each of these places is an open lane, or has a sign whose confirmed and pending arrows both point
 // along an open way to another of them. So nobody who enters them leaves, or meets a blank.
-pub spec fn is_ready_route(
-  layout: Layout,
-  signs: Signs,
-  conditions: Conditions,
-  group: Group,
-  route: Set<Text>,
-) -> Bool {
+pub spec fn is_ready_route(terrain: Terrain, route: Set<Text>) -> Bool {
   every place in route {
-    is_ready(layout, signs, conditions, group, place) and every next: Text {
-      if may_lead(signs, group, place, next) { route.has(next) }
+    is_ready(terrain, place) and every next: Text {
+      if may_lead(terrain.signs, terrain.group, place, next) { route.has(next) }
     }
   }
 }
 
-pub spec fn is_ready(
-  layout: Layout,
-  signs: Signs,
-  conditions: Conditions,
-  group: Group,
-  place: Str,
-) -> Bool {
-  sign = signs.row(place) else return conditions.open_lanes.has(place)
-  sign.confirmed.get(group) is some(confirmed)
-    and is_open_way(layout, conditions, place, confirmed)
+pub spec fn is_ready(terrain: Terrain, place: Str) -> Bool {
+  sign = terrain.signs.row(place) else return terrain.conditions.open_lanes.has(place)
+  sign.confirmed.get(terrain.group) is some(confirmed)
+    and is_open_way(terrain.layout, terrain.conditions, place, confirmed)
     and (if sign.pending is some(pending) {
-      pending.arrows.get(group) is some(arrow) and is_open_way(layout, conditions, place, arrow)
+      pending.arrows.get(terrain.group) is some(arrow)
+        and is_open_way(terrain.layout, terrain.conditions, place, arrow)
     })
 }
 
@@ -153,32 +137,15 @@ pub spec fn leads_only_to(signs: Signs, group: Group, places: Set<Text>) -> Bool
 }
 
 // A sign may begin to point at `to`: all that comes after it is ready, and doesn't come back.
-pub spec fn may_start_leading(
-  layout: Layout,
-  signs: Signs,
-  conditions: Conditions,
-  junction: Str,
-  group: Group,
-  to: Str,
-) -> Bool {
+pub spec fn may_start_leading(terrain: Terrain, junction: Str, to: Str) -> Bool {
   any route: Set<Text> {
-    route.has(to)
-      and not route.has(junction)
-      and is_ready_route(layout, signs, conditions, group, route)
+    route.has(to) and not route.has(junction) and is_ready_route(terrain, route)
   }
 }
 
 // Whichever arrows the signs show, people who start here meet no blank and nothing that's closed.
-pub spec fn has_sure_way(
-  layout: Layout,
-  signs: Signs,
-  conditions: Conditions,
-  group: Group,
-  place: Str,
-) -> Bool {
-  any route: Set<Text> {
-    route.has(place) and is_ready_route(layout, signs, conditions, group, route)
-  }
+pub spec fn has_sure_way(terrain: Terrain, place: Str) -> Bool {
+  any route: Set<Text> { route.has(place) and is_ready_route(terrain, route) }
 }
 
 // Whether a group is still following an arrow from `from` to `to` that has been dropped.
@@ -242,21 +209,18 @@ pub spec fn closes_no_loop(
 // The arrow points along an open way. If it's new, the signs after it are ready. And unless its
 // sign has no sure way, it turns nobody back and is no slower.
 pub spec fn is_safe_to_send(
-  layout: Layout,
-  signs: Signs,
+  terrain: Terrain,
   trails: Trails,
-  conditions: Conditions,
   now: Moment,
   junction: Str,
-  group: Group,
   arrow: Arrow,
 ) -> Bool {
-  is_open_way(layout, conditions, junction, arrow)
-    and ((signs.row(junction) is some(sign) and sign.confirmed.get(group) == arrow)
-      or (may_start_leading(layout, signs, conditions, junction, group, arrow.to)
-        and (not has_sure_way(layout, signs, conditions, group, junction)
-          or (closes_no_loop(signs, trails, now, junction, group, arrow.to)
-            and not is_slower(Terrain { layout, signs, conditions, group }, junction, arrow)))))
+  is_open_way(terrain.layout, terrain.conditions, junction, arrow)
+    and ((terrain.signs.row(junction) is some(sign) and sign.confirmed.get(terrain.group) == arrow)
+      or (may_start_leading(terrain, junction, arrow.to)
+        and (not has_sure_way(terrain, junction)
+          or (closes_no_loop(terrain.signs, trails, now, junction, terrain.group, arrow.to)
+            and not is_slower(terrain, junction, arrow)))))
 }
 
 // Each of these signs may point at another of them, so some mix of their arrows forms a loop.
@@ -308,7 +272,8 @@ pub spec fn only_ready_arrows_added(
   every group: Group, from: Text, to: Text {
     if may_lead(after, group, from, to) {
       may_lead(before, group, from, to)
-        or (from == junction and may_start_leading(layout, before, conditions, junction, group, to))
+        or (from == junction
+          and may_start_leading(Terrain { layout, signs: before, conditions, group }, junction, to))
     }
   }
 }
@@ -332,7 +297,7 @@ proof fn no_new_trap(
   prove every route: Set<Text> {
     if is_trap(after, group, places)
         and not route.has(junction)
-        and is_ready_route(layout, before, conditions, group, route) {
+        and is_ready_route(Terrain { layout, signs: before, conditions, group }, route) {
       every place in places { not route.has(place) }
     }
   } by {

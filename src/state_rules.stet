@@ -268,13 +268,10 @@ spec fn are_safe_to_send(
     })
     and every group, arrow in arrows {
       is_safe_to_send(
-        before.layout(),
-        before.signs,
+        Terrain { layout: before.layout(), signs: before.signs, conditions, group },
         before.trails,
-        conditions,
         now,
         junction,
-        group,
         arrow,
       )
     }

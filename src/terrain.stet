@@ -24,3 +24,8 @@ pub data Terrain {
   conditions: read Conditions,
   group: Group,
 }
+
+// Whether the group may be sent along a corridor now.
+pub fn Terrain.allows(self, corridor: Corridor) -> Bool {
+  @layout.suits(corridor, @group) and @conditions.is_open(@layout, corridor)
+}
