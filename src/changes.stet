@@ -78,7 +78,7 @@ pub fn keeps_trails(old_row: [Trail], row: [Trail], now: Moment) -> Bool {
 }
 
 // Some confirmed, pending or still-followed arrow points straight into the lane.
-pub fn is_held(signs: Signs, trails: Trails, lane: Str, now: Moment) -> Bool {
+pub fn is_held_by_arrow(signs: Signs, trails: Trails, lane: Str, now: Moment) -> Bool {
   is_pointed_at = signs.all().values().any(sign => {
     sign.confirmed.any((_, arrow) => arrow.to == lane)
       or (sign.pending is some(pending) and pending.arrows.any((_, arrow) => arrow.to == lane))

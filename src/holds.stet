@@ -1,11 +1,12 @@
 // What keeps a closing lane from closing: the junctions that may still be sending people into it,
 // or are about to.
 import json { Json }
-import ./last_resort { is_planned_into, is_unplanned }
+import ./last_resort
 import ./layout { Group, Layout }
 import ./planner
-import ./safety { holds_lane, is_still_followed, may_lead }
+import ./safety { holds_by_arrow, is_still_followed, may_lead }
 import ./sign { Signs }
+import ./spare_lanes { is_planned_into, is_unplanned }
 import ./terrain { Conditions, Terrain }
 import ./trails { Trails }
 
@@ -15,9 +16,9 @@ pub data Hold is Json { junction: Text, reason: Reason }
 
 // Returns the junctions that hold a lane by an arrow. One that has dropped it may have no sign, or
 // be gone.
-pub fn holders(signs: Signs, trails: Trails, lane: Str, now: Moment) -> Set<Text> {
+pub fn holders_by_arrow(signs: Signs, trails: Trails, lane: Str, now: Moment) -> Set<Text> {
   claim every junction: Text {
-    result.has(junction) == holds_lane(signs, trails, now, junction, lane)
+    result.has(junction) == holds_by_arrow(signs, trails, now, junction, lane)
   }
 
   pointing = signs.all().keys().filter(junction => is_pointing(signs, junction, lane))
@@ -78,20 +79,24 @@ pub fn explain(
       }
     }
 
-    holds = holders(signs, trails, lane, now).union(routed).keys().sorted().map(junction => {
-      if routed.has(junction) { return Hold { junction, reason: :no_other_way } }
-      groups = signs.read(
-        junction,
-        sign => Group.all.filter(group => sign.may_point_at(lane, group)),
-      ) else []
-      reason = first_reason(
-        has_arrow: not groups.is_empty(),
-        is_responding: conditions.responding.has(junction),
-        has_no_other_way: groups.any(group => routes[group].has(junction)),
-      )
+    holds = holders_by_arrow(signs, trails, lane, now)
+      .union(routed)
+      .keys()
+      .sorted()
+      .map(junction => {
+        if routed.has(junction) { return Hold { junction, reason: :no_other_way } }
+        groups = signs.read(
+          junction,
+          sign => Group.all.filter(group => sign.may_point_at(lane, group)),
+        ) else []
+        reason = first_reason(
+          has_arrow: not groups.is_empty(),
+          is_responding: conditions.responding.has(junction),
+          has_no_other_way: groups.any(group => routes[group].has(junction)),
+        )
 
-      Hold { junction, reason }
-    })
+        Hold { junction, reason }
+      })
 
     (copy lane, holds)
   })

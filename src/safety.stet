@@ -163,7 +163,7 @@ pub spec fn is_still_followed(
 }
 
 // The junction has a confirmed, pending or still-followed arrow straight into the lane.
-pub spec fn holds_lane(
+pub spec fn holds_by_arrow(
   signs: Signs,
   trails: Trails,
   now: Moment,

@@ -6,21 +6,22 @@ import server/saved_state { Tx }
 import server/store
 import ./access { supervisor_role }
 import ./changes {
-  due_trail, invents_no_trail, is_blank, is_held, is_next_step, keeps_trails, leaves_trails,
-  shows_sign_is_on,
+  due_trail, invents_no_trail, is_blank, is_held_by_arrow, is_next_step, keeps_trails,
+  leaves_trails, shows_sign_is_on,
 }
 import ./devices { Device, DeviceKeys }
 import ./holds { Hold }
-import ./last_resort { can_spare, has_bare_lanes, is_planned_into }
+import ./last_resort { has_bare_lanes }
 import ./layout { Corridor, Group, Layout }
 import ./progress { is_due_arrow }
 import ./queues { Count, Passengers }
 import ./rollout
 import ./safety {
-  all_arrows_suitable, all_at_junctions, expected_wait, follows_confirmation, holds_lane,
+  all_arrows_suitable, all_at_junctions, expected_wait, follows_confirmation, holds_by_arrow,
   is_loop_free, is_pending_version, is_safe_to_send, is_silent, stays_loop_free,
 }
 import ./sign { Arrows, Poll, Sign, Signs, is_recent, patience }
+import ./spare_lanes { can_spare, is_planned_into }
 import ./terrain { Conditions, Terrain }
 import ./trails { Trail, Trails }
 
@@ -195,11 +196,15 @@ pub fn State.set_lane_closing(edit self, name: Str, is_closing: Bool, now: Momen
 pub fn State.report_queue(edit self, name: Str, passengers: Passengers, now: Moment) {
   claim succeeds == (old self).layout().lanes.has(name)
 
-  // It closes its lane just if that ends a wind-down, and no route needs the lane.
+  // It closes its lane just if that's closing and empty, and neither an arrow nor a route holds it.
   claim if identical(self, State { ..old self, counts: @counts }) {
-    fails or not (old self).ends_wind_down(name, passengers, now) or (old self).needs(name, now)
+    fails
+      or not (old self).is_closing_and_empty(name, passengers)
+      or not (old self).has_no_arrow_into(name, now)
+      or (old self).needs(name, now)
   } else {
-    (old self).ends_wind_down(name, passengers, now)
+    (old self).is_closing_and_empty(name, passengers)
+      and (old self).has_no_arrow_into(name, now)
       and (old self).can_spare(name, now)
       and @open_lanes.row(name) is none
       and @closing_lanes.row(name) is none
@@ -232,16 +237,16 @@ fn State.is_free(self, lane: Str, now: Moment) -> Bool {
     not @has_no_arrow_into(lane, now) or @needs(lane, now)
   }
 
-  holds.holders(@signs, @trails, lane, now).is_empty()
+  holds.holders_by_arrow(@signs, @trails, lane, now).is_empty()
     and not holds.is_on_a_route(@layout(), @signs, @conditions(now), lane)
 }
 
-spec fn State.ends_wind_down(self, lane: Str, reported: Int, now: Moment) -> Bool {
-  reported == 0 and @closing_lanes.row(lane) is not none and @has_no_arrow_into(lane, now)
+spec fn State.is_closing_and_empty(self, lane: Str, reported: Int) -> Bool {
+  reported == 0 and @closing_lanes.row(lane) is not none
 }
 
 spec fn State.has_no_arrow_into(self, lane: Str, now: Moment) -> Bool {
-  every junction: Text { not holds_lane(@signs, @trails, now, junction, lane) }
+  every junction: Text { not holds_by_arrow(@signs, @trails, now, junction, lane) }
 }
 
 // Some group's quickest route goes straight into the lane from a responding sign.

@@ -100,7 +100,7 @@ fn is_closed_by_counter(before: State, after: State, tx: Tx, lane: Str) -> Bool 
     and count.passengers == 0
     and count.at == tx.now
     and before.closing_lanes.has(lane)
-    and not is_held(before.signs, before.trails, lane, tx.now)
+    and not is_held_by_arrow(before.signs, before.trails, lane, tx.now)
     and not after.open_lanes.has(lane)
 }
 
