@@ -1,22 +1,21 @@
-// What keeps a closing lane from closing: the junctions that may still be sending people into it,
-// or are about to.
+// What keeps a closing lane from closing. A junction can hold one in two ways:
+// - By an arrow, if it has a confirmed, pending or still-followed one straight into the lane.
+// - By a route, if its sign is responding and some group's plan points it straight into the lane.
 import json { Json }
-import ./last_resort
-import ./layout { Group, Layout }
-import ./planner
+import ./layout { Group }
+import ./planner { Plan }
 import ./safety { holds_by_arrow, is_still_followed, may_lead }
 import ./sign { Signs }
-import ./spare_lanes { is_planned_into, is_unplanned }
-import ./terrain { Conditions, Terrain }
+import ./state { State }
+import ./terrain { Terrain }
 import ./trails { Trails }
 
 pub type Reason = walkers | silent | no_other_way | turning
 
 pub data Hold is Json { junction: Text, reason: Reason }
 
-// Returns the junctions that hold a lane by an arrow. One that has dropped it may have no sign, or
-// be gone.
-pub fn holders_by_arrow(signs: Signs, trails: Trails, lane: Str, now: Moment) -> Set<Text> {
+// A junction that has dropped its arrow may have no sign, or be gone.
+fn holders_by_arrow(signs: Signs, trails: Trails, lane: Str, now: Moment) -> Set<Text> {
   claim every junction: Text {
     result.has(junction) == holds_by_arrow(signs, trails, now, junction, lane)
   }
@@ -39,72 +38,80 @@ fn has_walkers(trails: Trails, junction: Str, lane: Str, now: Moment) -> Bool {
     == true
 }
 
-// Whether some group's quickest route goes straight into the lane from a responding sign.
-pub fn is_on_a_route(layout: Layout, signs: Signs, conditions: Conditions, lane: Str) -> Bool {
+fn holders_by_route(plan: Plan, lane: Str) -> List<Text> {
+  claim every junction: Text { result.has(junction) == (plan.get(junction)?.to == lane) }
+
+  var junctions = List<Text>()
+  for junction, arrow in plan {
+    if arrow.to == lane { junctions.push(junction) }
+  }
+
+  junctions
+}
+
+// Whether no junction holds a lane. Planning is slow, so this stops at the first hold that it
+// finds.
+pub fn is_free(state: State, lane: Str, now: Moment) -> Bool {
   claim if result {
-    any group: Group {
-      is_planned_into(Terrain { layout, signs, conditions, group }, lane)
-    }
+    state.has_no_arrow_into(lane, now) and state.can_spare(lane, now)
   } else {
-    every group: Group {
-      is_unplanned(Terrain { layout, signs, conditions, group }, lane)
-    }
+    not state.has_no_arrow_into(lane, now) or state.needs(lane, now)
   }
 
+  if not holders_by_arrow(state.signs, state.trails, lane, now).is_empty() { return false }
+
+  (layout, conditions) = (state.layout(), state.conditions(now))
   for group in Group.all {
-    plan = planner.plan(Terrain { layout, signs, conditions, group })
-    if plan.any((_, arrow) => arrow.to == lane) { return true }
+    plan = planner.plan(Terrain { layout, signs: state.signs, conditions, group })
+    if not holders_by_route(plan, lane).is_empty() { return false }
   }
 
-  false
+  true
 }
 
 // Returns what holds each closing lane and why, in the order of the junctions' names.
-pub fn explain(
-  layout: Layout,
-  signs: Signs,
-  trails: Trails,
-  conditions: Conditions,
-  now: Moment,
-) -> Map<Text, List<Hold>> {
+pub fn explain(state: State, now: Moment) -> Map<Text, List<Hold>> {
+  if state.closing_lanes.size() == 0 { return Map() }  // That saves planning the routes.
+
+  (layout, conditions) = (state.layout(), state.conditions(now))
   routes = Map.of(Group.all, group => {
-    (group, planner.routes_to_closing_lanes(Terrain { layout, signs, conditions, group }))
+    (group, planner.search(Terrain { layout, signs: state.signs, conditions, group }))
   })
 
   Map.of(conditions.closing_lanes.keys(), lane => {
-    var routed = Set<Text>()
-    for _, plan in routes {
-      for junction, arrow in plan {
-        if arrow.to == lane { routed.add(junction) }
-      }
-    }
+    by_arrow = holders_by_arrow(state.signs, state.trails, lane, now)
+    by_route = Set.of(Group.all.flat_map(group => holders_by_route(routes[group].plan, lane)))
+    holds = by_arrow.union(by_route).keys().sorted().map(junction => {
+      groups = groups_pointed_into(state.signs, junction, lane)
+      reason = first_reason(
+        holds_by_route: by_route.has(junction),
+        shows_arrow: not groups.is_empty(),
+        is_responding: conditions.responding.has(junction),
+        ends_at_closing_lane: groups.any(group => routes[group].end_at_closing_lane(junction)),
+      )
 
-    holds = holders_by_arrow(signs, trails, lane, now)
-      .union(routed)
-      .keys()
-      .sorted()
-      .map(junction => {
-        if routed.has(junction) { return Hold { junction, reason: :no_other_way } }
-        groups = signs.read(
-          junction,
-          sign => Group.all.filter(group => sign.may_point_at(lane, group)),
-        ) else []
-        reason = first_reason(
-          has_arrow: not groups.is_empty(),
-          is_responding: conditions.responding.has(junction),
-          has_no_other_way: groups.any(group => routes[group].has(junction)),
-        )
-
-        Hold { junction, reason }
-      })
+      Hold { junction, reason }
+    })
 
     (copy lane, holds)
   })
 }
 
-table first_reason(has_arrow: Bool, is_responding: Bool, has_no_other_way: Bool) -> Reason {
-  false | _     | _     => :walkers
-  true  | false | _     => :silent
-  true  | true  | true  => :no_other_way
-  true  | true  | false => :turning
+fn groups_pointed_into(signs: Signs, junction: Str, lane: Str) -> List<Group> {
+  signs.read(junction, sign => Group.all.filter(group => sign.may_point_at(lane, group))) else []
+}
+
+// `ends_at_closing_lane` is about the planned route of any group that the sign points into the
+// lane.
+table first_reason(
+  holds_by_route: Bool,
+  shows_arrow: Bool,
+  is_responding: Bool,
+  ends_at_closing_lane: Bool,
+) -> Reason {
+  true  | _     | _     | _     => :no_other_way
+  false | false | _     | _     => :walkers
+  false | true  | false | _     => :silent
+  false | true  | true  | true  => :no_other_way
+  false | true  | true  | false => :turning
 }

@@ -37,7 +37,7 @@ fn list_lanes(_: Staff<Text>, request: Request) -> Lanes {
   clock = Clock.now()
   database.read(request, state => {
     now = state.now(clock)
-    holds = state.holds_by_lane(now)
+    holds_by_lane = holds.explain(state, now)
     lanes = state.layout().lanes.map((name, lane) => {
       count = state.counts.get(name)
       LaneView {
@@ -47,7 +47,7 @@ fn list_lanes(_: Staff<Text>, request: Request) -> Lanes {
         is_count_fresh: count is some(last) and last.is_fresh(now),
         wait_seconds: queues.wait_seconds(lane, count, now),
         is_closing: state.closing_lanes.has(name),
-        held_by: holds.get(name) else [],
+        held_by: holds_by_lane.get(name) else [],
       }
     })
 

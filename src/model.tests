@@ -367,10 +367,10 @@ fn Day.reason_for_hold(self, lane: Str, junction: Str) -> Reason {
 }
 
 fn Day.check_holds(self) {
-  listed = @state.holds_by_lane(@now)
+  listed = holds.explain(@state, @now)
   expect Set.of(listed.keys()) == @closing
-  for lane, holds in listed {
-    expect holds.map(hold => "{hold.junction} {hold.reason}")
+  for lane, held_by in listed {
+    expect held_by.map(hold => "{hold.junction} {hold.reason}")
       == @holders(lane).map(junction => "{junction} {@reason_for_hold(lane, junction)}")
   }
 }

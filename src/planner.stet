@@ -23,6 +23,13 @@ pub type Plan = Map<Text, Arrow>
 // The seconds from each place to the front of a queue. A place with no sure way has no entry.
 pub type Times = Map<Text, Int>
 
+// A plan, and how long it takes from each place.
+pub data Routes { plan: Plan, times: Times }
+
+pub fn Routes.end_at_closing_lane(self, place: Str) -> Bool {
+  @times.get(place) is some(seconds) and seconds >= closing_seconds
+}
+
 // A way for a place to get passengers to the front of a queue. It has no corridor if the place is a
 // lane, or has a silent sign.
 data Candidate { seconds: Int, place: Text, corridor: read Corridor? }
@@ -43,8 +50,7 @@ pub fn plan(terrain: Terrain) -> Plan {
   claim every junction, arrow in result { is_usable(terrain, junction, arrow) }
   claim is_quickest(terrain, result)
 
-  (_, arrows) = search(terrain)
-  arrows
+  search(terrain).plan
 }
 
 // The time from each place while no sign changes, going by the slower of each one's arrows.
@@ -52,21 +58,14 @@ pub fn shown_times(terrain: Terrain) -> Times {
   claim has_shown_times(terrain, result)
 
   all_silent = Conditions { ..terrain.conditions, responding: Set() }
-  (times, _) = search(Terrain { ..terrain, conditions: all_silent })
-  times
-}
-
-// The part of the plan whose routes end at a closing lane.
-pub fn routes_to_closing_lanes(terrain: Terrain) -> Plan {
-  (times, arrows) = search(terrain)
-  arrows.filter((junction, _) => times[junction] >= closing_seconds)
+  search(Terrain { ..terrain, conditions: all_silent }).times
 }
 
 // This is Dijkstra's search, outward from the open lanes. A responding sign takes its quickest
 // corridor. A silent one can't be steered, so it's reached only once all that it may show has been.
-fn search(terrain: Terrain) -> (Times, Plan) {
-  claim every junction, arrow in result.1 { is_usable(terrain, junction, arrow) }
-  claim has_best_times(terrain, result.0, result.1)
+pub fn search(terrain: Terrain) -> Routes {
+  claim every junction, arrow in result.plan { is_usable(terrain, junction, arrow) }
+  claim has_best_times(terrain, result.times, result.plan)
 
   entrances = usable_entrances(terrain)
   var candidates = lane_candidates(terrain)
@@ -93,7 +92,7 @@ fn search(terrain: Terrain) -> (Times, Plan) {
     proof reaching_keeps_underway(terrain, before, best, rest, after)
   }
 
-  (reached, arrows)
+  Routes { plan: arrows, times: reached }
 }
 
 fn lane_candidates(terrain: Terrain) -> Heap<Candidate> {

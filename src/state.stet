@@ -10,7 +10,7 @@ import ./changes {
   leaves_trails, shows_sign_is_on,
 }
 import ./devices { Device, DeviceKeys }
-import ./holds { Hold }
+import ./holds
 import ./last_resort { has_bare_lanes }
 import ./layout { Corridor, Group, Layout }
 import ./progress { is_due_arrow }
@@ -45,7 +45,7 @@ pub type State {
   pub counts: store.Table<Text, Count> = store.Table(),
 
   pub signs: Signs = store.Table(),
-  trails: Trails = store.Table(),
+  pub readonly trails: Trails = store.Table(),
 
   // This isn't saved, so most polls write nothing. After a restart, a sign is silent until it
   // polls.
@@ -224,33 +224,21 @@ pub fn State.report_queue(edit self, name: Str, passengers: Passengers, now: Mom
 
   layout = @layout()
   lane = layout.lanes.get(name) else fail error.not_found()
-  is_finished = passengers == 0 and @closing_lanes.has(name) and @is_free(name, now)
+  is_finished = passengers == 0 and @closing_lanes.has(name) and holds.is_free(self, name, now)
   @counts.put(name, queues.next_count(lane, @counts.get(name), passengers, now))
   if is_finished { @close_lane(name) }
-}
-
-// Whether no junction holds a lane. The routes are only planned if no arrow does.
-fn State.is_free(self, lane: Str, now: Moment) -> Bool {
-  claim if result {
-    @has_no_arrow_into(lane, now) and @can_spare(lane, now)
-  } else {
-    not @has_no_arrow_into(lane, now) or @needs(lane, now)
-  }
-
-  holds.holders_by_arrow(@signs, @trails, lane, now).is_empty()
-    and not holds.is_on_a_route(@layout(), @signs, @conditions(now), lane)
 }
 
 spec fn State.is_closing_and_empty(self, lane: Str, reported: Int) -> Bool {
   reported == 0 and @closing_lanes.row(lane) is not none
 }
 
-spec fn State.has_no_arrow_into(self, lane: Str, now: Moment) -> Bool {
+pub spec fn State.has_no_arrow_into(self, lane: Str, now: Moment) -> Bool {
   every junction: Text { not holds_by_arrow(@signs, @trails, now, junction, lane) }
 }
 
 // Some group's quickest route goes straight into the lane from a responding sign.
-spec fn State.needs(self, lane: Str, now: Moment) -> Bool {
+pub spec fn State.needs(self, lane: Str, now: Moment) -> Bool {
   any conditions: Conditions, group: Group {
     @has_conditions(conditions, now)
       and is_planned_into(Terrain { layout: @layout(), signs: @signs, conditions, group }, lane)
@@ -307,7 +295,7 @@ spec fn State.is_responding(self, junction: Str, now: Moment) -> Bool {
   @signs.row(junction) is some(sign) and not is_silent(sign, @polls.row(junction), now)
 }
 
-fn State.conditions(self, now: Moment) -> Conditions {
+pub fn State.conditions(self, now: Moment) -> Conditions {
   claim @has_conditions(result, now)
 
   var conditions = Conditions {
@@ -337,12 +325,6 @@ fn State.conditions(self, now: Moment) -> Conditions {
   }
 
   conditions
-}
-
-// This has an entry for each closing lane.
-pub fn State.holds_by_lane(self, now: Moment) -> Map<Text, List<Hold>> {
-  if @closing_lanes.size() == 0 { return Map() }  // That saves planning the routes.
-  holds.explain(@layout(), @signs, @trails, @conditions(now), now)
 }
 
 // Returns the sign, whose latest arrows are the ones that it should show. Arrows become pending

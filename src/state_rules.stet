@@ -229,7 +229,7 @@ spec fn counts_close_only_spare_lanes(before: State, after: State, now: Moment) 
   }
 }
 
-spec fn State.can_spare(self, lane: Str, now: Moment) -> Bool {
+pub spec fn State.can_spare(self, lane: Str, now: Moment) -> Bool {
   any conditions: Conditions {
     @has_conditions(conditions, now) and every group: Group {
       can_spare(Terrain { layout: @layout(), signs: @signs, conditions, group }, lane)
