@@ -13,6 +13,7 @@ import ./hall_routes
 import ./lane_routes
 import ./sign { Sign }
 import ./sign_routes
+import ./stalls { StallWatch, Stalls }
 import ./state { State, database }
 
 // Pending arrows are only confirmed by way of the route whose claim ties that to the sign's word.
@@ -44,8 +45,9 @@ fn main() {
   http_config.validate(host)
   core_count = config.core_count(port)
   with saved_state.Store = database.open(),
-      Arrivals = LastArrivals(database.state().signs.all().keys(), core_count, Clock.monotonic()) {
-    cores.each(core_count, core => arrivals.while_beating(core, () => {
+      Arrivals = LastArrivals(database.state().signs.all().keys(), Clock.monotonic()),
+      Stalls = StallWatch(core_count, Clock.monotonic()) {
+    cores.each(core_count, core => stalls.while_beating(core, () => {
       http.serve(
         host,
         port,

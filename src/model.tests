@@ -4,6 +4,7 @@
 import random
 import ./holds { Reason }
 import ./layout { Corridor, Description, Direction, Group, Lane, Layout, Name }
+import ./presence { take_down_by_stored_polls }
 import ./sample { steady_at }
 import ./state { State }
 
@@ -474,7 +475,7 @@ fn Day.describe(edit self, hall: Description) {
 
 fn Day.take_down(edit self, junction: Str) {
   is_on = @signs.get(junction)?.polled_at is some(at) and @now - at <= 30s
-  @state.take_down_sign(junction, quiet_for: 1h, @now) catch _ {
+  take_down_by_stored_polls(edit @state, junction, @now) catch _ {
     expect is_on
     return
   }

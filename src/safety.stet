@@ -1,6 +1,7 @@
 // The rules in NOTES.md, as definitions for claims to use. They read the stored fields directly,
 // and share no helper or constant with the code that they judge.
 import ./layout { Arrow, Group, Lane, Layout }
+import ./presence { Heard }
 import ./queues { Count }
 import ./quickest { is_slower }
 import ./sign { Poll, Sign, Signs }
@@ -16,6 +17,13 @@ pub spec fn is_silent(sign: Sign, last: Poll?, now: Moment) -> Bool {
   poll = last else return true
   not is_within(30s, poll.at, now)
     or (sign.pending is not none and poll.unconfirmed_for + (now - poll.at) > 30s)
+}
+
+// In the last 30 seconds, a poll has arrived or a stall has ended. Or else one may be under way.
+pub spec fn may_have_tried_to_poll(heard: Heard, steady: MonotonicTime) -> Bool {
+  steady - heard.arrived_at <= 30s
+    or steady - heard.clear_spell.since <= 30s
+    or steady - heard.clear_spell.until > 2s
 }
 
 // The length that routes go by while a count is fresh.

@@ -84,7 +84,8 @@ fn only_for(group: Group, arrow: Arrow?) -> Arrows {
   if arrow is some(shown) { Map.of_pairs([(group, shown)]) } else { Map() }
 }
 
-// What the steady clock says, in a test that never sets the date.
+// What the steady clock says, in a test that never sets the date. It has been running for an hour
+// at the epoch, so that its distant past is never recent.
 pub fn steady_at(now: Moment) -> MonotonicTime {
-  MonotonicTime.distant_past() + (now - Moment.epoch())
+  MonotonicTime.distant_past() + 1h + (now - Moment.epoch())
 }

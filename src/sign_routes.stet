@@ -7,6 +7,7 @@ import server/verbs { Verbs }
 import ./access { OwnSign }
 import ./arrivals { Arrivals }
 import ./layout { Direction, Group }
+import ./presence
 import ./sign { Arrows, Sign }
 import ./state { State, database }
 
@@ -73,10 +74,10 @@ fn issue_sign_key(caller: Staff<Text>, request: Request, name: Str) -> Response 
 
 // A sign that has lost its connection looks as if it's off, so the supervisor vouches that it is.
 fn remove_sign(caller: Staff<Text>, request: Request, name: Str) -> Response {
-  heard = Arrivals.last_heard(name)
+  heard = presence.last_heard(name)
   database.write(request, caller, (state, tx) => {
     if not state.signs.has(name) { fail error.not_found() }
-    state.take_down_sign(name, heard.quiet_for(Clock.monotonic()), tx.now)
+    state.take_down_sign(name, heard, tx.now, Clock.monotonic())
     http.empty(204)
   })
 }

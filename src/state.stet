@@ -13,14 +13,16 @@ import ./devices { Device, DeviceKeys }
 import ./holds
 import ./last_resort { has_bare_lanes }
 import ./layout { Corridor, Group, Layout }
+import ./presence { Heard }
 import ./progress { is_due_arrow }
 import ./queues { Count, Passengers }
 import ./rollout
 import ./safety {
   all_arrows_suitable, all_at_junctions, expected_wait, follows_confirmation, holds_by_arrow,
-  is_loop_free, is_pending_version, is_safe_to_send, is_silent, stays_loop_free,
+  is_loop_free, is_pending_version, is_safe_to_send, is_silent, may_have_tried_to_poll,
+  stays_loop_free,
 }
-import ./sign { Arrows, Poll, Sign, Signs, is_recent, patience }
+import ./sign { Arrows, Poll, Sign, Signs }
 import ./spare_lanes { can_spare, is_planned_into }
 import ./terrain { Conditions, Terrain }
 import ./trails { Trail, Trails }
@@ -28,7 +30,8 @@ import ./trails { Trail, Trails }
 const layout_key = "hall"
 const change_key = "last"
 
-// A change's time stands still through a step back of the clock, if it's no larger than this.
+// The store keeps `tx.now` standing still through a step back of the clock of up to a minute (see
+// `stet doc saved_state.Tx`). This has to match that, and isn't ours to choose.
 const longest_standstill = 1m
 
 data Stamp { at: Moment, steady_at: MonotonicTime }
@@ -51,7 +54,9 @@ pub type State {
   // polls.
   pub polls: store.Table<Text, Poll, store.Unsaved> = store.Table(),
 
-  // This has one row at most. Each core's beat is a change, so it's seldom over a second old.
+  // When the last change was made, in one row at most. `State.now` needs its date, and
+  // presence.stet its steady time. Each core's beat in stalls.stet is a change, so it's seldom over
+  // a second old.
   last_change: store.Table<Text, Stamp, store.Unsaved> = store.Table(),
 
   pub keys: DeviceKeys = DeviceKeys(),
@@ -70,7 +75,7 @@ pub fn State.now(self, clock: Moment) -> Moment {
   if clock < last.at <= clock + longest_standstill { last.at } else { clock }
 }
 
-fn State.last_steady_time(self) -> MonotonicTime? { @last_change.get(change_key)?.steady_at }
+pub fn State.last_steady_time(self) -> MonotonicTime? { @last_change.get(change_key)?.steady_at }
 
 // The hall is empty until a supervisor describes it.
 pub fn State.layout(self) -> Frozen<Layout> {
@@ -250,16 +255,18 @@ pub fn State.put_up_sign(edit self, junction: Str) {
   if not @signs.has(junction) { @signs.insert(junction, Sign.blank()) }
 }
 
-// This forgets the sign's arrows, so it has to have been switched off. `quiet_for` is how long ago
-// it may last have tried to poll. That goes by what was read before this change, so a stored poll
-// may be later.
-pub fn State.take_down_sign(edit self, junction: Str, quiet_for: Duration, now: Moment) {
-  claim fails == (quiet_for <= 30s or (old self).shows_sign_is_on(junction, now))
+// This forgets the sign's arrows, so it has to have been switched off.
+pub fn State.take_down_sign(
+  edit self,
+  junction: Str,
+  heard: Heard,
+  now: Moment,
+  steady: MonotonicTime,
+) {
+  claim fails
+    == (may_have_tried_to_poll(heard, steady) or (old self).shows_sign_is_on(junction, now))
 
-  has_just_polled = @polls.get(junction) is some(poll)
-    and is_recent(poll.at, now)
-    and not (@last_steady_time() is some(steady) and steady - poll.steady_at > patience)
-  if quiet_for <= patience or has_just_polled {
+  if presence.may_be_on(self, junction, heard, now, steady) {
     fail error.conflict(
       "this sign may still be polling, so switch it off and wait 30 seconds",
       code: "sign_is_on",

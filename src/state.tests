@@ -1,4 +1,5 @@
 import ./layout { Arrow, Description }
+import ./presence { take_down_by_stored_polls }
 import ./sample { sample_hall, sign_showing, steady_at }
 
 const to_red = Arrow { direction: :right, to: "red" }
@@ -58,7 +59,7 @@ test "a dropped arrow leaves a trail from when that's confirmed, which outlasts 
 
   state.confirm("east", 2, start + 5s)
   state.confirm("east", 2, start + 9s)
-  state.take_down_sign("east", quiet_for: 1h, start + 9s)
+  take_down_by_stored_polls(edit state, "east", start + 9s)
   expect state.trails.get("east")
     == [Trail { group: :goods_step_free, to: "red", dropped_at: start + 5s, lasts: 40s }]
 }
@@ -85,7 +86,7 @@ test "only a supervisor changes the hall" {
     is_allowed(user_id, state => state.open_lanes.put("red", Moment.epoch())),
     is_allowed(user_id, state => state.closed_corridors.put("stairs", Moment.epoch())),
     is_allowed(user_id, state => state.put_up_sign("west")),
-    is_allowed(user_id, state => state.take_down_sign("east", quiet_for: 1h, Moment.epoch())),
+    is_allowed(user_id, state => take_down_by_stored_polls(edit state, "east", Moment.epoch())),
   ].all(allowed => allowed == (user_id == "sam"))
 }
 

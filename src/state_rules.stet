@@ -145,7 +145,7 @@ fn keep_signs_that_are_on(before: State, after: State, edit tx: Tx) {
   proved require kept_up
 }
 
-fn State.shows_sign_is_on(self, junction: Str, now: Moment) -> Bool {
+pub fn State.shows_sign_is_on(self, junction: Str, now: Moment) -> Bool {
   shows_sign_is_on(@polls.get(junction), now, @last_steady_time())
 }
 
