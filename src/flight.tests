@@ -15,7 +15,7 @@ test "nobody on a flight passes a junction twice" (seed: u64) {
   layout = Layout(two_wings())
   state.replace_layout(layout)
   for junction in layout.junctions { state.put_up_sign(junction) }
-  for name, _ in layout.lanes { state.open_lanes.put(name, Moment.epoch()) }
+  for name, _ in layout.lanes { state.set_lane_open(name, true, Moment.epoch()) }
 
   var walking = List<Passenger>(), entered_at = 20  // once the signs have lit up
   for _ in 0..flight_size {

@@ -119,13 +119,7 @@ fn set_corridor_open(
   opening: Opening,
 ) -> Response {
   database.write(request, caller, (state, tx) => {
-    if not state.layout().corridor_names().has(name) { fail error.not_found() }
-    if opening.is_open {
-      state.closed_corridors.remove(name)
-    } else {
-      state.closed_corridors.put(name, tx.now)
-    }
-
+    state.set_corridor_open(name, opening.is_open, tx.now)
     http.empty(204)
   })
 }

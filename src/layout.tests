@@ -74,7 +74,7 @@ test "a hall that was stored with stairs only one way is used as it stands, unti
   stored.corridors[("upper", :back)].has_stairs = true
   state.replace_layout(stored)
   now = Moment.epoch()
-  state.open_lanes.put("one", now)
+  state.set_lane_open("one", true, now)
   for junction in ["upper", "entry"] {
     state.put_up_sign(junction)
     state.confirm(junction, state.poll(junction, now, steady_at(now)).latest_version(), now)

@@ -6,7 +6,7 @@ import ./holds { Reason }
 import ./layout { Corridor, Description, Direction, Group, Lane, Layout, Name }
 import ./presence { take_down_by_stored_polls }
 import ./sample { steady_at }
-import ./state { State }
+import ./state { State, forget_polls }
 
 const junctions: List<Name> = ["a", "b", "c", "d", "e", "f"]
 const lanes: List<Text> = ["x", "y", "z"]
@@ -92,7 +92,7 @@ fn Day.new(seed: u64) -> Day {
   }
 
   day.state.replace_layout(Layout(day.hall))
-  for name in lanes { day.state.open_lanes.put(name, day.now) }
+  for name in lanes { day.state.set_lane_open(name, true, day.now) }
   day
 }
 
@@ -379,7 +379,7 @@ fn Day.check_holds(self) {
 fn Day.count_queue(edit self) { @report(@pick(@hall.lanes), @rng.below(12)) }
 
 fn Day.restart(edit self) {
-  @state.polls.clear()
+  forget_polls(edit @state)
   for junction in @signs.keys() { @signs[junction].polled_at = none }
 }
 
@@ -387,10 +387,10 @@ fn Day.toggle(edit self, name: Str) {
   was_closed = @closed.swap_remove(name)
   if not was_closed { @closed.add(name) }
   _ = @closing.swap_remove(name)
-  match (lanes.has(name), was_closed) {
-    (true, _) => @state.set_lane_open(name, was_closed, @now)
-    (false, true) => @state.closed_corridors.remove(name)
-    (false, false) => @state.closed_corridors.put(name, @now)
+  if lanes.has(name) {
+    @state.set_lane_open(name, was_closed, @now)
+  } else {
+    @state.set_corridor_open(name, was_closed, @now)
   }
 }
 

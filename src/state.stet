@@ -42,17 +42,17 @@ pub type State {
 
   // These are by name. A lane with no row is closed, and a corridor with none is open. A Moment is
   // when a supervisor said so. A closed corridor keeps its row while the layout leaves it out.
-  pub open_lanes: store.Table<Text, Moment> = store.Table(),
+  pub readonly open_lanes: store.Table<Text, Moment> = store.Table(),
   pub readonly closing_lanes: store.Table<Text, Moment> = store.Table(),  // These are still open.
-  pub closed_corridors: store.Table<Text, Moment> = store.Table(),
-  pub counts: store.Table<Text, Count> = store.Table(),
+  pub readonly closed_corridors: store.Table<Text, Moment> = store.Table(),
+  pub readonly counts: store.Table<Text, Count> = store.Table(),
 
-  pub signs: Signs = store.Table(),
+  pub readonly signs: Signs = store.Table(),
   pub readonly trails: Trails = store.Table(),
 
   // This isn't saved, so most polls write nothing. After a restart, a sign is silent until it
   // polls.
-  pub polls: store.Table<Text, Poll, store.Unsaved> = store.Table(),
+  pub readonly polls: store.Table<Text, Poll, store.Unsaved> = store.Table(),
 
   // When the last change was made, in one row at most. `State.now` needs its date, and
   // presence.stet its steady time. Each core's beat in stalls.stet is a change, so it's seldom over
@@ -170,6 +170,12 @@ pub fn State.replace_layout(edit self, take layout: Layout) {
   for name, closed_at in closures { @closed_corridors.put(name, closed_at) }
 
   @layouts.put(layout_key, Frozen.of(layout))
+}
+
+// This is for every listing of that name.
+pub fn State.set_corridor_open(edit self, name: Str, is_open: Bool, now: Moment) {
+  if not @layout().corridor_names().has(name) { fail error.not_found() }
+  if is_open { @closed_corridors.remove(name) } else { @closed_corridors.put(name, now) }
 }
 
 fn State.close_lane(edit self, name: Str) {

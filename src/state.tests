@@ -4,6 +4,9 @@ import ./sample { sample_hall, sign_showing, steady_at }
 
 const to_red = Arrow { direction: :right, to: "red" }
 
+// This is what a restart does.
+pub fn forget_polls(edit state: State) { state.polls.clear() }
+
 // The sample hall, where the sign at east may be sending step-free passengers with goods to red.
 fn state_with(confirmed: Arrow?, pending: Arrow?) -> State {
   var state = State {}
