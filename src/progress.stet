@@ -97,8 +97,8 @@ pub spec fn Rollout.is_quiet(self) -> Bool {
 }
 
 // State.rules keeps signs at junctions, so this is true of what's stored.
-pub spec fn Rollout.has_no_sign_at_lane(self) -> Bool {
-  every lane, _ in @terrain.conditions.open_lanes { @terrain.signs.row(lane) is none }
+pub spec fn has_no_sign_at_lane(terrain: Terrain) -> Bool {
+  every lane, _ in terrain.conditions.open_lanes { terrain.signs.row(lane) is none }
 }
 
 // The signs never all wait for each other. Once the trails have ended, if any sign has yet to take
@@ -106,7 +106,7 @@ pub spec fn Rollout.has_no_sign_at_lane(self) -> Bool {
 pub proof fn some_sign_is_due(rollout: Rollout, late: Text) {
   require is_quickest(rollout.terrain, rollout.plan),
     rollout.is_quiet(),
-    rollout.has_no_sign_at_lane()
+    has_no_sign_at_lane(rollout.terrain)
   require rollout.plan.get(late) is some(planned) and not rollout.shows_only(late, planned)
   claim rollout.has_due_change()
 
@@ -127,7 +127,7 @@ pub spec fn Rollout.has_due_change(self) -> Bool {
 proof fn finds_nearest(rollout: Rollout, times: Times, late: Text) {
   require has_best_times(rollout.terrain, times, rollout.plan),
     rollout.is_quiet(),
-    rollout.has_no_sign_at_lane()
+    has_no_sign_at_lane(rollout.terrain)
   require rollout.plan.get(late) is some(planned) and not rollout.shows_only(late, planned)
   claim rollout.has_due_change()
 
@@ -178,7 +178,7 @@ proof fn nearest_is_due(
 ) {
   require has_best_times(rollout.terrain, times, rollout.plan),
     rollout.is_quiet(),
-    rollout.has_no_sign_at_lane()
+    has_no_sign_at_lane(rollout.terrain)
   require rollout.plan.get(junction) == planned, times.get(junction) == limit
   require are_nearer(times, limit, nearer)
 

@@ -1,5 +1,5 @@
 // The stored data. Each change is synced to disk before its response is sent.
-part state_rules
+part state_rules, state_specs
 
 import error
 import server/saved_state { Tx }
@@ -14,7 +14,7 @@ import ./holds
 import ./last_resort { has_bare_lanes }
 import ./layout { Corridor, Group, Layout }
 import ./presence { Heard }
-import ./progress { is_due_arrow }
+import ./progress { has_no_sign_at_lane, is_due_arrow }
 import ./queues { Count, Passengers }
 import ./rollout
 import ./safety {
@@ -124,19 +124,6 @@ fn State.renamed_in(self, layout: Layout) -> Set<Text> {
     .difference(present.names_cut_by(layout))
 }
 
-// The layout lists this name, and either it's closed now, or one of its listings is.
-spec fn State.is_listed_closed(self, layout: Layout, name: Text) -> Bool {
-  any _, corridor in layout.corridors {
-    corridor.name == name and (@closed_corridors.row(name) is not none or @has_closed_way(corridor))
-  }
-}
-
-// A closed name that the layout leaves out is kept too, unless it has been renamed.
-spec fn State.stays_closed(self, layout: Layout, name: Text) -> Bool {
-  @is_listed_closed(layout, name)
-    or (@closed_corridors.row(name) is not none and not @is_renamed(layout, name))
-}
-
 // What's known of a lane is kept for as long as the layout has its name.
 pub fn State.replace_layout(edit self, take layout: Layout) {
   claim if succeeds {
@@ -240,22 +227,6 @@ pub fn State.report_queue(edit self, name: Str, passengers: Passengers, now: Mom
   if is_finished { @close_lane(name) }
 }
 
-spec fn State.is_closing_and_empty(self, lane: Str, reported: Int) -> Bool {
-  reported == 0 and @closing_lanes.row(lane) is not none
-}
-
-pub spec fn State.has_no_arrow_into(self, lane: Str, now: Moment) -> Bool {
-  every junction: Text { not holds_by_arrow(@signs, @trails, now, junction, lane) }
-}
-
-// Some group's quickest route goes straight into the lane from a responding sign.
-pub spec fn State.needs(self, lane: Str, now: Moment) -> Bool {
-  any conditions: Conditions, group: Group {
-    @has_conditions(conditions, now)
-      and is_planned_into(Terrain { layout: @layout(), signs: @signs, conditions, group }, lane)
-  }
-}
-
 // A sign that's already up keeps its arrows.
 pub fn State.put_up_sign(edit self, junction: Str) {
   if not @signs.has(junction) { @signs.insert(junction, Sign.blank()) }
@@ -282,30 +253,6 @@ pub fn State.take_down_sign(
   @signs.remove(junction)
   @polls.remove(junction)
   @keys.revoke(:sign(junction))
-}
-
-// The conditions have just the open lanes, closing lanes and closed corridors that are stored.
-spec fn State.has_openings(self, conditions: Conditions) -> Bool {
-  every name: Text {
-    conditions.open_lanes.has(name)
-        == (@layout().lanes.has(name) and @open_lanes.row(name) is not none)
-      and conditions.closing_lanes.has(name) == (@closing_lanes.row(name) is not none)
-      and conditions.closed_corridors.has(name) == (@closed_corridors.row(name) is not none)
-  }
-}
-
-// The same, and the waits and responding signs that follow from the stored counts and polls.
-spec fn State.has_conditions(self, conditions: Conditions, now: Moment) -> Bool {
-  @has_openings(conditions)
-    and (every name, seconds in conditions.open_lanes {
-      @layout().lanes.get(name) is some(lane)
-        and seconds == expected_wait(lane, @counts.row(name), now)
-    })
-    and (every name: Text { conditions.responding.has(name) == @is_responding(name, now) })
-}
-
-spec fn State.is_responding(self, junction: Str, now: Moment) -> Bool {
-  @signs.row(junction) is some(sign) and not is_silent(sign, @polls.row(junction), now)
 }
 
 pub fn State.conditions(self, now: Moment) -> Conditions {
@@ -382,27 +329,6 @@ pub fn State.poll(edit self, junction: Str, now: Moment, steady: MonotonicTime) 
 
   prove @has_conditions(conditions, now) and are_due(old self, conditions, now, junction, was, sign)
   sign
-}
-
-spec fn are_due(
-  state: State,
-  conditions: Conditions,
-  now: Moment,
-  junction: Str,
-  was: Sign,
-  sign: Sign,
-) -> Bool {
-  told = if sign.pending is some(pending) { pending.arrows } else { sign.confirmed }
-  every group: Group {
-    is_due_arrow(
-      Terrain { layout: state.layout(), signs: state.signs, conditions, group },
-      state.trails,
-      now,
-      junction,
-      was.confirmed.get(group),
-      told.get(group),
-    )
-  }
 }
 
 pub fn State.confirm(edit self, junction: Str, version: Int, now: Moment) {

@@ -188,112 +188,17 @@ fn keep_wind_downs(before: State, after: State, edit tx: Tx) {
   proved require kept_open
 }
 
-// Whether there's a closed listing with this one's junction, direction and end, under any name.
-spec fn State.has_closed_way(self, corridor: Corridor) -> Bool {
-  @layout().corridors.get((corridor.from, corridor.direction)) is some(listed)
-    and listed.to == corridor.to
-    and @closed_corridors.row(listed.name) is not none
-}
-
-// The new layout drops a name that's listed now, and keeps all of its listings under other names.
-spec fn State.is_renamed(self, layout: Layout, name: Text) -> Bool {
-  (any _, listed in @layout().corridors { listed.name == name })
-    and (every _, corridor in layout.corridors { corridor.name != name })
-    and every _, listed in @layout().corridors {
-      if listed.name == name {
-        layout.corridors.get((listed.from, listed.direction))?.to == listed.to
-      }
-    }
-}
-
-spec fn keeps_closures(before: State, after: State) -> Bool {
-  (every _, corridor in after.layout().corridors {
-    if before.has_closed_way(corridor) { after.closed_corridors.row(corridor.name) is not none }
-  })
-    and every name: Text {
-      if before.closed_corridors.row(name) is not none {
-        after.closed_corridors.row(name) is not none or before.is_renamed(after.layout(), name)
-      }
-    }
-}
-
-// A lane that's removed loses its count, and one that's closed by hand keeps the one that it had.
-spec fn counts_close_only_spare_lanes(before: State, after: State, now: Moment) -> Bool {
-  every lane: Text {
-    if before.open_lanes.row(lane) is not none
-        and after.open_lanes.row(lane) is none
-        and after.counts.row(lane) is not none
-        and after.counts.row(lane) != before.counts.row(lane) {
-      before.can_spare(lane, now)
-    }
-  }
-}
-
-pub spec fn State.can_spare(self, lane: Str, now: Moment) -> Bool {
-  any conditions: Conditions {
-    @has_conditions(conditions, now) and every group: Group {
-      can_spare(Terrain { layout: @layout(), signs: @signs, conditions, group }, lane)
-    }
-  }
-}
-
-// A sign is blank when it's put up, so every arrow begins as a pending one, and is judged here.
-spec fn sends_safely(before: State, after: State, now: Moment) -> Bool {
-  every junction: Text {
-    if before.signs.row(junction) is some(was)
-        and was.pending is none
-        and after.signs.row(junction) is some(sign)
-        and sign.pending is some(sent) {
-      any conditions: Conditions {
-        are_safe_to_send(before, after, conditions, now, junction, sent.arrows)
-      }
-    }
-  }
-}
-
-// They're judged by what was stored, and the same change leaves the rest of that as it was.
-spec fn are_safe_to_send(
-  before: State,
-  after: State,
-  conditions: Conditions,
-  now: Moment,
-  junction: Text,
-  arrows: Arrows,
-) -> Bool {
-  before.has_openings(conditions)
-    and after.has_conditions(conditions, now)
-    and identical(after.layout(), before.layout())
-    and (every other: Text {
-      other == junction or identical(after.signs.row(other), before.signs.row(other))
-    })
-    and every group, arrow in arrows {
-      is_safe_to_send(
-        Terrain { layout: before.layout(), signs: before.signs, conditions, group },
-        before.trails,
-        now,
-        junction,
-        arrow,
-      )
-    }
-}
-
-pub spec fn State.has_suitable_arrows(self) -> Bool { all_arrows_suitable(@layout(), @signs) }
-
-pub spec fn State.has_signs_at_junctions(self) -> Bool { all_at_junctions(@layout(), @signs) }
-
 pub proof fn new_state_is_safe() {
   claim State {}.has_suitable_arrows() and is_loop_free(State {}.signs)
   claim State {}.has_signs_at_junctions()
 }
 
-// So `progress.some_sign_is_due` applies to what's stored.
-pub proof fn no_sign_is_at_a_lane(state: State, conditions: Conditions) {
-  require state.has_signs_at_junctions(), state.has_openings(conditions)
-  claim every lane, _ in conditions.open_lanes { state.signs.row(lane) is none }
-}
-
-// And so do the proofs in last_resort.stet.
+// Signs stand only at junctions, so the proofs that assume there's none at a lane apply to what's
+// stored. Those in progress.stet need the first claim, and those on last resorts the second.
 pub proof fn lanes_are_bare(state: State, conditions: Conditions, now: Moment, group: Group) {
-  require state.has_signs_at_junctions(), state.has_conditions(conditions, now)
-  claim has_bare_lanes(Terrain { layout: state.layout(), signs: state.signs, conditions, group })
+  require state.has_signs_at_junctions(), state.has_openings(conditions)
+
+  spec terrain = Terrain { layout: state.layout(), signs: state.signs, conditions, group }
+  claim has_no_sign_at_lane(terrain)
+  claim if state.has_conditions(conditions, now) { has_bare_lanes(terrain) }
 }
