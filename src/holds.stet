@@ -6,6 +6,7 @@ import ./layout { Group }
 import ./planner { Plan }
 import ./safety { holds_by_arrow, is_still_followed, may_lead }
 import ./sign { Signs }
+import ./spare_lanes { is_unplanned }
 import ./state { State }
 import ./terrain { Terrain }
 import ./trails { Trails }
@@ -61,7 +62,11 @@ pub fn is_free(state: State, lane: Str, now: Moment) -> Bool {
   if not holders_by_arrow(state.signs, state.trails, lane, now).is_empty() { return false }
 
   (layout, conditions) = (state.layout(), state.conditions(now))
-  for group in Group.all {
+  for done, group in Group.all {
+    invariant every earlier in Group.all[..done] {
+      is_unplanned(Terrain { layout, signs: state.signs, conditions, group: earlier }, lane)
+    }
+
     plan = planner.plan(Terrain { layout, signs: state.signs, conditions, group })
     if not holders_by_route(plan, lane).is_empty() { return false }
   }

@@ -7,7 +7,6 @@ import exec
 import json { Json }
 import settings
 import web
-import ../src/holds { Hold }
 import ../src/layout { Corridor, Description, Direction, Group, Lane, Layout }
 
 const columns = 20
@@ -16,6 +15,7 @@ const token = "a-token-for-the-supervisor"
 
 data Issued is Json { key: Text }
 data Instruction is Json { version: Int, arrows: Map<Text, Direction?>, needs_confirming: Bool }
+data Hold is Json { junction: Text, reason: Text }
 data LaneView is Json { name: Text, is_open: Bool, held_by: List<Hold> }
 data Lanes is Json { lanes: List<LaneView> }
 data CorridorView is Json { name: Text, is_open: Bool }
@@ -148,7 +148,7 @@ fn wind_down_all(supervisor: web.Client, hall: Description, edit signs: [RealSig
   }
 
   for index, lane in supervisor.get_json<Lanes>("/lanes").lanes {
-    hold = Hold { junction: hall.junctions[index], reason: :no_other_way }
+    hold = Hold { junction: hall.junctions[index], reason: "no_other_way" }
     if not lane.is_open or lane.held_by != [hold] { panic("a lane isn't held by its junction") }
   }
 }
