@@ -282,7 +282,7 @@ fn Day.poll(edit self, junction: Str) {
 }
 
 // The sign gets one of the last few replies, and one of its last few confirmations gets through.
-fn Day.deliver(edit self, junction: Str, reply_lag: Int, confirmation_lag: Int) {
+fn Day.deliver(edit self, junction: Str, reply_lag: Int = 0, confirmation_lag: Int = 0) {
   edit sign = @signs.get(junction) else return
   display = sign.sent[max(sign.sent.size - 1 - reply_lag, 0)]
   if display.version > sign.showing.version { sign.showing = display }
@@ -301,6 +301,17 @@ fn Day.deliver(edit self, junction: Str, reply_lag: Int, confirmation_lag: Int) 
   }
 
   sign.acknowledged = version
+}
+
+// A sign polls and confirms, and no message is lost or late.
+fn Day.refresh(edit self, junction: Str) {
+  @poll(junction)
+  @deliver(junction)
+  @check_arrows()
+}
+
+fn Day.refresh_all(edit self, working: [Text]) {
+  for junction in working { @refresh(junction) }
 }
 
 fn Day.report(edit self, lane: Lane, passengers: Int) {
@@ -528,11 +539,7 @@ test "while only the queues change, no arrow turns people back or sends them a s
   for _ in 0..40 {
     day.count_queue()
     day.now += Duration.from_seconds(day.rng.below(15))
-    for _ in junctions {
-      junction = day.pick(junctions)
-      day.poll(junction)
-      day.deliver(junction, 0, 0)
-    }
+    for _ in junctions { day.refresh(day.pick(junctions)) }
   }
 }
 
@@ -543,10 +550,7 @@ test "however corridors are renamed, signs avoid just those that are closed" (se
     day.rename()
     day.rebuild()
     day.now += 10s
-    for junction in junctions {
-      day.poll(junction)
-      day.deliver(junction, 0, 0)
-    }
+    day.refresh_all(junctions)
   }
 }
 
@@ -581,7 +585,7 @@ test "signs fall silent, and counts go stale, neither early nor late" (seed: u64
     if day.rng.below(4) == 0 { day.count_queue() }
     for junction in junctions {
       if day.rng.below(3) > 0 { day.poll(junction) }
-      if day.rng.below(2) > 0 { day.deliver(junction, 0, 0) }
+      if day.rng.below(2) > 0 { day.deliver(junction) }
     }
   }
 }
@@ -602,7 +606,7 @@ test "a closing lane closes at the first count of 0 that finds nothing holding i
     for junction in junctions {
       if day.rng.below(3) > 0 { day.poll(junction) }
       day.report(day.pick(day.hall.lanes), day.rng.below(2))
-      if day.rng.below(3) > 0 { day.deliver(junction, 0, 0) }
+      if day.rng.below(3) > 0 { day.deliver(junction) }
     }
   }
 }
@@ -618,10 +622,7 @@ test "no count takes away a group's only sure way" (seed: u64) {
     }
 
     day.now += 71s  // Nobody is still walking after that.
-    for junction in junctions {
-      day.poll(junction)
-      day.deliver(junction, 0, 0)
-    }
+    day.refresh_all(junctions)
 
     day.toggle(lane.name)
     day.toggle_closing(lane.name)
@@ -689,11 +690,7 @@ fn Day.settle(edit self, working: [Text]) {
     // Each sign in turn may have to wait for walkers, who take 70 s at most.
     for pause in [0s, 24s, 24s, 24s] {
       @wait_with_same_queues(pause)
-      for junction in working {
-        @poll(junction)
-        @deliver(junction, 0, 0)
-        @check_arrows()
-      }
+      @refresh_all(working)
     }
   }
 }
@@ -745,14 +742,12 @@ fn expect_smooth_changes(seed: u64, change: fn(edit Day)) {
     day.now += Duration.from_seconds(day.rng.below(25))
     for junction in junctions {
       was = copy day.signs[junction].showing
-      day.poll(junction)
+      day.refresh(junction)
       for group, direction in was.arrows {
         exit = day.possible_exits(junction, group).last() else panic("a sign shows nothing")
         expect exit is some(corridor)
           and (corridor.direction == direction or not day.closes_loop(corridor, group))
       }
-
-      day.deliver(junction, 0, 0)
     }
   }
 }
