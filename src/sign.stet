@@ -47,7 +47,7 @@ pub fn Sign.possible_arrows(self, group: Group) -> [Arrow?; 2] {
 
 pub fn Sign.may_point_at(self, place: Str, group: Group) -> Bool {
   (@confirmed.get(group) is some(confirmed) and confirmed.to == place)
-    or (@latest().get(group) is some(latest) and latest.to == place)
+    or (@pending is not none and @latest().get(group) is some(latest) and latest.to == place)
 }
 
 // Whether all that the sign may be showing would be right at this junction of a layout.
