@@ -41,8 +41,8 @@ There are none.
 ### Routes
 - A way's time is a second for each meter, plus the lane's queue times its seconds per passenger.
   Ties go to the first direction clockwise from `ahead`.
-- A way may pass a silent sign if both of its possible arrows lead to an open lane, and is ranked and
-  timed by the worse. No way passes a junction that has no sign.
+- A way may pass a silent sign if both of its possible arrows lead to an open lane, and is ranked
+  and timed by the worse. No way passes a junction that has no sign.
 - A sign with no sure way to an open lane shows no arrow.
 - A sign that has just lost its way heads for its best lane, even if that turns people back and a
   closing or fallback lane wouldn't.

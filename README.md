@@ -7,11 +7,12 @@ and the sign at each junction polls for what to show. A sign has an arrow for ea
 
 Each group is sent the quickest way, counting the walk and the queue. Signs change from the lanes
 backward, so that the arrows never form a loop, and routes work around a sign that has gone silent.
+Unless its way has closed, a sign also waits while its new arrow would turn people back.
 NOTES.md has the finer rules, and AGENTS.md has a map of the code.
 
 ## Running it
 
-This starts the service, describes a hall, opens its lane, puts up a sign and then acts as that sign.
+This starts the service, describes a hall, opens its lane, puts up a sign and acts as that sign.
 
     stet build
     TOKEN=$(openssl rand -hex 16)
@@ -127,7 +128,7 @@ These are proved of every change to the stored data, whichever route makes it.
   lane.
 - A sign that has a sure way is never given a worse one, or an arrow that closes a loop with those
   that may be showing or are still followed.
-- A dropped arrow counts as still followed for its full time, by the clock.
+- A dropped arrow counts as still followed for its full time, unless the clock is set.
 - A sign isn't taken down while its last stored poll is within 30 seconds by both the date and the
   steady clock.
 - A new description opens no closed corridor that keeps its name, or its junction, direction and
@@ -136,7 +137,8 @@ These are proved of every change to the stored data, whichever route makes it.
 
 These are proved of the *plan*, which is where the responding signs should point once any waiting is
 over.
-- Every responding sign that could have a sure way gets the quickest one, apart from last resorts.
+- Every responding sign that could have a sure way is given the quickest one, where a fallback
+  counts as slower than a lane in normal service, and a closing lane as slower still.
 - Nobody is led to a closing lane who could have a sure way to one that isn't closing. Nor is anyone
   led to their fallback who could have one to a lane that's neither.
 - A poll returns the caller's own stored arrows. A sign with nothing pending is given its planned
