@@ -50,8 +50,7 @@ fn holders_by_route(plan: Plan, lane: Str) -> List<Text> {
   junctions
 }
 
-// Whether no junction holds a lane. Planning is slow, so this stops at the first hold that it
-// finds.
+// Whether no junction holds a lane. Planning is slow, so this stops at the first hold.
 pub fn is_free(state: State, lane: Str, now: Moment) -> Bool {
   claim if result {
     state.has_no_arrow_into(lane, now) and state.can_spare(lane, now)
@@ -106,8 +105,7 @@ fn groups_pointed_into(signs: Signs, junction: Str, lane: Str) -> List<Group> {
   signs.read(junction, sign => Group.all.filter(group => sign.may_point_at(lane, group))) else []
 }
 
-// `ends_at_closing_lane` is about the planned route of any group that the sign points into the
-// lane.
+// The last column is about the planned route of any group that the sign points into the lane.
 table first_reason(
   holds_by_route: Bool,
   shows_arrow: Bool,

@@ -2,13 +2,11 @@
 part planner_proof
 
 import ./layout { Arrow, Corridor }
-import ./queues
 import ./quickest {
   has_best_times, has_shown_times, has_times, is_no_better, is_quickest, seconds_along,
   seconds_at_lane, seconds_past_silent, takes,
 }
 import ./safety { is_usable }
-import ./sign
 import ./terrain { Conditions, Terrain }
 
 // These are added to a lane's wait, to make it a last resort. The longest walk and queue that the

@@ -1,9 +1,9 @@
 import ./layout { Group, Layout }
-import ./queues
+import ./queues { Wait }
 import ./sample { corridor, hall_of, sample_hall, sign_showing }
 import ./sign { Signs }
 
-fn conditions_with(open_lanes: [(Text, queues.Wait)]) -> Conditions {
+fn conditions_with(open_lanes: [(Text, Wait)]) -> Conditions {
   Conditions { open_lanes: Map.of_pairs(open_lanes), responding: Set.of(["entry", "west", "east"]) }
 }
 
@@ -38,7 +38,7 @@ test "with no open way, there's no arrow" {
 }
 
 // The same for passengers with no goods, when west is silent and may show either of two arrows.
-fn targets_past(confirmed: Arrow?, pending: Arrow?, open_lanes: [(Text, queues.Wait)]) -> Text {
+fn targets_past(confirmed: Arrow?, pending: Arrow?, open_lanes: [(Text, Wait)]) -> Text {
   var conditions = conditions_with(open_lanes), signs = Signs()
   _ = conditions.responding.swap_remove("west")
   signs.put("west", sign_showing(:no_goods, confirmed, pending))

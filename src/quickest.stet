@@ -8,7 +8,6 @@ import ./safety {
   all_arrows_suitable, is_loop_free, is_ready, is_ready_route, is_trap, is_usable, may_lead,
   may_show,
 }
-import ./sign
 import ./terrain { Conditions, Terrain }
 
 // An open lane's time is its wait. If it's the group's fallback, that's raised by more than any
