@@ -15,11 +15,10 @@ import ./helpers {
 
 with scenarios
 
-// There's one hall, which all of its supervisors and devices share. The search replays these
-// requests, and `settled_hall` makes so many that it would never get as far as a confirmation.
+// There's one hall, which all of its supervisors and devices share.
 fn set_up_people(_name: Str) -> Customer {
   hall = open_hall()
-  for junction in ["east", "west", "entry"] { _ = hall.refresh(junction) }
+  hall.light_up()
   wait(31s)  // so that a sign can be taken down
   set_open("/corridors/stairs", true)
   set_closing("red", true)
@@ -185,7 +184,8 @@ test "a key is shown once, and neither it nor a supervisor's token is stored or 
 test "no reply to another device or a stranger depends on a counter's key" {
   set_time_limit(5m)
   two_worlds.run(with_server, worlds => {
-    hall = settled_hall()
+    hall = open_hall()
+    hall.light_up()
     counter = hall.counters["green-1"]
     outsiders = [hall.signs["west"], hall.counters["red"], anonymous()]
     _ = worlds.secretly(

@@ -182,6 +182,12 @@ pub fn Hall.refresh_all(self, group: Group = :no_goods) -> Text {
   @signs.map((junction, _) => @refresh(junction, group)).join(" ")
 }
 
+// Refreshes each sign once, last junction first, which in the sample hall is from the lanes back. A
+// simulation or a search needs a start this short, since it tries fewer things after a long one.
+pub fn Hall.light_up(self) {
+  for junction in reverse @signs.keys() { _ = @refresh(junction) }
+}
+
 // Lets time pass. Every ten seconds, each counter repeats its lane's last count, and each sign
 // polls and confirms.
 pub fn Hall.run_until(self, time: Duration, allows_blanks: Bool = false) {

@@ -86,7 +86,8 @@ test "a pending arrow stays until it's confirmed, through new plans, a new key a
 test "whatever fails, an arrow that reached a sign is remembered" {
   set_time_limit(120s)
   with_server(() => {
-    hall = settled_hall()
+    hall = open_hall()
+    hall.light_up()
     hall.count("green-1", 10)
     sent = simulate(() => hall.poll("west"))
 

@@ -51,7 +51,8 @@ test "a corridor's flow is reversed without its two signs ever facing each other
 
 test "two signs that poll while the queues swing are never told to face each other" {
   with_server(() => {
-    hall = settled_hall()
+    hall = open_hall()
+    hall.light_up()
     hall.count("green-1", 10)
     replies = simulate(only: [], () => tasks.map_index(4, caller => match caller {
       0 => report(supervisor(), "green-2", 20)
